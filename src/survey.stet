@@ -44,6 +44,11 @@ pub type Fault =
   // The first question has a condition on a choice that the second doesn't have.
   | missing_choice(Question, QuestionId)
 
+pub type Direction = up | down
+
+// There's nothing on that side for the item to change places with.
+pub data NowhereToGo {}
+
 pub type Survey { pub readonly title: Wording, pub readonly items: List<Item> }
 
 fn is_wording(text: Str) -> Bool {
@@ -105,3 +110,73 @@ pub fn Survey.new(take title: Wording, take items: List<Item>) -> Survey {
 
 // Question 1 is at position 0.
 pub fn Survey.questions(self) -> List<Question> { questions_in(@items) }
+
+// Each edit returns a new survey, so one that's refused has changed nothing.
+pub fn Survey.with_title(self, take title: Wording) -> Survey { Survey { ..self, title } }
+
+pub fn Survey.with_inserted(self, at: Size, take item: Item) -> Survey {
+  require at <= @items.size
+
+  var items = @items
+  items.insert(at, item)
+  Survey(@title, items)
+}
+
+pub fn Survey.with_replaced(self, at: Size, take item: Item) -> Survey {
+  require at < @items.size
+
+  var items = @items
+  items[at] = item
+  Survey(@title, items)
+}
+
+// Removing a heading leaves its questions, which join the section above.
+pub fn Survey.without(self, at: Size) -> Survey {
+  require at < @items.size
+
+  Survey(@title, @items[..at] + @items[at + 1..])
+}
+
+// Moves a question past the next item, or a whole section past the next section. Also returns the
+// item's new position.
+pub fn Survey.with_moved(self, at: Size, direction: Direction) -> (Survey, Size) {
+  require at < @items.size
+
+  end = if @items[at] is :heading(_) { @section_end(at) } else { at + 1 }
+  match direction {
+    :up => {
+      start = @neighbor_start(at) else fail NowhereToGo {}
+      (@with_swapped(start, at, end), start)
+    }
+    :down => {
+      if end == @items.size { fail NowhereToGo {} }
+      neighbor_end = if @items[at] is :heading(_) { @section_end(end) } else { end + 1 }
+      (@with_swapped(at, end, neighbor_end), at + neighbor_end - end)
+    }
+  }
+}
+
+fn Survey.section_end(self, heading: Size) -> Size {
+  require heading < @items.size
+
+  length = @items[heading + 1..].find_where(item => item is :heading(_)) else return @items.size
+  heading + 1 + length
+}
+
+// A section can't pass the questions that come before the first heading, since they would join it.
+fn Survey.neighbor_start(self, at: Size) -> Size? {
+  require at < @items.size
+
+  if @items[at] is :heading(_) {
+    return @items[..at].find_last_where(item => item is :heading(_))
+  }
+
+  Size.of(at - 1)
+}
+
+// The items in start..middle change places with those in middle..end.
+fn Survey.with_swapped(self, start: Size, middle: Size, end: Size) -> Survey {
+  require start <= middle <= end <= @items.size
+
+  Survey(@title, @items[..start] + @items[middle..end] + @items[start..middle] + @items[end..])
+}

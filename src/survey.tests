@@ -1,4 +1,4 @@
-import ./samples { all_of, ask, only_if, ticked, travel, yes_or_no }
+import ./samples { all_of, ask, only_if, survey_of, ticked, travel, yes_or_no }
 
 fn ticks_of(pairs: [(Int, Int)]) -> Ticks {
   Map.of(pairs, ((question, choice)) => (QuestionId(question), ChoiceId(choice)))
@@ -39,4 +39,64 @@ test "questions and choices can be told apart" {
 test "wording is one line that isn't blank" {
   expect Wording.of("Größe?") is not none
   expect Wording.of(each("", " ", "\u{a0}", "a\nb", "a\x1b[2J")) is none
+}
+
+// Shows a heading as its title, and a question as its id.
+fn order_of(survey: Survey) -> Text {
+  names = survey.items.map(item => match item {
+    :heading(title) => "{title}"
+    :question(question) => "{Int(question.id)}"
+  })
+
+  names.join(" ")
+}
+
+fn after_move(survey: Survey, at: Size, direction: Direction) -> (Text, Size) {
+  (moved, now_at) = survey.with_moved(at, direction)
+  (order_of(moved), now_at)
+}
+
+test "a question moves one place, which may be into another section" {
+  expect after_move(travel(), 3, :down) == ("Cars 1 2 Work 3 4 5", 4)
+  expect after_move(travel(), 5, :up) == ("Cars 1 2 3 4 Work 5", 4)
+  expect after_move(travel(), 1, :up) == ("1 Cars 2 3 Work 4 5", 0)
+}
+
+test "a section moves with all of its questions" {
+  expect after_move(travel(), 0, :down) == ("Work 4 5 Cars 1 2 3", 3)
+  expect after_move(travel(), 4, :up) == ("Work 4 5 Cars 1 2 3", 0)
+  expect after_move(survey_of([:heading("A"), :heading("B"), ask(1, "Name?")]), 0, :down)
+    == ("B 1 A", 2)
+}
+
+test "nothing moves past either end, and a section doesn't take in the questions above it" {
+  expect travel().with_moved(0, :up) fails NowhereToGo {}
+  expect travel().with_moved(each(4, 6), :down) fails NowhereToGo {}
+  expect survey_of([ask(1, "Name?"), :heading("A")]).with_moved(1, :up) fails NowhereToGo {}
+}
+
+test "a question can't pass its decider, whichever of them is moved" {
+  fault = Fault.decider_not_above(travel().questions()[1], QuestionId(1))
+  expect travel().with_moved(2, :up) fails Fault(found) and found == fault
+  expect travel().with_moved(1, :down) fails Fault(found) and found == fault
+}
+
+test "a section can't take a question past its decider" {
+  (split, _) = travel().with_moved(3, :down)
+  expect split.with_moved(3, :up) fails :decider_not_above(_, _)
+  expect split.with_moved(0, :down) fails :decider_not_above(_, _)
+}
+
+test "a question or a choice that decides another question can't be removed" {
+  expect travel().without(2) fails :decider_not_above(_, _)
+  expect travel().with_replaced(2, ask(2, "Fuel?", ["Petrol", "Diesel"])) fails :missing_choice(
+    _, _,
+  )
+  expect order_of(travel().without(3)) == "Cars 1 2 Work 4 5"
+  expect order_of(travel().without(4)) == "Cars 1 2 3 4 5"
+}
+
+test "an item can be added at either end" {
+  expect order_of(travel().with_inserted(0, ask(9, "Name?"))) == "9 Cars 1 2 3 Work 4 5"
+  expect order_of(travel().with_inserted(7, :heading("Home"))) == "Cars 1 2 3 Work 4 5 Home"
 }
