@@ -1,4 +1,5 @@
 // Short ways to write surveys, which all of the tests share.
+import random
 import ./survey { Choice, ChoiceId, Condition, Group, Item, Question, QuestionId, Survey }
 
 // Choices get the ids 1, 2 and so on.
@@ -38,4 +39,47 @@ pub fn travel() -> Survey {
     yes_or_no(4, "Have a job?"),
     ask(5, "How far is it?", [], only_if(4, [1])),
   ])
+}
+
+// "Drive to work?" comes after a question for everyone, so it needs a check-back.
+pub fn commute() -> Survey {
+  survey_of([
+    yes_or_no(1, "Own a car?"),
+    yes_or_no(2, "Have a job?"),
+    yes_or_no(3, "Drive to work?", [all_of([ticked(1, [1]), ticked(2, [1])])]),
+    ask(4, "Any comments?"),
+  ])
+}
+
+// A survey that's small enough to try on every respondent, with conditions that often overlap or
+// contradict each other. Its ids are in no order.
+pub fn random_survey(seed: u64) -> Survey {
+  var rng = random.new(seed), items = List<Item>(), deciders = List<(Int, Int)>()
+  var ids = List.filled_by(1 + rng.below(8), at => Int(at))
+  rng.shuffle(edit ids)
+  for id in ids {
+    if rng.below(5) == 0 { items.push(:heading("Part {id}")) }
+    var audience = List<Group>()
+    if not deciders.is_empty() {
+      for _ in 0..[0, 1, 1, 1, 2][rng.below(5)] { audience.push(random_group(edit rng, deciders)) }
+    }
+
+    choice_count = [0, 2, 2, 3][rng.below(4)]
+    items.push(ask(id, "Topic {id}?", ["Red", "Green", "Blue"][..choice_count], audience))
+    if choice_count > 0 { deciders.push((id, choice_count)) }
+  }
+
+  survey_of(items)
+}
+
+fn random_group(edit rng: random.Rng, deciders: [(Int, Int)]) -> Group {
+  var conditions = List<Condition>()
+  for _ in 0..[1, 1, 2][rng.below(3)] {
+    (id, choice_count) = deciders[rng.below(deciders.size)]
+    var choices = List<Int>()
+    for _ in 0..1 + rng.below(2) { choices.push_unique(1 + rng.below(choice_count)) }
+    conditions.push(ticked(id, choices))
+  }
+
+  all_of(conditions)
 }

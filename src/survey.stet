@@ -67,6 +67,10 @@ pub fn Question.applies(self, ticks: Ticks) -> Bool {
   @audience.is_empty() or @audience.any(group => group.includes(ticks))
 }
 
+pub fn Question.depends_on(self, id: QuestionId) -> Bool {
+  @audience.any(group => group.conditions.any(condition => condition.question == id))
+}
+
 pub fn Question.offers(self, id: ChoiceId) -> Bool { @choices.any(choice => choice.id == id) }
 
 // Two choices with one label would make a check-back ambiguous.

@@ -1,0 +1,141 @@
+import ./model { Answer, all_respondents }
+import ./samples {
+  all_of, ask, commute, only_if, random_survey, survey_of, ticked, travel, yes_or_no,
+}
+import ./survey { Group, Item }
+
+fn skips_of(items: [Item]) -> List<Skips> { derive(survey_of(items).questions()) }
+
+fn check_count(all_skips: [Skips]) -> Int { all_skips.count(skips => skips.check_exit is not none) }
+
+test "a no jumps over a follow-up, and over that question's own follow-up" {
+  all_skips = derive(travel().questions())
+  expect all_skips[0].exits == [:question(1), :question(3)]
+  expect all_skips[1].exits == [:question(3), :question(3), :question(2)]
+  expect all_skips[3].exits == [:question(4), :end]
+  expect check_count(all_skips) == 0
+}
+
+test "only those whose answer doesn't settle it are sent to a check-back" {
+  all_skips = derive(commute().questions())
+  expect all_skips[1].exits == [:check(2), :question(3)]
+  expect all_skips[2].check_exit == :question(3)
+}
+
+test "each branch jumps over the others" {
+  all_skips = skips_of([
+    yes_or_no(1, "Have a job?"),
+    ask(2, "Where?", [], only_if(1, [1])),
+    ask(3, "Why not?", [], only_if(1, [2])),
+  ])
+  expect all_skips.map(skips => skips.exits) == [[:question(1), :question(2)], [:end], [:end]]
+}
+
+test "the last of three branches needs no check-back, since nobody else is left" {
+  all_skips = skips_of([
+    ask(1, "Travel by?", ["Car", "Bus", "Bike"]),
+    ask(2, "Name?"),
+    ask(3, "Which car?", [], only_if(1, [1])),
+    ask(4, "Which bus?", [], only_if(1, [2])),
+    ask(5, "Which bike?", [], only_if(1, [3])),
+  ])
+  expect all_skips.map(skips => skips.check_exit) == [none, none, :check(3), :question(4), none]
+}
+
+test "a question that nobody can be asked is jumped over, and noticed" {
+  all_skips = skips_of([
+    yes_or_no(1, "Own a car?"),
+    yes_or_no(2, "Is it red?", only_if(1, [1])),
+    ask(3, "Why?", [], [all_of([ticked(1, [2]), ticked(2, [1])])]),
+  ])
+  expect all_skips.map(skips => skips.is_never_asked) == [false, false, true]
+  expect all_skips[1].exits == [:end, :end]
+}
+
+test "an empty survey has no skips" { expect skips_of([]).is_empty() }
+
+// An exit is named by its question and its choice, which is none for a check-back's "No".
+type Exit = (Size, Size?)
+
+// Follows the skips, and expects them to lead to just the questions that were answered. Returns
+// each exit that was taken, with the question that came next.
+fn exits_taken(all_skips: [Skips], answers: [Answer]) -> List<(Exit, Size?)> {
+  var taken = List<(Exit, Size?)>()
+  for index, answer in answers {
+    next = answers.get(index + 1)?.question
+    taken.push(((answer.question, answer.choice), next))
+    var target = all_skips[answer.question].exits[answer.choice], passed = answer.question
+    while target is :check(at) and at != next {
+      expect at > passed
+      taken.push(((at, none), next))
+      target = all_skips[at].check_exit else panic("a go-to names a check-back that isn't there")
+      passed = at
+    }
+
+    expect match target {
+      :question(at) => at == next
+      :check(at) => all_skips[at].check_exit is not none
+      :end => next is none
+    }
+  }
+
+  taken
+}
+
+test "every respondent is asked exactly what applies, whatever the effort" {
+  for seed in 0..500 {
+    survey = random_survey(u64(seed))
+    respondents = all_respondents(survey)
+    for effort in [0, 1, 3, crowds.usual_effort] {
+      all_skips = derive(survey.questions(), effort)
+      for answers in respondents { _ = exits_taken(all_skips, answers) }
+    }
+  }
+}
+
+test "an exit leads to a check-back only if those who take it have to part ways" {
+  var checks = 0
+  for seed in 0..1000 {
+    survey = random_survey(u64(seed))
+    all_skips = derive(survey.questions())
+    var next_questions = Map<Exit, Set<Size?>>()
+    for answers in all_respondents(survey) {
+      for (exit, next) in exits_taken(all_skips, answers) {
+        next_questions.get_or_insert(exit, Set()).add(next)
+      }
+    }
+
+    for (at, choice), nexts in next_questions {
+      target = if choice is some(index) {
+        all_skips[at].exits[index]
+      } else {
+        all_skips[at].check_exit
+      }
+
+      expect (target is some(:check(_))) == (nexts.size > 1)
+    }
+
+    for at, skips in all_skips {
+      expect (skips.check_exit is not none) == next_questions.has((at, none))
+      expect skips.is_never_asked == not next_questions.has((at, 0))
+    }
+
+    checks += check_count(all_skips)
+  }
+
+  expect checks > 500  // The samples really do need check-backs.
+}
+
+test "forty screening questions, then their follow-ups, get no needless check-back" {
+  var items: List<Item> = [yes_or_no(0, "Take part?")], used_any = List<Group>()
+  for product in 1..=40 { items.push(yes_or_no(product, "Own it?", only_if(0, [1]))) }
+  for product in 1..=40 {
+    items.push(yes_or_no(100 + product, "Used it?", only_if(product, [1])))
+    used_any.push(all_of([ticked(100 + product, [1])]))
+  }
+
+  items.append([ask(200, "When?", [], used_any), ask(201, "Where?", [], used_any)])
+  all_skips = skips_of(items)
+  expect all_skips[81].check_exit == :end and all_skips[81].exits == [:question(82)]
+  expect check_count(all_skips) == 41
+}
