@@ -1,0 +1,70 @@
+// A survey with its numbers and skips, and the words for those that the screen and the paper share.
+import ./skips { Skips, Target }
+import ./survey { Condition, Group, Question, QuestionId, Survey }
+
+// `questions` and `skips` have the same positions, and position 0 is question 1.
+pub type Form {
+  pub readonly survey: Survey,
+  pub readonly questions: List<Question>,
+  pub readonly skips: List<Skips>,
+}
+
+pub fn Form.new(take survey: Survey) -> Form {
+  questions = survey.questions()
+  Form { survey, skips: skips.derive(questions), questions }
+}
+
+pub fn Form.position_of(self, id: QuestionId) -> Size {
+  @questions.find_where(question => question.id == id) else panic("the id is from this survey")
+}
+
+pub fn Form.check_count(self) -> Size { count_checks(@skips) }
+
+fn count_checks(all_skips: [Skips]) -> Size {
+  all_skips.count(skips => skips.check_exit is not none)
+}
+
+// Returns the go-to that's printed at one of a question's exits. There's none if the respondent
+// would get there by reading on, or if no respondent is ever there.
+pub fn Form.go_to(self, at: Size, exit: Size) -> Target? {
+  target = @skips[at].exits[exit]
+  if target == @printed_after(at) or @skips[at].is_never_asked { none } else { target }
+}
+
+fn Form.printed_after(self, at: Size) -> Target {
+  next = @skips.get(at + 1) else return :end
+  if next.check_exit is none { :question(at + 1) } else { :check(at + 1) }
+}
+
+// Check-backs have letters, so that nobody takes one for the question with the same number.
+pub fn Form.check_letter(self, at: Size) -> Text { letters(count_checks(@skips[..at])) }
+
+// A to Z, and then AA, AB and so on.
+fn letters(position: Size) -> Text {
+  last = "{Char(u8('A' + position % 26))}"
+  if position < 26 { last } else { letters(position / 26 - 1) + last }
+}
+
+// Returns what follows "go to".
+pub fn Form.name_of(self, target: Target) -> Text {
+  match target {
+    :question(at) => "question {at + 1}"
+    :check(at) => "check {@check_letter(at)}"
+    :end => "the end"
+  }
+}
+
+// Returns what follows "ticked", as in: “Yes” at question 1, and “Bus” or “Tram” at question 3.
+pub fn Form.describe(self, group: Group) -> Text {
+  in_order = group.conditions.sorted_by(condition => @position_of(condition.question))
+  in_order.map(condition => @describe_condition(condition)).join(", and ")
+}
+
+fn Form.describe_condition(self, condition: Condition) -> Text {
+  at = @position_of(condition.question)
+  named = @questions[at].choices.filter(choice => condition.choices.has(choice.id))
+  labels = named.map(choice => "“{choice.label}”")
+  "{labels.join(" or ")} at question {at + 1}"
+}
+
+expect [0, 25, 26, 27, 701, 702].map(position => letters(position)).join(" ") == "A Z AA AB ZZ AAA"

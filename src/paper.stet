@@ -1,0 +1,90 @@
+// Lays a form out as plain text, for printing.
+import unicode
+import unicode/wrapping
+import ./form { Form }
+import ./skips { Target }
+import ./survey { Question }
+
+const page_width = 76
+const margin = "     "
+const box = "     [ ] "
+
+const instructions =
+  "Answer the questions in order, unless an arrow at your answer says where to go next. "
+    + "Where there are boxes, tick just one."
+
+pub fn text_of(form: Form) -> Text {
+  var blocks: List<Text> = [underlined(form.survey.title, "="), paragraph("", instructions)]
+  var at: Size = 0
+  for item in form.survey.items {
+    match item {
+      :heading(title) => blocks.push(underlined(title, "-"))
+      :question(question) => {
+        if form.skips[at].check_exit is some(exit) { blocks.push(check_back(form, at, exit)) }
+        blocks.push(numbered(form, at, question))
+        at += 1
+      }
+    }
+  }
+
+  blocks.push("This is the end. Thank you.")
+  blocks.join("\n\n") + "\n"
+}
+
+fn numbered(form: Form, at: Size, question: Question) -> Text {
+  asking = paragraph("{at + 1}. ".pad_start(margin.size), question.wording)
+  var lines: List<Text> = [asking]
+  if question.choices.is_empty() {
+    lines.push("\n{margin}{"_".repeat(page_width - margin.size)}")
+    if form.go_to(at, 0) is some(target) { lines.push("{margin}{arrow(form, target)}") }
+  }
+
+  widest = question.choices.map(choice => unicode.display_width(choice.label)).max() else 0
+  for exit, choice in question.choices {
+    lines.push(tick_box(form, choice.label, widest, form.go_to(at, exit)))
+  }
+
+  lines.join("\n")
+}
+
+fn check_back(form: Form, at: Size, exit: Target) -> Text {
+  var lines: List<Text> = ["CHECK {form.check_letter(at)}. Look back at your answers."]
+  audience = form.questions[at].audience
+  if audience is [group] {
+    lines.push(paragraph(margin, "Did you tick {form.describe(group)}?"))
+  } else {
+    lines.push("{margin}Is at least one of these true?")
+    for group in audience {
+      lines.push(paragraph("{margin}- ", "You ticked {form.describe(group)}."))
+    }
+  }
+
+  lines.push(tick_box(form, "Yes", "Yes".size, :question(at)))
+  lines.push(tick_box(form, "No", "Yes".size, exit))
+  lines.join("\n")
+}
+
+// A question's arrows line up after its widest label. If there's no room, each goes below its own.
+fn tick_box(form: Form, label: Str, widest: Int, go_to: Target?) -> Text {
+  target = go_to else return paragraph(box, label)
+  one_line = "{box}{unicode.pad_end(label, widest)}  {arrow(form, target)}"
+  if unicode.display_width(one_line) <= page_width { return one_line }
+  "{paragraph(box, label)}\n{" ".repeat(box.size)}{arrow(form, target)}"
+}
+
+fn arrow(form: Form, target: Target) -> Text { "→ Go to {form.name_of(target)}" }
+
+fn underlined(title: Str, stroke: Str) -> Text {
+  "{paragraph("", title)}\n{stroke.repeat(min(unicode.display_width(title), page_width))}"
+}
+
+// Wraps the text after `lead`, which is ASCII, and indents the later lines to match.
+fn paragraph(lead: Str, text: Str) -> Text {
+  room = F64(page_width - lead.size)
+
+  // A line that began with the "2." of "question 2." would look like the start of that question.
+  glued = text.replace("question ", "question\u{a0}")
+  lines = wrapping.at_spaces(glued, room, word => F64(unicode.display_width(word)))
+  wrapped = lines.join("\n{" ".repeat(lead.size)}")
+  "{lead}{wrapped.replace("question\u{a0}", "question ")}"
+}
