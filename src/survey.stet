@@ -1,5 +1,6 @@
 // A survey as its designer records it: headings and questions in order, and who should answer each
 // question. It has no numbers and no go-tos, since those are derived.
+import json { Json }
 import unicode
 
 // Ids stay the same when a question is moved or reworded. A ChoiceId is unique within its question.
@@ -30,6 +31,8 @@ pub data Question {
 
 // A section is a heading and the questions between it and the next heading.
 pub type Item = heading(Wording) | question(Question)
+
+pub Item is Json
 
 // The box that one respondent ticked at each multiple-choice question that they were asked.
 pub type Ticks = Map<QuestionId, ChoiceId>
@@ -102,7 +105,7 @@ fn questions_in(items: [Item]) -> List<Question> {
   items.filter_map(item => if item is :question(question) { question } else { none })
 }
 
-// Every survey is made here, so no edit and no file can get past these checks.
+// Every list of items comes through here, so no edit and no file can get past these checks.
 pub fn Survey.new(take title: Wording, take items: List<Item>) -> Survey {
   questions = questions_in(items)
   for at, question in questions {
@@ -111,6 +114,8 @@ pub fn Survey.new(take title: Wording, take items: List<Item>) -> Survey {
 
   Survey { title, items }
 }
+
+pub fn Survey.blank() -> Survey { Survey { title: "Untitled survey", items: [] } }
 
 // Question 1 is at position 0.
 pub fn Survey.questions(self) -> List<Question> { questions_in(@items) }

@@ -1,0 +1,58 @@
+// Keeps a survey in a JSON file.
+import file_changes
+import io
+import json { Json }
+import ./survey { Fault, Item, Survey, Wording }
+
+// What a file holds. It's only a Survey once it has passed the same checks as an edit.
+data Saved { title: Wording, items: List<Item> }
+
+Saved is Json { is_saved = true }
+
+pub data Invalid { reason: Text }
+
+// The contents that this run may have left in the file. There are several after a save has failed,
+// since it may have failed too late to stop the new ones.
+pub type SurveyFile { own_contents: List<List<u8>> }
+
+// A file that doesn't exist yet has an empty survey.
+pub fn open(path: Path) -> (SurveyFile, Survey) {
+  contents =
+    file_changes.snapshot(path).bytes else return (SurveyFile { own_contents: [] }, Survey.blank())
+  (SurveyFile { own_contents: [contents] }, decode(contents))
+}
+
+// Fails with `:changed`, and leaves the file alone, if something else has written to it.
+pub fn SurveyFile.save(edit self, path: Path, survey: Survey) {
+  snapshot = file_changes.snapshot(path)
+  if snapshot.bytes is some(found) and not @own_contents.has(found) {
+    fail io.error(path, :changed)
+  }
+
+  contents = encode(survey).into_bytes()
+  @own_contents.push_unique(contents)
+  snapshot.replace_if_unchanged(path, contents)
+  @own_contents = [contents]
+}
+
+pub fn encode(survey: Survey) -> Text {
+  json.pretty(json.encode(Saved { title: survey.title, items: survey.items })) + "\n"
+}
+
+fn decode(contents: [u8]) -> Survey {
+  saved = json.decode_saved<Saved>(contents) catch e { fail Invalid { reason: "{e}" } }
+  Survey(saved.title, saved.items) catch fault { fail Invalid { reason: explain(fault) } }
+}
+
+// These name ids, which are what someone who is mending the file will see there.
+fn explain(fault: Fault) -> Text {
+  match fault {
+    :repeated_id(question) => "two questions have the id {Int(question.id)}"
+    :single_choice(question) => "the question with id {Int(question.id)} has only one choice"
+    :repeated_choice(question) => "the question with id {Int(question.id)} repeats a choice"
+    :decider_not_above(question, decider) =>
+      "the question with id {Int(question.id)} depends on id {Int(decider)}, which isn't above it"
+    :missing_choice(question, decider) =>
+      "the question with id {Int(question.id)} depends on a choice that id {Int(decider)} lacks"
+  }
+}

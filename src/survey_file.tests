@@ -1,0 +1,55 @@
+import system { FakeDisk }
+import ./samples { commute, random_survey, travel }
+
+with Fs, Disk, FileInfo, FileControl = FakeDisk.new()
+
+fn reason_for(contents: Str) -> Text {
+  _ = decode(contents) catch invalid { return invalid.reason }
+  "it's valid"
+}
+
+test "a survey reads back as it was written" (seed: u64) {
+  expect decode(encode(random_survey(seed))) == random_survey(seed)
+}
+
+test "a missing file is a blank survey, and isn't made until it's saved" {
+  var (file, survey) = open("travel.json")
+  expect survey == Survey.blank() and not io.exists("travel.json")
+  file.save("travel.json", travel())
+  file.save("travel.json", commute())
+  expect open("travel.json").1 == commute()
+}
+
+test "a file that was edited by hand gets the same checks as an edit" {
+  sound = json.encode(Saved { title: "T", items: commute().items })
+  expect reason_for(sound) == "it's valid"
+  expect reason_for(sound.replace(`"question":2`, `"question":4`))
+    == "the question with id 3 depends on id 4, which isn't above it"
+  expect reason_for(sound.replace(`"choices":[1]`, `"choices":[7]`))
+    == "the question with id 3 depends on a choice that id 1 lacks"
+  expect reason_for(sound.replace(`"id":4`, `"id":1`)) == "two questions have the id 1"
+  expect reason_for(sound.replace(`"choices":[1]`, `"choices":[]`)).contains("needs a choice")
+  expect reason_for(sound.replace("Own a", `Own\na`)).contains("must be one line")
+  expect reason_for(sound.replace(`"audience"`, `"audiense"`)).contains("isn't known")
+}
+
+test "the second of two runs doesn't overwrite what the first has saved" {
+  if each(true, false) { io.save("travel.json", encode(Survey.blank())) }
+  var (first, _) = open("travel.json")
+  var (second, _) = open("travel.json")
+  first.save("travel.json", travel())
+  expect second.save("travel.json", commute()) fails io.Error { reason: :changed, .. }
+  expect open("travel.json").1 == travel()
+}
+
+test "a failed save leaves a whole survey, and doesn't stop the next one" {
+  io.save("travel.json", encode(travel()))
+  var (file, _) = open("travel.json")
+  var was_saved = true
+  simulate(() => file.save("travel.json", commute()) catch _ { was_saved = false })
+  found = open("travel.json").1
+  expect found == commute() or (found == travel() and not was_saved)
+
+  file.save("travel.json", Survey.blank())
+  expect open("travel.json").1 == Survey.blank()
+}
