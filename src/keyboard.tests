@@ -1,0 +1,21 @@
+// Types into the interface with no terminal.
+import extra/term_ui as ui
+import ./app { App }
+import ./survey { Survey }
+import ./view
+
+pub const up = "\x1b[A"
+pub const down = "\x1b[B"
+
+pub type Desk { pub app: App, pub session: ui.Session }
+
+pub fn Desk.new(survey: Survey) -> Desk {
+  Desk { app: App(survey), session: ui.Session.new((80, 30)) }
+}
+
+// Returns the screen after these keys, without its borders and with single spaces.
+pub fn Desk.press(edit self, keys: Str) -> Text {
+  @session.send_keys(keys, uses_alt: false)
+  frame = @session.render((edit provider) => with ui.View = edit provider { view.show(edit @app) })
+  frame.text().replace("│", " ").words().list().join(" ")
+}

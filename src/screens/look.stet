@@ -1,0 +1,21 @@
+// The styles and small widgets that the screens share.
+import extra/term_ui as ui
+import extra/tui { Style }
+
+pub const strong = Style { bold: true }
+pub const quiet = Style { dim: true }
+pub const heading = Style { bold: true, underline: true }
+pub const audience = Style { color: :cyan }
+pub const go_to = Style { color: :green }
+pub const check_back = Style { color: :yellow }
+pub const problem = Style { color: :red, bold: true }
+
+const lead_width = 6
+
+// Text that wraps beside a number or a mark.
+pub fn hanging(lead: Str, text: Str, style: Style = Style {}) {
+  ui.row(gap: 1, () => {
+    ui.label(lead, style: style, align: :right, width: :fixed(lead_width))
+    ui.text(text, style: style, width: :fill)
+  })
+}

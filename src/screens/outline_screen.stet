@@ -1,0 +1,72 @@
+// The main screen: every section and question, with the skips that follow from their order.
+import extra/term_ui as ui
+import /src/app { App }
+import /src/form { Form }
+import /src/outline { Outline }
+import /src/skips { Target }
+import /src/survey { Question }
+import ./look
+
+pub fn show(edit app: App) {
+  form = app.outline.form
+  counts = "{form.questions.size.with_noun("question", "questions")}, "
+    + form.check_count().with_noun("check-back", "check-backs")
+  ui.panel("Outline: {counts}", height: :fill, () => {
+    selected = ui.list("outline", app.outline.row_count(), app.outline.selected, row => {
+      show_row(app.outline, row)
+    })
+
+    app.outline.select(selected)
+  })
+
+  if ui.is_pressed(:char('q'), help: "quit") { ui.quit() }
+  ui.key_help()
+}
+
+fn show_row(outline: Outline, row: Size) {
+  match outline.item_at(row) {
+    none => ui.text(outline.form.survey.title, style: look.strong, align: :center)
+    some(:heading(title)) => ui.text(title, style: look.heading)
+    some(:question(question)) => show_question(outline.form, question)
+  }
+}
+
+fn show_question(form: Form, question: Question) {
+  at = form.position_of(question.id)
+  skips = form.skips[at]
+  if skips.check_exit is some(exit) {
+    check = "Check {form.check_letter(at)}: look back, and if question {at + 1} doesn't apply, "
+    look.hanging("◆", "{check}go to {form.name_of(exit)}.", look.check_back)
+  }
+
+  look.hanging("{at + 1}.", question.wording, look.strong)
+  if not question.choices.is_empty() {
+    look.hanging("", question.choices.map(choice => choice.label).join(" / "))
+  }
+
+  for index, group in question.audience {
+    lead = if index == 0 { "For those who ticked" } else { "and for those who ticked" }
+    look.hanging("", "{lead} {form.describe(group)}", look.audience)
+  }
+
+  if skips.is_never_asked {
+    look.hanging("!", "Nobody can give those answers.", look.problem)
+  }
+
+  for instruction in instructions(form, at) { look.hanging("", "→ {instruction}", look.go_to) }
+}
+
+// Choices that lead to the same place share an instruction, as in "If “No”, go to question 12."
+fn instructions(form: Form, at: Size) -> List<Text> {
+  var exits_by_target = Map<Target, List<Size>>()
+  exit_count = form.skips[at].exits.size
+  for exit in 0..exit_count {
+    if form.go_to(at, exit) is some(target) { exits_by_target.get_or_insert(target, []).push(exit) }
+  }
+
+  exits_by_target.map((target, exits) => {
+    if exits.size == exit_count { return "Then go to {form.name_of(target)}." }
+    labels = exits.map(exit => "“{form.questions[at].choices[exit].label}”")
+    "If {labels.join(" or ")}, go to {form.name_of(target)}."
+  })
+}
