@@ -1,10 +1,20 @@
-// The survey that's being edited, and which of its rows is selected.
+// The survey that's being edited, which of its rows is selected, and what can be undone.
 import ./form { Form }
-import ./survey { Item, Survey }
+import ./survey { Direction, Fault, Item, QuestionId, Survey }
 
-// Row 0 is the survey's title, and each item has a row after that. The form is frozen because the
-// whole state is copied for each key.
-pub type Outline { pub readonly form: Frozen<Form>, pub readonly selected: Size = 0 }
+// Why a change wasn't made, in the designer's words.
+pub data Refusal { message: Text }
+
+data Version { survey: Survey, selected: Size }
+
+// Row 0 is the survey's title, and each item has a row after that. The large parts are frozen
+// because the whole state is copied for each key.
+pub type Outline {
+  pub readonly form: Frozen<Form>,
+  pub readonly selected: Size = 0,
+  undoable: List<Frozen<Version>> = [],
+  redoable: List<Frozen<Version>> = [],
+}
 
 pub fn Outline.new(take survey: Survey) -> Outline { Outline { form: Frozen.of(Form(survey)) } }
 
@@ -19,4 +29,75 @@ pub fn Outline.select(edit self, row: Size) {
   require row < @row_count()
 
   @selected = row
+}
+
+pub fn Outline.move(edit self, direction: Direction) {
+  at = Size.of(@selected - 1) else fail Refusal { message: "The title stays at the top." }
+  (moved, now_at) = @form.survey.with_moved(at, direction) catch e {
+    fail match e {
+      survey.NowhereToGo(_) => Refusal { message: "That can't go any further {direction.name}." }
+      Fault(fault) => @refusal(fault)
+    }
+  }
+
+  @change_to(moved, now_at + 1)
+}
+
+pub fn Outline.delete(edit self) {
+  at = Size.of(@selected - 1) else fail Refusal { message: "The title can't be deleted." }
+  shorter = @form.survey.without(at) catch fault {
+    :decider_not_above(question, _) = fault else fail @refusal(fault)
+    fail Refusal { message: "Not deleted: its answer decides who is asked {@quote(question.id)}." }
+  }
+
+  @change_to(shorter, min(@selected, shorter.items.size))
+}
+
+pub fn Outline.undo(edit self) {
+  earlier = @undoable.pop() else fail Refusal { message: "There's nothing to undo." }
+  @redoable.push(@version())
+  @show(earlier.survey, earlier.selected)
+}
+
+pub fn Outline.redo(edit self) {
+  later = @redoable.pop() else fail Refusal { message: "There's nothing to redo." }
+  @undoable.push(@version())
+  @show(later.survey, later.selected)
+}
+
+fn Outline.change_to(edit self, take survey: Survey, selected: Size) {
+  @undoable.push(@version())
+  @redoable.clear()
+  @show(survey, selected)
+}
+
+// The skips are derived again here after every change, so they can't be out of date.
+fn Outline.show(edit self, take survey: Survey, selected: Size) {
+  @form = Frozen.of(Form(survey))
+  @selected = selected
+}
+
+fn Outline.version(self) -> Frozen<Version> {
+  Frozen.of(Version { survey: @form.survey, selected: @selected })
+}
+
+// The numbers are those on the screen, from before the change that's refused.
+fn Outline.refusal(self, fault: Fault) -> Refusal {
+  message: Text = match fault {
+    :decider_not_above(question, decider) =>
+      "Not moved: {@quote(question.id)} has to stay below {@quote(decider)}, "
+        + "whose answer decides whether it's asked."
+    :missing_choice(question, _) =>
+      "A choice that decides who is asked {@quote(question.id)} can't be removed."
+    :single_choice(_) => "Give at least two choices, or none for a written answer."
+    :repeated_choice(_) => "Two of the choices are the same."
+    :repeated_id(_) => panic("a new question gets an unused id")
+  }
+
+  Refusal { message }
+}
+
+fn Outline.quote(self, id: QuestionId) -> Text {
+  at = @form.position_of(id)
+  "question {at + 1} (“{@form.questions[at].wording}”)"
 }

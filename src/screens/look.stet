@@ -1,6 +1,7 @@
 // The styles and small widgets that the screens share.
 import extra/term_ui as ui
 import extra/tui { Style }
+import /src/app { Notice }
 
 pub const strong = Style { bold: true }
 pub const quiet = Style { dim: true }
@@ -18,4 +19,12 @@ pub fn hanging(lead: Str, text: Str, style: Style = Style {}) {
     ui.label(lead, style: style, align: :right, width: :fixed(lead_width))
     ui.text(text, style: style, width: :fill)
   })
+}
+
+pub fn notice(latest: Notice?) {
+  match latest {
+    some(:done(message)) => ui.text(message, style: strong)
+    some(:refused(message)) => ui.text(message, style: problem)
+    none => ui.label("")
+  }
 }

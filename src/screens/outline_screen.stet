@@ -19,8 +19,20 @@ pub fn show(edit app: App) {
     app.outline.select(selected)
   })
 
-  if ui.is_pressed(:char('q'), help: "quit") { ui.quit() }
+  handle_keys(edit app)
+  look.notice(app.notice)
   ui.key_help()
+}
+
+fn handle_keys(edit app: App) {
+  if ui.is_pressed(:char('['), help: "move up") { app.move(:up) }
+  if ui.is_pressed(:char(']'), help: "move down") { app.move(:down) }
+  if ui.is_pressed(:up, mods: :shift) { app.move(:up) }
+  if ui.is_pressed(:down, mods: :shift) { app.move(:down) }
+  if ui.is_pressed(:char('d'), help: "delete") { app.delete() }
+  if ui.is_pressed(:char('u'), help: "undo") { app.undo() }
+  if ui.is_pressed(:char('r'), help: "redo") { app.redo() }
+  if ui.is_pressed(:char('q'), help: "quit") { ui.quit() }
 }
 
 fn show_row(outline: Outline, row: Size) {

@@ -1,4 +1,4 @@
-import /src/keyboard { Desk, down }
+import /src/keyboard { Desk, down, up }
 import /src/samples { all_of, ask, commute, survey_of, ticked, travel, yes_or_no }
 
 test "the outline shows who is asked each question, and its go-tos" {
@@ -27,4 +27,53 @@ test "the selection stops at the last row" {
   var desk = Desk(commute())
   _ = desk.press(down.repeat(9))
   expect desk.app.outline.selected == 4
+}
+
+test "moving a question rewrites the go-tos, and adds a check-back if it has to" {
+  var desk = Desk(travel())
+
+  // "Have a job?" goes up between "Which fuel?" and its follow-up.
+  screen = desk.press("{down.repeat(6)}[[")
+  expect screen.contains("If “No”, go to question 3.")
+  expect screen.contains("Check A: look back, and if question 4 doesn't apply, go to check B.")
+  expect screen.contains("Moved. The form now has 2 check-backs.")
+  expect desk.app.outline.selected == 4
+  _ = desk.press("]\x1b[1;2B")
+  expect desk.app.outline.form.value == Form(travel())
+}
+
+test "a refused move names the deciding question, and changes nothing" {
+  var desk = Desk(travel())
+  refusal = "Not moved: question 2 (“Which fuel?”) has to stay below question 1 (“Own a car?”), "
+    + "whose answer decides whether it's asked."
+  expect desk.press("{down.repeat(3)}[").contains(refusal)
+  expect not desk.press(up).contains("Not moved")
+  expect desk.press("]").contains(refusal)
+  expect desk.app.outline.form.survey == travel()
+}
+
+test "a section moves with its questions, unless that would pass a decider" {
+  var desk = Desk(travel())
+  expect desk.press("{down}]").contains("Work 1. Have a job? Yes / No → If “No”, go to question 3.")
+  expect desk.press("]").contains("That can't go any further down.")
+  expect desk.press("{up}]{up}[")
+    .contains("question 2 (“How far is it?”) has to stay below question 1 (“Have a job?”)")
+}
+
+test "a question can be deleted unless it decides another" {
+  var desk = Desk(travel())
+  expect desk.press("d").contains("The title can't be deleted.")
+  expect desk.press("{down.repeat(6)}d")
+    .contains("Not deleted: its answer decides who is asked question 5 (“How far is it?”).")
+  expect desk.press("{down}dd").contains("3 questions")
+  expect desk.app.outline.selected == 5
+}
+
+test "changes can be undone, and redone until there's a new one" {
+  var desk = Desk(travel())
+  expect desk.press("{down}]du").contains("Cars 3. Own a car?")
+  expect desk.press("uu").contains("There's nothing to undo.")
+  expect desk.app.outline.form.survey == travel() and desk.app.outline.selected == 1
+  expect desk.press("r").contains("Cars 3. Own a car?")
+  expect desk.press("[r").contains("There's nothing to redo.")
 }

@@ -1,0 +1,49 @@
+import ./model { all_respondents }
+import ./samples { random_survey }
+
+data Move { row: u8, direction: Direction }
+
+// Returns what each possible respondent answers, in terms that don't depend on the order.
+fn all_answers(form: Form) -> List<List<(Int, Size)>> {
+  sheets = all_respondents(form.survey).map(answers => {
+    answers.map(answer => (Int(form.questions[answer.question].id), answer.choice)).sorted()
+  })
+
+  sheets.sorted()
+}
+
+test "no moves change who is asked what, and they can all be undone" (
+  seed: u64,
+  moves: List<Move>,
+) {
+  survey = random_survey(seed)
+  var outline = Outline(survey), made = 0
+  for move in moves {
+    outline.select(move.row % outline.row_count())
+    held = outline.item_at(outline.selected)
+    outline.move(move.direction) catch _ { continue }
+    made += 1
+    expect outline.item_at(outline.selected) == held
+  }
+
+  expect all_answers(outline.form.value) == all_answers(Form(survey))
+  for _ in 0..made { outline.undo() }
+  expect outline.form.survey == survey
+}
+
+test "a question is stopped just by its neighbor's being a decider, or being decided by it" {
+  for seed in 0..300 {
+    var outline = Outline(random_survey(u64(seed)))
+    for row in 2..outline.row_count() {
+      some(:question(upper)) = outline.item_at(row - 1) else continue
+      some(:question(lower)) = outline.item_at(row) else continue
+      outline.select(row)
+      if lower.audience.any(group => group.conditions.any(each => each.question == upper.id)) {
+        expect outline.move(:up) fails Refusal(refusal)
+          and refusal.message.contains("“{upper.wording}”), whose answer decides")
+      } else {
+        expect outline.move(:up) succeeds
+      }
+    }
+  }
+}
