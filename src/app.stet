@@ -5,7 +5,12 @@ import ./survey { Direction, Survey }
 // What came of the last key.
 pub type Notice = done(Text) | refused(Text)
 
-pub data App { outline: Outline, notice: Notice? = none }
+pub data App {
+  outline: Outline,
+  notice: Notice? = none,
+  // Why the survey's file is out of date. Unlike a notice, this stays until a save works.
+  save_failure: Text? = none,
+}
 
 pub fn App.new(take survey: Survey) -> App { App { outline: Outline(survey) } }
 

@@ -1,13 +1,15 @@
 // skipbuilder SURVEY
 //
-// Edits the survey in that file on the whole terminal, until the user quits.
+// Edits the survey in that file on the whole terminal, until the user quits. Each change is saved
+// a moment after it's made.
 import cli
 import io
 import screen_io { ScreenIo }
 import terminal
 import extra/term_ui as ui
 import ./app { App }
-import ./survey_file
+import ./survey { Survey }
+import ./survey_file { SurveyFile }
 import ./view
 
 // Arranges a paper survey, and works out its go-to instructions. SURVEY is the file that it's kept
@@ -19,11 +21,36 @@ Options is cli.Cli { survey as "SURVEY" }
 // How long the program has to finish after a signal such as SIGTERM.
 const time_to_stop = 5s
 
+const save_interval = 250ms
+
+// `saved` is the survey that the file is known to hold, and is none after a save has failed.
+data State { app: App, file: SurveyFile, saved: Frozen<Survey>? }
+
+fn State.needs_saving(self) -> Bool {
+  not (@saved is some(saved) and saved.value == @app.outline.form.survey)
+}
+
+fn State.save(edit self, path: Path) {
+  survey = @app.outline.form.survey
+  @saved = none
+  @file.save(path, survey)
+  @saved = Frozen.of(survey)
+}
+
+// Editing goes on after a failure, and the save is tried again.
+fn autosave(edit state: State, path: Path) {
+  if state.needs_saving() and ui.every("save", save_interval) {
+    state.app.save_failure = none
+    state.save(path) catch e { state.app.save_failure = "{e}" }
+  }
+}
+
 // Takes over the terminal, runs the view until it ends, and then puts the terminal back.
-fn run_on_screen(edit app: App) -> ui.Ending {
+fn run_on_screen(edit state: State, path: Path) -> ui.Ending {
   (ending, received) = terminal.full_screen(time_to_stop, screen => with ScreenIo = screen.io() {
-    ui.run(edit app, (edit draft, edit provider) => with ui.View = edit provider {
-      view.show(edit draft)
+    ui.run(edit state, (edit draft, edit provider) => with ui.View = edit provider {
+      view.show(edit draft.app)
+      autosave(edit draft, path)
     })
   })
 
@@ -34,7 +61,8 @@ fn run_on_screen(edit app: App) -> ui.Ending {
 
 fn main() -> u8 {
   options = cli.read<Options>("skipbuilder") catch e { return cli.report(e) }
-  (_, survey) = survey_file.open(options.survey.path()) catch e {
+  path = options.survey.path()
+  (file, survey) = survey_file.open(path) catch e {
     return match e {
       io.Error(error) => io.report(1, "skipbuilder: can't read the survey: {error}")
       survey_file.Invalid(invalid) =>
@@ -42,13 +70,21 @@ fn main() -> u8 {
     }
   }
 
-  var app = App(survey)
-  ending = run_on_screen(edit app) catch e {
-    return io.report(1, "skipbuilder: can't use the terminal: {e}")
-  }
-
-  match ending {
+  var state = State { app: App(survey), file, saved: Frozen.of(survey) }
+  exit_code: u8 = match run_on_screen(edit state, path) {
     :quit => 0
     :interrupted => 130  // as a shell reports Ctrl-C
+  } catch e {
+    io.report(1, "skipbuilder: can't use the terminal: {e}")
   }
+
+  // The work is kept however the screen ended.
+  if state.needs_saving() {
+    state.save(path) catch e {
+      Console.print(survey_file.encode(state.app.outline.form.survey))
+      return io.report(1, "skipbuilder: can't save the survey, so it's printed above: {e}")
+    }
+  }
+
+  exit_code
 }

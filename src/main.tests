@@ -1,6 +1,7 @@
 // These tests run the real main on a fake terminal. Time is simulated, so waiting takes no time.
 import sockets { FakeSignals }
 import system { FakeDisk, FakeEnv, FakeLog, FakeStdin, FakeStdout }
+import tasks
 import unix { FakeTerminal }
 import ./samples { travel }
 
@@ -11,6 +12,12 @@ with Env = FakeEnv { vars: Map(), arguments: ["travel.json"] },
   Stdin = FakeStdin { input: [], stays_open: true },
   Stdout, Console = FakeStdout.new(),
   Terminal = FakeTerminal.new()
+
+const swap_sections = "\x1b[B]"
+
+fn saved_survey() -> Survey { survey_file.open("travel.json").1 }
+
+fn swapped() -> Survey { travel().with_moved(0, :down).0 }
 
 test "q quits, and the terminal is put back" {
   // If the q were lost, the program would rightly keep running.
@@ -44,4 +51,60 @@ test "a file that isn't a survey is left alone" {
   io.save("travel.json", "shopping list")
   expect main() == 1 and io.read_text("travel.json") == "shopping list"
   expect Log.lines.any(line => line.contains("not a valid survey"))
+}
+
+test "a change is saved without being asked" {
+  run_as_written()
+  io.save("travel.json", survey_file.encode(travel()))
+  Stdin.after(1s, swap_sections)
+  Stdin.after(9s, "q")
+  (exit_code, saved_meanwhile) = tasks.all(
+    () => main(),
+    () => {
+      _ = tasks.sleep(2s)
+      saved_survey()
+    },
+  )
+  expect exit_code == 0 and saved_meanwhile == swapped()
+}
+
+test "a change at the last moment is saved, however the program is stopped" {
+  run_as_written()
+  io.save("travel.json", survey_file.encode(travel()))
+  Stdin.after(1s, swap_sections)
+  match each(0..3) {
+    0 => Stdin.after(1010ms, "q")
+    1 => Stdin.after(1010ms, "\x03")
+    else => Signals.after(1010ms, :term)
+  }
+
+  _ = main()
+  expect saved_survey() == swapped()
+}
+
+test "a survey that can't be saved says so, and is printed at the end" {
+  run_as_written()
+  io.save("travel.json", survey_file.encode(travel()))
+  Fs.free_bytes = 0
+  Stdin.after(1s, swap_sections)
+  Stdin.after(2s, "q")
+  expect main() == 1 and saved_survey() == travel()
+  expect Stdout.out.contains("Changes not saved")
+  expect Stdout.out.contains(survey_file.encode(swapped()))
+}
+
+test "what another program writes meanwhile isn't overwritten" {
+  run_as_written()
+  io.save("travel.json", survey_file.encode(travel()))
+  Stdin.after(2s, swap_sections)
+  Stdin.after(3s, "q")
+  (exit_code, _) = tasks.all(
+    () => main(),
+    () => {
+      _ = tasks.sleep(1s)
+      io.save("travel.json", "a colleague's work")
+    },
+  )
+  expect exit_code == 1 and io.read_text("travel.json") == "a colleague's work"
+  expect Stdout.out.contains(survey_file.encode(swapped()))
 }

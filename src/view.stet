@@ -1,6 +1,7 @@
 // Chooses what the screen shows.
 import extra/term_ui as ui
 import ./app { App }
+import ./screens/look
 import ./screens/outline_screen
 
 // This runs again after every key, so the state may only change inside a handler.
@@ -10,6 +11,10 @@ pub fn show(edit app: App) {
     app.notice = none
     false
   })
+
+  if app.save_failure is some(reason) {
+    ui.text("Changes not saved: {reason}", style: look.problem)
+  }
 
   outline_screen.show(edit app)
 }
