@@ -1,18 +1,51 @@
 // The state of the interface. Nothing here knows about the screen or the disk.
 import ./outline { Outline, Refusal }
-import ./survey { Direction, Survey }
+import ./survey { Direction, Survey, wording_of }
 
 // What came of the last key.
 pub type Notice = done(Text) | refused(Text)
 
+pub table Named | title: Str {
+  survey        | "Title of the survey"
+  new_section   | "New section"
+  section       | "Title of the section"
+}
+
+pub data Naming { named: Named, typed: Text = "" }
+
+// What the keys are working on. A draft only reaches the outline once it's accepted.
+pub type Mode = outline | naming(Naming)
+
 pub data App {
   outline: Outline,
+  mode: Mode = :outline,
   notice: Notice? = none,
   // Why the survey's file is out of date. Unlike a notice, this stays until a save works.
   save_failure: Text? = none,
 }
 
 pub fn App.new(take survey: Survey) -> App { App { outline: Outline(survey) } }
+
+pub fn App.start_section(edit self) { @mode = :naming(Naming { named: :new_section }) }
+
+pub fn App.start_editing(edit self) {
+  @mode = match @outline.item_at(@outline.selected) {
+    none => :naming(Naming { named: :survey, typed: @outline.form.survey.title })
+    some(:heading(title)) => :naming(Naming { named: :section, typed: title })
+    some(:question(_)) => :outline
+  }
+}
+
+pub fn App.accept_name(edit self, naming: Naming) {
+  @attempt("Done.", (edit outline) => {
+    title = wording_of(naming.typed) else fail Refusal { message: "Type a title first." }
+    match naming.named {
+      :survey => outline.set_title(title)
+      :new_section => outline.add(:heading(title))
+      :section => outline.replace_selected(:heading(title))
+    }
+  })
+}
 
 pub fn App.move(edit self, direction: Direction) {
   @attempt("Moved.", (edit outline) => outline.move(direction))
@@ -26,7 +59,8 @@ pub fn App.undo(edit self) { @attempt("Undone.", (edit outline) => outline.undo(
 
 pub fn App.redo(edit self) { @attempt("Redone.", (edit outline) => outline.redo()) }
 
-// A change can add a check-back far from the selection, so the notice says when it has.
+// A draft that's refused stays open, to be corrected. A change can add a check-back far from the
+// selection, so the notice says when it has.
 fn App.attempt(edit self, success: Str, change: fn(edit Outline) fails Refusal) {
   checks_before = @outline.form.check_count()
   change(edit @outline) catch refusal {
@@ -34,6 +68,7 @@ fn App.attempt(edit self, success: Str, change: fn(edit Outline) fails Refusal) 
     return
   }
 
+  @mode = :outline
   checks = @outline.form.check_count()
   news = " The form now has {checks.with_noun("check-back", "check-backs")}."
   @notice = :done("{success}{if checks == checks_before { "" } else { news }}")

@@ -6,6 +6,8 @@ import ./view
 
 pub const up = "\x1b[A"
 pub const down = "\x1b[B"
+pub const escape = "\x1b"
+pub const clear_field = "\x15"
 
 pub type Desk { pub app: App, pub session: ui.Session }
 

@@ -1,6 +1,6 @@
 // The survey that's being edited, which of its rows is selected, and what can be undone.
 import ./form { Form }
-import ./survey { Direction, Fault, Item, QuestionId, Survey }
+import ./survey { Direction, Fault, Item, QuestionId, Survey, Wording }
 
 // Why a change wasn't made, in the designer's words.
 pub data Refusal { message: Text }
@@ -29,6 +29,23 @@ pub fn Outline.select(edit self, row: Size) {
   require row < @row_count()
 
   @selected = row
+}
+
+pub fn Outline.set_title(edit self, take title: Wording) {
+  @change_to(@form.survey.with_title(title), @selected)
+}
+
+// Adds the item below the selected row, and selects it.
+pub fn Outline.add(edit self, take item: Item) {
+  longer = @form.survey.with_inserted(@selected, item) catch fault { fail @refusal(fault) }
+  @change_to(longer, @selected + 1)
+}
+
+pub fn Outline.replace_selected(edit self, take item: Item) {
+  require @selected > 0
+
+  changed = @form.survey.with_replaced(@selected - 1, item) catch fault { fail @refusal(fault) }
+  @change_to(changed, @selected)
 }
 
 pub fn Outline.move(edit self, direction: Direction) {
@@ -66,6 +83,7 @@ pub fn Outline.redo(edit self) {
 }
 
 fn Outline.change_to(edit self, take survey: Survey, selected: Size) {
+  if survey == @form.survey { return @select(selected) }
   @undoable.push(@version())
   @redoable.clear()
   @show(survey, selected)

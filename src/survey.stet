@@ -58,6 +58,16 @@ fn is_wording(text: Str) -> Bool {
   not unicode.trim(text).is_empty() and not text.chars.any(char => char.is_unsafe_to_print())
 }
 
+// Tidies what was typed or pasted into one line with single spaces. Returns none if it's blank.
+pub fn wording_of(typed: Str) -> Wording? {
+  var printable = ""
+  for char in typed.chars {
+    printable.push_char(if char.is_unsafe_to_print() { ' ' } else { char })
+  }
+
+  Wording.of(printable.words().list().join(" "))
+}
+
 pub fn Condition.is_met(self, ticks: Ticks) -> Bool {
   ticks.get(@question) is some(ticked) and @choices.has(ticked)
 }

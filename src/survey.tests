@@ -41,6 +41,11 @@ test "wording is one line that isn't blank" {
   expect Wording.of(each("", " ", "\u{a0}", "a\nb", "a\x1b[2J")) is none
 }
 
+test "typed text is tidied, and only refused if it's blank" (typed: Text) {
+  expect wording_of(" Own\ta \x1b car? ") == "Own a car?"
+  expect wording_of(" \t") is none and wording_of("{typed}?") is not none
+}
+
 // Shows a heading as its title, and a question as its id.
 fn order_of(survey: Survey) -> Text {
   names = survey.items.map(item => match item {

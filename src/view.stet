@@ -2,6 +2,7 @@
 import extra/term_ui as ui
 import ./app { App }
 import ./screens/look
+import ./screens/naming_dialog
 import ./screens/outline_screen
 
 // This runs again after every key, so the state may only change inside a handler.
@@ -17,4 +18,5 @@ pub fn show(edit app: App) {
   }
 
   outline_screen.show(edit app)
+  naming_dialog.show(edit app)
 }

@@ -20,11 +20,13 @@ pub fn show(edit app: App) {
   })
 
   handle_keys(edit app)
-  look.notice(app.notice)
+  look.notice(if app.mode is :outline { app.notice } else { none })
   ui.key_help()
 }
 
 fn handle_keys(edit app: App) {
+  if ui.is_pressed(:char('n'), help: "new section") { app.start_section() }
+  if ui.is_pressed(:char('e'), help: "edit") or ui.is_pressed(:enter) { app.start_editing() }
   if ui.is_pressed(:char('['), help: "move up") { app.move(:up) }
   if ui.is_pressed(:char(']'), help: "move down") { app.move(:down) }
   if ui.is_pressed(:up, mods: :shift) { app.move(:up) }

@@ -1,0 +1,26 @@
+import /src/keyboard { Desk, clear_field, down, escape }
+import /src/samples { commute, travel }
+
+test "the survey and its sections can be renamed, and letters there aren't commands" {
+  var desk = Desk(travel())
+  screen = desk.press("e quiz\r{down}\r{clear_field}Roads\r")
+  expect screen.contains("Travel quiz Roads 1. Own a car?") and not desk.session.has_quit()
+}
+
+test "a new section begins below the selected row" {
+  var desk = Desk(commute())
+  expect desk.press("{down}nWork\r").contains("Yes / No Work 2. Have a job?")
+  expect desk.app.outline.selected == 2
+}
+
+test "a blank title is refused, and Escape changes nothing" {
+  var desk = Desk(travel())
+  expect desk.press("n \r").contains("Type a title first.")
+  _ = desk.press("Home{escape}")
+  expect desk.app.mode is :outline and desk.app.outline.form.survey == travel()
+}
+
+test "an edit that changes nothing leaves nothing to undo" {
+  var desk = Desk(travel())
+  expect desk.press("e\ru").contains("There's nothing to undo.")
+}
