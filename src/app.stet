@@ -1,6 +1,7 @@
 // The state of the interface. Nothing here knows about the screen or the disk.
 import ./outline { Outline, Refusal }
-import ./survey { Direction, Survey, wording_of }
+import ./question_draft { QuestionDraft }
+import ./survey { Direction, Item, Survey, wording_of }
 
 // What came of the last key.
 pub type Notice = done(Text) | refused(Text)
@@ -14,7 +15,7 @@ pub table Named | title: Str {
 pub data Naming { named: Named, typed: Text = "" }
 
 // What the keys are working on. A draft only reaches the outline once it's accepted.
-pub type Mode = outline | naming(Naming)
+pub type Mode = outline | naming(Naming) | question(QuestionDraft)
 
 pub data App {
   outline: Outline,
@@ -28,11 +29,15 @@ pub fn App.new(take survey: Survey) -> App { App { outline: Outline(survey) } }
 
 pub fn App.start_section(edit self) { @mode = :naming(Naming { named: :new_section }) }
 
+pub fn App.start_question(edit self) {
+  @mode = :question(question_draft.blank(@outline.form.questions))
+}
+
 pub fn App.start_editing(edit self) {
   @mode = match @outline.item_at(@outline.selected) {
     none => :naming(Naming { named: :survey, typed: @outline.form.survey.title })
     some(:heading(title)) => :naming(Naming { named: :section, typed: title })
-    some(:question(_)) => :outline
+    some(:question(question)) => :question(question_draft.of(question))
   }
 }
 
@@ -44,6 +49,13 @@ pub fn App.accept_name(edit self, naming: Naming) {
       :new_section => outline.add(:heading(title))
       :section => outline.replace_selected(:heading(title))
     }
+  })
+}
+
+pub fn App.accept_question(edit self, draft: QuestionDraft) {
+  @attempt("Done.", (edit outline) => {
+    item = Item.question(draft.finished())
+    if draft.is_new { outline.add(item) } else { outline.replace_selected(item) }
   })
 }
 

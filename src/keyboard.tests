@@ -19,5 +19,5 @@ pub fn Desk.new(survey: Survey) -> Desk {
 pub fn Desk.press(edit self, keys: Str) -> Text {
   @session.send_keys(keys, uses_alt: false)
   frame = @session.render((edit provider) => with ui.View = edit provider { view.show(edit @app) })
-  frame.text().replace("│", " ").words().list().join(" ")
+  frame.text().replace("│", " ").replace("┃", " ").words().list().join(" ")
 }

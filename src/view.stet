@@ -4,6 +4,7 @@ import ./app { App }
 import ./screens/look
 import ./screens/naming_dialog
 import ./screens/outline_screen
+import ./screens/question_dialog
 
 // This runs again after every key, so the state may only change inside a handler.
 pub fn show(edit app: App) {
@@ -19,4 +20,5 @@ pub fn show(edit app: App) {
 
   outline_screen.show(edit app)
   naming_dialog.show(edit app)
+  question_dialog.show(edit app)
 }

@@ -7,6 +7,8 @@ import /src/skips { Target }
 import /src/survey { Question }
 import ./look
 
+const first_steps = "Press e to name the survey, and a to add its first question."
+
 pub fn show(edit app: App) {
   form = app.outline.form
   counts = "{form.questions.size.with_noun("question", "questions")}, "
@@ -19,12 +21,15 @@ pub fn show(edit app: App) {
     app.outline.select(selected)
   })
 
+  // A dialog shows its own notice and keys.
+  if app.mode is not :outline { return }
   handle_keys(edit app)
-  look.notice(if app.mode is :outline { app.notice } else { none })
+  look.notice(app.notice)
   ui.key_help()
 }
 
 fn handle_keys(edit app: App) {
+  if ui.is_pressed(:char('a'), help: "add question") { app.start_question() }
   if ui.is_pressed(:char('n'), help: "new section") { app.start_section() }
   if ui.is_pressed(:char('e'), help: "edit") or ui.is_pressed(:enter) { app.start_editing() }
   if ui.is_pressed(:char('['), help: "move up") { app.move(:up) }
@@ -39,7 +44,10 @@ fn handle_keys(edit app: App) {
 
 fn show_row(outline: Outline, row: Size) {
   match outline.item_at(row) {
-    none => ui.text(outline.form.survey.title, style: look.strong, align: :center)
+    none => {
+      ui.text(outline.form.survey.title, style: look.strong, align: :center)
+      if outline.row_count() == 1 { ui.text(first_steps, align: :center) }
+    }
     some(:heading(title)) => ui.text(title, style: look.heading)
     some(:question(question)) => show_question(outline.form, question)
   }

@@ -1,0 +1,63 @@
+// Edits a question's wording and its choices.
+import extra/term_ui as ui
+import /src/app { App }
+import /src/question_draft { ChoiceField, QuestionDraft }
+import /src/survey { Direction }
+import ./look
+
+pub fn show(edit app: App) {
+  :question(shown) = app.mode else return
+  title = if shown.is_new { "New question" } else { "Edit the question" }
+  ui.dialog("question", title, width: :fixed(72), () => {
+    if edit app.mode is :question(draft) and show_fields(edit draft) {
+      app.accept_question(copy draft)
+    }
+
+    look.notice(app.notice)
+    if ui.is_pressed(:escape, help: "cancel") { app.mode = :outline }
+    ui.key_help()
+  })
+}
+
+// Returns true when the designer has finished.
+fn show_fields(edit draft: QuestionDraft) -> Bool {
+  if ui.text_input("wording", edit draft.typed, placeholder: "The question") {
+    ui.focus(name_of(draft.fields[0]))
+  }
+
+  ui.label("")
+  ui.text("Choices, or none for a written answer. Empty one to remove it.", style: look.quiet)
+  var is_finished = false
+  ui.scroll("choices", takes_focus: false, height: :at_most(10), () => {
+    for at in 0..draft.fields.size {
+      if show_choice(edit draft.fields, at) { is_finished = true }
+    }
+  })
+
+  draft.keep_a_spare_field()
+  if ui.is_pressed(:char('s'), mods: :ctrl, help: "finish") { is_finished = true }
+  if ui.is_pressed(:up, mods: :shift, help: "move choice") { move_focused(edit draft, :up) }
+  if ui.is_pressed(:down, mods: :shift) { move_focused(edit draft, :down) }
+  is_finished
+}
+
+// Enter goes on to the next field. Returns true if it's pressed in the last one, which is spare.
+fn show_choice(edit fields: List<ChoiceField>, at: Size) -> Bool {
+  is_spare = at == fields.size - 1
+  hint = if is_spare { "Type a choice, or press Enter to finish" } else { "Removed" }
+  var is_entered = false
+  ui.row(gap: 1, () => {
+    ui.label("[ ]")
+    is_entered = ui.text_input(name_of(fields[at]), edit fields[at].typed, placeholder: hint)
+  })
+
+  if is_entered and not is_spare { ui.focus(name_of(fields[at + 1])) }
+  is_entered and is_spare
+}
+
+fn move_focused(edit draft: QuestionDraft, direction: Direction) {
+  at = draft.fields.find_where(field => ui.has_focus(name_of(field))) else return
+  draft.move_field(at, direction)
+}
+
+fn name_of(field: ChoiceField) -> Text { "choice {Int(field.id)}" }
