@@ -1,4 +1,5 @@
 // The state of the interface. Nothing here knows about the screen or the disk.
+import ./audience_draft { AudienceDraft }
 import ./outline { Outline, Refusal }
 import ./question_draft { QuestionDraft }
 import ./survey { Direction, Item, Survey, wording_of }
@@ -15,7 +16,7 @@ pub table Named | title: Str {
 pub data Naming { named: Named, typed: Text = "" }
 
 // What the keys are working on. A draft only reaches the outline once it's accepted.
-pub type Mode = outline | naming(Naming) | question(QuestionDraft)
+pub type Mode = outline | naming(Naming) | question(QuestionDraft) | audience(AudienceDraft)
 
 pub data App {
   outline: Outline,
@@ -39,6 +40,22 @@ pub fn App.start_editing(edit self) {
     some(:heading(title)) => :naming(Naming { named: :section, typed: title })
     some(:question(question)) => :question(question_draft.of(question))
   }
+}
+
+pub fn App.start_audience(edit self) {
+  some(:question(question)) =
+    @outline.item_at(@outline.selected) else return @refuse("Select a question first.")
+
+  draft = audience_draft.of(@outline.form.questions, @outline.form.position_of(question.id))
+    else return @refuse(
+      "Everyone is asked this, since there's no multiple-choice question above it."
+    )
+
+  @mode = :audience(draft)
+}
+
+pub fn App.accept_audience(edit self, draft: AudienceDraft) {
+  @attempt("Done.", (edit outline) => outline.replace_selected(:question(draft.finished())))
 }
 
 pub fn App.accept_name(edit self, naming: Naming) {
@@ -75,13 +92,12 @@ pub fn App.redo(edit self) { @attempt("Redone.", (edit outline) => outline.redo(
 // selection, so the notice says when it has.
 fn App.attempt(edit self, success: Str, change: fn(edit Outline) fails Refusal) {
   checks_before = @outline.form.check_count()
-  change(edit @outline) catch refusal {
-    @notice = :refused(refusal.message)
-    return
-  }
+  change(edit @outline) catch refusal { return @refuse(refusal.message) }
 
   @mode = :outline
   checks = @outline.form.check_count()
   news = " The form now has {checks.with_noun("check-back", "check-backs")}."
   @notice = :done("{success}{if checks == checks_before { "" } else { news }}")
 }
+
+fn App.refuse(edit self, message: Str) { @notice = :refused(message) }

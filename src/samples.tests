@@ -76,6 +76,7 @@ fn random_group(edit rng: random.Rng, deciders: [(Int, Int)]) -> Group {
   var conditions = List<Condition>()
   for _ in 0..[1, 1, 2][rng.below(3)] {
     (id, choice_count) = deciders[rng.below(deciders.size)]
+    if conditions.any(condition => condition.question == QuestionId(id)) { continue }
     var choices = List<Int>()
     for _ in 0..1 + rng.below(2) { choices.push_unique(1 + rng.below(choice_count)) }
     conditions.push(ticked(id, choices))

@@ -18,7 +18,9 @@ pub data Condition { question: QuestionId, choices: List<ChoiceId> }
   where not choices.is_empty(), "needs a choice"
 
 // The respondents who meet all of these conditions.
-pub data Group { conditions: List<Condition> } where not conditions.is_empty(), "needs a condition"
+pub data Group { conditions: List<Condition> }
+  where not conditions.is_empty(), "needs a condition",
+    is_one_for_each_question(conditions), "can't have two conditions on one question"
 
 // A question with no choices has a written answer. It's asked of everyone who is in any group of
 // its audience, or of everyone if there are no groups.
@@ -56,6 +58,10 @@ pub type Survey { pub readonly title: Wording, pub readonly items: List<Item> }
 
 fn is_wording(text: Str) -> Bool {
   not unicode.trim(text).is_empty() and not text.chars.any(char => char.is_unsafe_to_print())
+}
+
+fn is_one_for_each_question(conditions: [Condition]) -> Bool {
+  Set.of(conditions.map(condition => condition.question)).size == conditions.size
 }
 
 // Tidies what was typed or pasted into one line with single spaces. Returns none if it's blank.

@@ -29,6 +29,7 @@ test "a file that was edited by hand gets the same checks as an edit" {
     == "the question with id 3 depends on a choice that id 1 lacks"
   expect reason_for(sound.replace(`"id":4`, `"id":1`)) == "two questions have the id 1"
   expect reason_for(sound.replace(`"choices":[1]`, `"choices":[]`)).contains("needs a choice")
+  expect reason_for(sound.replace(`"question":2`, `"question":1`)).contains("two conditions on one")
   expect reason_for(sound.replace("Own a", `Own\na`)).contains("must be one line")
   expect reason_for(sound.replace(`"audience"`, `"audiense"`)).contains("isn't known")
 }

@@ -1,6 +1,7 @@
 // Chooses what the screen shows.
 import extra/term_ui as ui
 import ./app { App }
+import ./screens/audience_screen
 import ./screens/look
 import ./screens/naming_dialog
 import ./screens/outline_screen
@@ -18,7 +19,12 @@ pub fn show(edit app: App) {
     ui.text("Changes not saved: {reason}", style: look.problem)
   }
 
-  outline_screen.show(edit app)
-  naming_dialog.show(edit app)
-  question_dialog.show(edit app)
+  match app.mode {
+    :outline | :naming(_) | :question(_) => {
+      outline_screen.show(edit app)
+      naming_dialog.show(edit app)
+      question_dialog.show(edit app)
+    }
+    :audience(_) => audience_screen.show(edit app)
+  }
 }

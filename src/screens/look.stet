@@ -28,3 +28,8 @@ pub fn notice(latest: Notice?) {
     none => ui.label("")
   }
 }
+
+// Begins the line for one group of a question's audience.
+pub fn group_lead(index: Size) -> Str {
+  if index == 0 { "For those who" } else { "Also for those who" }
+}

@@ -32,6 +32,7 @@ fn handle_keys(edit app: App) {
   if ui.is_pressed(:char('a'), help: "add question") { app.start_question() }
   if ui.is_pressed(:char('n'), help: "new section") { app.start_section() }
   if ui.is_pressed(:char('e'), help: "edit") or ui.is_pressed(:enter) { app.start_editing() }
+  if ui.is_pressed(:char('w'), help: "who answers") { app.start_audience() }
   if ui.is_pressed(:char('['), help: "move up") { app.move(:up) }
   if ui.is_pressed(:char(']'), help: "move down") { app.move(:down) }
   if ui.is_pressed(:up, mods: :shift) { app.move(:up) }
@@ -67,8 +68,7 @@ fn show_question(form: Form, question: Question) {
   }
 
   for index, group in question.audience {
-    lead = if index == 0 { "For those who ticked" } else { "and for those who ticked" }
-    look.hanging("", "{lead} {form.describe(group)}", look.audience)
+    look.hanging("", "{look.group_lead(index)} ticked {form.describe(group)}", look.audience)
   }
 
   if skips.is_never_asked {

@@ -1,5 +1,5 @@
 import /src/keyboard { Desk, down, up }
-import /src/samples { all_of, ask, commute, survey_of, ticked, travel, yes_or_no }
+import /src/samples { all_of, ask, commute, only_if, survey_of, ticked, travel, yes_or_no }
 
 test "the outline shows who is asked each question, and its go-tos" {
   var desk = Desk(travel())
@@ -16,8 +16,11 @@ test "a check-back is shown above its question" {
 }
 
 test "it says so if nobody can be asked a question" {
-  impossible = all_of([ticked(1, [1]), ticked(1, [2])])
-  var desk = Desk(survey_of([yes_or_no(1, "Own a car?"), ask(2, "Why?", [], [impossible])]))
+  var desk = Desk(survey_of([
+    yes_or_no(1, "Own a car?"),
+    yes_or_no(2, "Is it red?", only_if(1, [1])),
+    ask(3, "Why?", [], [all_of([ticked(1, [2]), ticked(2, [1])])]),
+  ]))
   screen = desk.press("")
   expect screen.contains("Then go to the end.")
     and screen.contains("Nobody can give those answers.")

@@ -1,0 +1,69 @@
+// Chooses who should answer a question, by ticking the choices of earlier ones.
+import extra/term_ui as ui
+import extra/tui { Style }
+import /src/app { App }
+import /src/audience_draft { AudienceDraft }
+import /src/form { Form }
+import /src/survey { Group }
+import ./look
+
+const groups_in_sight = 4
+
+pub fn show(edit app: App) {
+  form = app.outline.form
+  if edit app.mode is :audience(draft) {
+    show_summary(form, draft)
+    ui.panel("Tick the answers that lead to it", height: :fill, () => {
+      draft.selected =
+        ui.list("answers", draft.rows.size, draft.selected, at => show_row(form, draft, at))
+    })
+
+    if ui.is_pressed(:char(' '), help: "tick") { draft.toggle_selected() }
+    if ui.is_pressed(:char('a'), help: "add a group") { draft.add_group() }
+    if draft.groups.size > 1 and ui.is_pressed(:char('g'), help: "next group") {
+      draft.next_group()
+    }
+
+    if ui.is_pressed(:char('c'), help: "copy from the question above") { draft.copy_from_above() }
+    if ui.is_pressed(:char('e'), help: "everyone") { draft.ask_everyone() }
+    if ui.is_pressed(:enter, help: "finish") { app.accept_audience(copy draft) }
+  }
+
+  if ui.is_pressed(:escape, help: "cancel") { app.mode = :outline }
+  ui.key_help()
+}
+
+fn show_summary(form: Form, draft: AudienceDraft) {
+  count = if draft.groups.size > 1 {
+    " Group {draft.current + 1} of {draft.groups.size}"
+  } else {
+    ""
+  }
+
+  ui.panel("Who answers this?{count}", () => {
+    look.hanging("{form.position_of(draft.question.id) + 1}.", draft.question.wording, look.strong)
+    if draft.groups.all(conditions => conditions.is_empty()) {
+      return look.hanging("", "For everyone", look.audience)
+    }
+
+    first = max(draft.current + 1 - groups_in_sight, 0)
+    for index in first..min(first + groups_in_sight, draft.groups.size) {
+      conditions = draft.groups[index]
+      answers = if conditions.is_empty() { "…" } else { form.describe(Group { conditions }) }
+      mark = if index == draft.current { "▸" } else { "" }
+      look.hanging(mark, "{look.group_lead(index)} ticked {answers}", look.audience)
+    }
+  })
+}
+
+// A question is shown with its first choice, so that only choices can be selected.
+fn show_row(form: Form, draft: AudienceDraft, at: Size) {
+  row = draft.rows[at]
+  if at == 0 or draft.rows[at - 1].position != row.position {
+    look.hanging("{row.position + 1}.", form.questions[row.position].wording, look.strong)
+  }
+
+  is_ticked = draft.is_ticked(row)
+  style = if is_ticked { look.audience } else { Style {} }
+  look.hanging("", "[{if is_ticked { "x" } else { " " }}] {row.label}", style)
+}
