@@ -3,6 +3,7 @@ import ./audience_draft { AudienceDraft }
 import ./outline { Outline, Refusal }
 import ./question_draft { QuestionDraft }
 import ./survey { Direction, Item, Survey, wording_of }
+import ./walk { Walk }
 
 // What came of the last key.
 pub type Notice = done(Text) | refused(Text)
@@ -15,8 +16,16 @@ pub table Named | title: Str {
 
 pub data Naming { named: Named, typed: Text = "" }
 
+// `selected` is a choice of the walk's current question.
+pub data Walking { walk: Walk, selected: Size = 0 }
+
 // What the keys are working on. A draft only reaches the outline once it's accepted.
-pub type Mode = outline | naming(Naming) | question(QuestionDraft) | audience(AudienceDraft)
+pub type Mode =
+  | outline
+  | naming(Naming)
+  | question(QuestionDraft)
+  | audience(AudienceDraft)
+  | walk(Walking)
 
 pub data App {
   outline: Outline,
@@ -53,6 +62,8 @@ pub fn App.start_audience(edit self) {
 
   @mode = :audience(draft)
 }
+
+pub fn App.start_walk(edit self) { @mode = :walk(Walking { walk: Walk(@outline.form) }) }
 
 pub fn App.accept_audience(edit self, draft: AudienceDraft) {
   @attempt("Done.", (edit outline) => outline.replace_selected(:question(draft.finished())))

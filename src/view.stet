@@ -6,6 +6,7 @@ import ./screens/look
 import ./screens/naming_dialog
 import ./screens/outline_screen
 import ./screens/question_dialog
+import ./screens/walk_screen
 
 // This runs again after every key, so the state may only change inside a handler.
 pub fn show(edit app: App) {
@@ -26,5 +27,6 @@ pub fn show(edit app: App) {
       question_dialog.show(edit app)
     }
     :audience(_) => audience_screen.show(edit app)
+    :walk(_) => walk_screen.show(edit app)
   }
 }

@@ -40,6 +40,7 @@ fn handle_keys(edit app: App) {
   if ui.is_pressed(:char('d'), help: "delete") { app.delete() }
   if ui.is_pressed(:char('u'), help: "undo") { app.undo() }
   if ui.is_pressed(:char('r'), help: "redo") { app.redo() }
+  if ui.is_pressed(:char('t'), help: "try it") { app.start_walk() }
   if ui.is_pressed(:char('q'), help: "quit") { ui.quit() }
 }
 

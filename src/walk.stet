@@ -1,0 +1,57 @@
+// An invented respondent's way through the form. It follows the skips just as a real one would, so
+// that the designer sees what the paper does, and not only what she meant.
+import ./form { Form }
+import ./skips { Target }
+import ./survey { Ticks }
+
+// `at` is a question's position.
+pub type Step = answered(Answered) | checked(Checked)
+pub data Answered { at: Size, exit: Size }
+pub data Checked { at: Size, applies: Bool, target: Target }
+
+// Each method has to be given the form that the walk began with.
+pub type Walk {
+  // The question that's waiting for an answer, or none at the end.
+  pub readonly current: Size?,
+  pub readonly trail: List<Step> = [],
+  ticks: Ticks = Map(),
+}
+
+pub fn Walk.new(form: Form) -> Walk {
+  Walk { current: if form.questions.is_empty() { none } else { 0 } }
+}
+
+// `exit` is the position of the choice that's ticked, or 0 for a written answer.
+pub fn Walk.answer(edit self, form: Form, exit: Size) {
+  at = @current else panic("only a question can be answered")
+  question = form.questions[at]
+  if not question.choices.is_empty() { @ticks[question.id] = question.choices[exit].id }
+  @trail.push(:answered(Answered { at, exit }))
+
+  var target = form.skips[at].exits[exit]
+  while target is :check(checked) {
+    applies = form.questions[checked].applies(@ticks)
+    exit_if_not =
+      form.skips[checked].check_exit else panic("a go-to names a check-back that exists")
+    next = if applies { Target.question(checked) } else { exit_if_not }
+    @trail.push(:checked(Checked { at: checked, applies, target: next }))
+    target = next
+  }
+
+  @current = if target is :question(next) { next } else { none }
+}
+
+// Takes back the last answer, and returns its exit.
+pub fn Walk.go_back(edit self, form: Form) -> Size? {
+  loop {
+    :answered(last) = (try @trail.pop()) else continue
+    _ = @ticks.swap_remove(form.questions[last.at].id)
+    @current = last.at
+    return last.exit
+  }
+}
+
+// Returns the positions of the questions that have been answered.
+pub fn Walk.asked(self) -> List<Size> {
+  @trail.filter_map(step => if step is :answered(answered) { answered.at } else { none })
+}
