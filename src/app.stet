@@ -1,6 +1,7 @@
 // The state of the interface. Nothing here knows about the screen or the disk.
 import ./audience_draft { AudienceDraft }
 import ./outline { Outline, Refusal }
+import ./paper
 import ./question_draft { QuestionDraft }
 import ./survey { Direction, Item, Survey, wording_of }
 import ./walk { Walk }
@@ -26,6 +27,7 @@ pub type Mode =
   | question(QuestionDraft)
   | audience(AudienceDraft)
   | walk(Walking)
+  | preview(lines: Frozen<List<Text>>)
 
 pub data App {
   outline: Outline,
@@ -63,8 +65,6 @@ pub fn App.start_audience(edit self) {
   @mode = :audience(draft)
 }
 
-pub fn App.start_walk(edit self) { @mode = :walk(Walking { walk: Walk(@outline.form) }) }
-
 pub fn App.accept_audience(edit self, draft: AudienceDraft) {
   @attempt("Done.", (edit outline) => outline.replace_selected(:question(draft.finished())))
 }
@@ -85,6 +85,12 @@ pub fn App.accept_question(edit self, draft: QuestionDraft) {
     item = Item.question(draft.finished())
     if draft.is_new { outline.add(item) } else { outline.replace_selected(item) }
   })
+}
+
+pub fn App.start_walk(edit self) { @mode = :walk(Walking { walk: Walk(@outline.form) }) }
+
+pub fn App.start_preview(edit self) {
+  @mode = :preview(Frozen.of(paper.text_of(@outline.form).lines().map(line => "{line}")))
 }
 
 pub fn App.move(edit self, direction: Direction) {

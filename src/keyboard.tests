@@ -18,6 +18,9 @@ pub fn Desk.new(survey: Survey) -> Desk {
 // Returns the screen after these keys, without its borders and with single spaces.
 pub fn Desk.press(edit self, keys: Str) -> Text {
   @session.send_keys(keys, uses_alt: false)
-  frame = @session.render((edit provider) => with ui.View = edit provider { view.show(edit @app) })
+  frame = @session.render((edit provider) => with ui.View = edit provider {
+    view.show(edit @app, (edit _app) => {})
+  })
+
   frame.text().replace("│", " ").replace("┃", " ").words().list().join(" ")
 }

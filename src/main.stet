@@ -1,19 +1,21 @@
 // skipbuilder SURVEY
 //
 // Edits the survey in that file on the whole terminal, until the user quits. Each change is saved
-// a moment after it's made.
+// a moment after it's made, and the numbered form when the user asks.
 import cli
 import io
 import screen_io { ScreenIo }
 import terminal
 import extra/term_ui as ui
 import ./app { App }
+import ./paper
 import ./survey { Survey }
 import ./survey_file { SurveyFile }
 import ./view
 
 // Arranges a paper survey, and works out its go-to instructions. SURVEY is the file that it's kept
-// in, such as travel.json, which needn't exist yet.
+// in, such as travel.json, which needn't exist yet. Its numbered form is saved in the working
+// folder, as travel.form.txt.
 data Options { survey: cli.File }
 
 Options is cli.Cli { survey as "SURVEY" }
@@ -45,11 +47,24 @@ fn autosave(edit state: State, path: Path) {
   }
 }
 
+// This is never the survey's own name, so the form can't be saved over it.
+fn form_name(survey_path: Str) -> Text {
+  name = survey_path.split('/').last() else survey_path
+  "{name.trim_suffix(".json")}.form.txt"
+}
+
+fn save_form(edit app: App, name: Str) {
+  app.notice = :done("Saved the numbered form as {name}.")
+  io.save("./{name}", paper.text_of(app.outline.form)) catch e {
+    app.notice = :refused("The form wasn't saved: {e}")
+  }
+}
+
 // Takes over the terminal, runs the view until it ends, and then puts the terminal back.
 fn run_on_screen(edit state: State, path: Path) -> ui.Ending {
   (ending, received) = terminal.full_screen(time_to_stop, screen => with ScreenIo = screen.io() {
     ui.run(edit state, (edit draft, edit provider) => with ui.View = edit provider {
-      view.show(edit draft.app)
+      view.show(edit draft.app, (edit app) => save_form(edit app, form_name(path.display())))
       autosave(edit draft, path)
     })
   })

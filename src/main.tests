@@ -3,6 +3,7 @@ import sockets { FakeSignals }
 import system { FakeDisk, FakeEnv, FakeLog, FakeStdin, FakeStdout }
 import tasks
 import unix { FakeTerminal }
+import ./form { Form }
 import ./samples { travel }
 
 with Env = FakeEnv { vars: Map(), arguments: ["travel.json"] },
@@ -107,4 +108,27 @@ test "what another program writes meanwhile isn't overwritten" {
   )
   expect exit_code == 1 and io.read_text("travel.json") == "a colleague's work"
   expect Stdout.out.contains(survey_file.encode(swapped()))
+}
+
+test "the form is named after the survey" {
+  expect form_name("2027/travel.json") == "travel.form.txt"
+  expect form_name("travel.form.txt") == "travel.form.txt.form.txt"
+}
+
+test "s saves the numbered form as it is now, from the outline or the preview" {
+  run_as_written()
+  io.save("travel.json", survey_file.encode(travel()))
+  Stdin.after(1s, "s{swap_sections}{each("s", "ps")}")
+  Stdin.after(2s, "\x03")
+  _ = main()
+  expect io.read_text("travel.form.txt") == paper.text_of(Form(swapped()))
+}
+
+test "it says so if the form can't be saved" {
+  run_as_written()
+  io.make_folders("travel.form.txt")
+  Stdin.after(1s, "s")
+  Stdin.after(2s, "q")
+  expect main() == 0 and Stdout.out.contains("The form wasn't saved")
+  expect not Stdout.out.contains("Saved the")
 }

@@ -5,11 +5,12 @@ import ./screens/audience_screen
 import ./screens/look
 import ./screens/naming_dialog
 import ./screens/outline_screen
+import ./screens/preview_screen
 import ./screens/question_dialog
 import ./screens/walk_screen
 
 // This runs again after every key, so the state may only change inside a handler.
-pub fn show(edit app: App) {
+pub fn show(edit app: App, save_form: fn(edit App)) {
   // A notice stays until the next key, which then does its usual job.
   ui.intercept_keys(_ => {
     app.notice = none
@@ -22,11 +23,12 @@ pub fn show(edit app: App) {
 
   match app.mode {
     :outline | :naming(_) | :question(_) => {
-      outline_screen.show(edit app)
+      outline_screen.show(edit app, save_form)
       naming_dialog.show(edit app)
       question_dialog.show(edit app)
     }
     :audience(_) => audience_screen.show(edit app)
     :walk(_) => walk_screen.show(edit app)
+    :preview(_) => preview_screen.show(edit app, save_form)
   }
 }

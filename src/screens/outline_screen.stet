@@ -9,7 +9,7 @@ import ./look
 
 const first_steps = "Press e to name the survey, and a to add its first question."
 
-pub fn show(edit app: App) {
+pub fn show(edit app: App, save_form: fn(edit App)) {
   form = app.outline.form
   counts = "{form.questions.size.with_noun("question", "questions")}, "
     + form.check_count().with_noun("check-back", "check-backs")
@@ -23,12 +23,12 @@ pub fn show(edit app: App) {
 
   // A dialog shows its own notice and keys.
   if app.mode is not :outline { return }
-  handle_keys(edit app)
+  handle_keys(edit app, save_form)
   look.notice(app.notice)
   ui.key_help()
 }
 
-fn handle_keys(edit app: App) {
+fn handle_keys(edit app: App, save_form: fn(edit App)) {
   if ui.is_pressed(:char('a'), help: "add question") { app.start_question() }
   if ui.is_pressed(:char('n'), help: "new section") { app.start_section() }
   if ui.is_pressed(:char('e'), help: "edit") or ui.is_pressed(:enter) { app.start_editing() }
@@ -41,6 +41,8 @@ fn handle_keys(edit app: App) {
   if ui.is_pressed(:char('u'), help: "undo") { app.undo() }
   if ui.is_pressed(:char('r'), help: "redo") { app.redo() }
   if ui.is_pressed(:char('t'), help: "try it") { app.start_walk() }
+  if ui.is_pressed(:char('p'), help: "preview") { app.start_preview() }
+  if ui.is_pressed(:char('s'), help: "save form") { save_form(edit app) }
   if ui.is_pressed(:char('q'), help: "quit") { ui.quit() }
 }
 

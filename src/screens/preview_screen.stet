@@ -1,0 +1,16 @@
+// Shows the numbered form just as it would be saved.
+import extra/term_ui as ui
+import /src/app { App }
+import ./look
+
+pub fn show(edit app: App, save_form: fn(edit App)) {
+  :preview(lines) = app.mode else return
+  ui.panel("The numbered form", height: :fill, () => {
+    ui.scroll_list("form", lines.size, index => ui.label(lines[index]))
+  })
+
+  if ui.is_pressed(:char('s'), help: "save form") { save_form(edit app) }
+  if ui.is_pressed(:escape, help: "outline") { app.mode = :outline }
+  look.notice(app.notice)
+  ui.key_help()
+}

@@ -1,0 +1,9 @@
+import /src/keyboard { Desk, escape }
+import /src/samples { travel }
+
+test "the preview shows the paper, and scrolls to its end" {
+  var desk = Desk(travel())
+  expect desk.press("p").contains("1. Own a car? [ ] Yes [ ] No → Go to question 4")
+  expect desk.press("\x1b[F").contains("This is the end. Thank you.")
+  expect desk.press(escape).contains("Outline")
+}
