@@ -9,6 +9,16 @@ import ./look
 
 const groups_in_sight = 4
 
+const keys = [
+  ("Space", "tick"),
+  ("a", "add another group"),
+  ("g", "next group"),
+  ("c", "copy from the question above"),
+  ("e", "everyone"),
+  ("Enter", "finish"),
+  ("Esc", "cancel"),
+]
+
 pub fn show(edit app: App) {
   form = app.outline.form
   if edit app.mode is :audience(draft) {
@@ -18,19 +28,17 @@ pub fn show(edit app: App) {
         ui.list("answers", draft.rows.size, draft.selected, at => show_row(form, draft, at))
     })
 
-    if ui.is_pressed(:char(' '), help: "tick") { draft.toggle_selected() }
-    if ui.is_pressed(:char('a'), help: "add a group") { draft.add_group() }
-    if draft.groups.size > 1 and ui.is_pressed(:char('g'), help: "next group") {
-      draft.next_group()
-    }
+    if ui.is_pressed(:char(' ')) { draft.toggle_selected() }
+    if ui.is_pressed(:char('a')) { draft.add_group() }
+    if ui.is_pressed(:char('g')) { draft.next_group() }
 
-    if ui.is_pressed(:char('c'), help: "copy from the question above") { draft.copy_from_above() }
-    if ui.is_pressed(:char('e'), help: "everyone") { draft.ask_everyone() }
-    if ui.is_pressed(:enter, help: "finish") { app.accept_audience(copy draft) }
+    if ui.is_pressed(:char('c')) { draft.copy_from_above() }
+    if ui.is_pressed(:char('e')) { draft.ask_everyone() }
+    if ui.is_pressed(:enter) { app.accept_audience(copy draft) }
   }
 
-  if ui.is_pressed(:escape, help: "cancel") { app.mode = :outline }
-  ui.key_help()
+  if ui.is_pressed(:escape) { app.mode = :outline }
+  look.key_help(keys)
 }
 
 fn show_summary(form: Form, draft: AudienceDraft) {

@@ -1,6 +1,6 @@
 // The styles and small widgets that the screens share.
 import extra/term_ui as ui
-import extra/tui { Style }
+import extra/tui { Run, Style }
 import /src/app { Notice }
 
 pub const strong = Style { bold: true }
@@ -32,4 +32,15 @@ pub fn notice(latest: Notice?) {
 // Begins the line for one group of a question's audience.
 pub fn group_lead(index: Size) -> Str {
   if index == 0 { "For those who" } else { "Also for those who" }
+}
+
+// Unlike ui.key_help, this never wraps between a key and what it does.
+pub fn key_help(keys: [(Str, Str)]) {
+  var runs = List<Run>()
+  for (key, job) in keys {
+    runs.push(Run { text: key.replace(" ", "\u{a0}"), style: strong })
+    runs.push(Run { text: " {job}".replace(" ", "\u{a0}") + "  ", style: quiet })
+  }
+
+  ui.styled_text(runs)
 }

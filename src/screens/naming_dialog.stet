@@ -11,7 +11,7 @@ pub fn show(edit app: App) {
     }
 
     look.notice(app.notice)
-    if ui.is_pressed(:escape, help: "cancel") { app.mode = :outline }
-    ui.key_help()
+    if ui.is_pressed(:escape) { app.mode = :outline }
+    look.key_help([("Enter", "finish"), ("Esc", "cancel")])
   })
 }

@@ -9,6 +9,22 @@ import ./look
 
 const first_steps = "Press e to name the survey, and a to add its first question."
 
+const keys = [
+  ("↑↓", "select"),
+  ("[ ]", "move up, down"),
+  ("a", "add question"),
+  ("n", "new section"),
+  ("e", "edit"),
+  ("d", "delete"),
+  ("w", "who answers"),
+  ("u", "undo"),
+  ("r", "redo"),
+  ("t", "try it"),
+  ("p", "preview"),
+  ("s", "save form"),
+  ("q", "quit"),
+]
+
 pub fn show(edit app: App, save_form: fn(edit App)) {
   form = app.outline.form
   counts = "{form.questions.size.with_noun("question", "questions")}, "
@@ -25,25 +41,25 @@ pub fn show(edit app: App, save_form: fn(edit App)) {
   if app.mode is not :outline { return }
   handle_keys(edit app, save_form)
   look.notice(app.notice)
-  ui.key_help()
+  look.key_help(keys)
 }
 
 fn handle_keys(edit app: App, save_form: fn(edit App)) {
-  if ui.is_pressed(:char('a'), help: "add question") { app.start_question() }
-  if ui.is_pressed(:char('n'), help: "new section") { app.start_section() }
-  if ui.is_pressed(:char('e'), help: "edit") or ui.is_pressed(:enter) { app.start_editing() }
-  if ui.is_pressed(:char('w'), help: "who answers") { app.start_audience() }
-  if ui.is_pressed(:char('['), help: "move up") { app.move(:up) }
-  if ui.is_pressed(:char(']'), help: "move down") { app.move(:down) }
+  if ui.is_pressed(:char('a')) { app.start_question() }
+  if ui.is_pressed(:char('n')) { app.start_section() }
+  if ui.is_pressed(:char('e')) or ui.is_pressed(:enter) { app.start_editing() }
+  if ui.is_pressed(:char('w')) { app.start_audience() }
+  if ui.is_pressed(:char('[')) { app.move(:up) }
+  if ui.is_pressed(:char(']')) { app.move(:down) }
   if ui.is_pressed(:up, mods: :shift) { app.move(:up) }
   if ui.is_pressed(:down, mods: :shift) { app.move(:down) }
-  if ui.is_pressed(:char('d'), help: "delete") { app.delete() }
-  if ui.is_pressed(:char('u'), help: "undo") { app.undo() }
-  if ui.is_pressed(:char('r'), help: "redo") { app.redo() }
-  if ui.is_pressed(:char('t'), help: "try it") { app.start_walk() }
-  if ui.is_pressed(:char('p'), help: "preview") { app.start_preview() }
-  if ui.is_pressed(:char('s'), help: "save form") { save_form(edit app) }
-  if ui.is_pressed(:char('q'), help: "quit") { ui.quit() }
+  if ui.is_pressed(:char('d')) { app.delete() }
+  if ui.is_pressed(:char('u')) { app.undo() }
+  if ui.is_pressed(:char('r')) { app.redo() }
+  if ui.is_pressed(:char('t')) { app.start_walk() }
+  if ui.is_pressed(:char('p')) { app.start_preview() }
+  if ui.is_pressed(:char('s')) { save_form(edit app) }
+  if ui.is_pressed(:char('q')) { ui.quit() }
 }
 
 fn show_row(outline: Outline, row: Size) {

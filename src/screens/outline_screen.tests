@@ -80,3 +80,9 @@ test "changes can be undone, and redone until there's a new one" {
   expect desk.press("r").contains("Cars 3. Own a car?")
   expect desk.press("[r").contains("There's nothing to redo.")
 }
+
+test "the help keeps each key beside what it does" {
+  var desk = Desk(travel())
+  desk.session.resize((each(40..=80), 24))
+  expect desk.press("").contains("d\u{a0}delete w\u{a0}who\u{a0}answers")
+}

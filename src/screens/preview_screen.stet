@@ -9,8 +9,8 @@ pub fn show(edit app: App, save_form: fn(edit App)) {
     ui.scroll_list("form", lines.size, index => ui.label(lines[index]))
   })
 
-  if ui.is_pressed(:char('s'), help: "save form") { save_form(edit app) }
-  if ui.is_pressed(:escape, help: "outline") { app.mode = :outline }
+  if ui.is_pressed(:char('s')) { save_form(edit app) }
+  if ui.is_pressed(:escape) { app.mode = :outline }
   look.notice(app.notice)
-  ui.key_help()
+  look.key_help([("↑↓", "scroll"), ("s", "save form"), ("Esc", "outline")])
 }

@@ -5,6 +5,13 @@ import /src/question_draft { ChoiceField, QuestionDraft }
 import /src/survey { Direction }
 import ./look
 
+const keys = [
+  ("Enter", "next"),
+  ("Shift-↑↓", "move choice"),
+  ("Ctrl-S", "finish"),
+  ("Esc", "cancel"),
+]
+
 pub fn show(edit app: App) {
   :question(shown) = app.mode else return
   title = if shown.is_new { "New question" } else { "Edit the question" }
@@ -14,8 +21,8 @@ pub fn show(edit app: App) {
     }
 
     look.notice(app.notice)
-    if ui.is_pressed(:escape, help: "cancel") { app.mode = :outline }
-    ui.key_help()
+    if ui.is_pressed(:escape) { app.mode = :outline }
+    look.key_help(keys)
   })
 }
 
@@ -35,8 +42,8 @@ fn show_fields(edit draft: QuestionDraft) -> Bool {
   })
 
   draft.keep_a_spare_field()
-  if ui.is_pressed(:char('s'), mods: :ctrl, help: "finish") { is_finished = true }
-  if ui.is_pressed(:up, mods: :shift, help: "move choice") { move_focused(edit draft, :up) }
+  if ui.is_pressed(:char('s'), mods: :ctrl) { is_finished = true }
+  if ui.is_pressed(:up, mods: :shift) { move_focused(edit draft, :up) }
   if ui.is_pressed(:down, mods: :shift) { move_focused(edit draft, :down) }
   is_finished
 }

@@ -5,6 +5,14 @@ import /src/form { Form }
 import /src/walk { Answered, Checked, Walk }
 import ./look
 
+const keys = [
+  ("↑↓", "choose"),
+  ("Enter", "answer"),
+  ("Backspace", "go back"),
+  ("n", "new respondent"),
+  ("Esc", "outline"),
+]
+
 pub fn show(edit app: App) {
   form = app.outline.form
   if edit app.mode is :walk(walking) {
@@ -14,15 +22,15 @@ pub fn show(edit app: App) {
       none => show_summary(form, walking.walk)
     }
 
-    if ui.is_pressed(:backspace, help: "go back") and walking.walk.go_back(form) is some(exit) {
+    if ui.is_pressed(:backspace) and walking.walk.go_back(form) is some(exit) {
       walking.selected = exit
     }
 
-    if ui.is_pressed(:char('n'), help: "new respondent") { walking = Walking { walk: Walk(form) } }
+    if ui.is_pressed(:char('n')) { walking = Walking { walk: Walk(form) } }
   }
 
-  if ui.is_pressed(:escape, help: "outline") { app.mode = :outline }
-  ui.key_help()
+  if ui.is_pressed(:escape) { app.mode = :outline }
+  look.key_help(keys)
 }
 
 fn show_trail(form: Form, walk: Walk) {
@@ -79,7 +87,7 @@ fn ask(form: Form, at: Size, edit walking: Walking) {
     )
   })
 
-  if ui.is_pressed(:enter, help: "answer") {
+  if ui.is_pressed(:enter) {
     walking.walk.answer(form, walking.selected)
     walking.selected = 0
   }
