@@ -14,7 +14,7 @@ pub type Crowd = nobody | everyone | unsure | split(Size)
 
 // A box that a respondent could tick. Diagrams split on lower ranks first. The ranks only affect a
 // diagram's size, and not what it means.
-pub data TickBox { rank: Size, question: QuestionId, choice: ChoiceId }
+pub data TickBox { rank: (Size, Size), question: QuestionId, choice: ChoiceId }
 
 TickBox is Ordered
 

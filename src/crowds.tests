@@ -5,7 +5,7 @@ data Step { operation: Operation, left: u8, right: u8 }
 const who_tick_bits: [u16; 4] = [0xaaaa, 0xcccc, 0xf0f0, 0xff00]
 
 fn box(number: Size) -> TickBox {
-  TickBox { rank: number, question: QuestionId(number), choice: ChoiceId(1) }
+  TickBox { rank: (number, 0), question: QuestionId(number), choice: ChoiceId(1) }
 }
 
 // Returns none if the diagram is unsure of this respondent.
@@ -16,7 +16,7 @@ fn Crowds.look_up(self, crowd: Crowd, respondent: Size) -> Bool? {
     :unsure => none
     :split(at) => {
       split = @splits[at]
-      is_ticked = ((respondent >> split.box.rank) & 1) == 1
+      is_ticked = ((respondent >> split.box.rank.0) & 1) == 1
       @look_up(if is_ticked { split.ticked } else { split.unticked }, respondent)
     }
   }

@@ -80,7 +80,10 @@ fn Census.add(edit self, question: Question, rank: Size) {
   for at, choice in question.choices {
     var ticking = left
     if at < question.choices.size - 1 {
-      would_tick = @crowds.who_tick(TickBox { rank, question: question.id, choice: choice.id })
+      // A later choice ranks lower, so that it adds one split on top of the diagram so far.
+      box_rank = (rank, question.choices.size - at)
+      would_tick =
+        @crowds.who_tick(TickBox { rank: box_rank, question: question.id, choice: choice.id })
       ticking = @crowds.both(left, would_tick)
       left = @crowds.except(left, would_tick)
     }

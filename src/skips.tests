@@ -139,3 +139,14 @@ test "forty screening questions, then their follow-ups, get no needless check-ba
   expect all_skips[81].check_exit == :end and all_skips[81].exits == [:question(82)]
   expect check_count(all_skips) == 41
 }
+
+test "a question with a thousand choices needs no check-back" {
+  labels = List.filled_by(1000, at => "Town {at}")
+  all_skips = derive(
+    survey_of([
+      ask(1, "Where do you live?", labels.map(label => label[..])),
+      ask(2, "Which district?", [], only_if(1, [1000])),
+    ]).questions()
+  )
+  expect all_skips[0].exits == List.filled(999, Target.end) + [:question(1)]
+}
