@@ -3,7 +3,9 @@
 //
 // A set is a binary decision diagram. It splits on one box of the form at a time, and equal parts
 // are stored once, so an empty set is always just `:nobody`.
-import ./survey { ChoiceId, QuestionId }
+part proofs/crowds
+
+import ./survey { ChoiceId, QuestionId, Ticks }
 
 // Some diagrams grow exponentially. So that the screen can't freeze, one operation does this much
 // work at most, and leaves the rest of its answer `:unsure`.
@@ -25,32 +27,102 @@ type Memo = Map<(Crowd, Crowd, Crowd), Crowd>
 
 // A Crowd only has a meaning in the Crowds that made it.
 pub type Crowds { effort: Size, splits: List<Split>, positions: Map<Split, Size> }
+  claim every at, split in @splits { is_below(split.ticked, at) and is_below(split.unticked, at) }
+  claim every split, at in @positions { at < @splits.size and @splits[at] == split }
+
+spec fn is_below(crowd: Crowd, limit: Int) -> Bool {
+  if crowd is :split(at) { at < limit } else { true }
+}
+
+spec fn Split.branch(self, ticks: Ticks) -> Crowd {
+  if ticks.get(@box.question) == @box.choice { @ticked } else { @unticked }
+}
+
+// Where a respondent ends up by following a diagram's splits.
+spec fn leaf(splits: [Split], crowd: Crowd, ticks: Ticks) -> Crowd {
+  decreases splits.size
+  claim result is not :split(_)
+
+  :split(at) = crowd else return crowd
+  if at < splits.size { leaf(splits[..at], splits[at].branch(ticks), ticks) } else { :unsure }
+}
+
+// Whether the diagram is right about this respondent, or at least unsure.
+pub spec fn Crowds.agrees(self, crowd: Crowd, ticks: Ticks, is_member: Bool) -> Bool {
+  is_below(crowd, @splits.size)
+    and leaf(@splits, crowd, ticks) != (if is_member { :nobody } else { :everyone })
+}
+
+// Every crowd from before still has its meaning.
+pub spec fn Crowds.extends(self, earlier: Crowds) -> Bool {
+  every crowd: Crowd, ticks: Ticks, is_member: Bool {
+    if earlier.agrees(crowd, ticks, is_member) { @agrees(crowd, ticks, is_member) }
+  }
+}
 
 pub fn Crowds.new(effort: Size = usual_effort) -> Crowds {
   Crowds { effort, splits: [], positions: Map() }
 }
 
+fn Crowds.has(self, crowd: Crowd) -> Bool {
+  if crowd is :split(at) { at < @splits.size } else { true }
+}
+
 pub fn Crowds.who_tick(edit self, box: TickBox) -> Crowd {
+  claim @extends(old self)
+  claim every ticks: Ticks {
+    @agrees(result, ticks, ticks.get(box.question) == box.choice)
+  }
+
   @store(Split { box, ticked: :everyone, unticked: :nobody })
 }
 
 pub fn Crowds.both(edit self, a: Crowd, b: Crowd) -> Crowd {
+  require @has(a) and @has(b)
+  claim @extends(old self)
+  claim every ticks: Ticks, in_a: Bool, in_b: Bool {
+    if (old self).agrees(a, ticks, in_a) and (old self).agrees(b, ticks, in_b) {
+      @agrees(result, ticks, in_a and in_b)
+    }
+  }
+
   var memo = Memo()
   @choose(a, b, :nobody, edit memo)
 }
 
 pub fn Crowds.either(edit self, a: Crowd, b: Crowd) -> Crowd {
+  require @has(a) and @has(b)
+  claim @extends(old self)
+  claim every ticks: Ticks, in_a: Bool, in_b: Bool {
+    if (old self).agrees(a, ticks, in_a) and (old self).agrees(b, ticks, in_b) {
+      @agrees(result, ticks, in_a or in_b)
+    }
+  }
+
   var memo = Memo()
   @choose(a, :everyone, b, edit memo)
 }
 
-pub fn Crowds.except(edit self, crowd: Crowd, left_out: Crowd) -> Crowd {
+// Returns those in `a` who aren't in `b`.
+pub fn Crowds.except(edit self, a: Crowd, b: Crowd) -> Crowd {
+  require @has(a) and @has(b)
+  claim @extends(old self)
+  claim every ticks: Ticks, in_a: Bool, in_b: Bool {
+    if (old self).agrees(a, ticks, in_a) and (old self).agrees(b, ticks, in_b) {
+      @agrees(result, ticks, in_a and not in_b)
+    }
+  }
+
   var memo = Memo()
-  @choose(left_out, :nobody, crowd, edit memo)
+  @choose(b, :nobody, a, edit memo)
 }
 
 // Returns those of `inside` who are in `test`, along with those of `outside` who aren't.
 fn Crowds.choose(edit self, test: Crowd, inside: Crowd, outside: Crowd, edit memo: Memo) -> Crowd {
+  proved require @has(test) and @has(inside) and @has(outside) and is_right(memo, @splits)
+  claim (old @splits).is_prefix_of(@splits) and is_right(memo, @splits)
+  claim is_choice(@splits, test, inside, outside, result)
+
   if test is :everyone or inside == outside { return inside }
   if test is :nobody { return outside }
   if inside is :everyone and outside is :nobody { return test }
@@ -72,11 +144,23 @@ fn Crowds.earlier_box(self, box: TickBox, crowd: Crowd) -> TickBox {
 }
 
 fn Crowds.split_by(self, crowd: Crowd, box: TickBox) -> Split {
+  proved require @has(crowd)
+  claim result.box == box and @has(result.ticked) and @has(result.unticked)
+  claim every ticks: Ticks {
+    leaf(@splits, result.branch(ticks), ticks) == leaf(@splits, crowd, ticks)
+  }
+
   if crowd is :split(at) and @splits[at].box == box { return @splits[at] }
   Split { box, ticked: crowd, unticked: crowd }
 }
 
 fn Crowds.store(edit self, split: Split) -> Crowd {
+  proved require is_below(split.ticked, @splits.size) and is_below(split.unticked, @splits.size)
+  claim (old @splits).is_prefix_of(@splits) and is_below(result, @splits.size)
+  claim every ticks: Ticks {
+    leaf(@splits, result, ticks) == leaf(@splits, split.branch(ticks), ticks)
+  }
+
   if split.ticked == split.unticked { return split.ticked }
   if @positions.get(split) is some(at) { return :split(at) }
   @positions[split] = @splits.size
