@@ -29,7 +29,7 @@ pub data Question {
   wording: Wording,
   choices: List<Choice> = [],
   audience: List<Group> = [],
-}
+} where has_distinct_ids(choices), "can't have two choices with one id"
 
 // A section is a heading and the questions between it and the next heading.
 pub type Item = heading(Wording) | question(Question)
@@ -64,6 +64,12 @@ fn is_one_for_each_question(conditions: [Condition]) -> Bool {
   Set.of(conditions.map(condition => condition.question)).size == conditions.size
 }
 
+fn has_distinct_ids(choices: [Choice]) -> Bool {
+  every later in 0..choices.size {
+    every earlier in 0..later { choices[earlier].id != choices[later].id }
+  }
+}
+
 // Tidies what was typed or pasted into one line with single spaces. Returns none if it's blank.
 pub fn wording_of(typed: Str) -> Wording? {
   var printable = ""
@@ -86,6 +92,29 @@ pub fn Question.applies(self, ticks: Ticks) -> Bool {
   @audience.is_empty() or @audience.any(group => group.includes(ticks))
 }
 
+// Whether these could be one respondent's ticks once they've finished. They've ticked a box at each
+// multiple-choice question that applies to them, and at no other.
+pub spec fn is_filled_in(questions: [Question], ticks: Ticks) -> Bool {
+  every question in questions { question.is_filled_in(ticks) }
+}
+
+pub spec fn Question.is_filled_in(self, ticks: Ticks) -> Bool {
+  if @applies(ticks) and not @choices.is_empty() {
+    any at in 0..@choices.size { @is_ticked(at, ticks) }
+  } else {
+    not ticks.has(@id)
+  }
+}
+
+pub spec fn Question.is_ticked(self, at: Int, ticks: Ticks) -> Bool {
+  0 <= at < @choices.size and ticks.get(@id) == @choices[at].id
+}
+
+// The position of the choice that's ticked, or 0 for a written answer.
+pub spec fn Question.exit_taken(self, ticks: Ticks) -> Int {
+  @choices.find_where(choice => ticks.get(@id) == choice.id) else 0
+}
+
 pub fn Question.depends_on(self, id: QuestionId) -> Bool {
   @audience.any(group => group.conditions.any(condition => condition.question == id))
 }
@@ -94,9 +123,7 @@ pub fn Question.offers(self, id: ChoiceId) -> Bool { @choices.any(choice => choi
 
 // Two choices with one label would make a check-back ambiguous.
 fn Question.repeats_a_choice(self) -> Bool {
-  any at, choice in @choices {
-    @choices[..at].any(earlier => earlier.id == choice.id or earlier.label == choice.label)
-  }
+  any at, choice in @choices { @choices[..at].any(earlier => earlier.label == choice.label) }
 }
 
 // Returns the reason why this question can't follow these, if there is one.

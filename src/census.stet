@@ -1,0 +1,207 @@
+// Works out which respondents are asked each question, and which of those give each answer.
+import ./crowds { Crowd, Crowds, TickBox }
+import ./survey { ChoiceId, Condition, Group, Question, QuestionId, Ticks, is_filled_in }
+
+// `leaving` has a crowd for each choice, or just one if the answer is written.
+pub data Flow { asked: Crowd, leaving: List<Crowd> }
+
+type Ticking = Map<(QuestionId, ChoiceId), Crowd>
+
+pub spec fn Flow.is_right(self, crowds: Crowds, question: Question, ticks: Ticks) -> Bool {
+  crowds.agrees(@asked, ticks, question.applies(ticks))
+    and if question.applies(ticks) {
+      question.exit_taken(ticks) < @leaving.size
+        and crowds.agrees(@leaving[question.exit_taken(ticks)], ticks, true)
+    }
+}
+
+spec fn is_right(ticking: Ticking, crowds: Crowds, ticks: Ticks) -> Bool {
+  every box, crowd in ticking { crowds.agrees(crowd, ticks, ticks.get(box.0) == box.1) }
+}
+
+pub fn flows_of(questions: [Question], edit crowds: Crowds) -> List<Flow> {
+  claim result.size == questions.size
+  claim every at, flow in result { flow.leaving.size == max(questions[at].choices.size, 1) }
+  claim every ticks: Ticks {
+    if is_filled_in(questions, ticks) {
+      every at, flow in result { flow.is_right(crowds, questions[at], ticks) }
+    }
+  }
+
+  var flows = List<Flow>(), ticking = Ticking()
+  ranks = ranks_of(questions)
+  for at, question in questions {
+    invariant flows.size == at
+    invariant every done, flow in flows {
+      flow.leaving.size == max(questions[done].choices.size, 1)
+    }
+
+    invariant every ticks: Ticks {
+      if is_filled_in(questions, ticks) {
+        is_right(ticking, crowds, ticks)
+          and every done, flow in flows { flow.is_right(crowds, questions[done], ticks) }
+      }
+    }
+
+    asked = who_is_asked(question, ticking, edit crowds)
+    by_choice = split_by_choice(asked, question, ranks[at], edit crowds)
+    record(edit ticking, question, by_choice)
+    flows.push(Flow { asked, leaving: if by_choice.is_empty() { [asked] } else { by_choice } })
+  }
+
+  flows
+}
+
+fn record(edit ticking: Ticking, question: Question, by_choice: [Crowd]) {
+  require by_choice.size == question.choices.size
+  claim every box, crowd in ticking {
+    (old ticking).get(box) == crowd or any at, choice in question.choices {
+      box == (question.id, choice.id) and crowd == by_choice[at]
+    }
+  }
+
+  for at, choice in question.choices {
+    invariant every box, crowd in ticking {
+      (old ticking).get(box) == crowd or any index, other in question.choices {
+        box == (question.id, other.id) and crowd == by_choice[index]
+      }
+    }
+
+    ticking[(question.id, choice.id)] = by_choice[at]
+  }
+}
+
+// Crowds doesn't know that a respondent ticks exactly one box. So each choice takes its crowd from
+// those who are left, and the last choice takes the rest.
+fn split_by_choice(
+  asked: Crowd,
+  question: Question,
+  rank: Size,
+  edit crowds: Crowds,
+) -> List<Crowd> {
+  claim crowds.extends(old crowds) and result.size == question.choices.size
+  claim every ticks: Ticks {
+    if question.is_filled_in(ticks) and (old crowds).agrees(asked, ticks, question.applies(ticks)) {
+      every at, crowd in result { crowds.agrees(crowd, ticks, question.is_ticked(at, ticks)) }
+    }
+  }
+
+  var by_choice = List<Crowd>(), left = asked
+  if question.choices.is_empty() { return by_choice }
+  for at in 0..question.choices.size - 1 {
+    invariant crowds.extends(old crowds) and by_choice.size == at
+    invariant every ticks: Ticks {
+      if question.is_filled_in(ticks)
+          and (old crowds).agrees(asked, ticks, question.applies(ticks)) {
+        crowds.agrees(left, ticks, question.applies(ticks) and question.exit_taken(ticks) >= at)
+          and every done, crowd in by_choice {
+            crowds.agrees(crowd, ticks, question.is_ticked(done, ticks))
+          }
+      }
+    }
+
+    // A later choice ranks lower, so that it adds one split on top of the diagram so far.
+    would_tick = crowds.who_tick(TickBox {
+      rank: (rank, question.choices.size - at),
+      question: question.id,
+      choice: question.choices[at].id,
+    })
+
+    by_choice.push(crowds.both(left, would_tick))
+    left = crowds.except(left, would_tick)
+  }
+
+  by_choice.push(left)
+  by_choice
+}
+
+fn who_is_asked(question: Question, ticking: Ticking, edit crowds: Crowds) -> Crowd {
+  claim crowds.extends(old crowds)
+  claim every ticks: Ticks {
+    if is_right(ticking, old crowds, ticks) {
+      crowds.agrees(result, ticks, question.applies(ticks))
+    }
+  }
+
+  if question.audience.is_empty() { return :everyone }
+  var asked = Crowd.nobody
+  for at, group in question.audience {
+    invariant crowds.extends(old crowds)
+    invariant every ticks: Ticks {
+      if is_right(ticking, old crowds, ticks) {
+        crowds.agrees(asked, ticks, question.audience[..at].any(done => done.includes(ticks)))
+      }
+    }
+
+    members = who_is_in(group, ticking, edit crowds)
+    asked = crowds.either(asked, members)
+  }
+
+  asked
+}
+
+fn who_is_in(group: Group, ticking: Ticking, edit crowds: Crowds) -> Crowd {
+  claim crowds.extends(old crowds)
+  claim every ticks: Ticks {
+    if is_right(ticking, old crowds, ticks) { crowds.agrees(result, ticks, group.includes(ticks)) }
+  }
+
+  var members = Crowd.everyone
+  for at, condition in group.conditions {
+    invariant crowds.extends(old crowds)
+    invariant every ticks: Ticks {
+      if is_right(ticking, old crowds, ticks) {
+        crowds.agrees(members, ticks, group.conditions[..at].all(done => done.is_met(ticks)))
+      }
+    }
+
+    meeting = who_meets(condition, ticking, edit crowds)
+    members = crowds.both(members, meeting)
+  }
+
+  members
+}
+
+fn who_meets(condition: Condition, ticking: Ticking, edit crowds: Crowds) -> Crowd {
+  claim crowds.extends(old crowds)
+  claim every ticks: Ticks {
+    if is_right(ticking, old crowds, ticks) {
+      crowds.agrees(result, ticks, condition.is_met(ticks))
+    }
+  }
+
+  var meeting = Crowd.nobody
+  for at, choice in condition.choices {
+    invariant crowds.extends(old crowds)
+    invariant every ticks: Ticks {
+      if is_right(ticking, old crowds, ticks) {
+        crowds.agrees(
+          meeting,
+          ticks,
+          ticks.get(condition.question) is some(ticked) and condition.choices[..at].has(ticked),
+        )
+      }
+    }
+
+    crowd = ticking.get((condition.question, choice))
+      else panic("a survey's conditions name choices that are above")
+    meeting = crowds.either(meeting, crowd)
+  }
+
+  meeting
+}
+
+// Ranks each question next to the last one that decides it, which keeps the diagrams small. In the
+// form's own order, twenty screening questions and then their follow-ups could take a million
+// splits.
+fn ranks_of(questions: [Question]) -> List<Size> {
+  var order = List<Size>()
+  for at, question in questions {
+    decider = questions[..at].find_last_where(earlier => question.depends_on(earlier.id))
+    order.insert(order.find_where(other => other == decider) else 0, at)
+  }
+
+  var ranks = List.filled(questions.size, Size(0))
+  for rank, at in order { ranks[at] = rank }
+  ranks
+}
