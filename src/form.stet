@@ -1,4 +1,5 @@
 // A survey with its numbers and skips, and the words for those that the screen and the paper share.
+import ./following { all_go_forward, asks_what_applies }
 import ./skips { Skips, Target }
 import ./survey { Condition, Group, Question, QuestionId, Survey }
 
@@ -8,8 +9,13 @@ pub type Form {
   pub readonly questions: List<Question>,
   pub readonly skips: List<Skips>,
 }
+  claim @questions == @survey.questions() and @skips.size == @questions.size
+  claim asks_what_applies(@questions, @skips)
+  claim every at, skips in @skips { all_go_forward(skips, at, @questions.size) }
 
 pub fn Form.new(take survey: Survey) -> Form {
+  claim result.survey == survey
+
   questions = survey.questions()
   Form { survey, skips: skips.derive(questions), questions }
 }

@@ -4,9 +4,12 @@
 // beside a check-back's "No". Each exit is taken by some crowd of respondents. It jumps over the
 // questions that none of them is asked. If they're all asked the next one it lands there, and
 // otherwise it lands on a check-back just before that question.
+part proofs/skips
+
 import ./census { Flow }
 import ./crowds { Crowd, Crowds }
-import ./survey { Question }
+import ./following { all_go_forward, applying, asks_what_applies, follow, is_forward }
+import ./survey { Question, Ticks, is_filled_in }
 
 // A number here is a position in the list of questions. A check-back has its question's position.
 pub type Target = question(Size) | check(Size) | end
@@ -21,42 +24,119 @@ pub data Skips {
   is_never_asked: Bool,
 }
 
-pub fn derive(questions: [Question], effort: Size = crowds.usual_effort) -> List<Skips> {
-  var all_crowds = Crowds(effort)
-  flows = census.flows_of(questions, edit all_crowds)
-
+type Router {
+  questions: ProofOnly<List<Question>>,
+  flows: List<Flow>,
+  crowds: Crowds,
   // Who reaches the check-back before each question. Jumps only go forward, so that's complete by
-  // the time that the loop gets there.
-  var checked = List.filled(flows.size, Crowd.nobody), all_skips = List<Skips>()
-  for at, flow in flows {
-    var check_exit: Target? = none, exits = List<Target>()
-    if checked[at] is not :nobody {
-      turned_away = all_crowds.except(checked[at], flow.asked)
-      check_exit = send(turned_away, at + 1, flows, edit checked, edit all_crowds)
+  // the time that the question's own skips are derived.
+  checked: List<Crowd>,
+}
+  claim @flows.size == @questions.size and @checked.size == @questions.size
+  claim every ticks: Ticks {
+    if is_filled_in(@questions, ticks) {
+      every at, flow in @flows { flow.is_right(@crowds, @questions[at], ticks) }
+    }
+  }
+
+pub fn derive(questions: [Question], effort: Size = crowds.usual_effort) -> List<Skips> {
+  require questions.is_empty() or questions[0].audience.is_empty()
+  claim result.size == questions.size
+  claim every at, skips in result { all_go_forward(skips, at, questions.size) }
+  claim asks_what_applies(questions, result)
+
+  var router = Router(questions, effort), all_skips = List<Skips>()
+  for at in 0..questions.size {
+    invariant all_skips.size == at and router.questions == questions
+    invariant every done, skips in all_skips { all_go_forward(skips, done, questions.size) }
+    invariant every ticks: Ticks {
+      if is_filled_in(questions, ticks) {
+        follow(questions, all_skips, ticks).asked == applying(questions, ticks, at)
+          and router.is_on_course(follow(questions, all_skips, ticks).target, at, ticks)
+      }
     }
 
-    for crowd in flow.leaving {
-      exits.push(send(crowd, at + 1, flows, edit checked, edit all_crowds))
-    }
-
-    all_skips.push(Skips { check_exit, exits, is_never_asked: flow.asked is :nobody })
+    all_skips.push(router.skips_at(at))
   }
 
   all_skips
 }
 
+fn Router.new(questions: [Question], effort: Size) -> Router {
+  claim result.questions == questions
+
+  var crowds = Crowds(effort)
+  flows = census.flows_of(questions, edit crowds)
+  Router {
+    questions: proof_only(questions),
+    checked: List.filled(flows.size, Crowd.nobody),
+    flows,
+    crowds,
+  }
+}
+
+fn Router.skips_at(edit self, at: Size) -> Skips {
+  proved require at < @flows.size
+  claim @grew_from(old self) and all_go_forward(result, at, @flows.size)
+  claim every ticks: Ticks {
+    if is_filled_in(@questions, ticks) and @questions[at].applies(ticks) {
+      @is_on_course(result.exits.get(@questions[at].exit_taken(ticks)), at + 1, ticks)
+    }
+  }
+
+  claim every ticks: Ticks {
+    if is_filled_in(@questions, ticks) and (old self).expects(at, ticks) {
+      result.check_exit is not none
+        and (@questions[at].applies(ticks) or @is_on_course(result.check_exit, at + 1, ticks))
+    }
+  }
+
+  flow = @flows[at]
+  var check_exit: Target? = none, exits = List<Target>()
+  if @checked[at] is not :nobody {
+    turned_away = @crowds.except(@checked[at], flow.asked)
+    check_exit = @send(turned_away, at + 1)
+  }
+
+  spec before = self
+  for index, crowd in flow.leaving {
+    invariant @grew_from(before) and exits.size == index
+    invariant every exit in exits { is_forward(exit, at, @flows.size) }
+    invariant every ticks: Ticks, done: Size {
+      if done < index
+          and is_filled_in(@questions, ticks)
+          and before.crowds.agrees(flow.leaving[done], ticks, true) {
+        @is_on_course(exits[done], at + 1, ticks)
+      }
+    }
+
+    exits.push(@send(crowd, at + 1))
+  }
+
+  Skips { check_exit, exits, is_never_asked: flow.asked is :nobody }
+}
+
 // Returns the target for a crowd that's done with the questions before `start`.
-fn send(
-  crowd: Crowd,
-  start: Size,
-  flows: [Flow],
-  edit checked: List<Crowd>,
-  edit all_crowds: Crowds,
-) -> Target {
-  for at in start..flows.size {
-    if all_crowds.both(crowd, flows[at].asked) is :nobody { continue }
-    if all_crowds.except(crowd, flows[at].asked) is :nobody { return :question(at) }
-    checked[at] = all_crowds.either(checked[at], crowd)
+fn Router.send(edit self, crowd: Crowd, start: Size) -> Target {
+  proved require start <= @flows.size
+  claim @grew_from(old self) and is_forward(result, start - 1, @flows.size)
+  claim every ticks: Ticks {
+    if is_filled_in(@questions, ticks) and (old @crowds).agrees(crowd, ticks, true) {
+      @is_on_course(result, start, ticks)
+    }
+  }
+
+  for at in start..@flows.size {
+    invariant @grew_from(old self)
+    invariant every ticks: Ticks {
+      if is_filled_in(@questions, ticks) and (old @crowds).agrees(crowd, ticks, true) {
+        every passed in start..at { not @questions[passed].applies(ticks) }
+      }
+    }
+
+    if @crowds.both(crowd, @flows[at].asked) is :nobody { continue }
+    if @crowds.except(crowd, @flows[at].asked) is :nobody { return :question(at) }
+    @checked[at] = @crowds.either(@checked[at], crowd)
     return :check(at)
   }
 

@@ -1,0 +1,32 @@
+// What a Router knows about a respondent, partway down the form.
+part of skips
+
+// Whether the check-back before this question is known to be needed by this respondent.
+spec fn Router.expects(self, at: Int, ticks: Ticks) -> Bool {
+  0 <= at < @checked.size and @crowds.agrees(@checked[at], ticks, true)
+}
+
+spec fn Router.grew_from(self, earlier: Router) -> Bool {
+  @questions == earlier.questions
+    and @flows == earlier.flows
+    and @crowds.extends(earlier.crowds)
+    and every ticks: Ticks, at: Size {
+      if earlier.expects(at, ticks) { @expects(at, ticks) }
+    }
+}
+
+// Whether a respondent who's done with the questions before `start` can safely be sent there.
+spec fn Router.is_on_course(self, target: Target?, start: Int, ticks: Ticks) -> Bool {
+  match target {
+    none => false
+    some(:end) => @none_apply(start, @questions.size, ticks)
+    some(:question(at)) =>
+      @none_apply(start, at, ticks) and at < @questions.size and @questions[at].applies(ticks)
+    some(:check(at)) => @none_apply(start, at, ticks) and @expects(at, ticks)
+  }
+}
+
+spec fn Router.none_apply(self, start: Int, end: Int, ticks: Ticks) -> Bool {
+  0 <= start <= end <= @questions.size
+    and every at in start..end { not @questions[at].applies(ticks) }
+}
