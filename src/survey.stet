@@ -55,6 +55,22 @@ pub type Direction = up | down
 pub data NowhereToGo {}
 
 pub type Survey { pub readonly title: Wording, pub readonly items: List<Item> }
+  claim is_in_order(questions_in(@items))
+
+// Each question has its own id, and comes after every question that decides whether it's asked.
+spec fn is_in_order(questions: [Question]) -> Bool {
+  every at, question in questions { question.can_follow(questions[..at]) }
+}
+
+spec fn Question.can_follow(self, above: [Question]) -> Bool {
+  not has_id(above, @id) and every id: QuestionId {
+    if @depends_on(id) { has_id(above, id) }
+  }
+}
+
+spec fn has_id(questions: [Question], id: QuestionId) -> Bool {
+  any question in questions { question.id == id }
+}
 
 fn is_wording(text: Str) -> Bool {
   not unicode.trim(text).is_empty() and not text.chars.any(char => char.is_unsafe_to_print())
@@ -128,6 +144,11 @@ fn Question.repeats_a_choice(self) -> Bool {
 
 // Returns the reason why this question can't follow these, if there is one.
 fn Question.fault_below(self, above: [Question]) -> Fault? {
+  claim if result is none { @can_follow(above) }
+  claim if result is some(:decider_not_above(question, decider)) {
+    question == self and @depends_on(decider) and not has_id(above, decider)
+  }
+
   if above.any(earlier => earlier.id == @id) { return :repeated_id(self) }
   if @choices.size == 1 { return :single_choice(self) }
   if @repeats_a_choice() { return :repeated_choice(self) }
@@ -150,6 +171,11 @@ fn questions_in(items: [Item]) -> List<Question> {
 
 // Every list of items comes through here, so no edit and no file can get past these checks.
 pub fn Survey.new(take title: Wording, take items: List<Item>) -> Survey {
+  claim if succeeds { result.title == title and result.items == items }
+
+  // The question that's blamed really does decide the other.
+  claim if fails Fault(:decider_not_above(question, decider)) { question.depends_on(decider) }
+
   questions = questions_in(items)
   for at, question in questions {
     if question.fault_below(questions[..at]) is some(fault) { fail fault }
@@ -193,6 +219,11 @@ pub fn Survey.without(self, at: Size) -> Survey {
 // item's new position.
 pub fn Survey.with_moved(self, at: Size, direction: Direction) -> (Survey, Size) {
   require at < @items.size
+
+  // A move keeps every question as it was, along with who should answer it.
+  claim if succeeds { is_permutation(result.0.items, @items) }
+  claim if succeeds { result.0.items.get(result.1) == @items[at] }
+  claim if fails Fault(:decider_not_above(question, decider)) { question.depends_on(decider) }
 
   end = if @items[at] is :heading(_) { @section_end(at) } else { at + 1 }
   match direction {
