@@ -60,15 +60,7 @@ fn record(edit ticking: Ticking, question: Question, by_choice: [Crowd]) {
     }
   }
 
-  for at, choice in question.choices {
-    invariant every box, crowd in ticking {
-      (old ticking).get(box) == crowd or any index, other in question.choices {
-        box == (question.id, other.id) and crowd == by_choice[index]
-      }
-    }
-
-    ticking[(question.id, choice.id)] = by_choice[at]
-  }
+  for at, choice in question.choices { ticking[(question.id, choice.id)] = by_choice[at] }
 }
 
 // Crowds doesn't know that a respondent ticks exactly one box. So each choice takes its crowd from

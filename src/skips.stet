@@ -48,7 +48,6 @@ pub fn derive(questions: [Question], effort: Size = crowds.usual_effort) -> List
   var router = Router(questions, effort), all_skips = List<Skips>()
   for at in 0..questions.size {
     invariant all_skips.size == at and router.questions == questions
-    invariant every done, skips in all_skips { all_go_forward(skips, done, questions.size) }
     invariant every ticks: Ticks {
       if is_filled_in(questions, ticks) {
         follow(questions, all_skips, ticks).asked == applying(questions, ticks, at)
@@ -101,7 +100,6 @@ fn Router.skips_at(edit self, at: Size) -> Skips {
   spec before = self
   for index, crowd in flow.leaving {
     invariant @grew_from(before) and exits.size == index
-    invariant every exit in exits { is_forward(exit, at, @flows.size) }
     invariant every ticks: Ticks, done: Size {
       if done < index
           and is_filled_in(@questions, ticks)
