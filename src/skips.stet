@@ -24,6 +24,7 @@ pub data Skips {
   is_never_asked: Bool,
 }
 
+// Sends each exit's crowd on its way, from the top of the form to the bottom.
 type Router {
   questions: ProofOnly<List<Question>>,
   flows: List<Flow>,
@@ -39,6 +40,8 @@ type Router {
     }
   }
 
+// Returns the skips for each of a survey's questions. With too little `effort` they're still right,
+// but may have check-backs that aren't needed.
 pub fn derive(questions: [Question], effort: Size = crowds.usual_effort) -> List<Skips> {
   require questions.is_empty() or questions[0].audience.is_empty()
   claim result.size == questions.size

@@ -3,6 +3,8 @@ import ./samples { commute, random_survey, travel }
 
 with Fs, Disk, FileInfo, FileControl = FakeDisk.new()
 
+const example: [u8] = embed "../examples/travel.json"
+
 fn reason_for(contents: Str) -> Text {
   _ = decode(contents) catch invalid { return invalid.reason }
   "it's valid"
@@ -11,6 +13,8 @@ fn reason_for(contents: Str) -> Text {
 test "a survey reads back as it was written" (seed: u64) {
   expect decode(encode(random_survey(seed))) == random_survey(seed)
 }
+
+test "the example is a survey" { expect decode(example).questions().size == 7 }
 
 test "a missing file is a blank survey, and isn't made until it's saved" {
   var (file, survey) = open("travel.json")

@@ -29,6 +29,10 @@ fn main() {
   terminal = Exec.stream(child, :input) else panic("it has no terminal")
   var screen = tui.Pane.new(80, 24, 0)
   wait_for(terminal, edit screen, "Untitled survey")
+  terminal.add("aOwn a car?\rYes\rNo\r\raWhich make?\r\rw \r".bytes)
+  wait_for(terminal, edit screen, "If “No”, go to the end.")
+  terminal.add("[".bytes)
+  wait_for(terminal, edit screen, "has to stay below question 1")
   terminal.add("q".bytes)
 
   // Read to the end, since it can't end while the terminal's buffer is full.
