@@ -1,14 +1,29 @@
 # Notes
 
 ## Open questions
-- Can a multiple-choice question say "tick all that apply"? The spec doesn't say. Here a respondent ticks exactly one box, since two ticked boxes could give two different go-tos.
-- Can a whole section have a condition? The spec gives conditions to questions, so here only questions have them.
+- Can a multiple-choice question say "tick all that apply"? The spec doesn't say. Here a respondent ticks exactly one box, since two ticked boxes could give two different go-tos. For someone who may not want to answer, add a choice that says so.
+- Can a whole section have a condition? The spec gives conditions to questions, so here only questions have them. One key copies the conditions of the question above.
 
 ## Rules that must always hold
 1. Following the printed skips asks exactly the questions that apply to that respondent, in order.
 2. Every jump goes forward.
 3. A question is never above one whose answer decides whether it's asked. A move that would put it there is refused, and the refusal names that question.
 4. Moving questions and sections never changes who is asked what, and never loses a question.
-5. There's a check-back only where a simple jump won't do.
+5. There's a check-back only where a simple jump won't do. The exception is conditions so tangled that working that out would freeze the screen, such as dozens of groups on unrelated questions. Those may get a spare check-back, which breaks no other rule.
 6. The walk-through takes the same path as a respondent with the saved form.
 7. My work isn't lost. A change is saved, or I'm told that it wasn't.
+
+## Other rules
+- Someone who skipped a question meets no condition on it.
+- A question has a written answer, or at least two choices with different labels.
+- A question or a choice can't be deleted while a condition names it. Rewording or reordering choices keeps the conditions on them.
+- A question that nobody can be asked is flagged in the outline. It's still numbered and printed, with no go-tos of its own, and everyone jumps over it.
+- Questions are numbered straight through the sections. Check-backs have letters: A to Z, then AA.
+- A go-to isn't printed where the respondent would get there by reading on, except in a check-back.
+- A question moves one row at a time, and changes section by passing a heading. A section changes places with the next section, and can't pass questions that come before the first heading.
+- A new heading takes the questions below it, as far as the next heading. Deleting a heading leaves its questions in the section above.
+- Wording is one line, and repeated spaces are dropped. A question number that's typed into the wording isn't renumbered.
+- Undo goes back to the start of the run. What's typed or ticked in an editor isn't a change until it's finished.
+- The survey's file is made at the first change. A file that isn't a valid survey is reported and left alone, with exit code 1.
+- If another program has changed the survey's file, it isn't overwritten. While the survey can't be saved, the top of the screen says why, and the save is tried again. If it still can't be saved at the end, it's printed, and the exit code is 1.
+- Saving the form replaces the last one of that name. It isn't updated by later changes until it's saved again.
