@@ -15,14 +15,14 @@
 
 ## Other rules
 - Someone who skipped a question meets no condition on it.
-- A question has a written answer, or at least two choices with different labels.
+- A question has a written answer, or at least two choices with labels that print differently. Spacing, invisible characters and how an accent was typed don't make a difference, but capitals do.
 - A question or a choice can't be deleted while a condition names it. Rewording or reordering choices keeps the conditions on them.
 - A question that nobody can be asked is flagged in the outline. It's still numbered and printed, with no go-tos of its own, and everyone jumps over it.
 - Questions are numbered straight through the sections. Check-backs have letters: A to Z, then AA.
 - A go-to isn't printed where the respondent would get there by reading on, except in a check-back.
 - A question moves one row at a time, and changes section by passing a heading. A section changes places with the next section, and can't pass questions that come before the first heading.
 - A new heading takes the questions below it, as far as the next heading. Deleting a heading leaves its questions in the section above.
-- Wording is one line, and repeated spaces are dropped. A question number that's typed into the wording isn't renumbered.
+- Wording is one line, and repeated spaces are dropped, whether it's typed or read from the file. A question number that's typed into the wording isn't renumbered.
 - Undo goes back to the start of the run. What's typed or ticked in an editor isn't a change until it's finished.
 - The survey's file is made at the first change. A file that isn't a valid survey is reported and left alone, with exit code 1.
 - If another program has changed the survey's file, it isn't overwritten. While the survey can't be saved, the top of the screen says why, and the save is tried again. If it still can't be saved at the end, it's printed, and the exit code is 1.

@@ -76,6 +76,17 @@ fn is_wording(text: Str) -> Bool {
   not unicode.trim(text).is_empty() and not text.chars.any(char => char.is_unsafe_to_print())
 }
 
+// What a respondent can see of some wording. She can't count spaces, see invisible characters, or
+// tell how an accent was typed.
+fn appearance_of(wording: Str) -> Text {
+  var visible = ""
+  for char in wording.chars {
+    if not unicode.is_default_ignorable(char) { visible.push_char(char) }
+  }
+
+  unicode.nfc(unicode.words(visible).join(" "))
+}
+
 fn is_one_for_each_question(conditions: [Condition]) -> Bool {
   Set.of(conditions.map(condition => condition.question)).size == conditions.size
 }
@@ -137,9 +148,9 @@ pub fn Question.depends_on(self, id: QuestionId) -> Bool {
 
 pub fn Question.offers(self, id: ChoiceId) -> Bool { @choices.any(choice => choice.id == id) }
 
-// Two choices with one label would make a check-back ambiguous.
+// Two choices that print alike would make a check-back ambiguous.
 fn Question.repeats_a_choice(self) -> Bool {
-  any at, choice in @choices { @choices[..at].any(earlier => earlier.label == choice.label) }
+  Set.of(@choices.map(choice => appearance_of(choice.label))).size < @choices.size
 }
 
 // Returns the reason why this question can't follow these, if there is one.

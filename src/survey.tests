@@ -105,3 +105,23 @@ test "an item can be added at either end" {
   expect order_of(travel().with_inserted(0, ask(9, "Name?"))) == "9 Cars 1 2 3 Work 4 5"
   expect order_of(travel().with_inserted(7, :heading("Home"))) == "Cars 1 2 3 Work 4 5 Home"
 }
+
+test "choices that would print alike are refused, wherever they are in the list" {
+  (first, second) = each(
+    ("Yes", "Yes "),
+    (" Yes", "Yes"),
+    ("a b", "a  b"),
+    ("a b", "a\u{a0}b"),
+    ("a b", "a \u{200b} b"),
+    ("Yes", "Y\u{ad}es\u{feff}"),
+    ("\u{200b}", "\u{ad}"),
+    ("Caf\u{e9}", "Cafe\u{301}"),
+    ("Caf\u{e9}", "Cafe\u{200b}\u{301}"),
+  )
+  expect Survey("T", [ask(1, "Which?", [first, "Other", second])]) fails :repeated_choice(_)
+}
+
+test "choices that differ on paper are accepted, however slightly" {
+  labels = ["mm", "Mm", "m m", "m2", "m²", "cafe", "café"]
+  expect Survey("T", [ask(1, "Which?", labels)]) succeeds
+}

@@ -2,7 +2,7 @@
 import file_changes
 import io
 import json { Json }
-import ./survey { Fault, Item, Survey, Wording }
+import ./survey { Choice, Fault, Item, Question, Survey, Wording, wording_of }
 
 // What a file holds. It's only a Survey once it has passed the same checks as an edit.
 data Saved { title: Wording, items: List<Item> }
@@ -41,8 +41,22 @@ pub fn encode(survey: Survey) -> Text {
 
 fn decode(contents: [u8]) -> Survey {
   saved = json.decode_saved<Saved>(contents) catch e { fail Invalid { reason: "{e}" } }
-  Survey(saved.title, saved.items) catch fault { fail Invalid { reason: explain(fault) } }
+  items = saved.items.map(item => tidied_item(item))
+  Survey(tidied(saved.title), items) catch fault { fail Invalid { reason: explain(fault) } }
 }
+
+fn tidied_item(item: Item) -> Item {
+  match item {
+    :heading(title) => :heading(tidied(title))
+    :question(question) => :question(Question {
+      ..question,
+      wording: tidied(question.wording),
+      choices: question.choices.map(choice => Choice { ..choice, label: tidied(choice.label) }),
+    })
+  }
+}
+
+fn tidied(wording: Wording) -> Wording { wording_of(wording) else panic("a wording isn't blank") }
 
 // These name ids, which are what someone who is mending the file will see there.
 fn explain(fault: Fault) -> Text {

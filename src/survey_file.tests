@@ -1,5 +1,5 @@
 import system { FakeDisk }
-import ./samples { commute, random_survey, travel }
+import ./samples { ask, commute, random_survey, survey_of, travel }
 
 with Fs, Disk, FileInfo, FileControl = FakeDisk.new()
 
@@ -57,4 +57,15 @@ test "a failed save leaves a whole survey, and doesn't stop the next one" {
 
   file.save("travel.json", Survey.blank())
   expect open("travel.json").1 == Survey.blank()
+}
+
+test "a file can't have two choices that would print alike" {
+  sound = encode(survey_of([ask(1, "Agree?", ["Yes", "a b", "No"])]))
+  expect reason_for(sound.replace(`"No"`, each(`"Yes "`, `"a  b"`, `"a\u00a0b"`)))
+    == "the question with id 1 repeats a choice"
+}
+
+test "spare spaces in a file are dropped, as they are when they're typed" {
+  spaced = encode(travel()).replace("Travel", " Travel").replace("Cars", "Cars ")
+  expect decode(spaced.replace("Own a", "Own  a").replace("Diesel", "Diesel ")) == travel()
 }
