@@ -69,7 +69,7 @@ pub fn Form.describe(self, group: Group) -> Text {
 fn Form.describe_condition(self, condition: Condition) -> Text {
   at = @position_of(condition.question)
   named = @questions[at].choices.filter(choice => condition.choices.has(choice.id))
-  labels = named.map(choice => "“{choice.label}”")
+  labels = named.map(choice => choice.quoted())
   "{labels.join(" or ")} at question {at + 1}"
 }
 

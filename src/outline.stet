@@ -109,6 +109,7 @@ fn Outline.refusal(self, fault: Fault) -> Refusal {
       "A choice that decides who is asked {@quote(question.id)} can't be removed."
     :single_choice(_) => "Give at least two choices, or none for a written answer."
     :repeated_choice(_) => "Two of the choices are the same."
+    :typed_go_to(_) => "Leave out the “→ Go to”. The go-tos are worked out for you."
     :repeated_id(_) => panic("a new question gets an unused id")
   }
 

@@ -82,9 +82,10 @@ fn underlined(title: Str, stroke: Str) -> Text {
 fn paragraph(lead: Str, text: Str) -> Text {
   room = F64(page_width - lead.size)
 
-  // A line that began with the "2." of "question 2." would look like the start of that question.
-  glued = text.replace("question ", "question\u{a0}")
+  // A line that began with the "2." of "question 2." would look like the start of that question,
+  // and one that began with a typed "[ ]" would look like a choice.
+  glued = text.replace("question ", "question\u{a0}").replace(" [ ]", "\u{a0}[ ]")
   lines = wrapping.at_spaces(glued, room, word => F64(unicode.display_width(word)))
   wrapped = lines.join("\n{" ".repeat(lead.size)}")
-  "{lead}{wrapped.replace("question\u{a0}", "question ")}"
+  "{lead}{wrapped.replace("question\u{a0}", "question ").replace("\u{a0}[", " [")}"
 }

@@ -1,5 +1,9 @@
-import ./model { Answer, all_respondents }
-import ./samples { all_of, ask, commute, only_if, random_survey, survey_of, ticked, yes_or_no }
+import ./model { all_respondents }
+import ./respondent { fill_in, read_paper }
+import ./samples {
+  all_of, ask, awkward_survey, commute, only_if, random_survey, survey_of, ticked, yes_or_no,
+}
+import ./survey { Survey }
 
 test "the form has numbers, boxes, go-tos and check-backs" {
   expect text_of(Form(commute().with_inserted(0, :heading("Getting about")))) == """
@@ -63,78 +67,29 @@ test "long wording wraps, and a go-to stays in one piece" {
   expect text.contains(" très long\n         → Go to the end\n")
 }
 
-// The rest of this file is a respondent who has nothing but the printed text.
-
-// A numbered question or a check-back, named as a go-to would name it.
-data Step { name: Text, words: Text = "", boxes: List<Text> = [], go_tos: Map<Size, Text> = Map() }
-
-fn read_steps(text: Str) -> List<Step> {
-  var steps = List<Step>()
-  for line in text.lines() {
-    (said, go_to) = line.trim().cut_text("→ Go to ")
-    (first, _) = said.cut('.')
-    if first.to_int() is some(number) { steps.push(Step { name: "question {number}" }) }
-    if first.strip_prefix("CHECK ") is some(letter) { steps.push(Step { name: "check {letter}" }) }
-    if first == "This is the end" { steps.push(Step { name: "the end" }) }
-    if steps.is_empty() or not line.starts_with("     ") { continue }
-
-    edit step = steps[steps.size - 1]
-    if said.strip_prefix("[ ] ") is some(label) {
-      step.boxes.push(label.trim())
-    } else {
-      step.words.add(" {said}")
-    }
-
-    if go_to is some(name) { step.go_tos[max(step.boxes.size - 1, 0)] = name }
-  }
-
-  steps
-}
-
-// Answers a check-back from the labels that have been ticked so far, by question number.
-fn looks_back(words: Str, ticked_labels: Map<Int, Text>) -> Bool {
-  words.split_text("- You ticked").any(group => {
-    group.split_text(", and ").all(condition => {
-      (labels, some(rest)) = condition.cut_text(" at question ") else return false
-      number =
-        rest.trim().trim_suffix("?").trim_suffix(".").to_int() else panic("no number: {rest}")
-      ticked_labels.get(number) is some(label) and labels.contains("“{label}”")
-    })
-  })
-}
-
-// Fills in the form, and expects to be led to just the questions in `answers`.
-fn fill_in(steps: [Step], answers: [Answer]) {
-  var at: Size = 0, done: Size = 0, ticked_labels = Map<Int, Text>()
-  while steps[at].name != "the end" {
-    step = steps[at]
-    var choice: Size = 0
-    if step.name.starts_with("check") {
-      choice = step.boxes.find(if looks_back(step.words, ticked_labels) { "Yes" } else { "No" })
-        else panic("a check-back has both boxes")
-    } else {
-      expect done < answers.size and step.name == "question {answers[done].question + 1}"
-      choice = answers[done].choice
-      if not step.boxes.is_empty() {
-        ticked_labels[answers[done].question + 1] = step.boxes[choice]
-      }
-
-      done += 1
-    }
-
-    name = step.go_tos.get(choice) else steps[at + 1].name
-    next = steps.find_where(other => other.name == name) else panic("the form has no {name}")
-    expect next > at
-    at = next
-  }
-
-  expect done == answers.size
+fn send_everyone_through(survey: Survey) {
+  steps = read_paper(text_of(Form(survey)))
+  for answers in all_respondents(survey) { _ = fill_in(steps, answers) }
 }
 
 test "the printed text leads every respondent forward, through exactly what applies to them" {
-  for seed in 0..1000 {
-    survey = random_survey(u64(seed))
-    steps = read_steps(text_of(Form(survey)))
-    for answers in all_respondents(survey) { fill_in(steps, answers) }
-  }
+  for seed in 0..1000 { send_everyone_through(random_survey(u64(seed))) }
+}
+
+test "awkward wording and labels mislead nobody" {
+  for seed in 0..1000 { send_everyone_through(awkward_survey(u64(seed))) }
+}
+
+test "a label's own quotes can't be taken for those around it" {
+  text = text_of(Form(survey_of([
+    ask(1, "Which?", ["A", "B", "A” or “B"]),
+    ask(2, "Name?"),
+    ask(3, "Why?", [], only_if(1, [3])),
+  ])))
+  expect text.contains("Did you tick “A’ or ‘B” at question 1?")
+}
+
+test "a box in the wording never begins a line, where it would look like a choice" {
+  wording = "{"x".repeat(each(60..75))} [ ] here"
+  expect read_paper(text_of(Form(survey_of([yes_or_no(1, wording)]))))[0].boxes == ["Yes", "No"]
 }

@@ -84,3 +84,41 @@ fn random_group(edit rng: random.Rng, deciders: [(Int, Int)]) -> Group {
 
   all_of(conditions)
 }
+
+// The labels in each list are easy to take for each other, or for the form's own words.
+const awkward_labels: List<List<Text>> = [
+  ["Yes", "Yes ", " Yes", "Y\u{200b}es", "Yes, and no", "No"],
+  ["a b", "a  b", "a\u{a0}b", "ab", "Caf\u{e9}", "Cafe\u{301}"],
+  ["A", "B", "A” or “B", "A’ or ‘B", "A” at question 1, and “B", "“A”"],
+  ["Home → work", "No → Go to the end", "→  Go to question 1", "Go to question 2", "→"],
+  ["2. Car", "CHECK A.", "[ ] Car", "- You ticked", "This is the end.", "question", "電車"],
+]
+
+// A `random_survey` with wording that's as confusing as the program will accept.
+pub fn awkward_survey(seed: u64) -> Survey {
+  var rng = random.new(seed), survey = random_survey(seed)
+  for at, item in copy survey.items {
+    var reworded = item
+    if edit reworded is :question(question) {
+      question.wording = awkward_wording(edit rng)
+      var labels = awkward_labels[rng.below(awkward_labels.size)]
+      rng.shuffle(edit labels)
+      lead = if rng.below(3) == 0 { filler(edit rng) } else { "" }
+      for index, edit choice in question.choices { choice.label = lead + labels[index] }
+    } else {
+      reworded = :heading(awkward_wording(edit rng))
+    }
+
+    survey = survey.with_replaced(at, reworded) catch _ { continue }
+  }
+
+  survey
+}
+
+fn awkward_wording(edit rng: random.Rng) -> Text {
+  labels = awkward_labels[rng.below(awkward_labels.size)]
+  filler(edit rng) + labels[rng.below(labels.size)]
+}
+
+// Words that push whatever follows them to any column of the first two lines.
+fn filler(edit rng: random.Rng) -> Text { "so ".repeat(rng.below(30)) + "a ".repeat(rng.below(3)) }

@@ -44,6 +44,8 @@ pub type Fault =
   | repeated_id(Question)
   | single_choice(Question)
   | repeated_choice(Question)
+  // Its wording or a label has what would be taken for one of the form's go-tos.
+  | typed_go_to(Question)
   // The first question has a condition on the second, which isn't above it.
   | decider_not_above(Question, QuestionId)
   // The first question has a condition on a choice that the second doesn't have.
@@ -148,9 +150,26 @@ pub fn Question.depends_on(self, id: QuestionId) -> Bool {
 
 pub fn Question.offers(self, id: ChoiceId) -> Bool { @choices.any(choice => choice.id == id) }
 
+// How a check-back or an instruction names a choice.
+pub fn Choice.quoted(self) -> Text { "“{with_single_quotes(@label)}”" }
+
+// Otherwise the one label A” or “B would read as two.
+fn with_single_quotes(label: Str) -> Text { label.replace("“", "‘").replace("”", "’") }
+
 // Two choices that print alike would make a check-back ambiguous.
 fn Question.repeats_a_choice(self) -> Bool {
-  Set.of(@choices.map(choice => appearance_of(choice.label))).size < @choices.size
+  seen = @choices.map(choice => appearance_of(with_single_quotes(choice.label)))
+  Set.of(seen).size < seen.size
+}
+
+// The respondent would obey it, but no move would rewrite it.
+fn Question.has_typed_go_to(self) -> Bool {
+  has_go_to(@wording) or @choices.any(choice => has_go_to(choice.label))
+}
+
+fn has_go_to(wording: Str) -> Bool {
+  if not wording.contains("→") { return false }
+  appearance_of(wording).lower_ascii().replace("→ ", "→").contains("→go to")
 }
 
 // Returns the reason why this question can't follow these, if there is one.
@@ -163,6 +182,7 @@ fn Question.fault_below(self, above: [Question]) -> Fault? {
   if above.any(earlier => earlier.id == @id) { return :repeated_id(self) }
   if @choices.size == 1 { return :single_choice(self) }
   if @repeats_a_choice() { return :repeated_choice(self) }
+  if @has_typed_go_to() { return :typed_go_to(self) }
   for group in @audience {
     for condition in group.conditions {
       decider = above.first_where(earlier => earlier.id == condition.question)

@@ -115,6 +115,7 @@ test "choices that would print alike are refused, wherever they are in the list"
     ("a b", "a \u{200b} b"),
     ("Yes", "Y\u{ad}es\u{feff}"),
     ("\u{200b}", "\u{ad}"),
+    ("“A”", "‘A’"),  // A check-back would quote these alike.
     ("Caf\u{e9}", "Cafe\u{301}"),
     ("Caf\u{e9}", "Cafe\u{200b}\u{301}"),
   )
@@ -124,4 +125,13 @@ test "choices that would print alike are refused, wherever they are in the list"
 test "choices that differ on paper are accepted, however slightly" {
   labels = ["mm", "Mm", "m m", "m2", "m²", "cafe", "café"]
   expect Survey("T", [ask(1, "Which?", labels)]) succeeds
+}
+
+test "a go-to can't be typed into a question or a label, though an arrow can" {
+  typed = each("No → Go to question 1", "No →go\u{a0}to the end")
+  expect Survey("T", [ask(1, "Agree?", ["Yes", typed])]) fails :typed_go_to(_)
+  expect Survey("T", [ask(1, typed)]) fails :typed_go_to(_)
+  expect Survey("T", [
+    ask(1, "Go to work?", ["Home → work", "Work → Gotō", "Gotō → Goto"]),
+  ]) succeeds
 }

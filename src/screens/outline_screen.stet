@@ -107,7 +107,7 @@ fn instructions(form: Form, at: Size) -> List<Text> {
 
   exits_by_target.map((target, exits) => {
     if exits.size == exit_count { return "Then go to {form.name_of(target)}." }
-    labels = exits.map(exit => "“{form.questions[at].choices[exit].label}”")
+    labels = exits.map(exit => form.questions[at].choices[exit].quoted())
     "If {labels.join(" or ")}, go to {form.name_of(target)}."
   })
 }

@@ -49,7 +49,7 @@ fn show_answered(form: Form, answered: Answered) {
   answer = if question.choices.is_empty() {
     "(written)"
   } else {
-    "“{question.choices[answered.exit].label}”"
+    question.choices[answered.exit].quoted()
   }
 
   look.hanging("{answered.at + 1}.", "{question.wording} {answer}")
