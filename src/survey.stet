@@ -2,6 +2,7 @@
 // question. It has no numbers and no go-tos, since those are derived.
 import json { Json }
 import unicode
+import ./meaning { has_condition_on, is_meant_for }
 
 // Ids stay the same when a question is moved or reworded. A ChoiceId is unique within its question.
 pub type QuestionId = distinct Int
@@ -118,6 +119,8 @@ pub fn Group.includes(self, ticks: Ticks) -> Bool {
 }
 
 pub fn Question.applies(self, ticks: Ticks) -> Bool {
+  claim result == is_meant_for(self, ticks)
+
   @audience.is_empty() or @audience.any(group => group.includes(ticks))
 }
 
@@ -145,6 +148,8 @@ pub spec fn Question.exit_taken(self, ticks: Ticks) -> Int {
 }
 
 pub fn Question.depends_on(self, id: QuestionId) -> Bool {
+  claim result == has_condition_on(self, id)
+
   @audience.any(group => group.conditions.any(condition => condition.question == id))
 }
 
@@ -197,6 +202,9 @@ fn Question.fault_below(self, above: [Question]) -> Fault? {
 }
 
 fn questions_in(items: [Item]) -> List<Question> {
+  claim result.map(question => Item.question(question))
+    == items.filter(item => item is :question(_))
+
   items.filter_map(item => if item is :question(question) { question } else { none })
 }
 

@@ -1,0 +1,38 @@
+// What a question's conditions mean, in the README's words. Only claims use this. The definitions
+// call none of the program's functions, so that they can't share their mistakes.
+import ./survey { Question, QuestionId, Survey, Ticks }
+
+// A question with no groups is for everyone. Otherwise a respondent has to be in some group, by
+// having ticked one of its choices at each question that it names.
+pub spec fn is_meant_for(question: Question, ticks: Ticks) -> Bool {
+  question.audience.size == 0 or any group in question.audience {
+    every condition in group.conditions {
+      any choice in condition.choices { ticks.get(condition.question) == choice }
+    }
+  }
+}
+
+pub spec fn has_condition_on(question: Question, id: QuestionId) -> Bool {
+  any group in question.audience {
+    any condition in group.conditions { condition.question == id }
+  }
+}
+
+// Nobody is asked a follow-up without having answered something that it follows up.
+pub proof fn skipping_its_deciders_skips_it(question: Question, ticks: Ticks) {
+  require not question.audience.is_empty()
+  require every id: QuestionId {
+    if question.depends_on(id) { not ticks.has(id) }
+  }
+
+  claim not question.applies(ticks)
+}
+
+// A respondent never needs an answer that she hasn't given yet. Two who gave the same answers above
+// a question are both asked it, or neither is.
+pub proof fn earlier_answers_settle_it(survey: Survey, at: Size, one: Ticks, other: Ticks) {
+  require at < survey.questions().size
+  require every above in survey.questions()[..at] { one.get(above.id) == other.get(above.id) }
+
+  claim survey.questions()[at].applies(one) == survey.questions()[at].applies(other)
+}
