@@ -24,6 +24,17 @@ pub spec fn all_go_forward(skips: Skips, from: Int, question_count: Int) -> Bool
     and if skips.check_exit is some(exit) { is_forward(exit, from, question_count) }
 }
 
+// There's an exit for each choice, and nobody is asked a question that's flagged as never asked.
+pub spec fn skips_fit(skips: Skips, questions: [Question], at: Int) -> Bool {
+  0 <= at < questions.size
+    and skips.exits.size == max(questions[at].choices.size, 1)
+    and every ticks: Ticks {
+      if skips.is_never_asked and is_filled_in(questions, ticks) {
+        not questions[at].applies(ticks)
+      }
+    }
+}
+
 // The questions that a respondent has answered, and where they've been told to go. That's none if
 // they were sent to something that isn't there.
 pub spec data Progress { asked: List<Int>, target: Target? }
@@ -51,6 +62,8 @@ pub spec fn follow(questions: [Question], all_skips: [Skips], ticks: Ticks) -> P
 
 // The questions before `end` that apply to a respondent.
 pub spec fn applying(questions: [Question], ticks: Ticks, end: Int) -> [Int] {
+  claim every at in result { 0 <= at < questions.size and questions[at].applies(ticks) }
+
   if end <= 0 or end > questions.size { return [] }
   before = applying(questions, ticks, end - 1)
   if questions[end - 1].applies(ticks) { before + [end - 1] } else { before }

@@ -1,5 +1,5 @@
 // A survey with its numbers and skips, and the words for those that the screen and the paper share.
-import ./following { all_go_forward, asks_what_applies }
+import ./following { all_go_forward, asks_what_applies, skips_fit }
 import ./skips { Skips, Target }
 import ./survey { Condition, Group, Question, QuestionId, Survey }
 
@@ -12,6 +12,8 @@ pub type Form {
   claim @questions == @survey.questions() and @skips.size == @questions.size
   claim asks_what_applies(@questions, @skips)
   claim every at, skips in @skips { all_go_forward(skips, at, @questions.size) }
+  claim every at, skips in @skips { skips_fit(skips, @questions, at) }
+  claim @skips.is_empty() or @skips[0].check_exit is none
 
 pub fn Form.new(take survey: Survey) -> Form {
   claim result.survey == survey

@@ -8,7 +8,7 @@ part proofs/skips
 
 import ./census { Flow }
 import ./crowds { Crowd, Crowds }
-import ./following { all_go_forward, applying, asks_what_applies, follow, is_forward }
+import ./following { all_go_forward, applying, asks_what_applies, follow, is_forward, skips_fit }
 import ./survey { Question, Ticks, is_filled_in }
 
 // A number here is a position in the list of questions. A check-back has its question's position.
@@ -34,6 +34,7 @@ type Router {
   checked: List<Crowd>,
 }
   claim @flows.size == @questions.size and @checked.size == @questions.size
+  claim every at, flow in @flows { flow.leaving.size == max(@questions[at].choices.size, 1) }
   claim every ticks: Ticks {
     if is_filled_in(@questions, ticks) {
       every at, flow in @flows { flow.is_right(@crowds, @questions[at], ticks) }
@@ -47,10 +48,19 @@ pub fn derive(questions: [Question], effort: Size = crowds.usual_effort) -> List
   claim result.size == questions.size
   claim every at, skips in result { all_go_forward(skips, at, questions.size) }
   claim asks_what_applies(questions, result)
+  claim every at, skips in result { skips_fit(skips, questions, at) }
+  claim result.is_empty() or result[0].check_exit is none
 
   var router = Router(questions, effort), all_skips = List<Skips>()
   for at in 0..questions.size {
     invariant all_skips.size == at and router.questions == questions
+    invariant every done, skips in all_skips { skips_fit(skips, questions, done) }
+    invariant if at == 0 {
+      router.checked.all(crowd => crowd is :nobody)
+    } else {
+      all_skips[0].check_exit is none
+    }
+
     invariant every ticks: Ticks {
       if is_filled_in(questions, ticks) {
         follow(questions, all_skips, ticks).asked == applying(questions, ticks, at)
@@ -65,7 +75,7 @@ pub fn derive(questions: [Question], effort: Size = crowds.usual_effort) -> List
 }
 
 fn Router.new(questions: [Question], effort: Size) -> Router {
-  claim result.questions == questions
+  claim result.questions == questions and result.checked.all(crowd => crowd is :nobody)
 
   var crowds = Crowds(effort)
   flows = census.flows_of(questions, edit crowds)
@@ -80,6 +90,8 @@ fn Router.new(questions: [Question], effort: Size) -> Router {
 fn Router.skips_at(edit self, at: Size) -> Skips {
   proved require at < @flows.size
   claim @grew_from(old self) and all_go_forward(result, at, @flows.size)
+  claim skips_fit(result, @questions, at)
+  claim (result.check_exit is none) == ((old @checked)[at] is :nobody)
   claim every ticks: Ticks {
     if is_filled_in(@questions, ticks) and @questions[at].applies(ticks) {
       @is_on_course(result.exits.get(@questions[at].exit_taken(ticks)), at + 1, ticks)

@@ -1,0 +1,44 @@
+// Why leaving go-tos off the paper changes nobody's path.
+part of reading
+
+// Where a reader who has passed `count` questions will next stop.
+spec fn next_stop(form: Form, course: Course, count: Int) -> Target {
+  if course is :going_to(target) { return target }
+  if count < 0 or count >= form.skips.size { return :end }
+  if form.skips[count].check_exit is none { :question(count) } else { :check(count) }
+}
+
+// Someone who's lost stays lost, and a question can't be unasked. So since all is well at the end
+// of the form, it is at each point on the way.
+proof fn is_well_so_far(form: Form, ticks: Ticks, count: Int) {
+  require is_filled_in(form.questions, ticks) and 0 <= count <= form.questions.size
+  decreases form.questions.size - count
+
+  spec told = follow(form.questions, form.skips[..count], ticks)
+  claim told.target is not none
+  claim every at in told.asked {
+    0 <= at < form.questions.size and form.questions[at].applies(ticks)
+  }
+
+  if count < form.questions.size {
+    is_well_so_far(form, ticks, count + 1)
+    prove form.skips[..count + 1][..count] == form.skips[..count]
+  } else {
+    prove form.skips[..count] == form.skips
+  }
+}
+
+proof fn keeps_step(form: Form, ticks: Ticks, count: Int) {
+  require is_filled_in(form.questions, ticks) and 0 <= count <= form.questions.size
+
+  spec reader = read_down(form, ticks, count)
+  spec told = follow(form.questions, form.skips[..count], ticks)
+  claim reader.asked == told.asked
+  claim told.target == next_stop(form, reader.course, count)
+
+  if count > 0 {
+    keeps_step(form, ticks, count - 1)
+    is_well_so_far(form, ticks, count)
+    prove form.skips[..count][..count - 1] == form.skips[..count - 1]
+  }
+}

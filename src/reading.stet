@@ -1,0 +1,52 @@
+// What it means for the go-tos that are printed to be right. Only claims use this.
+//
+// The respondent in following.stet is told where to go at every exit. This one sees only the go-tos
+// that `Form.go_to` prints, and reads on where there's none.
+part proofs/reading
+
+import ./following { applying, follow }
+import ./form { Form }
+import ./meaning { is_meant_for }
+import ./skips { Target }
+import ./survey { Ticks, is_filled_in }
+
+// She stops at whatever comes next, or is on her way down the page to a place that a go-to named.
+pub spec type Course = reading_on | going_to(Target)
+
+pub spec data Reader { asked: List<Int>, course: Course }
+
+spec fn Course.stops_at(self, place: Target) -> Bool {
+  self is not :going_to(target) or target == place
+}
+
+// Reads the first `count` questions and their check-backs, once, from the top down. So a go-to that
+// pointed backward, or to a check-back that isn't printed, would keep her from stopping at the end.
+pub spec fn read_down(form: Form, ticks: Ticks, count: Int) -> Reader {
+  if count <= 0 or count > form.questions.size { return Reader { asked: [], course: :reading_on } }
+  at = count - 1
+  question = form.questions[at]
+  var reader = read_down(form, ticks, at)
+  if form.skips[at].check_exit is some(exit) and reader.course.stops_at(:check(at)) {
+    reader.course = :going_to(if is_meant_for(question, ticks) { :question(at) } else { exit })
+  }
+
+  if not reader.course.stops_at(:question(at)) { return reader }
+  Reader {
+    asked: reader.asked + [at],
+    course: if form.go_to(at, question.exit_taken(ticks)) is some(target) {
+      :going_to(target)
+    } else {
+      :reading_on
+    },
+  }
+}
+
+pub proof fn printed_go_tos_ask_what_applies(form: Form, ticks: Ticks) {
+  require is_filled_in(form.questions, ticks)
+
+  spec reader = read_down(form, ticks, form.questions.size)
+  claim reader.asked == applying(form.questions, ticks, form.questions.size)
+  claim reader.course.stops_at(:end)
+
+  keeps_step(form, ticks, form.questions.size)
+}
