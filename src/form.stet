@@ -49,8 +49,16 @@ pub fn Form.check_letter(self, at: Size) -> Text { letters(count_checks(@skips[.
 
 // A to Z, and then AA, AB and so on.
 fn letters(position: Size) -> Text {
+  claim number_spelled(result) == position + 1
+
   last = "{Char(u8('A' + position % 26))}"
   if position < 26 { last } else { letters(position / 26 - 1) + last }
+}
+
+// Reads letters back, with A as 1 and AA as 27.
+spec fn number_spelled(text: [u8]) -> Int {
+  last = text.last() else return 0
+  26 * number_spelled(text[..text.size - 1]) + last - 'A' + 1
 }
 
 // Returns what follows "go to".

@@ -7,7 +7,7 @@ part proofs/reading
 import ./following { applying, follow }
 import ./form { Form }
 import ./meaning { is_meant_for }
-import ./skips { Target }
+import ./skips { Skips, Target }
 import ./survey { Ticks, is_filled_in }
 
 // She stops at whatever comes next, or is on her way down the page to a place that a go-to named.
@@ -49,4 +49,28 @@ pub proof fn printed_go_tos_ask_what_applies(form: Form, ticks: Ticks) {
   claim reader.course.stops_at(:end)
 
   keeps_step(form, ticks, form.questions.size)
+}
+
+// Whether the form has that question or check-back.
+pub spec fn is_printed(form: Form, place: Target) -> Bool {
+  match place {
+    :question(at) => at < form.questions.size
+    :check(at) => at < form.skips.size and form.skips[at].check_exit is not none
+    :end => true
+  }
+}
+
+// She finds her place by its name, so no two may share one.
+pub proof fn a_name_means_one_place(form: Form, one: Target, other: Target) {
+  require is_printed(form, one) and is_printed(form, other)
+
+  claim if form.name_of(one) returns name and form.name_of(other) returns other_name {
+    (name == other_name) == (one == other)
+  }
+
+  if one is :check(a) and other is :check(b) and a != b {
+    counts_differ(form.skips, min(a, b), max(a, b))
+  }
+
+  if one is :question(a) and other is :question(b) { distinct_ints_print_differently(a + 1, b + 1) }
 }

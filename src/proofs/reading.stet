@@ -42,3 +42,10 @@ proof fn keeps_step(form: Form, ticks: Ticks, count: Int) {
     prove form.skips[..count][..count - 1] == form.skips[..count - 1]
   }
 }
+
+proof fn counts_differ(all_skips: [Skips], earlier: Int, later: Int) {
+  require 0 <= earlier < later <= all_skips.size and all_skips[earlier].check_exit is not none
+
+  claim all_skips[..earlier].count(skips => skips.check_exit is not none)
+    < all_skips[..later].count(skips => skips.check_exit is not none)
+}
