@@ -49,6 +49,14 @@ pub fn Outline.replace_selected(edit self, take item: Item) {
 }
 
 pub fn Outline.move(edit self, direction: Direction) {
+  spec before = old @form.survey
+  claim succeeds == (old @selected > 0 and before.with_moved(old @selected - 1, direction) succeeds)
+  claim if succeeds {
+    @form.survey == before.with_moved(old @selected - 1, direction).0
+  }
+
+  claim if fails { identical(self, old self) }
+
   at = Size.of(@selected - 1) else fail Refusal { message: "The title stays at the top." }
   (moved, now_at) = @form.survey.with_moved(at, direction) catch e {
     fail match e {

@@ -47,3 +47,37 @@ test "a question is stopped just by its neighbor's being a decider, or being dec
     }
   }
 }
+
+// Names a question as a refusal should, by counting the rows above it.
+fn named(survey: Survey, id: QuestionId) -> Text {
+  var number = 0
+  for item in survey.items {
+    :question(question) = item else continue
+    number += 1
+    if question.id == id { return "question {number} (“{question.wording}”)" }
+  }
+
+  panic("the id is from this survey")
+}
+
+test "every refusal gives the numbers and the wording of the two questions at fault" {
+  var section_refusals = 0
+  for seed in 0..500 {
+    sample = random_survey(u64(seed))
+    for at, item in sample.items {
+      for direction in Direction.all {
+        _ = sample.with_moved(at, direction) catch e {
+          Fault(:decider_not_above(question, decider)) = e else continue
+          var outline = Outline(sample)
+          outline.select(at + 1)
+          message = "Not moved: {named(sample, question.id)} has to stay below "
+            + "{named(sample, decider)}, whose answer decides whether it's asked."
+          expect outline.move(direction) fails Refusal(refusal) and refusal.message == message
+          if item is :heading(_) { section_refusals += 1 }
+        }
+      }
+    }
+  }
+
+  expect section_refusals > 100
+}

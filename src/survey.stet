@@ -1,8 +1,11 @@
 // A survey as its designer records it: headings and questions in order, and who should answer each
 // question. It has no numbers and no go-tos, since those are derived.
+part proofs/survey
+
 import json { Json }
 import unicode
 import ./meaning { has_condition_on, is_meant_for }
+import ./moving { Swap }
 
 // Ids stay the same when a question is moved or reworded. A ChoiceId is unique within its question.
 pub type QuestionId = distinct Int
@@ -58,7 +61,7 @@ pub type Direction = up | down
 pub data NowhereToGo {}
 
 pub type Survey { pub readonly title: Wording, pub readonly items: List<Item> }
-  claim is_in_order(questions_in(@items))
+  claim is_in_order(questions_in(@items)) and is_consistent(questions_in(@items))
 
 // Each question has its own id, and comes after every question that decides whether it's asked.
 spec fn is_in_order(questions: [Question]) -> Bool {
@@ -70,6 +73,29 @@ spec fn Question.can_follow(self, above: [Question]) -> Bool {
     if @depends_on(id) { has_id(above, id) }
   }
 }
+
+// The rules that don't depend on the order, so no move can break them.
+spec fn is_consistent(questions: [Question]) -> Bool {
+  every question in questions {
+    question.is_clear() and every other in questions { question.fits(other) }
+  }
+}
+
+// Any condition on the other question is on choices that it has.
+spec fn Question.fits(self, other: Question) -> Bool {
+  every group in @audience {
+    every condition in group.conditions {
+      if condition.question == other.id {
+        every id in condition.choices {
+          any choice in other.choices { choice.id == id }
+        }
+      }
+    }
+  }
+}
+
+// With `returns`, the proofs don't have to assume that the text functions end.
+spec fn Question.is_clear(self) -> Bool { @own_fault() returns _ and @own_fault() is none }
 
 spec fn has_id(questions: [Question], id: QuestionId) -> Bool {
   any question in questions { question.id == id }
@@ -177,17 +203,33 @@ fn has_go_to(wording: Str) -> Bool {
   appearance_of(wording).lower_ascii().replace("→ ", "→").contains("→go to")
 }
 
+// Returns what's wrong with this question wherever it stands, if anything is.
+fn Question.own_fault(self) -> Fault? {
+  claim result is not some(:decider_not_above(_, _))
+
+  if @choices.size == 1 { return :single_choice(self) }
+  if @repeats_a_choice() { return :repeated_choice(self) }
+  if @has_typed_go_to() { return :typed_go_to(self) }
+  none
+}
+
 // Returns the reason why this question can't follow these, if there is one.
 fn Question.fault_below(self, above: [Question]) -> Fault? {
-  claim if result is none { @can_follow(above) }
+  claim if result is none { @can_follow(above) and @is_clear() }
+  claim if result is none and has_unique_ids(above) {
+    every earlier in above { @fits(earlier) }
+  }
+
+  claim if result is some(fault) and fault is not :decider_not_above(_, _) {
+    has_id(above, @id) or not @is_clear() or any earlier in above { not @fits(earlier) }
+  }
+
   claim if result is some(:decider_not_above(question, decider)) {
     question == self and @depends_on(decider) and not has_id(above, decider)
   }
 
   if above.any(earlier => earlier.id == @id) { return :repeated_id(self) }
-  if @choices.size == 1 { return :single_choice(self) }
-  if @repeats_a_choice() { return :repeated_choice(self) }
-  if @has_typed_go_to() { return :typed_go_to(self) }
+  if @own_fault() is some(fault) { return fault }
   for group in @audience {
     for condition in group.conditions {
       decider = above.first_where(earlier => earlier.id == condition.question)
@@ -212,14 +254,27 @@ fn questions_in(items: [Item]) -> List<Question> {
 pub fn Survey.new(take title: Wording, take items: List<Item>) -> Survey {
   claim if succeeds { result.title == title and result.items == items }
 
-  // The question that's blamed really does decide the other.
-  claim if fails Fault(:decider_not_above(question, decider)) { question.depends_on(decider) }
+  // The question that's blamed really does decide the other, and isn't above it.
+  claim if fails Fault(:decider_not_above(question, decider)) {
+    question.depends_on(decider) and lacks_above(questions_in(items), question, decider)
+  }
+
+  claim if fails Fault(fault) and fault is not :decider_not_above(_, _) {
+    not (has_unique_ids(questions_in(items)) and is_consistent(questions_in(items)))
+  }
 
   questions = questions_in(items)
   for at, question in questions {
+    invariant is_in_order(questions[..at]) and has_unique_ids(questions[..at])
+    invariant every done in 0..at {
+      questions[done].is_clear()
+        and every earlier in 0..done { questions[done].fits(questions[earlier]) }
+    }
+
     if question.fault_below(questions[..at]) is some(fault) { fail fault }
   }
 
+  proof fitting_those_above_is_enough(questions)
   Survey { title, items }
 }
 
@@ -262,7 +317,18 @@ pub fn Survey.with_moved(self, at: Size, direction: Direction) -> (Survey, Size)
   // A move keeps every question as it was, along with who should answer it.
   claim if succeeds { is_permutation(result.0.items, @items) }
   claim if succeeds { result.0.items.get(result.1) == @items[at] }
-  claim if fails Fault(:decider_not_above(question, decider)) { question.depends_on(decider) }
+
+  // It's the move that was asked for, and it's only refused for good reason.
+  claim fails NowhereToGo == every swap: Swap { not swap.is_move(@items, at, direction) }
+  claim every swap: Swap {
+    if swap.is_move(@items, at, direction) {
+      if swap.lifts_a_follow_up(@items) {
+        fails Fault(:decider_not_above(question, decider)) and swap.lifts(@items, question, decider)
+      } else {
+        succeeds and result.0.items == swap.applied_to(@items) and result.0.title == @title
+      }
+    }
+  }
 
   end = if @items[at] is :heading(_) { @section_end(at) } else { at + 1 }
   match direction {
@@ -299,6 +365,16 @@ fn Survey.neighbor_start(self, at: Size) -> Size? {
 // The items in start..middle change places with those in middle..end.
 fn Survey.with_swapped(self, start: Size, middle: Size, end: Size) -> Survey {
   require start <= middle <= end <= @items.size
+  spec swap = Swap { start, middle, end }
+  claim if succeeds {
+    result.items == swap.applied_to(@items) and result.title == @title
+  }
 
+  claim if succeeds { not swap.lifts_a_follow_up(@items) }
+  claim if fails Fault(fault) {
+    fault is :decider_not_above(question, decider) and swap.lifts(@items, question, decider)
+  }
+
+  proof swapping_items(@items, swap)
   Survey(@title, @items[..start] + @items[middle..end] + @items[start..middle] + @items[end..])
 }
