@@ -37,12 +37,24 @@ pub fn Outline.set_title(edit self, take title: Wording) {
 
 // Adds the item below the selected row, and selects it.
 pub fn Outline.add(edit self, take item: Item) {
+  spec before = old @form.survey.items
+  claim if succeeds {
+    @form.survey.items == before[..old @selected] + [item] + before[old @selected..]
+  }
+
+  claim if fails { identical(self, old self) }
+
   longer = @form.survey.with_inserted(@selected, item) catch fault { fail @refusal(fault) }
   @change_to(longer, @selected + 1)
 }
 
 pub fn Outline.replace_selected(edit self, take item: Item) {
   require @selected > 0
+  claim if succeeds {
+    @form.survey.items == (old @form.survey.items).with_item_at(old @selected - 1, item)
+  }
+
+  claim if fails { identical(self, old self) }
 
   changed = @form.survey.with_replaced(@selected - 1, item) catch fault { fail @refusal(fault) }
   @change_to(changed, @selected)
@@ -69,6 +81,12 @@ pub fn Outline.move(edit self, direction: Direction) {
 }
 
 pub fn Outline.delete(edit self) {
+  claim if succeeds {
+    @form.survey.items == (old @form.survey.items).without(old @selected - 1)
+  }
+
+  claim if fails { identical(self, old self) }
+
   at = Size.of(@selected - 1) else fail Refusal { message: "The title can't be deleted." }
   shorter = @form.survey.without(at) catch fault {
     :decider_not_above(question, _) = fault else fail @refusal(fault)

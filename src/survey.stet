@@ -288,6 +288,9 @@ pub fn Survey.with_title(self, take title: Wording) -> Survey { Survey { ..self,
 
 pub fn Survey.with_inserted(self, at: Size, take item: Item) -> Survey {
   require at <= @items.size
+  claim if succeeds {
+    result.title == @title and result.items == @items[..at] + [item] + @items[at..]
+  }
 
   var items = @items
   items.insert(at, item)
@@ -296,6 +299,9 @@ pub fn Survey.with_inserted(self, at: Size, take item: Item) -> Survey {
 
 pub fn Survey.with_replaced(self, at: Size, take item: Item) -> Survey {
   require at < @items.size
+  claim if succeeds {
+    result.title == @title and result.items == @items.with_item_at(at, item)
+  }
 
   var items = @items
   items[at] = item
@@ -305,6 +311,9 @@ pub fn Survey.with_replaced(self, at: Size, take item: Item) -> Survey {
 // Removing a heading leaves its questions, which join the section above.
 pub fn Survey.without(self, at: Size) -> Survey {
   require at < @items.size
+  claim if succeeds {
+    result.title == @title and result.items == @items.without(at)
+  }
 
   Survey(@title, @items[..at] + @items[at + 1..])
 }

@@ -1,7 +1,9 @@
 import random
+import ./app { Mode, Naming }
 import ./form { Form }
 import ./keyboard { Desk, down, escape, up }
 import ./samples { random_survey, travel }
+import ./survey { Question, Survey }
 
 const keys = [
   up,
@@ -36,14 +38,120 @@ const keys = [
   "é",
 ]
 
-test "whatever is pressed, nothing panics and the skips are those of the survey" (seed: u64) {
-  var desk = Desk(random_survey(seed)), rng = random.new(seed)
+// Single keys seldom get to the end of an editor, so these do. Each begins at the outline.
+const phrases: List<List<Text>> = [
+  ["a", "é", "\x13"],
+  ["a", "é", "\r", "c", "\r", "d", "\x13"],
+  ["e", "é", "\x13"],
+  ["e", "\r", "\x15", "\x13"],
+  ["e", "\r", "\x1b[1;2B", "\x13"],
+  ["n", "é", "\r"],
+  ["w", " ", "\r"],
+  ["w", "a", up, " ", "\r"],
+  [down, down, "]", "d"],
+  ["u", "u", "r"],
+]
+
+type Change = moved | deleted | undone | redone | titled | added | edited | audience_chosen
+
+// Expects `after` to differ from `before` by just what the key was for, and returns what that was.
+// `row` was selected when the outline last had the keys.
+fn expect_one_change(before: Survey, after: Survey, mode: Mode, row: Size, key: Str) -> Change {
+  (was, now) = (before.items, after.items)
+  if mode is :naming(Naming { named: :survey, .. }) {
+    expect now == was
+    return :titled
+  }
+
+  expect after.title == before.title
+  if mode is :outline and key == "d" {
+    expect now == was[..row - 1] + was[row..]
+    return :deleted
+  }
+
+  if mode is :outline {
+    expect ["[", "]", "\x1b[1;2A", "\x1b[1;2B"].has(key) and now.size == was.size
+    expect was.all(item => now.count(other => other == item) == was.count(other => other == item))
+    return :moved
+  }
+
+  if now.size > was.size {
+    expect now[..row] + now[row + 1..] == was
+    expect match now[row] {
+      :heading(_) => mode is :naming(Naming { named: :new_section, .. })
+      :question(added) => mode is :question(draft) and draft.is_new and added.audience.is_empty()
+    }
+
+    return :added
+  }
+
+  expect now[..row - 1] == was[..row - 1] and now[row..] == was[row..]
+  (:question(earlier), :question(later)) = (was[row - 1], now[row - 1]) else {
+    expect mode is :naming(Naming { named: :section, .. })
+    expect was[row - 1] is :heading(_) and now[row - 1] is :heading(_)
+    return :titled
+  }
+
+  if mode is :audience(_) {
+    expect later == Question { ..earlier, audience: later.audience }
+    return :audience_chosen
+  }
+
+  // Other questions' conditions name these ids. The keys can't type a sample's label afresh, so one
+  // that's still there is the same choice.
+  expect mode is :question(_) and later.id == earlier.id and later.audience == earlier.audience
+  for choice in later.choices {
+    if ["Red", "Green", "Blue"].find(choice.label) is some(at) { expect Int(choice.id) == at + 1 }
+  }
+
+  :edited
+}
+
+// Presses keys and phrases at random, checks each one, and returns the changes that they made.
+fn press_at_random(seed: u64) -> List<Change> {
+  var rng = random.new(seed), script = List<Text>()
   for _ in 0..100 {
-    _ = desk.press(keys[rng.below(keys.size)])
+    script.push(keys[rng.below(keys.size)])
+    if rng.below(8) == 0 { script.append([escape] + phrases[rng.below(phrases.size)]) }
+  }
+
+  var desk = Desk(random_survey(seed)), changes = List<Change>(), row: Size = 0
+  var past = List<Survey>(), future = List<Survey>()
+  for key in script {
+    before = copy desk.app
+    survey = before.outline.form.survey
+    if before.mode is :outline { row = before.outline.selected }
+    _ = desk.press(key)
     outline = desk.app.outline
     expect outline.selected < outline.row_count()
     expect outline.form.value == Form(outline.form.survey)
+
+    if before.mode is :outline and key == "u" and past.pop() is some(earlier) {
+      expect outline.form.survey == earlier
+      future.push(survey)
+      changes.push(:undone)
+    } else if before.mode is :outline and key == "r" and future.pop() is some(later) {
+      expect outline.form.survey == later
+      past.push(survey)
+      changes.push(:redone)
+    } else if outline.form.survey != survey {
+      changes.push(expect_one_change(survey, outline.form.survey, before.mode, row, key))
+      past.push(survey)
+      future.clear()
+    }
   }
+
+  changes
+}
+
+test "whatever is pressed, nothing panics, and only what the key was for changes" (seed: u64) {
+  _ = press_at_random(seed)
+}
+
+test "the random keys make every kind of change" {
+  var changes = List<Change>()
+  for seed in 0..15 { changes.append(press_at_random(u64(seed))) }
+  for kind in Change.all { expect changes.count(change => change == kind) >= 5 }
 }
 
 test "every screen can be drawn at any size" (columns: u8, rows: u8) {
