@@ -1,4 +1,5 @@
 // Types into the interface with no terminal.
+import unicode
 import extra/term_ui as ui
 import ./app { App }
 import ./survey { Survey }
@@ -16,11 +17,29 @@ pub fn Desk.new(survey: Survey) -> Desk {
 }
 
 // Returns the screen after these keys, without its borders and with single spaces.
-pub fn Desk.press(edit self, keys: Str) -> Text {
+pub fn Desk.press(edit self, keys: Str) -> Text { @screen_after(keys).words().list().join(" ") }
+
+// A line of the outline or the walk-through: its number or mark, if it has one, and its words.
+pub data Line { lead: Text, words: Text }
+
+// Returns the lines of the first panel after these keys, on a screen so large that nothing wraps.
+pub fn Desk.lines_after(edit self, keys: Str) -> List<Line> {
+  @session.resize((800, 72))
+  screen = @screen_after(keys)
+  var lines = List<Line>()
+  for line in screen.cut_text("╰").0.lines()[1..] {
+    margin = unicode.first_graphemes(line, 8)
+    lines.push(Line { lead: margin.trim(), words: line[margin.size..].trim() })
+  }
+
+  lines
+}
+
+fn Desk.screen_after(edit self, keys: Str) -> Text {
   @session.send_keys(keys, uses_alt: false)
   frame = @session.render((edit provider) => with ui.View = edit provider {
     view.show(edit @app, (edit _app) => {})
   })
 
-  frame.text().replace("│", " ").replace("┃", " ").words().list().join(" ")
+  frame.text().replace("│", " ").replace("┃", " ")
 }

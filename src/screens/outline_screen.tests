@@ -1,5 +1,11 @@
-import /src/keyboard { Desk, down, up }
-import /src/samples { all_of, ask, commute, only_if, survey_of, ticked, travel, yes_or_no }
+import /src/keyboard { Desk, Line, down, up }
+import /src/model { all_respondents }
+import /src/paper
+import /src/respondent { Step, as_seen, fill_in, read_paper, without_labels }
+import /src/samples {
+  all_of, ask, awkward_survey, commute, only_if, random_survey, survey_of, ticked, travel,
+  yes_or_no,
+}
 
 test "the outline shows who is asked each question, and its go-tos" {
   var desk = Desk(travel())
@@ -85,4 +91,75 @@ test "the help keeps each key beside what it does" {
   var desk = Desk(travel())
   desk.session.resize((each(40..=80), 24))
   expect desk.press("").contains("d\u{a0}delete w\u{a0}who\u{a0}answers")
+}
+
+// Reads the outline as if it were the form. A check-back is answered from its question's groups.
+fn read_outline(lines: [Line], questions: [Question]) -> List<Step> {
+  var steps = List<Step>(), count: Size = 0, is_labels_next = false
+  for line in lines {
+    if line.lead == "◆" {
+      (name, some(rest)) = line.words.cut(':') else panic("no letter: {line.words}")
+      exit = rest.trim_prefix(" look back, and if question {count + 1} doesn't apply, go to ")
+      steps.push(Step {
+        name: name.replace("Check", "check"),
+        boxes: ["Yes", "No"],
+        go_tos: Map.of_pairs([(1, exit.trim_suffix("."))]),
+      })
+    } else if line.lead == "{count + 1}." {
+      is_labels_next = not questions[count].choices.is_empty()
+      count += 1
+      steps.push(Step { name: "question {count}" })
+    } else if line.lead.is_empty() and count > 0 {
+      last = steps.size - 1
+      if is_labels_next {
+        steps[last].boxes = line.words.split_text(" / ").map(label => "{label}")
+        is_labels_next = false
+      } else if line.words.strip_prefix("→ ") is some(instruction) {
+        read_instruction(edit steps[last], instruction)
+      } else if line.words.cut_text("or those who ticked ").1 is some(group) {
+        if steps[last - 1].name.starts_with("check") {
+          steps[last - 1].words.add("- You ticked {group}.")
+        }
+      }
+    }
+  }
+
+  steps + [Step { name: "the end" }]
+}
+
+fn read_instruction(edit step: Step, instruction: Str) {
+  (outside, labels) = without_labels(instruction)
+  (when, some(name)) =
+    outside.trim_suffix(".").cut_text("go to ") else panic("no go-to: {instruction}")
+  expect when
+    == if labels.is_empty() {
+      "Then "
+    } else {
+      "If {List.filled_by(labels.size, at => "<{at}>").join(" or ")}, "
+    }
+
+  for box in 0..max(step.boxes.size, 1) {
+    if labels.is_empty() or labels.has(as_seen(step.boxes[box])) {
+      expect not step.go_tos.has(box)
+      step.go_tos[box] = name
+    }
+  }
+}
+
+test "the outline's go-tos are the paper's, and lead every respondent the same way" {
+  for seed in 0..150 {
+    for sample in [random_survey(u64(seed)), awkward_survey(u64(seed + 1000))] {
+      var desk = Desk(sample)
+      on_screen = read_outline(desk.lines_after(""), sample.questions())
+      on_paper = read_paper(paper.text_of(Form(sample)))
+      expect on_screen.map(step => step.name) == on_paper.map(step => step.name)
+      for at, step in on_screen {
+        if step.name.starts_with("question") { expect step.go_tos == on_paper[at].go_tos }
+      }
+
+      for answers in all_respondents(sample) {
+        expect fill_in(on_screen, answers) == fill_in(on_paper, answers)
+      }
+    }
+  }
 }
