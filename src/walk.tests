@@ -1,9 +1,19 @@
 import ./model { all_respondents }
+import ./paper
+import ./respondent { fill_in, read_paper }
 import ./samples { random_survey }
 
-test "every invented respondent is asked exactly what applies, even after going back" {
+fn name_of(form: Form, step: Step) -> Text {
+  match step {
+    :answered(answered) => form.name_of(:question(answered.at))
+    :checked(checked) => form.name_of(:check(checked.at))
+  }
+}
+
+test "every invented respondent takes the paper's path through what applies, even after going back" {
   for seed in 0..500 {
     form = Form(random_survey(u64(seed)))
+    on_paper = read_paper(paper.text_of(form))
 
     // One walk serves them all, so an answer that outlived going back would mislead a later one.
     var walk = Walk(form)
@@ -14,6 +24,7 @@ test "every invented respondent is asked exactly what applies, even after going 
       }
 
       expect walk.current is none and walk.asked() == answers.map(answer => answer.question)
+      expect walk.trail.map(step => name_of(form, step)) == fill_in(on_paper, answers)
       for answer in answers.reversed() { expect walk.go_back(form) == answer.choice }
       expect walk.go_back(form) is none
     }

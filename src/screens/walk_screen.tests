@@ -1,5 +1,8 @@
-import /src/keyboard { Desk, down, escape }
-import /src/samples { commute, travel }
+import /src/keyboard { Desk, Line, down, escape }
+import /src/model { all_respondents }
+import /src/paper
+import /src/respondent { Step, fill_in, read_paper }
+import /src/samples { awkward_survey, commute, travel }
 import /src/survey { Survey }
 
 const backspace = "\x7f"
@@ -27,4 +30,53 @@ test "a check-back is answered from the earlier ticks, which can be changed" {
 test "an empty survey ends at once" {
   var desk = Desk(Survey.blank())
   expect desk.press("t\r{backspace}").contains("Asked 0 of 0 questions.")
+}
+
+// Returns the questions and check-backs in the trail, and expects each go-to to name the next one.
+fn read_trail(lines: [Line], on_paper: [Step]) -> List<Text> {
+  var path = List<Text>(), promised: Text? = none
+  for line in lines {
+    if line.lead.is_empty() {
+      if line.words.strip_prefix("→ Go to ") is some(name) { promised = name.trim_suffix(".") }
+      continue
+    }
+
+    name: Text = if line.lead == "◆" {
+      line.words.cut(':').0.replace("Check", "check")
+    } else {
+      "question {line.lead.trim_suffix(".")}"
+    }
+
+    expect name == (promised.take() else read_on(path, on_paper))
+    path.push(name)
+  }
+
+  expect (promised else read_on(path, on_paper)) == "the end"
+  path
+}
+
+// Where someone who has come this way gets to if there's no go-to.
+fn read_on(path: [Text], on_paper: [Step]) -> Text {
+  last = on_paper.find_where(step => path.last() == step.name) else return on_paper[0].name
+  on_paper[last + 1].name
+}
+
+test "the walk-through shows the path that a respondent takes on paper" {
+  var checks = 0
+  for seed in 0..100 {
+    sample = awkward_survey(u64(seed))
+    on_paper = read_paper(paper.text_of(Form(sample)))
+    respondents = all_respondents(sample)
+    var desk = Desk(sample)
+    _ = desk.press("t")
+    for turn in 0..3 {
+      answers = respondents[(seed + 7 * turn) % respondents.size]
+      typed = answers.map(answer => "{down.repeat(answer.choice)}\r").join("")
+      path = read_trail(desk.lines_after("n{typed}"), on_paper)
+      expect path == fill_in(on_paper, answers)
+      checks += path.count(name => name.starts_with("check"))
+    }
+  }
+
+  expect checks > 50  // The samples really do need check-backs.
 }
