@@ -1,4 +1,5 @@
 // These tests run the real main on a fake terminal. Time is simulated, so waiting takes no time.
+import sim
 import sockets { FakeSignals }
 import system { FakeDisk, FakeEnv, FakeLog, FakeStdin, FakeStdout }
 import tasks
@@ -92,6 +93,41 @@ test "a survey that can't be saved says so, and is printed at the end" {
   expect main() == 1 and saved_survey() == travel()
   expect Stdout.out.contains("Changes not saved")
   expect Stdout.out.contains(survey_file.encode(swapped()))
+}
+
+test "a save that failed is tried again, with no further key" {
+  run_as_written()
+  io.save("travel.json", survey_file.encode(travel()))
+  room = Fs.free_bytes
+  Fs.free_bytes = 0
+  Stdin.after(1s, swap_sections)
+  Stdin.after(9s, "q")
+  (exit_code, saved_meanwhile) = tasks.all(
+    () => main(),
+    () => {
+      _ = tasks.sleep(3s)
+      Fs.free_bytes = room
+      _ = tasks.sleep(2s)
+      saved_survey()
+    },
+  )
+  expect Stdout.out.contains("Changes not saved")
+  expect exit_code == 0 and saved_meanwhile == swapped()
+}
+
+test "whatever fails, a survey that's taken for saved survives a power cut" {
+  io.save("travel.json", survey_file.encode(travel()))
+  (file, opened) = survey_file.open("travel.json")
+  var state = State { app: App(opened), file, saved: Frozen.of(opened) }
+  state.app.outline.select(1)
+  state.app.move(:down)
+  simulate(() => state.save("travel.json") catch _ {})
+
+  // A save can fail after it has replaced the file, and then undoing the change needs a save too.
+  if each(false, true) { state.app.undo() }
+  if state.needs_saving() { state.save("travel.json") }
+  Disk.restart(Sim.below(9))
+  expect saved_survey() == state.app.outline.form.survey
 }
 
 test "what another program writes meanwhile isn't overwritten" {

@@ -1,4 +1,5 @@
 import system { FakeDisk }
+import tasks
 import ./samples { ask, commute, random_survey, survey_of, travel }
 
 with Fs, Disk, FileInfo, FileControl = FakeDisk.new()
@@ -47,6 +48,22 @@ test "the second of two runs doesn't overwrite what the first has saved" {
   first.save("travel.json", travel())
   expect second.save("travel.json", commute()) fails io.Error { reason: :changed, .. }
   expect open("travel.json").1 == travel()
+}
+
+fn is_saved_by(take file: SurveyFile, survey: Survey) -> Bool {
+  file.save("travel.json", survey) catch io.Error { reason: :changed, .. } { return false }
+  true
+}
+
+test "of two runs that save at the same moment, one is saved and the other is told" {
+  if each(true, false) { io.save("travel.json", encode(Survey.blank())) }
+  (file, _) = open("travel.json")
+  simulate(only: [], () => {
+    (first, second) =
+      tasks.all(() => is_saved_by(file, travel()), () => is_saved_by(file, commute()))
+    expect first != second
+    expect open("travel.json").1 == if first { travel() } else { commute() }
+  })
 }
 
 test "a failed save leaves a whole survey, and doesn't stop the next one" {
