@@ -1,7 +1,10 @@
 // A survey with its numbers and skips, and the words for those that the screen and the paper share.
-import ./following { all_go_forward, asks_what_applies, skips_fit }
+part reading, proofs/reading
+
+import ./following { all_go_forward, applying, asks_what_applies, follow, skips_fit }
+import ./meaning { is_meant_for }
 import ./skips { Skips, Target }
-import ./survey { Condition, Group, Question, QuestionId, Survey }
+import ./survey { Condition, Group, Question, QuestionId, Survey, Ticks, is_filled_in }
 
 // `questions` and `skips` have the same positions, and position 0 is question 1.
 pub type Form {

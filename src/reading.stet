@@ -2,13 +2,7 @@
 //
 // The respondent in following.stet is told where to go at every exit. This one sees only the go-tos
 // that `Form.go_to` prints, and reads on where there's none.
-part proofs/reading
-
-import ./following { applying, follow }
-import ./form { Form }
-import ./meaning { is_meant_for }
-import ./skips { Skips, Target }
-import ./survey { Ticks, is_filled_in }
+part of form
 
 // She stops at whatever comes next, or is on her way down the page to a place that a go-to named.
 pub spec type Course = reading_on | going_to(Target)

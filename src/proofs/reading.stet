@@ -1,5 +1,5 @@
 // Why leaving go-tos off the paper changes nobody's path.
-part of reading
+part of form
 
 // Where a reader who has passed `count` questions will next stop.
 spec fn next_stop(form: Form, course: Course, count: Int) -> Target {
