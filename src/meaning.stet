@@ -36,20 +36,7 @@ pub proof fn earlier_answers_settle_it(survey: Survey, at: Size, one: Ticks, oth
 
   claim survey.questions()[at].applies(one) == survey.questions()[at].applies(other)
 
-  spec questions = survey.questions()
   prove every id: QuestionId {
-    if questions[at].depends_on(id) {
-      any above in questions[..at] { above.id == id }
-    }
-  }
-
-  prove every id: QuestionId {
-    if questions[at].depends_on(id) { one.get(id) == other.get(id) }
-  }
-
-  prove every group in questions[at].audience {
-    every condition in group.conditions {
-      one.get(condition.question) == other.get(condition.question)
-    }
+    if survey.questions()[at].depends_on(id) { one.get(id) == other.get(id) }
   }
 }

@@ -62,9 +62,8 @@ pub proof fn a_name_means_one_place(form: Form, one: Target, other: Target) {
     (name == other_name) == (one == other)
   }
 
+  // A letter counts the check-backs above it, and the earlier of two is among the later one's.
   if one is :check(a) and other is :check(b) and a != b {
     counts_differ(form.skips, min(a, b), max(a, b))
   }
-
-  if one is :question(a) and other is :question(b) { distinct_ints_print_differently(a + 1, b + 1) }
 }

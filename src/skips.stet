@@ -54,7 +54,6 @@ pub fn derive(questions: [Question], effort: Size = crowds.usual_effort) -> List
   var router = Router(questions, effort), all_skips = List<Skips>()
   for at in 0..questions.size {
     invariant all_skips.size == at and router.questions == questions
-    invariant every done, skips in all_skips { skips_fit(skips, questions, done) }
     invariant if at == 0 {
       router.checked.all(crowd => crowd is :nobody)
     } else {

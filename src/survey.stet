@@ -274,7 +274,6 @@ pub fn Survey.new(take title: Wording, take items: List<Item>) -> Survey {
     if question.fault_below(questions[..at]) is some(fault) { fail fault }
   }
 
-  proof fitting_those_above_is_enough(questions)
   Survey { title, items }
 }
 

@@ -20,12 +20,7 @@ proof fn is_well_so_far(form: Form, ticks: Ticks, count: Int) {
     0 <= at < form.questions.size and form.questions[at].applies(ticks)
   }
 
-  if count < form.questions.size {
-    is_well_so_far(form, ticks, count + 1)
-    prove form.skips[..count + 1][..count] == form.skips[..count]
-  } else {
-    prove form.skips[..count] == form.skips
-  }
+  if count < form.questions.size { is_well_so_far(form, ticks, count + 1) }
 }
 
 proof fn keeps_step(form: Form, ticks: Ticks, count: Int) {

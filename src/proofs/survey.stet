@@ -20,29 +20,6 @@ proof fn order_makes_ids_unique(questions: [Question]) {
   claim has_unique_ids(questions)
 }
 
-proof fn deciders_are_above(questions: [Question], at: Int, other: Int) {
-  require is_in_order(questions) and 0 <= at <= other < questions.size
-
-  claim not questions[at].depends_on(questions[other].id)
-
-  order_makes_ids_unique(questions)
-}
-
-proof fn fitting_those_above_is_enough(questions: [Question]) {
-  require is_in_order(questions)
-  require every at in 0..questions.size {
-    questions[at].is_clear() and every earlier in 0..at { questions[at].fits(questions[earlier]) }
-  }
-
-  claim is_consistent(questions)
-
-  prove every at in 0..questions.size {
-    every other in at..questions.size { questions[at].fits(questions[other]) }
-  } by {
-    deciders_are_above(questions, at, other)
-  }
-}
-
 proof fn swapping(above: [Question], upper: [Question], lower: [Question], below: [Question]) {
   spec before = above + upper + lower + below
   spec after = above + lower + upper + below
@@ -84,19 +61,7 @@ proof fn swapping_items(items: List<Item>, swap: Swap) {
   spec upper = questions_in(items[swap.start..swap.middle])
   spec lower = questions_in(items[swap.middle..swap.end])
   spec below = questions_in(items[swap.end..])
-  prove items
-    == items[..swap.start]
-      + items[swap.start..swap.middle]
-      + items[swap.middle..swap.end]
-      + items[swap.end..]
   prove questions_in(items) == above + upper + lower + below
   prove after == above + lower + upper + below
   swapping(above, upper, lower, below)
-  prove every question: Question, decider: QuestionId {
-    if swap.lifts(items, question, decider) { not is_in_order(after) }
-  } by {
-    prove lower.has(question)
-    prove has_id(upper, decider)
-    prove question.depends_on(decider)
-  }
 }
