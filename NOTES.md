@@ -12,6 +12,8 @@
 5. There's a check-back only where a simple jump won't do. The exception is conditions so tangled that working that out would freeze the screen, such as dozens of groups on unrelated questions. Those may get a spare check-back, which breaks no other rule.
 6. The walk-through takes the same path as a respondent with the saved form.
 7. My work isn't lost. A change is saved, or I'm told that it wasn't.
+8. Adding, editing or deleting one question leaves every other question's conditions as they were.
+9. A label that's quoted in a check-back means just one box, and a number or a letter names just one place.
 
 ## Other rules
 - Someone who skipped a question meets no condition on it.

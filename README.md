@@ -39,12 +39,22 @@ Each screen lists its own keys at the bottom. These are the outline's.
 After `w`, tick the earlier answers that lead to the question. A respondent needs one of your ticks at each question where you made any, as in "Yes at 1, and Bus or Bicycle at 5". To ask other people as well, add another group. Someone in any group is asked.
 
 ## What's proved
-- For every survey and every respondent, following the derived go-tos and check-backs asks exactly the questions that apply, in order, and reaches the end. src/following.stet says this precisely. What "applies" means is one short function in src/survey.stet, which is only tested.
-- Every derived jump goes forward.
-- No survey has a question above one whose answer decides whether it's asked. That's checked on every edit and when a file is read, and the check is proved to miss nothing. When it refuses a move, the question that it blames does decide the other.
-- A move loses no question or heading, and changes nobody's conditions.
+These hold for every survey, whenever the code returns. A respondent is anyone who ticks one box at each multiple-choice question that applies to her, and at no other.
+
+- **The skips.** A respondent who obeys the go-tos that are chosen for printing, answers the check-backs truthfully and otherwise reads on is asked exactly the questions that apply, in order, and reaches the end (src/reading.stet). Every derived jump goes forward. No two questions or check-backs share a number or a letter, and nobody is asked a question that's flagged as never asked. The proof stops before these are laid out as text.
+- **Who a question applies to.** It's everyone if it has no groups, and otherwise those with one of a group's ticks at each question that the group names. That's defined apart from the code, in src/meaning.stet. The answers above a question always settle it.
+- **The order.** No survey has a question above one whose answer decides whether it's asked, or a condition on a choice that doesn't exist. That's checked on every edit and when a file is read, and the check is proved to miss nothing.
+- **Moves.** A move takes a question past exactly one row, or a section past exactly one section (src/moving.stet). It loses nothing, and changes nobody's conditions. It's refused only if there's nothing to pass, or if it would lift a question above its decider. Then the two questions that it blames are a pair that this move would have put out of order. The proof stops before the refusal is put into words.
+- **Other edits.** Adding, replacing or deleting a row leaves every other row as it was. An edit or a move that's refused changes nothing. The proof begins once an editor has handed over its finished row, and doesn't say which of these edits are accepted.
+
+## What's checked at run time
+On every edit and when a file is read, a question is refused if two of its choices would print alike, or if it has a “→ Go to” typed in it. Recognizing those is only tested. It can't tell that letters of different alphabets look alike, such as a Latin and a Cyrillic “a”.
 
 ## What's only tested
-- Putting the skips into words and numbers, on paper and on the screen. Tests read the printed text as a respondent would, for every respondent of a thousand small surveys, and for a hundred respondents of a survey with a thousand questions.
-- That there's a check-back only where a jump won't do, that other moves aren't refused, and the wording of refusals.
-- The walk-through, the screens, undo, reading and saving files, and that the program doesn't panic or hang.
+- The text on paper, including the wording of check-backs. Tests read it as a respondent would, for every respondent of a thousand small surveys and of a thousand more with awkward wording, and for a hundred respondents of a survey with a thousand questions.
+- The go-tos on the outline screen, and the walk-through. Tests read those screens too, and compare each path with the paper's.
+- That there's a check-back only where a jump won't do, and that a question which nobody can be asked gets flagged.
+- The wording of refusals, with the numbers of the questions that they name.
+- The editors, undo and redo. After each of many random keys, a test checks that only what the key was for has changed.
+- Reading and saving files, including disk faults, a power cut and two runs that save at once.
+- That the program doesn't panic or hang.
