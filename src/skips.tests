@@ -150,3 +150,21 @@ test "a question with a thousand choices needs no check-back" {
   )
   expect all_skips[0].exits == List.filled(999, Target.end) + [:question(1)]
 }
+
+test "a simple jump passes the follow-up of a question for those who know and use any brand" {
+  var items = List<Item>(), knows_and_uses = List<Group>()
+  brands = each(10, 40)
+  for brand in 1..=brands { items.push(yes_or_no(brand, "Heard of it?")) }
+  for brand in 1..=brands {
+    items.push(yes_or_no(100 + brand, "Use it?"))
+    knows_and_uses.push(all_of([ticked(brand, [1]), ticked(100 + brand, [1])]))
+  }
+
+  items.append([
+    yes_or_no(200, "Any trouble?", knows_and_uses),
+    ask(201, "What?", [], only_if(200, [1])),
+  ])
+  all_skips = skips_of(items)
+  expect all_skips[2 * brands].exits == [:question(2 * brands + 1), :end]
+  expect check_count(all_skips) == 1
+}
