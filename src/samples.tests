@@ -122,3 +122,44 @@ fn awkward_wording(edit rng: random.Rng) -> Text {
 
 // Words that push whatever follows them to any column of the first two lines.
 fn filler(edit rng: random.Rng) -> Text { "so ".repeat(rng.below(30)) + "a ".repeat(rng.below(3)) }
+
+// Asks about ten to twelve products in several rounds, and then sums up with questions for those
+// who gave some answers about any one product. That's far too many respondents to try each.
+pub fn product_survey(seed: u64) -> Survey {
+  var rng = random.new(seed), items = List<Item>()
+  (gates, rounds, products) = (3, 2 + rng.below(4), 10 + rng.below(3))
+  for gate in 1..=gates { items.push(yes_or_no(gate, "Take part?")) }
+  for round in 1..=rounds {
+    pattern = Pattern.random(edit rng, gates, round - 1, rng.below(3))
+    for product in 0..products {
+      audience: List<Group> = if pattern.group_for(product) is some(group) { [group] } else { [] }
+      items.push(yes_or_no(100 * round + product, "And this one?", audience))
+    }
+  }
+
+  for summary in 0..1 + rng.below(3) {
+    pattern = Pattern.random(edit rng, gates, rounds, 1 + rng.below(2))
+    groups =
+      List.filled_by(products, product => product).filter_map(product => pattern.group_for(product))
+    items.push(yes_or_no(1000 + summary, "Any trouble?", groups))
+    items.push(ask(2000 + summary, "What?", [], only_if(1000 + summary, [1])))
+  }
+
+  survey_of(items)
+}
+
+// A “Yes” about the same product in each of these rounds, and perhaps at one of the first
+// questions.
+data Pattern { gate: Int?, rounds: List<Int> }
+
+fn Pattern.random(edit rng: random.Rng, gates: Int, rounds_above: Int, wanted: Int) -> Pattern {
+  var rounds = List<Int>()
+  for _ in 0..min(wanted, rounds_above) { rounds.push_unique(1 + rng.below(rounds_above)) }
+  Pattern { gate: if rng.below(2) == 0 { 1 + rng.below(gates) } else { none }, rounds }
+}
+
+fn Pattern.group_for(self, product: Int) -> Group? {
+  var conditions = @rounds.map(round => ticked(100 * round + product, [1]))
+  if @gate is some(gate) { conditions.push(ticked(gate, [1])) }
+  if conditions.is_empty() { none } else { all_of(conditions) }
+}

@@ -1,6 +1,7 @@
 import ./model { Answer, all_respondents }
 import ./samples {
-  all_of, ask, commute, only_if, random_survey, survey_of, ticked, travel, yes_or_no,
+  all_of, ask, commute, only_if, product_survey, random_survey, survey_of, ticked, travel,
+  yes_or_no,
 }
 import ./survey { Group, Item }
 
@@ -167,4 +168,10 @@ test "a simple jump passes the follow-up of a question for those who know and us
   all_skips = skips_of(items)
   expect all_skips[2 * brands].exits == [:question(2 * brands + 1), :end]
   expect check_count(all_skips) == 1
+}
+
+// With no limit on the effort, the skips are those that the small surveys show to be the fewest.
+test "rounds of questions about the same products get no needless check-back" (seed: u64) {
+  questions = product_survey(seed).questions()
+  expect derive(questions) == derive(questions, effort: 1_000_000_000)
 }
