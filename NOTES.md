@@ -9,7 +9,7 @@
 2. Every jump goes forward.
 3. A question is never above one whose answer decides whether it's asked. A move that would put it there is refused, and the refusal names that question.
 4. Moving questions and sections never changes who is asked what, and never loses a question.
-5. There's a check-back only where a simple jump won't do. The exception is conditions so tangled that working that out would freeze the screen, such as dozens of groups on unrelated questions. Those may get a spare check-back, which breaks no other rule.
+5. There's a check-back only where a simple jump won't do. The exception is conditions so tangled that working that out would freeze the screen, such as dozens of groups that pair up the same questions in many ways. Those, and their follow-ups, may get spare check-backs, which break no other rule.
 6. The walk-through takes the same path as a respondent with the saved form.
 7. My work isn't lost. A change is saved, or I'm told that it wasn't.
 8. Adding, editing or deleting one question leaves every other question's conditions as they were.

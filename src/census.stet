@@ -1,5 +1,6 @@
 // Works out which respondents are asked each question, and which of those give each answer.
 import ./crowds { Crowd, Crowds, TickBox }
+import ./ranking { ranks_of }
 import ./survey { ChoiceId, Condition, Group, Question, QuestionId, Ticks, is_filled_in }
 
 // `leaving` has a crowd for each choice, or just one if the answer is written.
@@ -181,19 +182,4 @@ fn who_meets(condition: Condition, ticking: Ticking, edit crowds: Crowds) -> Cro
   }
 
   meeting
-}
-
-// Ranks each question next to the last one that decides it, which keeps the diagrams small. In the
-// form's own order, twenty screening questions and then their follow-ups could take a million
-// splits.
-fn ranks_of(questions: [Question]) -> List<Size> {
-  var order = List<Size>()
-  for at, question in questions {
-    decider = questions[..at].find_last_where(earlier => question.depends_on(earlier.id))
-    order.insert(order.find_where(other => other == decider) else 0, at)
-  }
-
-  var ranks = List.filled(questions.size, Size(0))
-  for rank, at in order { ranks[at] = rank }
-  ranks
 }

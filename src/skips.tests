@@ -175,3 +175,25 @@ test "rounds of questions about the same products get no needless check-back" (s
   questions = product_survey(seed).questions()
   expect derive(questions) == derive(questions, effort: 1_000_000_000)
 }
+
+test "a first question with few ties doesn't pull the products apart" {
+  questions = product_survey(1450382083089000888).questions()
+  expect derive(questions) == derive(questions, effort: 1_000_000_000)
+}
+
+test "many questions about each of a few products get no needless check-back" {
+  var items = List<Item>()
+  for round in 0..16 {
+    for product in 0..12 {
+      audience = if round == 0 { [] } else { only_if(product, [1]) }
+      items.push(yes_or_no(100 * round + product, "And this one?", audience))
+    }
+  }
+
+  used_any = List.filled_by(12, product => all_of([ticked(100 + product, [1])]))
+  items.append([
+    yes_or_no(2000, "Any trouble?", used_any),
+    ask(2001, "What?", [], only_if(2000, [1])),
+  ])
+  expect skips_of(items)[16 * 12].exits == [:question(16 * 12 + 1), :end]
+}
