@@ -34,6 +34,12 @@ test "a go-to that's copied from an old form is refused" {
   expect desk.app.outline.form.survey == Survey.blank()
 }
 
+test "a go-to is refused with a keyboard's arrow too" {
+  var desk = Desk(Survey.blank())
+  expect desk.press("aAgree?\rYes\rNo -> Go to question 9\r\r").contains("Leave out the “→ Go to”.")
+  expect desk.app.outline.form.survey == Survey.blank()
+}
+
 test "conditions follow a choice that's reworded or moved" {
   var desk = Desk(travel())
   screen = desk.press("{edit_fuel}\r\r\r{clear_field}Battery{shift_up.repeat(3)}{finish}")
