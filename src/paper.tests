@@ -1,9 +1,10 @@
 import ./model { all_respondents }
 import ./respondent { fill_in, read_paper }
 import ./samples {
-  all_of, ask, awkward_survey, commute, only_if, random_survey, survey_of, ticked, yes_or_no,
+  all_of, ask, awkward_survey, commute, only_if, random_survey, survey_of, ticked, travel,
+  yes_or_no,
 }
-import ./survey { Survey }
+import ./survey { Item, Survey, Wording }
 
 test "the form has numbers, boxes, go-tos and check-backs" {
   expect text_of(Form(commute().with_inserted(0, :heading("Getting about")))) == """
@@ -78,6 +79,41 @@ test "the printed text leads every respondent forward, through exactly what appl
 
 test "awkward wording and labels mislead nobody" {
   for seed in 0..1000 { send_everyone_through(awkward_survey(u64(seed))) }
+}
+
+// Returns the survey with this typed into each place that's printed, where that's accepted.
+fn typed_everywhere(take survey: Survey, typed: Wording) -> Survey {
+  survey = survey.with_title(typed)
+  for at, item in copy survey.items {
+    var attempts: List<Item> = [:heading(typed)]
+    if item is :question(question) {
+      attempts = [:question(Question { ..question, wording: typed })]
+      for index in 0..question.choices.size {
+        var relabeled = question
+        relabeled.choices[index].label = typed
+        attempts.push(:question(relabeled))
+      }
+    }
+
+    for attempt in attempts {
+      survey = survey.with_replaced(at, attempt) catch _ { continue }
+    }
+  }
+
+  survey.with_inserted(0, :heading(typed)) catch _ { survey }
+}
+
+test "the only go-tos on paper are those that were worked out, wherever one is typed" {
+  arrow = each("→", "->", "-->", "—>", "=>", ">>", "⇒", "➔", "➡\u{fe0f}", "⟶", "►", "⮕", "🡆")
+  typed = "No {arrow}{each("", " ", "\u{a0}")}{each("Go to", "GO TO", "go\u{a0}to")} question 9"
+  expect text_of(Form(typed_everywhere(travel(), typed))) == text_of(Form(travel()))
+}
+
+test "words that only resemble a go-to are printed, wherever they're typed" {
+  typed: Wording = each("Home -> work", "Go to work", "Menu > Go to page", "Ill -> go tomorrow")
+
+  // The title, three headings, two written questions, and one label of each of the other three.
+  expect text_of(Form(typed_everywhere(travel(), typed))).count(typed) == 9
 }
 
 test "a label's own quotes can't be taken for those around it" {

@@ -62,6 +62,7 @@ pub data NowhereToGo {}
 
 pub type Survey { pub readonly title: Wording, pub readonly items: List<Item> }
   claim is_in_order(questions_in(@items)) and is_consistent(questions_in(@items))
+  claim is_plain(@title) and has_plain_headings(@items)
 
 // Each question has its own id, and comes after every question that decides whether it's asked.
 spec fn is_in_order(questions: [Question]) -> Bool {
@@ -96,6 +97,13 @@ spec fn Question.fits(self, other: Question) -> Bool {
 
 // With `returns`, the proofs don't have to assume that the text functions end.
 spec fn Question.is_clear(self) -> Bool { @own_fault() returns _ and @own_fault() is none }
+
+// Nothing in it would be taken for a go-to. A question's words are covered by `is_clear`.
+spec fn is_plain(title: Str) -> Bool { has_go_to(title) returns _ and not has_go_to(title) }
+
+spec fn has_plain_headings(items: [Item]) -> Bool {
+  every item in items { if item is :heading(title) { is_plain(title) } }
+}
 
 spec fn has_id(questions: [Question], id: QuestionId) -> Bool {
   any question in questions { question.id == id }
