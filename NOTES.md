@@ -19,7 +19,7 @@
 - Someone who skipped a question meets no condition on it.
 - A question has a written answer, or at least two choices with labels that print differently. Spacing, invisible characters and how an accent was typed don't make a difference, but capitals do.
 - Where a label is quoted, its own “double quotes” become ‘single’ ones. So two labels can't differ in just that.
-- “→ Go to” can't be typed into a question or a label, where a respondent would take it for a skip.
+- “→ Go to” can't be typed into a title, a question or a label, where a respondent would take it for a skip. Nor can “Go to” after another arrow, such as “->”.
 - A question or a choice can't be deleted while a condition names it. Rewording or reordering choices keeps the conditions on them.
 - A question that nobody can be asked is flagged in the outline. It's still numbered and printed, with no go-tos of its own, and everyone jumps over it.
 - Questions are numbered straight through the sections. Check-backs have letters: A to Z, then AA.

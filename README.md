@@ -48,7 +48,7 @@ These hold for every survey, whenever the code returns. A respondent is anyone w
 - **Other edits.** Adding, replacing or deleting a row leaves every other row as it was. An edit or a move that's refused changes nothing. The proof begins once an editor has handed over its finished row, and doesn't say which of these edits are accepted.
 
 ## What's checked at run time
-On every edit and when a file is read, a question is refused if two of its choices would print alike, or if it has a “→ Go to” typed in it. Recognizing those is only tested. It can't tell that letters of different alphabets look alike, such as a Latin and a Cyrillic “a”.
+On every edit and when a file is read, a question is refused if two of its choices would print alike. So is a title, a question or a label that has an arrow and “Go to” typed in it. Recognizing those is only tested. It can't tell that letters of different alphabets look alike, such as a Latin and a Cyrillic “a”.
 
 ## What's only tested
 - The text on paper, including the wording of check-backs. Tests read it as a respondent would, for every respondent of a thousand small surveys and of a thousand more with awkward wording, and for a hundred respondents of a survey with a thousand questions.

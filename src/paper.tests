@@ -83,7 +83,7 @@ test "awkward wording and labels mislead nobody" {
 
 // Returns the survey with this typed into each place that's printed, where that's accepted.
 fn typed_everywhere(take survey: Survey, typed: Wording) -> Survey {
-  survey = survey.with_title(typed)
+  survey = survey.with_title(typed) catch _ { survey }
   for at, item in copy survey.items {
     var attempts: List<Item> = [:heading(typed)]
     if item is :question(question) {
