@@ -68,6 +68,13 @@ test "long wording wraps, and a go-to stays in one piece" {
   expect text.contains(" très long\n         → Go to the end\n")
 }
 
+test "wording in a language that has no spaces wraps too" {
+  long =
+    "過去一年間に、あなたまたはご家族が通勤や通学のために公共交通機関を利用したことはありますか。"
+  text = text_of(Form(survey_of([ask(1, long)])))
+  expect text.lines().all(line => unicode.display_width(line) <= page_width)
+}
+
 fn send_everyone_through(survey: Survey) {
   steps = read_paper(text_of(Form(survey)))
   for answers in all_respondents(survey) { _ = fill_in(steps, answers) }
