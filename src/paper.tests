@@ -123,6 +123,33 @@ test "words that only resemble a go-to are printed, wherever they're typed" {
   expect text_of(Form(typed_everywhere(travel(), typed))).count(typed) == 9
 }
 
+const scraps: List<Text> = [
+  "word",
+  " ",
+  "\u{a0}",
+  "question ",
+  " [ ]",
+  "公共交通機関を、",
+  "การเดินทาง",
+  "https://example.org/a-long-path",
+  "e\u{301}",
+  "👩‍👩‍👧",
+]
+
+fn without_spaces(text: Str) -> Text { unicode.words(text).join("") }
+
+test "any wording fits the page, and none of it is lost" (runs: List<(u8, u8)>) {
+  pieces =
+    runs.first_items(8).map(((scrap, count)) => scraps[scrap % scraps.size].repeat(count % 24))
+  typed = survey.wording_of("Q{pieces.join("")}") else panic("it isn't blank")
+  text = text_of(Form(typed_everywhere(commute(), typed)))
+  expect text.lines().all(line => unicode.display_width(line) <= page_width)
+
+  // That's the title, a heading, a written question and a label of each of the other three.
+  expect without_spaces(text).count(without_spaces(typed)) >= 6
+  expect read_paper(text).map(step => step.boxes.size) == [2, 2, 2, 2, 0, 0]
+}
+
 test "a label's own quotes can't be taken for those around it" {
   text = text_of(Form(survey_of([
     ask(1, "Which?", ["A", "B", "A” or “B"]),
