@@ -1,5 +1,6 @@
 // Lays a form out as plain text, for printing.
 import unicode
+import extra/ucd/breaks
 import unicode/wrapping
 import ./form { Form }
 import ./skips { Target }
@@ -85,7 +86,16 @@ fn paragraph(lead: Str, text: Str) -> Text {
   // A line that began with the "2." of "question 2." would look like the start of that question,
   // and one that began with a typed "[ ]" would look like a choice.
   glued = text.replace("question ", "question\u{a0}").replace(" [ ]", "\u{a0}[ ]")
-  lines = wrapping.at_spaces(glued, room, word => F64(unicode.display_width(word)))
+  lines = wrapping.at_spaces(glued, room, width_of).flat_map(line => cut_to_fit(line, room))
   wrapped = lines.join("\n{" ".repeat(lead.size)}")
   "{lead}{wrapped.replace("question\u{a0}", "question ").replace("\u{a0}[", " [")}"
 }
+
+// A word that's wider than the page, or a sentence in a language with no spaces, is broken where
+// its language allows. Others aren't, so that a label reads the same wherever it's quoted.
+fn cut_to_fit(line: Str, room: F64) -> List<Text> {
+  if width_of(line) <= room { return [line] }
+  breaks.wrap_with_measure(line, room, width_of).map(row => row.to_text())
+}
+
+fn width_of(text: Str) -> F64 { F64(unicode.display_width(text)) }
