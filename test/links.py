@@ -37,11 +37,24 @@ def title_in(path):
         return json.load(file)["title"]
 
 
-os.mkdir("desk")
+os.makedirs("desk/2027")
 os.mkdir("team")
+os.symlink("../team", "desk/shared")
+os.symlink("../team/file.json", "desk/file.json")
+os.symlink(os.path.abspath("team/nested.json"), "desk/2027/nested.json")
+os.symlink("../team/new.json", "desk/new.json")
 
-write_survey("team/travel.json")
-os.symlink("../team/travel.json", "desk/travel.json")
-rename_and_save_form("travel.json")
-assert title_in("team/travel.json") == "Renamed" and os.path.islink("desk/travel.json")
-assert os.path.isfile("desk/travel.form.txt")
+for path in ["file.json", "2027/nested.json", "shared/folder.json", "../team/direct.json", "new.json"]:
+    name = os.path.basename(path)
+    if name != "new.json":
+        write_survey(f"team/{name}")
+    rename_and_save_form(path)
+    assert title_in(f"team/{name}") == "Renamed", path
+    assert os.path.samefile(f"desk/{path}", f"team/{name}"), path
+    assert os.path.isfile(f"desk/{name.removesuffix('.json')}.form.txt"), path
+
+# The designer didn't name the form's file, so a link there mustn't lead the form onto another.
+write_survey("team/other.json")
+os.symlink("../team/other.json", "desk/planted.form.txt")
+rename_and_save_form("planted.json")
+assert title_in("team/other.json") == "Travel"
