@@ -48,14 +48,14 @@ fn autosave(edit state: State, path: Path) {
 }
 
 // This is never the survey's own name, so the form can't be saved over it.
-fn form_name(survey_path: Str) -> Text {
+fn form_path(survey_path: Str) -> Path {
   name = survey_path.split('/').last() else survey_path
-  "{name.trim_suffix(".json")}.form.txt"
+  "./{name.trim_suffix(".json")}.form.txt"
 }
 
-fn save_form(edit app: App, name: Str) {
-  app.notice = :done("Saved the numbered form as {name}.")
-  io.save("./{name}", paper.text_of(app.outline.form)) catch e {
+fn save_form(edit app: App, path: Path) {
+  app.notice = :done("Saved the numbered form as {path.display().trim_prefix("./")}.")
+  io.save(path, paper.text_of(app.outline.form)) catch e {
     app.notice = :refused("The form wasn't saved: {e}")
   }
 }
@@ -64,7 +64,7 @@ fn save_form(edit app: App, name: Str) {
 fn run_on_screen(edit state: State, path: Path) -> ui.Ending {
   (ending, received) = terminal.full_screen(time_to_stop, screen => with ScreenIo = screen.io() {
     ui.run(edit state, (edit draft, edit provider) => with ui.View = edit provider {
-      view.show(edit draft.app, (edit app) => save_form(edit app, form_name(path.display())))
+      view.show(edit draft.app, (edit app) => save_form(edit app, form_path(path.display())))
       autosave(edit draft, path)
     })
   })

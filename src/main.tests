@@ -147,8 +147,8 @@ test "what another program writes meanwhile isn't overwritten" {
 }
 
 test "the form is named after the survey" {
-  expect form_name("2027/travel.json") == "travel.form.txt"
-  expect form_name("travel.form.txt") == "travel.form.txt.form.txt"
+  expect form_path("2027/travel.json").display() == "./travel.form.txt"
+  expect form_path("travel.form.txt").display() == "./travel.form.txt.form.txt"
 }
 
 test "s saves the numbered form as it is now, from the outline or the preview" {
