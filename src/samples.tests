@@ -51,6 +51,15 @@ pub fn commute() -> Survey {
   ])
 }
 
+// Its first question has this many choices, and its second is for all but one of them.
+pub fn birthplaces(count: Size) -> Survey {
+  countries = List.filled_by(count, at => "Country{at + 1}")
+  survey_of([
+    ask(1, "Where were you born?", countries.map(country => country[..])),
+    ask(2, "When did you arrive?", [], only_if(1, List.filled_by(count - 1, at => at + 2))),
+  ])
+}
+
 // A survey that's small enough to try on every respondent, with conditions that often overlap or
 // contradict each other. Its ids are in no order.
 pub fn random_survey(seed: u64) -> Survey {

@@ -1,5 +1,5 @@
 import /src/keyboard { Desk, down, escape, up }
-import /src/samples { all_of, commute, only_if, ticked, travel }
+import /src/samples { all_of, birthplaces, commute, only_if, ticked, travel }
 
 const home = "\x1b[H"
 const last_row = "\x1b[F"
@@ -52,4 +52,10 @@ test "only the questions above are offered" {
   screen = desk.press("{down}w")
   expect screen.contains("1. Own a car? [x] Yes [ ] No")
   expect not screen.contains("Petrol") and not screen.contains("Have a job?")
+}
+
+test "a long list of ticks leaves room for the choices and the keys" {
+  var desk = Desk(birthplaces(195))
+  screen = desk.press("{last_row}w")
+  expect screen.contains("[x] Country2 [x] Country3") and screen.contains("Enter\u{a0}finish")
 }

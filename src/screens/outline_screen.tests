@@ -3,8 +3,8 @@ import /src/model { all_respondents }
 import /src/paper
 import /src/respondent { Step, as_seen, fill_in, read_paper, without_labels }
 import /src/samples {
-  all_of, ask, awkward_survey, commute, only_if, random_survey, survey_of, ticked, travel,
-  yes_or_no,
+  all_of, ask, awkward_survey, birthplaces, commute, only_if, random_survey, survey_of, ticked,
+  travel, yes_or_no,
 }
 
 test "the outline shows who is asked each question, and its go-tos" {
@@ -30,6 +30,11 @@ test "it says so if nobody can be asked a question" {
   screen = desk.press("")
   expect screen.contains("Then go to the end.")
     and screen.contains("Nobody can give those answers.")
+}
+
+test "the go-tos of a question that's taller than the screen can be seen" {
+  var desk = Desk(birthplaces(195))
+  expect desk.press("{down}v{down.repeat(40)}").contains("If “Country1”, go to the end.")
 }
 
 test "the selection stops at the last row" {

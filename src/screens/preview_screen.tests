@@ -7,3 +7,9 @@ test "the preview shows the paper, and scrolls to its end" {
   expect desk.press("\x1b[F").contains("This is the end. Thank you.")
   expect desk.press(escape).contains("Outline")
 }
+
+test "a narrow terminal doesn't cut off a go-to" {
+  var desk = Desk(travel())
+  desk.session.resize((36, 40))
+  expect desk.press("p").contains("[ ] Petrol → Go to question 4")
+}

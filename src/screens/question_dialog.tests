@@ -1,9 +1,10 @@
 import /src/keyboard { Desk, clear_field, down, escape }
-import /src/samples { travel }
+import /src/samples { birthplaces, travel }
 import /src/survey { Survey }
 
 const finish = "\x13"
 const shift_up = "\x1b[1;2A"
+const shift_down = "\x1b[1;2B"
 const edit_fuel = "{down}{down}{down}e"
 
 test "questions are typed with Enter after each line" {
@@ -62,4 +63,9 @@ test "the field that's being typed in stays in sight, however many choices there
   }
 
   expect desk.press("Item 7\r\r").contains("Two of the choices are the same.")
+}
+
+test "a choice that's being moved stays in sight" {
+  var desk = Desk(birthplaces(15))
+  expect desk.press("{down}e\r{shift_down.repeat(12)}").contains("[ ] Country1 ")
 }
