@@ -2,7 +2,8 @@ import random
 import ./app { Mode, Naming }
 import ./form { Form }
 import ./keyboard { Desk, down, escape, up }
-import ./samples { random_survey, travel }
+import ./paper
+import ./samples { birthplaces, random_survey, travel }
 import ./survey { Question, Survey }
 
 const keys = [
@@ -162,4 +163,59 @@ test "every screen can be drawn at any size" (columns: u8, rows: u8) {
   }
 
   expect desk.app.mode is :preview(_)
+}
+
+// Terminals that someone might really work in, and a question of any length.
+type Columns = Int where 50 <= it <= 120
+type Rows = Int where 20 <= it <= 50
+type ChoiceCount = Size where 2 <= it <= 200
+
+// Returns every word that's on the screen after these keys, or on the way down from there.
+fn words_in_reach(edit desk: Desk, opening: Str) -> Set<Text> {
+  var words = Set<Text>(), screen = desk.press(opening)
+  loop {
+    for word in screen.words() { words.add(word) }
+    earlier = replace(edit screen, desk.press(down.repeat(8)))
+    if screen == earlier { return words }
+  }
+}
+
+fn has_every_word(words: Set<Text>, text: Str) -> Bool {
+  text.words().all(word => word.starts_with("___") or words.has(word))
+}
+
+test "every word of the form, and of a question's row, can be brought into sight" (
+  columns: Columns,
+  rows: Rows,
+  count: ChoiceCount,
+) {
+  var desk = Desk(birthplaces(count))
+  desk.session.resize((columns, rows))
+  expect has_every_word(words_in_reach(edit desk, "p"), paper.text_of(desk.app.outline.form))
+
+  labels = List.filled_by(count, at => "Country{at + 1}")
+  first = words_in_reach(edit desk, "{escape}{down}v")
+  expect has_every_word(first, "{labels.join(" ")} If “Country1”, go to the end.")
+  second = words_in_reach(edit desk, "{escape}{down}v")
+  expect has_every_word(second, "“{labels[1..].join("” or “")}” at question 1")
+}
+
+test "the choice that the keys are working on is in sight, and so are the keys" (
+  columns: Columns,
+  rows: Rows,
+  count: ChoiceCount,
+  steps: u8,
+) {
+  var desk = Desk(birthplaces(count))
+  desk.session.resize((columns, rows))
+  moves = steps % min(count - 1, 16)
+  dialog = desk.press("{down}e\r{"\x1b[1;2B".repeat(moves)}")
+  expect dialog.contains("[ ] Country1 ") and dialog.contains("Esc\u{a0}cancel")
+
+  // This adds up to four more groups, and goes on to one of them.
+  ticking = desk.press(
+    "{escape}{down}w{"a ".repeat(steps % 5)}{"g".repeat(steps % 3)}\x1b[H{down.repeat(moves)}"
+  )
+  expect ticking.contains("] Country{moves + 1} ") and ticking.contains("Esc\u{a0}cancel")
+  expect ticking.contains("▸")
 }
