@@ -31,6 +31,7 @@ Each screen lists its own keys at the bottom. These are the outline's.
 | `a`, `n` | Adds a question, or begins a new section, below the selected row |
 | `e` or Enter, `d` | Edits it, or deletes it |
 | `w` | Chooses who answers the question |
+| `v` | Shows all of a question that's too long for the outline |
 | `u`, `r` | Undoes and redoes |
 | `t` | Tries the form as an invented respondent |
 | `p`, `s` | Previews the numbered form, and saves it |

@@ -23,6 +23,7 @@ pub data Walking { walk: Walk, selected: Size = 0 }
 // What the keys are working on. A draft only reaches the outline once it's accepted.
 pub type Mode =
   | outline
+  | whole_row
   | naming(Naming)
   | question(QuestionDraft)
   | audience(AudienceDraft)

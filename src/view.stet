@@ -27,6 +27,7 @@ pub fn show(edit app: App, save_form: fn(edit App)) {
       naming_dialog.show(edit app)
       question_dialog.show(edit app)
     }
+    :whole_row => outline_screen.show_whole_row(edit app)
     :audience(_) => audience_screen.show(edit app)
     :walk(_) => walk_screen.show(edit app)
     :preview(_) => preview_screen.show(edit app, save_form)

@@ -34,6 +34,7 @@ const keys = [
   "r",
   "t",
   "u",
+  "v",
   "w",
   "w",
   "é",
@@ -158,7 +159,21 @@ test "the random keys make every kind of change" {
 test "every screen can be drawn at any size" (columns: u8, rows: u8) {
   var desk = Desk(travel())
   desk.session.resize((Int(columns), Int(rows)))
-  for step in ["", down.repeat(3), "w", escape, "e", escape, "n", escape, "t\r", escape, "p"] {
+  for step in [
+    "",
+    down.repeat(3),
+    "v",
+    escape,
+    "w",
+    escape,
+    "e",
+    escape,
+    "n",
+    escape,
+    "t\r",
+    escape,
+    "p",
+  ] {
     _ = desk.press(step)
   }
 

@@ -22,10 +22,12 @@ const keys = [
 pub fn show(edit app: App) {
   form = app.outline.form
   if edit app.mode is :audience(draft) {
-    show_summary(form, draft)
-    ui.panel("Tick the answers that lead to it", height: :fill, () => {
-      draft.selected =
-        ui.list("answers", draft.rows.size, draft.selected, at => show_row(form, draft, at))
+    ui.with_size((_, rows) => {
+      show_summary(form, draft, rows / 2)
+      ui.panel("Tick the answers that lead to it", height: :fill, () => {
+        draft.selected =
+          ui.list("answers", draft.rows.size, draft.selected, at => show_row(form, draft, at))
+      })
     })
 
     if ui.is_pressed(:char(' ')) { draft.toggle_selected() }
@@ -41,7 +43,9 @@ pub fn show(edit app: App) {
   look.key_help(keys)
 }
 
-fn show_summary(form: Form, draft: AudienceDraft) {
+// The question and its groups share `room` rows, and are cut short if they need more.
+fn show_summary(form: Form, draft: AudienceDraft, room: Size) {
+  rows_each = max(room / (1 + min(draft.groups.size, groups_in_sight)), 1)
   count = if draft.groups.size > 1 {
     " Group {draft.current + 1} of {draft.groups.size}"
   } else {
@@ -49,7 +53,11 @@ fn show_summary(form: Form, draft: AudienceDraft) {
   }
 
   ui.panel("Who answers this?{count}", () => {
-    look.hanging("{form.position_of(draft.question.id) + 1}.", draft.question.wording, look.strong)
+    number = "{form.position_of(draft.question.id) + 1}."
+    ui.column(
+      height: :at_most(rows_each),
+      () => look.hanging(number, draft.question.wording, look.strong),
+    )
     if draft.groups.all(conditions => conditions.is_empty()) {
       return look.hanging("", "For everyone", look.audience)
     }
@@ -59,7 +67,9 @@ fn show_summary(form: Form, draft: AudienceDraft) {
       conditions = draft.groups[index]
       answers = if conditions.is_empty() { "…" } else { form.describe(Group { conditions }) }
       mark = if index == draft.current { "▸" } else { "" }
-      look.hanging(mark, "{look.group_lead(index)} ticked {answers}", look.audience)
+      ui.column(height: :at_most(rows_each), () => {
+        look.hanging(mark, "{look.group_lead(index)} ticked {answers}", look.audience)
+      })
     }
   })
 }

@@ -17,6 +17,7 @@ const keys = [
   ("e", "edit"),
   ("d", "delete"),
   ("w", "who answers"),
+  ("v", "view"),
   ("u", "undo"),
   ("r", "redo"),
   ("t", "try it"),
@@ -49,6 +50,7 @@ fn handle_keys(edit app: App, save_form: fn(edit App)) {
   if ui.is_pressed(:char('n')) { app.start_section() }
   if ui.is_pressed(:char('e')) or ui.is_pressed(:enter) { app.start_editing() }
   if ui.is_pressed(:char('w')) { app.start_audience() }
+  if ui.is_pressed(:char('v')) { app.mode = :whole_row }
   if ui.is_pressed(:char('[')) { app.move(:up) }
   if ui.is_pressed(:char(']')) { app.move(:down) }
   if ui.is_pressed(:up, mods: :shift) { app.move(:up) }
@@ -60,6 +62,16 @@ fn handle_keys(edit app: App, save_form: fn(edit App)) {
   if ui.is_pressed(:char('p')) { app.start_preview() }
   if ui.is_pressed(:char('s')) { save_form(edit app) }
   if ui.is_pressed(:char('q')) { ui.quit() }
+}
+
+// The outline moves by whole rows, so it can't show all of one that's taller than the screen.
+pub fn show_whole_row(edit app: App) {
+  ui.panel("View", height: :fill, () => {
+    ui.scroll("row", () => show_row(app.outline, app.outline.selected))
+  })
+
+  if ui.is_pressed(:escape) { app.mode = :outline }
+  look.key_help([("↑↓", "scroll"), ("Esc", "outline")])
 }
 
 fn show_row(outline: Outline, row: Size) {

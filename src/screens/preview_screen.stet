@@ -6,7 +6,7 @@ import ./look
 pub fn show(edit app: App, save_form: fn(edit App)) {
   :preview(lines) = app.mode else return
   ui.panel("The numbered form", height: :fill, () => {
-    ui.scroll_list("form", lines.size, index => ui.label(lines[index]))
+    ui.scroll_list("form", lines.size, index => ui.text(lines[index]))
   })
 
   if ui.is_pressed(:char('s')) { save_form(edit app) }

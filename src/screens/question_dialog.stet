@@ -64,7 +64,9 @@ fn show_choice(edit fields: List<ChoiceField>, at: Size) -> Bool {
 
 fn move_focused(edit draft: QuestionDraft, direction: Direction) {
   at = draft.fields.find_where(field => ui.has_focus(name_of(field))) else return
+  moved = name_of(draft.fields[at])
   draft.move_field(at, direction)
+  ui.focus(moved)  // It has the focus already, but this scrolls to it.
 }
 
 fn name_of(field: ChoiceField) -> Text { "choice {Int(field.id)}" }
