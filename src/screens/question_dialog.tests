@@ -29,6 +29,12 @@ test "a question that can't be used stays open, to be corrected" {
   expect desk.app.outline.form.survey == Survey.blank()
 }
 
+test "a pasted character that can't be seen isn't a question or a choice" {
+  var desk = Desk(Survey.blank())
+  expect desk.press("a\u{200b}{finish}").contains("Type the question first.")
+  expect desk.press("Agree?\rYes\r\u{feff}\r\r").contains("Give at least two choices")
+}
+
 test "a go-to that's copied from an old form is refused" {
   var desk = Desk(Survey.blank())
   expect desk.press("aAgree?\rYes\rNo → Go to question 9\r\r").contains("Leave out the “→ Go to”.")
