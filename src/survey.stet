@@ -138,13 +138,15 @@ fn has_distinct_ids(choices: [Choice]) -> Bool {
   }
 }
 
-// Tidies what was typed or pasted into one line with single spaces. Returns none if it's blank.
+// Tidies what was typed or pasted into one line with single spaces. Returns none if none of it
+// would show.
 pub fn wording_of(typed: Str) -> Wording? {
   var printable = ""
   for char in typed.chars {
     printable.push_char(if char.is_unsafe_to_print() { ' ' } else { char })
   }
 
+  if appearance_of(printable).is_empty() { return none }
   Wording.of(printable.words().list().join(" "))
 }
 

@@ -56,7 +56,8 @@ fn tidied_item(item: Item) -> Item {
   }
 }
 
-fn tidied(wording: Wording) -> Wording { wording_of(wording) else panic("a wording isn't blank") }
+// Wording that can't be seen is kept, so that the file opens and the designer can retype it.
+fn tidied(wording: Wording) -> Wording { wording_of(wording) else wording }
 
 // These name ids, which are what someone who is mending the file will see there.
 fn explain(fault: Fault) -> Text {

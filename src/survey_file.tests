@@ -90,3 +90,8 @@ test "spare spaces in a file are dropped, as they are when they're typed" {
   spaced = encode(travel()).replace("Travel", " Travel").replace("Cars", "Cars ")
   expect decode(spaced.replace("Own a", "Own  a").replace("Diesel", "Diesel ")) == travel()
 }
+
+test "a file with wording that can't be seen still opens" {
+  unseen = survey_of([ask(1, "\u{200b}", ["Yes", "\u{200b}"])])
+  expect decode(encode(unseen)) == unseen
+}
