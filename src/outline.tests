@@ -48,6 +48,26 @@ test "a question is stopped just by its neighbor's being a decider, or being dec
   }
 }
 
+test "a row can be deleted, or lose a choice, unless a condition names what would go" (seed: u64) {
+  sample = random_survey(seed)
+  conditions =
+    sample.questions().flat_map(question => question.audience).flat_map(group => group.conditions)
+  for at, item in sample.items {
+    :question(question) = item else {
+      expect sample.without(at) succeeds
+      continue
+    }
+
+    on_it = conditions.filter(condition => condition.question == question.id)
+    expect (sample.without(at) succeeds) == on_it.is_empty()
+    if question.choices is [first, second, third] {
+      shorter = Item.question(survey.Question { ..question, choices: [first, third] })
+      is_named = on_it.any(condition => condition.choices.has(second.id))
+      expect (sample.with_replaced(at, shorter) succeeds) != is_named
+    }
+  }
+}
+
 // Names a question as a refusal should, by counting the rows above it.
 fn named(survey: Survey, id: QuestionId) -> Text {
   var number = 0
