@@ -2,7 +2,7 @@ import /src/keyboard { Desk, Line, down, escape }
 import /src/model { all_respondents }
 import /src/paper
 import /src/respondent { Step, fill_in, read_paper }
-import /src/samples { awkward_survey, commute, travel }
+import /src/samples { awkward_survey, commute, only_if, survey_of, travel, yes_or_no }
 import /src/survey { Survey }
 
 const backspace = "\x7f"
@@ -25,6 +25,15 @@ test "a check-back is answered from the earlier ticks, which can be changed" {
     .contains("did you tick “Yes” at question 1, and “Yes” at question 2? No. → Go to question 4.")
   expect desk.press("{backspace.repeat(3)}\r\r").contains("? No. → Go to question 4.")
   expect desk.press("n\r\r").contains("? Yes. → Go to question 3.")
+}
+
+test "every question that was skipped can be seen at the end" {
+  count = each(10, 100, 400)
+  follow_ups = List.filled_by(count - 1, at => samples.ask(at + 2, "Why?", [], only_if(1, [1])))
+  var desk = Desk(survey_of([yes_or_no(1, "Take part?")] + follow_ups))
+  expect desk.press("t{down}\r").contains("Asked 1 of {count} questions. Skipped: 2, 3,")
+  expect desk.press(down.repeat(30)).contains("{count - 1}, {count} ")
+  expect desk.press(backspace).contains("[ ] Yes [ ] No")
 }
 
 test "an empty survey ends at once" {
