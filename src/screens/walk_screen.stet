@@ -100,11 +100,12 @@ fn show_summary(form: Form, walk: Walk) {
     if not asked.has(at) { skipped.push("{at + 1}") }
   }
 
-  ui.panel("The end", height: :at_most(8), () => {
+  ui.panel("The end", () => {
     ui.text(
       "Asked {asked.size} of {form.questions.size.with_noun("question", "questions")}.",
       style: look.strong,
     )
-    if not skipped.is_empty() { ui.text("Skipped: {skipped.join(", ")}") }
+    if skipped.is_empty() { return }
+    ui.scroll("skipped", height: :at_most(5), () => ui.text("Skipped: {skipped.join(", ")}"))
   })
 }
