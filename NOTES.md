@@ -3,6 +3,11 @@
 ## Open questions
 - Can a multiple-choice question say "tick all that apply"? The spec doesn't say. Here a respondent ticks exactly one box, since two ticked boxes could give two different go-tos. For someone who may not want to answer, add a choice that says so.
 - Can a whole section have a condition? The spec gives conditions to questions, so here only questions have them. One key copies the conditions of the question above.
+- Should a go-to that's typed with no arrow, such as “(If no, go to question 12)”, be flagged or refused? Here it's printed as typed and never renumbered, so it can send a respondent the wrong way. Spotting it in ordinary sentences would sometimes be wrong.
+- Should a file open if it has a typed go-to, or two choices that print alike? Here it's reported, and has to be mended by hand. It could open with the question flagged, and with no form saved until that's put right.
+- Should choices that differ only in their alphabet, such as a Latin and a Cyrillic “a”, be refused? Here they're accepted, and a check-back on one reads as if it meant either. Refusing them needs a table of look-alike letters.
+- Where should work go that can't be saved, as when someone else has changed the file? Here it's printed at the end, so it's lost if the terminal is closed. It could be saved under a second name.
+- Should the designer be told when a check-back may be spare (rule 5)? Here she isn't.
 
 ## Rules that must always hold
 1. Following the printed skips asks exactly the questions that apply to that respondent, in order.

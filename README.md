@@ -42,20 +42,21 @@ After `w`, tick the earlier answers that lead to the question. A respondent need
 ## What's proved
 These hold for every survey, whenever the code returns. A respondent is anyone who ticks one box at each multiple-choice question that applies to her, and at no other.
 
-- **The skips.** A respondent who obeys the go-tos that are chosen for printing, answers the check-backs truthfully and otherwise reads on is asked exactly the questions that apply, in order, and reaches the end (src/reading.stet). Every derived jump goes forward. No two questions or check-backs share a number or a letter, and nobody is asked a question that's flagged as never asked. The proof stops before these are laid out as text.
+- **The skips.** A respondent who obeys the go-tos that are chosen for printing, answers the check-backs truthfully and otherwise reads on is asked exactly the questions that apply, in order, and reaches the end (src/reading.stet). Every derived jump goes forward. No two questions or check-backs share a number or a letter, and nobody is asked a question that's flagged as never asked. The proof stops before these are laid out as text, and doesn't cover a go-to that you type into the wording yourself.
 - **Who a question applies to.** It's everyone if it has no groups, and otherwise those with one of a group's ticks at each question that the group names. That's defined apart from the code, in src/meaning.stet. The answers above a question always settle it.
 - **The order.** No survey has a question above one whose answer decides whether it's asked, or a condition on a choice that doesn't exist. That's checked on every edit and when a file is read, and the check is proved to miss nothing.
-- **Moves.** A move takes a question past exactly one row, or a section past exactly one section (src/moving.stet). It loses nothing, and changes nobody's conditions. It's refused only if there's nothing to pass, or if it would lift a question above its decider. Then the two questions that it blames are a pair that this move would have put out of order. The proof stops before the refusal is put into words.
-- **Other edits.** Adding, replacing or deleting a row leaves every other row as it was. An edit or a move that's refused changes nothing. The proof begins once an editor has handed over its finished row, and doesn't say which of these edits are accepted.
+- **Moves.** A move takes a question past exactly one row, or a section past exactly one section (src/moving.stet). It loses nothing, and changes nobody's conditions. It's refused only if there's no such row or section to pass, or if it would lift a question above its decider. Then the two questions that it blames are a pair that this move would have put out of order. The proof stops before the refusal is put into words.
+- **Other edits.** Adding, replacing or deleting a row leaves every other row as it was. An edit or a move that's refused changes nothing. The proof begins once an editor has handed over its finished row, and which of these edits are accepted is only tested.
 
 ## What's checked at run time
-On every edit and when a file is read, a question is refused if two of its choices would print alike. So is a title, a question or a label that has an arrow and “Go to” typed in it. Recognizing those is only tested. It can't tell that letters of different alphabets look alike, such as a Latin and a Cyrillic “a”.
+On every edit and when a file is read, a question is refused if two of its choices would print alike. So is a title, a question or a label that has an arrow and “Go to” typed in it. Recognizing those is only tested. It lets through a “go to question 12” that has no arrow, and it can't tell that letters of different alphabets look alike, such as a Latin and a Cyrillic “a”.
 
 ## What's only tested
 - The text on paper, including the wording of check-backs. Tests read it as a respondent would, for every respondent of a thousand small surveys and of a thousand more with awkward wording, and for a hundred respondents of a survey with a thousand questions.
 - The go-tos on the outline screen, and the walk-through. Tests read those screens too, and compare each path with the paper's.
-- That there's a check-back only where a jump won't do, and that a question which nobody can be asked gets flagged.
+- That any wording fits the page, and that all of a long question can be seen on the screen.
+- That there's a check-back only where a jump won't do, and that a question which nobody can be asked gets flagged. Very tangled conditions are an exception (rule 5 in NOTES.md).
 - The wording of refusals, with the numbers of the questions that they name.
 - The editors, undo and redo. After each of many random keys, a test checks that only what the key was for has changed.
-- Reading and saving files, including disk faults, a power cut and two runs that save at once.
-- That the program doesn't panic or hang.
+- Reading and saving files, including links, disk faults, a power cut and two runs that save at once.
+- That the program doesn't panic or hang. It does slow down if hundreds of questions each depend on the one before: a change takes about a second with 300 of those, and half a minute with 1,000.
