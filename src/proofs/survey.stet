@@ -14,12 +14,6 @@ spec fn lacks_above(questions: [Question], question: Question, id: QuestionId) -
   }
 }
 
-proof fn order_makes_ids_unique(questions: [Question]) {
-  require is_in_order(questions)
-
-  claim has_unique_ids(questions)
-}
-
 proof fn swapping(above: [Question], upper: [Question], lower: [Question], below: [Question]) {
   spec before = above + upper + lower + below
   spec after = above + lower + upper + below
@@ -39,8 +33,6 @@ proof fn swapping(above: [Question], upper: [Question], lower: [Question], below
       if question.depends_on(passed.id) { not is_in_order(after) }
     }
   }
-
-  order_makes_ids_unique(before)
 }
 
 proof fn swapping_items(items: List<Item>, swap: Swap) {
