@@ -117,7 +117,8 @@ test "the only go-tos on paper are those that were worked out, wherever one is t
 }
 
 test "words that only resemble a go-to are printed, wherever they're typed" {
-  typed: Wording = each("Home -> work", "Go to work", "Menu > Go to page", "Ill -> go tomorrow")
+  typed: Wording =
+    each("Home -> work", "Go to work", "Menu > Go to page", "Ill -> go tomorrow", "⬜ Go to bed")
 
   // The title, three headings, two written questions, and one label of each of the other three.
   expect text_of(Form(typed_everywhere(travel(), typed))).count(typed) == 9

@@ -228,7 +228,8 @@ fn ends_in_arrow(text: Str) -> Bool {
 
 // Unicode's blocks of arrows, and its triangles that point right.
 fn is_arrow(char: Char) -> Bool {
-  char is '←'..='⇿' | '▶'..='▻' | '➔'..='➾' | '⟰'..='⟿' | '⤀'..='⥿' | '⬀'..='⮿' | '🠀'..='🢭'
+  char is '←'..='⇿' | '▶'..='▻' | '➔'..='➾' | '⟰'..='⟿' | '⤀'..='⥿' | '⬀'..='⬑' | '⭠'..='⮹'
+    | '🠀'..='🢭'
 }
 
 // Returns what's wrong with this question wherever it stands, if anything is.
