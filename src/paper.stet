@@ -1,6 +1,5 @@
 // Lays a form out as plain text, for printing.
 import unicode
-import extra/ucd/breaks
 import unicode/wrapping
 import ./form { Form }
 import ./skips { Target }
@@ -81,21 +80,28 @@ fn underlined(title: Str, stroke: Str) -> Text {
 
 // Wraps the text after `lead`, which is ASCII, and indents the later lines to match.
 fn paragraph(lead: Str, text: Str) -> Text {
-  room = F64(page_width - lead.size)
+  room = page_width - lead.size
 
   // A line that began with the "2." of "question 2." would look like the start of that question,
   // and one that began with a typed "[ ]" would look like a choice.
   glued = text.replace("question ", "question\u{a0}").replace(" [ ]", "\u{a0}[ ]")
-  lines = wrapping.at_spaces(glued, room, width_of).flat_map(line => cut_to_fit(line, room))
+  spaced = wrapping.at_spaces(glued, F64(room), word => F64(unicode.display_width(word)))
+  lines = spaced.flat_map(line => cut_to_fit(line, room))
   wrapped = lines.join("\n{" ".repeat(lead.size)}")
   "{lead}{wrapped.replace("question\u{a0}", "question ").replace("\u{a0}[", " [")}"
 }
 
-// A word that's wider than the page, or a sentence in a language with no spaces, is broken where
-// its language allows. Others aren't, so that a label reads the same wherever it's quoted.
-fn cut_to_fit(line: Str, room: F64) -> List<Text> {
-  if width_of(line) <= room { return [line] }
-  breaks.wrap_with_measure(line, room, width_of).map(row => row.to_text())
-}
+// Breaks a word that's wider than the page, or a sentence in a language that has no spaces.
+fn cut_to_fit(line: Str, room: Int) -> List<Text> {
+  if unicode.display_width(line) <= room { return [line] }
+  var pieces = List<Text>(), piece = ""
+  for character in unicode.graphemes(line) {
+    if unicode.display_width(piece) + unicode.display_width(character) > room {
+      pieces.push(replace(edit piece, ""))
+    }
 
-fn width_of(text: Str) -> F64 { F64(unicode.display_width(text)) }
+    piece.add(character)
+  }
+
+  pieces + [piece]
+}
