@@ -1,28 +1,26 @@
 # Notes
 
 ## Open questions
-- Can a multiple-choice question say "tick all that apply"? The spec doesn't say. Here a respondent ticks exactly one box, since two ticked boxes could give two different go-tos. For someone who may not want to answer, add a choice that says so.
-- Can a whole section have a condition? The spec gives conditions to questions, so here only questions have them. One key copies the conditions of the question above.
 - Should a go-to that's typed with no arrow, such as “(If no, go to question 12)”, be flagged or refused? Here it's printed as typed and never renumbered, so it can send a respondent the wrong way. Spotting it in ordinary sentences would sometimes be wrong.
-- Should a file open if it has a typed go-to, or two choices that print alike? Here it's reported, and has to be mended by hand. It could open with the question flagged, and with no form saved until that's put right.
-- Should choices that differ only in their alphabet, such as a Latin and a Cyrillic “a”, be refused? Here they're accepted, and a check-back on one reads as if it meant either. Refusing them needs a table of look-alike letters.
+- Should a file open if it has a typed go-to? Here it's reported, and has to be mended by hand. It could open with the question flagged, and with no form saved until that's put right.
 - Where should work go that can't be saved, as when someone else has changed the file? Here it's printed at the end, so it's lost if the terminal is closed. It could be saved under a second name.
-- Should the designer be told when a check-back may be spare (rule 5)? Here she isn't.
 
 ## Rules that must always hold
 1. Following the printed skips asks exactly the questions that apply to that respondent, in order.
 2. Every jump goes forward.
 3. A question is never above one whose answer decides whether it's asked. A move that would put it there is refused, and the refusal names that question.
 4. Moving questions and sections never changes who is asked what, and never loses a question.
-5. There's a check-back only where a simple jump won't do. The exception is conditions so tangled that working that out would freeze the screen, such as dozens of groups that pair up the same questions in many ways. Those, and their follow-ups, may get spare check-backs, which break no other rule.
+5. There's a check-back only where a simple jump won't do. The exception is conditions so tangled that working that out would freeze the screen, such as dozens of groups that pair up the same questions in many ways. Those, and their follow-ups, may get spare check-backs, which break no other rule and aren't announced.
 6. The walk-through takes the same path as a respondent with the saved form.
 7. My work isn't lost. A change is saved, or I'm told that it wasn't.
 8. Adding, editing or deleting one question leaves every other question's conditions as they were.
 9. A label that's quoted in a check-back means just one box, and a number or a letter names just one place.
 
 ## Other rules
+- A respondent ticks exactly one box at a multiple-choice question.
+- Only questions have conditions. One key copies those of the question above.
 - Someone who skipped a question meets no condition on it.
-- A question has a written answer, or at least two choices with labels that print differently. Spacing, invisible characters and how an accent was typed don't make a difference, but capitals do.
+- A question has a written answer, or at least two choices with labels that print differently. Spacing, invisible characters and how an accent was typed don't make a difference, but capitals and alphabets do. A file with two choices that print alike isn't a valid survey.
 - Where a label is quoted, its own “double quotes” become ‘single’ ones. So two labels can't differ in just that.
 - “→ Go to” can't be typed into a title, a question or a label, where a respondent would take it for a skip. Nor can “Go to” after another arrow, such as “->”.
 - A question or a choice can't be deleted while a condition names it. Rewording or reordering choices keeps the conditions on them.
