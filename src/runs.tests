@@ -1,0 +1,52 @@
+// These tests run the real main on a simulated machine, where several runs can share the disk.
+import extra/tui
+import server/scenarios { HostProcess, read_file, start_command, wait, write_file }
+import ./keyboard { clear_field, down }
+import ./main
+import ./samples { ask, only_if, survey_of, yes_or_no }
+import ./survey_file
+
+data Run { process: HostProcess }
+
+fn Run.new(path: Str) -> Run {
+  process = start_command(path, has_terminal: true)
+  wait(1s)
+  Run { process }
+}
+
+// Returns the screen a moment after these keys, without its borders and with single spaces.
+fn Run.press(self, keys: Str) -> Text {
+  @process.type_text(keys)
+  wait(300ms)
+  var pane = tui.Pane.new(80, 24, 0)
+  _ = pane.push(@process.terminal_output().bytes)
+  pane.frame(0).text().replace("│", " ").replace("┃", " ").words().list().join(" ")
+}
+
+// Returns the exit code.
+fn Run.quit(self) -> Int? {
+  @process.type_text("q")
+  @process.wait_for_exit(5s)
+}
+
+test "the form isn't saved while a question has a typed skip" with scenarios {
+  scenarios.run(main.main, autostart: false, () => {
+    write_file("s.json", survey_file.encode(survey_of([
+      yes_or_no(1, "Do you smoke? (If no, go to question 3)"),
+      ask(2, "How many a day?", [], only_if(1, [1])),
+      ask(3, "How old are you?"),
+      ask(4, "Where do you live?"),
+    ])))
+
+    run = Run("s.json")
+    refusal = "The form wasn't saved: 1 row has a typed skip. It's question 2."
+    expect run.press("{down.repeat(4)}[[[s").contains(refusal)
+    expect read_file("s.form.txt") is none
+
+    expect run.press("{down}e{clear_field}Do you smoke?\x13s").contains("Saved the numbered form")
+    form = read_file("s.form.txt") else panic("it was saved")
+    expect form.contains("2. Do you smoke?\n     [ ] Yes\n     [ ] No   → Go to question 4\n")
+
+    expect run.press("us").contains(refusal) and read_file("s.form.txt") == form
+  })
+}
