@@ -11,7 +11,11 @@ import ./app { App }
 import ./paper
 import ./survey { Survey }
 import ./survey_file { SurveyFile }
+import ./typed_skips { is_free_of_typed_skips }
 import ./view
+
+// Nothing gets past the claims on these two functions by writing a file in some other way.
+claim never uses files except [files.read, save_form, SurveyFile.save]
 
 // Arranges a paper survey, and works out its go-to instructions. SURVEY is the file that it's kept
 // in, such as travel.json, which needn't exist yet. Its numbered form is saved in the working
@@ -54,6 +58,15 @@ fn form_path(survey_path: Str) -> Path {
 }
 
 fn save_form(edit app: App, path: Path) {
+  // No form that's saved has a typed skip in it, and any other form is let through.
+  spec form = old app.outline.form.value
+  claim before io.save(_, contents, _) {
+    is_free_of_typed_skips(form.survey) and contents == paper.text_of(form).bytes
+  }
+
+  claim if is_free_of_typed_skips(form.survey) { io.save called }
+  claim never uses files except [io.save]
+
   app.notice = :done("Saved the numbered form as {path.display().trim_prefix("./")}.")
   io.save(path, paper.text_of(app.outline.form)) catch e {
     app.notice = :refused("The form wasn't saved: {e}")

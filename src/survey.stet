@@ -119,7 +119,7 @@ fn is_wording(text: Str) -> Bool {
 
 // What a respondent can see of some wording. She can't count spaces, see invisible characters, or
 // tell how an accent was typed.
-fn appearance_of(wording: Str) -> Text {
+pub fn appearance_of(wording: Str) -> Text {
   var visible = ""
   for char in wording.chars {
     if not unicode.is_default_ignorable(char) { visible.push_char(char) }
@@ -212,7 +212,7 @@ fn Question.has_typed_go_to(self) -> Bool {
 }
 
 // Looks for an arrow and "go to". The respondent would obey it, but no move would rewrite it.
-fn has_go_to(wording: Str) -> Bool {
+pub fn has_go_to(wording: Str) -> Bool {
   if not wording.chars.any(char => char == '>' or is_arrow(char)) { return false }
   pieces = appearance_of(wording).lower_ascii().split_text("go to").map(piece => "{piece}")
   any at in 1..pieces.size {
