@@ -1,7 +1,7 @@
 # Notes
 
 ## Open questions
-- Should a go-to that's typed with no arrow, such as “(If no, go to question 12)”, be flagged or refused? Here it's printed as typed and never renumbered, so it can send a respondent the wrong way. Spotting it in ordinary sentences would sometimes be wrong.
+- Is “Goto question 3” a typed skip? The ticket says that spacing makes no difference, but also that “cargo to Q4” isn't one. Here any number of spaces of any kind will do between the words, but there has to be one.
 - Should a file open if it has a typed go-to? Here it's reported, and has to be mended by hand. It could open with the question flagged, and with no form saved until that's put right.
 - Where should work go that can't be saved, as when someone else has changed the file? Here it's printed at the end, so it's lost if the terminal is closed. It could be saved under a second name.
 
@@ -15,6 +15,7 @@
 7. My work isn't lost. A change is saved, or I'm told that it wasn't.
 8. Adding, editing or deleting one question leaves every other question's conditions as they were.
 9. A label that's quoted in a check-back means just one box, and a number or a letter names just one place.
+10. No form that's saved has a typed skip in it.
 
 ## Other rules
 - A respondent ticks exactly one box at a multiple-choice question.

@@ -39,10 +39,19 @@ Each screen lists its own keys at the bottom. These are the outline's.
 
 After `w`, tick the earlier answers that lead to the question. A respondent needs one of your ticks at each question where you made any, as in "Yes at 1, and Bus or Bicycle at 5". To ask other people as well, add another group. Someone in any group is asked.
 
+## Typed skips
+A skip that you type into the title, a heading, a question or a label isn't rewritten when questions move. So `s` is refused while any is left, even in a question that nobody is asked, and an earlier saved form stays as it was. A typed skip is either of these:
+
+- an arrow, such as “→”, “->” or “=>”, and then “go to”
+- the words “go to” or “skip to”, and then the word “question” or “questions”, or “Q” and a number in digits, as in “Q12” or “Q 12”
+
+Capitals, extra spaces and invisible characters make no difference. **Nothing else counts.** “Jump to question 12”, “go to 12” and “goto Q12” are printed as you typed them, and never renumbered.
+
 ## What's proved
 These hold for every survey, whenever the code returns. A respondent is anyone who ticks one box at each multiple-choice question that applies to her, and at no other.
 
-- **The skips.** A respondent who obeys the go-tos that are chosen for printing, answers the check-backs truthfully and otherwise reads on is asked exactly the questions that apply, in order, and reaches the end (src/reading.stet). Every derived jump goes forward. No two questions or check-backs share a number or a letter, and nobody is asked a question that's flagged as never asked. The proof stops before these are laid out as text, and doesn't cover a go-to that you type into the wording yourself.
+- **The skips.** A respondent who obeys the go-tos that are chosen for printing, answers the check-backs truthfully and otherwise reads on is asked exactly the questions that apply, in order, and reaches the end (src/reading.stet). Every derived jump goes forward. No two questions or check-backs share a number or a letter, and nobody is asked a question that's flagged as never asked. The proof stops before these are laid out as text.
+- **Typed skips.** A form is never written while its title, a heading, a question or a label has a typed skip, and any other form goes on to be written. Recognizing one in a piece of wording is only tested.
 - **Who a question applies to.** It's everyone if it has no groups, and otherwise those with one of a group's ticks at each question that the group names. That's defined apart from the code, in src/meaning.stet. The answers above a question always settle it.
 - **The order.** No survey has a question above one whose answer decides whether it's asked, or a condition on a choice that doesn't exist. That's checked on every edit and when a file is read, and the check is proved to miss nothing.
 - **Moves.** A move takes a question past exactly one row, or a section past exactly one section (src/moving.stet). It loses nothing, and changes nobody's conditions. It's refused only if there's no such row or section to pass, or if it would lift a question above its decider. Then the two questions that it blames are a pair that this move would have put out of order. The proof stops before the refusal is put into words.

@@ -67,6 +67,11 @@ fn save_form(edit app: App, path: Path) {
   claim if is_free_of_typed_skips(form.survey) { io.save called }
   claim never uses files except [io.save]
 
+  if app.outline.form_refusal() is some(refusal) {
+    app.notice = :refused("The form wasn't saved: {refusal.message}")
+    return
+  }
+
   app.notice = :done("Saved the numbered form as {path.display().trim_prefix("./")}.")
   io.save(path, paper.text_of(app.outline.form)) catch e {
     app.notice = :refused("The form wasn't saved: {e}")

@@ -1,6 +1,7 @@
 // The survey that's being edited, which of its rows is selected, and what can be undone.
 import ./form { Form }
 import ./survey { Direction, Fault, Item, QuestionId, Survey, Wording }
+import ./typed_skips { are_plain, has_typed_skip, is_free_of_typed_skips }
 
 // Why a change wasn't made, in the designer's words.
 pub data Refusal { message: Text }
@@ -23,6 +24,40 @@ pub fn Outline.row_count(self) -> Size { @form.survey.items.size + 1 }
 // Returns none for the title's row.
 pub fn Outline.item_at(self, row: Size) -> Item? {
   if row == 0 { none } else { @form.survey.items[row - 1] }
+}
+
+pub fn Outline.has_typed_skip_at(self, row: Size) -> Bool {
+  match @item_at(row) {
+    none => has_typed_skip(@form.survey.title)
+    some(:heading(title)) => has_typed_skip(title)
+    some(:question(question)) => {
+      for choice in question.choices {
+        if has_typed_skip(choice.label) { return true }
+      }
+
+      has_typed_skip(question.wording)
+    }
+  }
+}
+
+// Returns the reason why the form can't be saved yet, if there is one.
+pub fn Outline.form_refusal(self) -> Refusal? {
+  claim (result is none) == is_free_of_typed_skips(@form.survey)
+
+  var flagged = List<Size>()
+  for row in 0..@row_count() {
+    invariant flagged.is_empty()
+      == (row == 0 or are_plain(@form.survey.title, @form.survey.items[..row - 1]))
+
+    if @has_typed_skip_at(row) { flagged.push(row) }
+  }
+
+  first = @name_of_row(try flagged.first())
+  if flagged.size == 1 {
+    return Refusal { message: "1 row has a typed skip. It's {first}." }
+  }
+
+  Refusal { message: "{flagged.size} rows have typed skips. The first is {first}." }
 }
 
 pub fn Outline.select(edit self, row: Size) {
@@ -147,4 +182,13 @@ fn Outline.refusal(self, fault: Fault) -> Refusal {
 fn Outline.quote(self, id: QuestionId) -> Text {
   at = @form.position_of(id)
   "question {at + 1} (“{@form.questions[at].wording}”)"
+}
+
+// A question isn't quoted, since the number in its typed skip could be taken for its own.
+fn Outline.name_of_row(self, row: Size) -> Text {
+  match @item_at(row) {
+    none => "the title"
+    some(:heading(title)) => "the heading “{title}”"
+    some(:question(question)) => "question {@form.position_of(question.id) + 1}"
+  }
 }

@@ -1,5 +1,5 @@
 import ./model { all_respondents }
-import ./samples { random_survey }
+import ./samples { ask, random_survey, survey_of }
 
 data Move { row: u8, direction: Direction }
 
@@ -100,4 +100,15 @@ test "every refusal gives the numbers and the wording of the two questions at fa
   }
 
   expect section_refusals > 100
+}
+
+test "the form's refusal names the first row that has a typed skip, and counts the rows" {
+  skip = "Go to Q2"
+  var outline = Outline(survey_of([:heading("Cars"), ask(7, "Name?"), ask(3, skip, [skip, "No"])]))
+  expect outline.form_refusal()?.message == "1 row has a typed skip. It's question 2."
+  outline.add(:heading(skip))
+  expect outline.form_refusal()?.message
+    == "2 rows have typed skips. The first is the heading “Go to Q2”."
+  outline.set_title(skip)
+  expect outline.form_refusal()?.message == "3 rows have typed skips. The first is the title."
 }

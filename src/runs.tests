@@ -3,7 +3,7 @@ import extra/tui
 import server/scenarios { HostProcess, read_file, start_command, wait, write_file }
 import ./keyboard { clear_field, down }
 import ./main
-import ./samples { ask, only_if, survey_of, yes_or_no }
+import ./samples { all_of, ask, only_if, survey_of, ticked, yes_or_no }
 import ./survey_file
 
 data Run { process: HostProcess }
@@ -48,5 +48,40 @@ test "the form isn't saved while a question has a typed skip" with scenarios {
     expect form.contains("2. Do you smoke?\n     [ ] Yes\n     [ ] No   → Go to question 4\n")
 
     expect run.press("us").contains(refusal) and read_file("s.form.txt") == form
+  })
+}
+
+test "a typed skip stops the preview's s too, even in a question that nobody is asked"
+    with scenarios {
+  scenarios.run(main.main, autostart: false, () => {
+    write_file("s.json", survey_file.encode(survey_of([
+      yes_or_no(1, "Own a car?"),
+      yes_or_no(2, "Is it red?", only_if(1, [1])),
+      ask(3, "Why?", ["Taste", "Price (skip to Q9)"], [all_of([ticked(1, [2]), ticked(2, [1])])]),
+    ])))
+
+    run = Run("s.json")
+    expect run.press("").contains("Nobody can give those answers.")
+    expect run.press("ps").contains("1 row has a typed skip. It's question 3.")
+    expect read_file("s.form.txt") is none
+  })
+}
+
+test "a form is saved with words that only resemble a skip" with scenarios {
+  scenarios.run(main.main, autostart: false, () => {
+    wordings = [
+      "Do you go to work by bus?",
+      "Do you go to Quebec often?",
+      "Did you go to questionnaire training?",
+      "Was the cargo to Q4 depots late?",
+      "Thinking of question 3, why?",
+    ]
+    run = Run("s.json")
+    for wording in wordings {
+      expect not run.press("a{wording}\x13").contains("typed skip")
+    }
+
+    expect run.press("s").contains("Saved the numbered form")
+    expect read_file("s.form.txt") is some(form) and wordings.all(wording => form.contains(wording))
   })
 }

@@ -1,13 +1,15 @@
 // Recognizes a skip that's typed into the wording. A respondent would obey it, but no move would
 // rewrite it.
 import unicode
-import ./survey { Survey, appearance_of, has_go_to }
+import ./survey { Item, Survey, appearance_of, has_go_to }
 
 // What has to be true of a survey for its form to be saved. It covers all of the designer's words.
-pub spec fn is_free_of_typed_skips(survey: Survey) -> Bool {
-  is_plain(survey.title) and every item in survey.items {
+pub spec fn is_free_of_typed_skips(survey: Survey) -> Bool { are_plain(survey.title, survey.items) }
+
+pub spec fn are_plain(title: Str, items: [Item]) -> Bool {
+  is_plain(title) and every item in items {
     match item {
-      :heading(title) => is_plain(title)
+      :heading(heading) => is_plain(heading)
       :question(question) => is_plain(question.wording)
         and every choice in question.choices { is_plain(choice.label) }
     }
