@@ -40,7 +40,7 @@ Each screen lists its own keys at the bottom. These are the outline's.
 After `w`, tick the earlier answers that lead to the question. A respondent needs one of your ticks at each question where you made any, as in "Yes at 1, and Bus or Bicycle at 5". To ask other people as well, add another group. Someone in any group is asked.
 
 ## Typed skips
-A skip that you type into the title, a heading, a question or a label isn't rewritten when questions move. So `s` is refused while any is left, even in a question that nobody is asked, and an earlier saved form stays as it was. A typed skip is either of these:
+A skip that you type into the title, a heading, a question or a label isn't rewritten when questions move. It can stay as a reminder while you say who answers what with `w`, and its row is flagged in the outline. But `s` is refused while any is left, even in a question that nobody is asked, and an earlier saved form stays as it was. A typed skip is either of these:
 
 - an arrow, such as “→”, “->” or “=>”, and then “go to”
 - the words “go to” or “skip to”, and then the word “question” or “questions”, or “Q” and a number in digits, as in “Q12” or “Q 12”

@@ -39,15 +39,18 @@ test "the form isn't saved while a question has a typed skip" with scenarios {
     ])))
 
     run = Run("s.json")
+    expect run.press("").contains("go to question 3) ! Typed skip: take it out, and use w")
     refusal = "The form wasn't saved: 1 row has a typed skip. It's question 2."
     expect run.press("{down.repeat(4)}[[[s").contains(refusal)
     expect read_file("s.form.txt") is none
 
-    expect run.press("{down}e{clear_field}Do you smoke?\x13s").contains("Saved the numbered form")
+    expect not run.press("{down}e{clear_field}Do you smoke?\x13").contains("Typed skip")
+    expect run.press("s").contains("Saved the numbered form")
     form = read_file("s.form.txt") else panic("it was saved")
     expect form.contains("2. Do you smoke?\n     [ ] Yes\n     [ ] No   → Go to question 4\n")
 
-    expect run.press("us").contains(refusal) and read_file("s.form.txt") == form
+    expect run.press("u").contains("Typed skip")
+    expect run.press("s").contains(refusal) and read_file("s.form.txt") == form
   })
 }
 
@@ -78,7 +81,7 @@ test "a form is saved with words that only resemble a skip" with scenarios {
     ]
     run = Run("s.json")
     for wording in wordings {
-      expect not run.press("a{wording}\x13").contains("typed skip")
+      expect not run.press("a{wording}\x13").contains("Typed skip")
     }
 
     expect run.press("s").contains("Saved the numbered form")

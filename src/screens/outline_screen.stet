@@ -9,6 +9,8 @@ import ./look
 
 const first_steps = "Press e to name the survey, and a to add its first question."
 
+const typed_skip_flag = "Typed skip: take it out, and use w to say who answers."
+
 const keys = [
   ("↑↓", "select"),
   ("[ ]", "move up, down"),
@@ -75,17 +77,24 @@ pub fn show_whole_row(edit app: App) {
 }
 
 fn show_row(outline: Outline, row: Size) {
+  has_typed_skip = outline.has_typed_skip_at(row)
   match outline.item_at(row) {
     none => {
       ui.text(outline.form.survey.title, style: look.strong, align: :center)
+      if has_typed_skip { flag(typed_skip_flag) }
       if outline.row_count() == 1 { ui.text(first_steps, align: :center) }
     }
-    some(:heading(title)) => ui.text(title, style: look.heading)
-    some(:question(question)) => show_question(outline.form, question)
+    some(:heading(title)) => {
+      ui.text(title, style: look.heading)
+      if has_typed_skip { flag(typed_skip_flag) }
+    }
+    some(:question(question)) => show_question(outline.form, question, has_typed_skip)
   }
 }
 
-fn show_question(form: Form, question: Question) {
+fn flag(problem: Str) { look.hanging("!", problem, look.problem) }
+
+fn show_question(form: Form, question: Question, has_typed_skip: Bool) {
   at = form.position_of(question.id)
   skips = form.skips[at]
   if skips.check_exit is some(exit) {
@@ -93,7 +102,9 @@ fn show_question(form: Form, question: Question) {
     look.hanging("◆", "{check}go to {form.name_of(exit)}.", look.check_back)
   }
 
+  // The flag comes before the choices, since a long list of them can run off the screen.
   look.hanging("{at + 1}.", question.wording, look.strong)
+  if has_typed_skip { flag(typed_skip_flag) }
   if not question.choices.is_empty() {
     look.hanging("", question.choices.map(choice => choice.label).join(" / "))
   }
@@ -102,9 +113,7 @@ fn show_question(form: Form, question: Question) {
     look.hanging("", "{look.group_lead(index)} ticked {form.describe(group)}", look.audience)
   }
 
-  if skips.is_never_asked {
-    look.hanging("!", "Nobody can give those answers.", look.problem)
-  }
+  if skips.is_never_asked { flag("Nobody can give those answers.") }
 
   for instruction in instructions(form, at) { look.hanging("", "→ {instruction}", look.go_to) }
 }

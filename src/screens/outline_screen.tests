@@ -1,4 +1,4 @@
-import /src/keyboard { Desk, Line, down, up }
+import /src/keyboard { Desk, Line, clear_field, down, escape, up }
 import /src/model { all_respondents }
 import /src/paper
 import /src/respondent { Step, as_seen, fill_in, read_paper, without_labels }
@@ -30,6 +30,38 @@ test "it says so if nobody can be asked a question" {
   screen = desk.press("")
   expect screen.contains("Then go to the end.")
     and screen.contains("Nobody can give those answers.")
+}
+
+test "a typed skip is accepted and flagged, in the title, a heading, a question or a label" {
+  typed = each(
+    "If no, go to question twelve",
+    "SKIP TO Q12",
+    "No (skip to q 7)",
+    "Go to questions 5 and 6",
+  )
+  (keys_typed, above_flag) = each(
+    ("e{clear_field}{typed}\r", typed),
+    ("n{typed}\r", typed),
+    ("a{typed}\r\r", typed),
+    ("aAgree?\rYes\r{typed}\r\r", "Agree?"),
+  )
+  var desk = Desk(travel())
+  screen = desk.press(keys_typed)
+  expect screen.contains("{above_flag} ! {typed_skip_flag}") and screen.count(typed_skip_flag) == 1
+  expect not desk.press("u").contains(typed_skip_flag)
+}
+
+test "a flagged survey can be rearranged, viewed, previewed and tried" {
+  var desk = Desk(survey_of([ask(1, "Name? (go to Q2)"), ask(2, "Age?")]))
+  expect desk.press("{down}]").contains("1. Age? 2. Name? (go to Q2) ! {typed_skip_flag}")
+  expect desk.press("v").contains(typed_skip_flag)
+  expect desk.press("{escape}p").contains("2. Name? (go to Q2)")
+  expect desk.press("{escape}t\r\r").contains("Asked 2 of 2 questions.")
+}
+
+test "the flag of a question that's taller than the screen can be seen" {
+  var desk = Desk(birthplaces(195))
+  expect desk.press("{down}e\r (skip to Q3)\x13").contains(typed_skip_flag)
 }
 
 test "the go-tos of a question that's taller than the screen can be seen" {
