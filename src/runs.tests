@@ -88,3 +88,26 @@ test "a form is saved with words that only resemble a skip" with scenarios {
     expect read_file("s.form.txt") is some(form) and wordings.all(wording => form.contains(wording))
   })
 }
+
+const saved_before_the_review = """
+  \{"title": "Travel", "items": [
+    \{"heading": "Cars (no car: go to question 4)"},
+    \{"question": \{"id": 1, "wording": "Your morning?", "audience": [], "choices": [
+      \{"id": 1, "label": "Wake up -> go to work"}, \{"id": 2, "label": "Other"}]}}]}
+  """
+
+test "a file that has typed skips opens, with their rows flagged" with scenarios {
+  scenarios.run(main.main, autostart: false, () => {
+    write_file("s.json", saved_before_the_review)
+    run = Run("s.json")
+    expect run.press("").count("Typed skip") == 2
+    expect run.press("s").contains(
+      "2 rows have typed skips. The first is the heading “Cars (no car: go to question 4)”."
+    )
+    expect run.press("{down}ds").contains("1 row has a typed skip. It's question 1.")
+    expect run.quit() == 0 and read_file("s.form.txt") is none
+
+    reopened = Run("s.json").press("")
+    expect reopened.contains("Wake up -> go to work") and not reopened.contains("Cars")
+  })
+}
