@@ -288,9 +288,9 @@ pub fn Survey.new(take title: Wording, take items: List<Item>) -> Survey {
     question.depends_on(decider) and lacks_above(questions_in(items), question, decider)
   }
 
+  // The title and the headings are never at fault, whatever they say.
   claim if fails Fault(fault) and fault is not :decider_not_above(_, _) {
     not (has_unique_ids(questions_in(items)) and is_consistent(questions_in(items)))
-      or not (is_plain(title) and has_plain_headings(items))
   }
 
   if has_go_to(title) { fail Fault.go_to_in_title(title) }

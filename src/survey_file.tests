@@ -95,3 +95,17 @@ test "a file with wording that can't be seen still opens" {
   unseen = survey_of([ask(1, "\u{200b}", ["Yes", "\u{200b}"])])
   expect decode(encode(unseen)) == unseen
 }
+
+const phrases: List<Text> = [
+  "go to", "Skip to", "->", "→", ">>", "question", "Q7", "3", "the end", "CHECK A.", "[ ]", "work",
+]
+
+test "what the wording says never stops a file from opening" (seed: u64, picks: List<u8>) {
+  said = picks.map(pick => " {phrases[pick % phrases.size]}").join("")
+  var contents = encode(random_survey(seed))
+  for word in ["Travel", "Part", "Topic", "Red", "Green"] {
+    contents = contents.replace(word, word + said)
+  }
+
+  expect encode(decode(contents)) == contents
+}
