@@ -2,7 +2,6 @@
 
 ## Open questions
 - Is “Goto question 3” a typed skip? The ticket says that spacing makes no difference, but also that “cargo to Q4” isn't one. Here any number of spaces of any kind will do between the words, but there has to be one.
-- Should a file open if it has a typed go-to? Here it's reported, and has to be mended by hand. It could open with the question flagged, and with no form saved until that's put right.
 - Where should work go that can't be saved, as when someone else has changed the file? Here it's printed at the end, so it's lost if the terminal is closed. It could be saved under a second name.
 
 ## Rules that must always hold
@@ -16,6 +15,7 @@
 8. Adding, editing or deleting one question leaves every other question's conditions as they were.
 9. A label that's quoted in a check-back means just one box, and a number or a letter names just one place.
 10. No form that's saved has a typed skip in it.
+11. A typed skip never stops a survey from opening.
 
 ## Other rules
 - A respondent ticks exactly one box at a multiple-choice question.
@@ -23,7 +23,6 @@
 - Someone who skipped a question meets no condition on it.
 - A question has a written answer, or at least two choices with labels that print differently. Spacing, invisible characters and how an accent was typed don't make a difference, but capitals and alphabets do. A file with two choices that print alike isn't a valid survey.
 - Where a label is quoted, its own “double quotes” become ‘single’ ones. So two labels can't differ in just that.
-- “→ Go to” can't be typed into a title, a question or a label, where a respondent would take it for a skip. Nor can “Go to” after another arrow, such as “->”.
 - A question or a choice can't be deleted while a condition names it. Rewording or reordering choices keeps the conditions on them.
 - A question that nobody can be asked is flagged in the outline. It's still numbered and printed, with no go-tos of its own, and everyone jumps over it.
 - Questions are numbered straight through the sections. Check-backs have letters: A to Z, then AA.

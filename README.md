@@ -58,13 +58,14 @@ These hold for every survey, whenever the code returns. A respondent is anyone w
 - **Other edits.** Adding, replacing or deleting a row leaves every other row as it was. An edit or a move that's refused changes nothing. The proof begins once an editor has handed over its finished row, and which of these edits are accepted is only tested.
 
 ## What's checked at run time
-On every edit and when a file is read, a question is refused if two of its choices would print alike. So is a title, a question or a label that has an arrow and “Go to” typed in it. Recognizing those is only tested. It lets through a “go to question 12” that has no arrow, and it can't tell that letters of different alphabets look alike, such as a Latin and a Cyrillic “a”.
+On every edit and when a file is read, a question is refused if two of its choices would print alike. Recognizing those is only tested, and it can't tell that letters of different alphabets look alike, such as a Latin and a Cyrillic “a”.
 
 ## What's only tested
 - The text on paper, including the wording of check-backs. Tests read it as a respondent would, for every respondent of a thousand small surveys and of a thousand more with awkward wording, and for a hundred respondents of a survey with a thousand questions.
 - The go-tos on the outline screen, and the walk-through. Tests read those screens too, and compare each path with the paper's.
 - That any wording fits the page, and that all of a long question can be seen on the screen.
 - That there's a check-back only where a jump won't do, and that a question which nobody can be asked gets flagged. Very tangled conditions are an exception (rule 5 in NOTES.md).
+- What's taken for a typed skip, its flag in the outline, and that a file which has one opens.
 - The wording of refusals, with the numbers of the questions that they name.
 - The editors, undo and redo. After each of many random keys, a test checks that only what the key was for has changed.
 - Reading and saving files, including links, disk faults, a power cut and two runs that save at once.

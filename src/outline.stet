@@ -67,8 +67,7 @@ pub fn Outline.select(edit self, row: Size) {
 }
 
 pub fn Outline.set_title(edit self, take title: Wording) {
-  renamed = @form.survey.with_title(title) catch fault { fail @refusal(fault) }
-  @change_to(renamed, @selected)
+  @change_to(@form.survey.with_title(title), @selected)
 }
 
 // Adds the item below the selected row, and selects it.
@@ -171,8 +170,6 @@ fn Outline.refusal(self, fault: Fault) -> Refusal {
       "A choice that decides who is asked {@quote(question.id)} can't be removed."
     :single_choice(_) => "Give at least two choices, or none for a written answer."
     :repeated_choice(_) => "Two of the choices are the same."
-    :typed_go_to(_) | :go_to_in_title(_) =>
-      "Leave out the “→ Go to”. The go-tos are worked out for you."
     :repeated_id(_) => panic("a new question gets an unused id")
   }
 

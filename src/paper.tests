@@ -1,4 +1,5 @@
 import ./model { all_respondents }
+import ./outline { Outline }
 import ./respondent { fill_in, read_paper }
 import ./samples {
   all_of, ask, awkward_survey, commute, only_if, random_survey, survey_of, ticked, travel,
@@ -88,9 +89,10 @@ test "awkward wording and labels mislead nobody" {
   for seed in 0..1000 { send_everyone_through(awkward_survey(u64(seed))) }
 }
 
-// Returns the survey with this typed into each place that's printed, where that's accepted.
+// Returns the survey with this typed into each place that's printed, where its form could still be
+// saved.
 fn typed_everywhere(take survey: Survey, typed: Wording) -> Survey {
-  survey = survey.with_title(typed) catch _ { survey }
+  change_if_savable(edit survey, survey.with_title(typed))
   for at, item in copy survey.items {
     var attempts: List<Item> = [:heading(typed)]
     if item is :question(question) {
@@ -103,16 +105,22 @@ fn typed_everywhere(take survey: Survey, typed: Wording) -> Survey {
     }
 
     for attempt in attempts {
-      survey = survey.with_replaced(at, attempt) catch _ { continue }
+      change_if_savable(edit survey, survey.with_replaced(at, attempt) catch _ { continue })
     }
   }
 
-  survey.with_inserted(0, :heading(typed)) catch _ { survey }
+  change_if_savable(edit survey, survey.with_inserted(0, :heading(typed)))
+  survey
 }
 
-test "the only go-tos on paper are those that were worked out, wherever one is typed" {
+fn change_if_savable(edit survey: Survey, take changed: Survey) {
+  if Outline(changed).form_refusal() is none { survey = changed }
+}
+
+test "the only go-tos on a saved form are those that were worked out, wherever one is typed" {
   arrow = each("→", "->", "-->", "—>", "=>", ">>", "⇒", "➔", "➡\u{fe0f}", "⟶", "►", "⮕", "🡆")
-  typed = "No {arrow}{each("", " ", "\u{a0}")}{each("Go to", "GO TO", "go\u{a0}to")} question 9"
+  go_to = "{each("Go to", "GO TO", "go\u{a0}to")} {each("question 9", "the end")}"
+  typed = "No {arrow}{each("", " ", "\u{a0}")}{go_to}"
   expect text_of(Form(typed_everywhere(travel(), typed))) == text_of(Form(travel()))
 }
 

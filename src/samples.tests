@@ -1,5 +1,6 @@
 // Short ways to write surveys, which all of the tests share.
 import random
+import ./outline { Outline }
 import ./survey { Choice, ChoiceId, Condition, Group, Item, Question, QuestionId, Survey }
 
 // Choices get the ids 1, 2 and so on.
@@ -99,11 +100,11 @@ const awkward_labels: List<List<Text>> = [
   ["Yes", "Yes ", " Yes", "Y\u{200b}es", "Yes, and no", "No"],
   ["a b", "a  b", "a\u{a0}b", "ab", "Caf\u{e9}", "Cafe\u{301}"],
   ["A", "B", "A” or “B", "A’ or ‘B", "A” at question 1, and “B", "“A”"],
-  ["Home → work", "No → Go to the end", "→  Go to question 1", "Go to question 2", "→"],
+  ["Home → work", "No → Go to the end", "→  Go to question 1", "Back to question 2", "→"],
   ["2. Car", "CHECK A.", "[ ] Car", "- You ticked", "This is the end.", "question", "電車"],
 ]
 
-// A `random_survey` with wording that's as confusing as the program will accept.
+// A `random_survey` with wording that's as confusing as a saved form can have.
 pub fn awkward_survey(seed: u64) -> Survey {
   var rng = random.new(seed), survey = random_survey(seed)
   for at, item in copy survey.items {
@@ -118,7 +119,8 @@ pub fn awkward_survey(seed: u64) -> Survey {
       reworded = :heading(awkward_wording(edit rng))
     }
 
-    survey = survey.with_replaced(at, reworded) catch _ { continue }
+    changed = survey.with_replaced(at, reworded) catch _ { continue }
+    if Outline(changed).form_refusal() is none { survey = changed }
   }
 
   survey

@@ -48,10 +48,6 @@ pub type Fault =
   | repeated_id(Question)
   | single_choice(Question)
   | repeated_choice(Question)
-  // Its wording or a label has what would be taken for one of the form's go-tos.
-  | typed_go_to(Question)
-  // So has the survey's title, or a heading.
-  | go_to_in_title(Wording)
   // The first question has a condition on the second, which isn't above it.
   | decider_not_above(Question, QuestionId)
   // The first question has a condition on a choice that the second doesn't have.
@@ -64,7 +60,6 @@ pub data NowhereToGo {}
 
 pub type Survey { pub readonly title: Wording, pub readonly items: List<Item> }
   claim is_in_order(questions_in(@items)) and is_consistent(questions_in(@items))
-  claim is_plain(@title) and has_plain_headings(@items)
 
 // Each question has its own id, and comes after every question that decides whether it's asked.
 spec fn is_in_order(questions: [Question]) -> Bool {
@@ -99,15 +94,6 @@ spec fn Question.fits(self, other: Question) -> Bool {
 
 // With `returns`, the proofs don't have to assume that the text functions end.
 spec fn Question.is_clear(self) -> Bool { @own_fault() returns _ and @own_fault() is none }
-
-// Nothing in it would be taken for a go-to. A question's words are covered by `is_clear`.
-spec fn is_plain(title: Str) -> Bool { has_go_to(title) returns _ and not has_go_to(title) }
-
-spec fn has_plain_headings(items: [Item]) -> Bool {
-  every item in items {
-    if item is :heading(title) { is_plain(title) }
-  }
-}
 
 spec fn has_id(questions: [Question], id: QuestionId) -> Bool {
   any question in questions { question.id == id }
@@ -207,38 +193,12 @@ fn Question.repeats_a_choice(self) -> Bool {
   Set.of(seen).size < seen.size
 }
 
-fn Question.has_typed_go_to(self) -> Bool {
-  has_go_to(@wording) or @choices.any(choice => has_go_to(choice.label))
-}
-
-// Looks for an arrow and "go to". The respondent would obey it, but no move would rewrite it.
-pub fn has_go_to(wording: Str) -> Bool {
-  if not wording.chars.any(char => char == '>' or is_arrow(char)) { return false }
-  pieces = appearance_of(wording).lower_ascii().split_text("go to").map(piece => "{piece}")
-  any at in 1..pieces.size {
-    ends_in_arrow(pieces[at - 1].trim_end())
-      and not (pieces[at].get(0) is some(next) and next.is_letter())
-  }
-}
-
-fn ends_in_arrow(text: Str) -> Bool {
-  ["->", "–>", "—>", "=>", ">>"].any(arrow => text.ends_with(arrow))
-    or (text.char_list().last() is some(last) and is_arrow(last))
-}
-
-// Unicode's blocks of arrows, and its triangles that point right.
-fn is_arrow(char: Char) -> Bool {
-  char is '←'..='⇿' | '▶'..='▻' | '➔'..='➾' | '⟰'..='⟿' | '⤀'..='⥿' | '⬀'..='⬑' | '⭠'..='⮹'
-    | '🠀'..='🢭'
-}
-
 // Returns what's wrong with this question wherever it stands, if anything is.
 fn Question.own_fault(self) -> Fault? {
   claim result is not some(:decider_not_above(_, _))
 
   if @choices.size == 1 { return :single_choice(self) }
   if @repeats_a_choice() { return :repeated_choice(self) }
-  if @has_typed_go_to() { return :typed_go_to(self) }
   none
 }
 
@@ -293,13 +253,6 @@ pub fn Survey.new(take title: Wording, take items: List<Item>) -> Survey {
     not (has_unique_ids(questions_in(items)) and is_consistent(questions_in(items)))
   }
 
-  if has_go_to(title) { fail Fault.go_to_in_title(title) }
-  for at, item in items {
-    invariant has_plain_headings(items[..at])
-
-    if item is :heading(heading) and has_go_to(heading) { fail Fault.go_to_in_title(heading) }
-  }
-
   questions = questions_in(items)
   for at, question in questions {
     invariant is_in_order(questions[..at]) and has_unique_ids(questions[..at])
@@ -322,7 +275,7 @@ pub fn Survey.blank() -> Survey {
 pub fn Survey.questions(self) -> List<Question> { questions_in(@items) }
 
 // Each edit returns a new survey, so one that's refused has changed nothing.
-pub fn Survey.with_title(self, take title: Wording) -> Survey { Survey(title, @items) }
+pub fn Survey.with_title(self, take title: Wording) -> Survey { Survey { title, items: @items } }
 
 pub fn Survey.with_inserted(self, at: Size, take item: Item) -> Survey {
   require at <= @items.size

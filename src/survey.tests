@@ -143,12 +143,3 @@ test "choices that differ on paper are accepted, however slightly" {
   labels = ["mm", "Mm", "m m", "m2", "m²", "cafe", "café"]
   expect Survey("T", [ask(1, "Which?", labels)]) succeeds
 }
-
-test "a go-to can't be typed into a question or a label, though an arrow can" {
-  typed = each("No → Go to question 1", "No →go\u{a0}to the end")
-  expect Survey("T", [ask(1, "Agree?", ["Yes", typed])]) fails :typed_go_to(_)
-  expect Survey("T", [ask(1, typed)]) fails :typed_go_to(_)
-  expect Survey("T", [
-    ask(1, "Go to work?", ["Home → work", "Work → Gotō", "Gotō → Goto"]),
-  ]) succeeds
-}

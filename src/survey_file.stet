@@ -65,8 +65,6 @@ fn explain(fault: Fault) -> Text {
     :repeated_id(question) => "two questions have the id {Int(question.id)}"
     :single_choice(question) => "the question with id {Int(question.id)} has only one choice"
     :repeated_choice(question) => "the question with id {Int(question.id)} repeats a choice"
-    :typed_go_to(question) => "the question with id {Int(question.id)} has a “→ Go to” typed in it"
-    :go_to_in_title(title) => "the title “{title}” has a “→ Go to” typed in it"
     :decider_not_above(question, decider) =>
       "the question with id {Int(question.id)} depends on id {Int(decider)}, which isn't above it"
     :missing_choice(question, decider) =>

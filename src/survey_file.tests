@@ -36,10 +36,8 @@ test "a file that was edited by hand gets the same checks as an edit" {
   expect reason_for(sound.replace(`"choices":[1]`, `"choices":[]`)).contains("needs a choice")
   expect reason_for(sound.replace(`"question":2`, `"question":1`)).contains("two conditions on one")
   expect reason_for(sound.replace("Own a", `Own\na`)).contains("must be one line")
-  expect reason_for(sound.replace("Own a", "→ Go to a"))
-    == "the question with id 1 has a “→ Go to” typed in it"
-  expect reason_for(sound.replace(`"T"`, `"T -> go to 2"`))
-    == "the title “T -> go to 2” has a “→ Go to” typed in it"
+  expect reason_for(sound.replace("Own a", "→ Go to a")) == "it's valid"
+  expect reason_for(sound.replace(`"T"`, `"T -> go to 2"`)) == "it's valid"
   expect reason_for(sound.replace(`"audience"`, `"audiense"`)).contains("isn't known")
 }
 

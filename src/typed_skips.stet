@@ -1,7 +1,7 @@
 // Recognizes a skip that's typed into the wording. A respondent would obey it, but no move would
 // rewrite it.
 import unicode
-import ./survey { Item, Survey, appearance_of, has_go_to }
+import ./survey { Item, Survey, appearance_of }
 
 // What has to be true of a survey for its form to be saved. It covers all of the designer's words.
 pub spec fn is_free_of_typed_skips(survey: Survey) -> Bool { are_plain(survey.title, survey.items) }
@@ -21,10 +21,31 @@ spec fn is_plain(wording: Str) -> Bool {
   has_typed_skip(wording) returns _ and not has_typed_skip(wording)
 }
 
-pub fn has_typed_skip(wording: Str) -> Bool { has_go_to(wording) or has_skip_in_words(wording) }
-
-fn has_skip_in_words(wording: Str) -> Bool {
+pub fn has_typed_skip(wording: Str) -> Bool {
   seen = appearance_of(wording).lower_ascii()
+  has_skip_with_arrow(seen) or has_skip_in_words(seen)
+}
+
+fn has_skip_with_arrow(seen: Str) -> Bool {
+  pieces = seen.split_text("go to").map(piece => "{piece}")
+  any at in 1..pieces.size {
+    ends_in_arrow(pieces[at - 1].trim_end())
+      and not (pieces[at].get(0) is some(next) and next.is_letter())
+  }
+}
+
+fn ends_in_arrow(text: Str) -> Bool {
+  ["->", "–>", "—>", "=>", ">>"].any(arrow => text.ends_with(arrow))
+    or (text.char_list().last() is some(last) and is_arrow(last))
+}
+
+// Unicode's blocks of arrows, and its triangles that point right.
+fn is_arrow(char: Char) -> Bool {
+  char is '←'..='⇿' | '▶'..='▻' | '➔'..='➾' | '⟰'..='⟿' | '⤀'..='⥿' | '⬀'..='⬑' | '⭠'..='⮹'
+    | '🠀'..='🢭'
+}
+
+fn has_skip_in_words(seen: Str) -> Bool {
   tokens = tokens_of(seen)
   any at in 0..tokens.size {
     match tokens[at..] {

@@ -8,6 +8,8 @@ test "these are typed skips" {
       "No (skip to q 7)",
       "Go to questions 5 and 6",
       "No -> Go to the end",
+      "No → Go to question 1",
+      "No →go\u{a0}to the end",
       "No: go to question3",
       "Skip to Q4b",
       "go to go to question",
@@ -31,6 +33,10 @@ test "nothing else is" {
       "No -> skip to the end",
       "Jump to question 3",
       "Go to 3",
+      "Go to work?",
+      "Home → work",
+      "Work → Gotō",
+      "Gotō → Goto",
       "go to Q",
     )
   )

@@ -25,8 +25,8 @@ test "an edit that changes nothing leaves nothing to undo" {
   expect desk.press("e\ru").contains("There's nothing to undo.")
 }
 
-test "a go-to can't be typed into a heading or the title" {
+test "a go-to that's typed into a heading or the title is flagged" {
   var desk = Desk(travel())
   screen = desk.press("{each("n", "e", "{down}e")} (no car → Go to question 4)\r")
-  expect screen.contains("Leave out the “→ Go to”.") and desk.app.outline.form.survey == travel()
+  expect screen.contains("(no car → Go to question 4) ! Typed skip")
 }

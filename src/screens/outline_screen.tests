@@ -38,6 +38,7 @@ test "a typed skip is accepted and flagged, in the title, a heading, a question 
     "SKIP TO Q12",
     "No (skip to q 7)",
     "Go to questions 5 and 6",
+    "No -> Go to the end",
   )
   (keys_typed, above_flag) = each(
     ("e{clear_field}{typed}\r", typed),

@@ -35,16 +35,11 @@ test "a pasted character that can't be seen isn't a question or a choice" {
   expect desk.press("Agree?\rYes\r\u{feff}\r\r").contains("Give at least two choices")
 }
 
-test "a go-to that's copied from an old form is refused" {
+test "a go-to that's copied from an old form is flagged" {
   var desk = Desk(Survey.blank())
-  expect desk.press("aAgree?\rYes\rNo → Go to question 9\r\r").contains("Leave out the “→ Go to”.")
-  expect desk.app.outline.form.survey == Survey.blank()
-}
-
-test "a go-to is refused with a keyboard's arrow too" {
-  var desk = Desk(Survey.blank())
-  expect desk.press("aAgree?\rYes\rNo -> Go to question 9\r\r").contains("Leave out the “→ Go to”.")
-  expect desk.app.outline.form.survey == Survey.blank()
+  label = "No {each("→", "->")} Go to question 9"
+  screen = desk.press("aAgree?\rYes\r{label}\r\r")
+  expect screen.contains("1. Agree? ! Typed skip") and screen.contains("Yes / {label}")
 }
 
 test "conditions follow a choice that's reworded or moved" {
