@@ -66,6 +66,16 @@ test "of two runs that save at the same moment, one is saved and the other is to
   })
 }
 
+test "a run doesn't take another's save for one of its own that failed" {
+  var (first, _) = open("travel.json")
+  var (second, _) = open("travel.json")
+  Fs.free_bytes = 0
+  expect first.save("travel.json", travel()) fails io.Error { reason: :full, .. }
+  Fs.free_bytes = 1_000_000
+  second.save("travel.json", travel())
+  expect first.save("travel.json", commute()) fails io.Error { reason: :changed, .. }
+}
+
 test "a failed save leaves a whole survey, and doesn't stop the next one" {
   io.save("travel.json", encode(travel()))
   var (file, _) = open("travel.json")
