@@ -76,6 +76,23 @@ test "a run doesn't take another's save for one of its own that failed" {
   expect first.save("travel.json", commute()) fails io.Error { reason: :changed, .. }
 }
 
+data Attempt { is_first_run: Bool, is_travel: Bool, is_disk_full: Bool }
+
+test "a run saves over just what it last saw in the file" (attempts: List<Attempt>) {
+  var files = List.filled(2, open("travel.json").0), last_seen = List.filled(2, Survey.blank())
+  for attempt in attempts {
+    run = if attempt.is_first_run { 0 } else { 1 }
+    survey = if attempt.is_travel { travel() } else { commute() }
+    before = open("travel.json").1
+    Fs.free_bytes = if attempt.is_disk_full { 0 } else { 1_000_000 }
+    _ = files[run].save("travel.json", survey) catch _ {}
+
+    may_save = before == last_seen[run] and not attempt.is_disk_full
+    if may_save { last_seen[run] = survey }
+    expect open("travel.json").1 == if may_save { survey } else { before }
+  }
+}
+
 test "a failed save leaves a whole survey, and doesn't stop the next one" {
   io.save("travel.json", encode(travel()))
   var (file, _) = open("travel.json")
