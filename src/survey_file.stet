@@ -11,8 +11,8 @@ Saved is Json { is_saved = true }
 
 pub data Invalid { reason: Text }
 
-// The contents that this run may have left in the file. There are several after a save has failed,
-// since it may have failed too late to stop the new ones.
+// The contents that this run may have left in the file. There are several after a save has failed
+// too late to stop the new ones.
 pub type SurveyFile { own_contents: List<List<u8>> }
 
 // A file that doesn't exist yet has an empty survey.
@@ -24,15 +24,29 @@ pub fn open(path: Path) -> (SurveyFile, Survey) {
 
 // Fails with `:changed`, and leaves the file alone, if something else has written to it.
 pub fn SurveyFile.save(edit self, path: Path, survey: Survey) {
+  claim never uses files except [files.read, file_changes.Snapshot.replace_if_unchanged]
+  claim before file_changes.Snapshot.replace_if_unchanged(seen, _, _, _) {
+    if seen.bytes is some(found) { (old @own_contents).has(found) }
+  }
+
   snapshot = file_changes.snapshot(path)
   if snapshot.bytes is some(found) and not @own_contents.has(found) {
     fail io.error(path, :changed)
   }
 
   contents = encode(survey).into_bytes()
-  @own_contents.push_unique(contents)
-  snapshot.replace_if_unchanged(path, contents)
+  snapshot.replace_if_unchanged(path, contents) catch e {
+    // Another run may save the same contents, so they're only this one's if it got them there.
+    if e.reason is not :changed and may_hold(path, contents) { @own_contents.push_unique(contents) }
+    fail e
+  }
+
   @own_contents = [contents]
+}
+
+fn may_hold(path: Path, contents: [u8]) -> Bool {
+  snapshot = file_changes.snapshot(path) catch _ { return true }
+  snapshot.bytes is some(found) and found == contents
 }
 
 pub fn encode(survey: Survey) -> Text {
