@@ -111,3 +111,45 @@ test "a file that has typed skips opens, with their rows flagged" with scenarios
     expect reopened.contains("Wake up -> go to work") and not reopened.contains("Cars")
   })
 }
+
+fn lettered(letters: Str) -> Text {
+  survey_file.encode(survey_of(letters.bytes.map(letter => ask(letter, "{Char(letter)}"))))
+}
+
+// Opens A, B, C in two runs. One moves C up and quits, and the other moves C to the top.
+fn later_of_two_runs() -> Run {
+  write_file("s.json", lettered("ABC"))
+  (earlier, later) = (Run("s.json"), Run("s.json"))
+  _ = earlier.press("{down.repeat(3)}[")
+  expect earlier.quit() == 0
+  _ = later.press("{down.repeat(3)}[[")
+  later
+}
+
+test "work that can't be saved is kept in a copy, however the run ends" with scenarios {
+  scenarios.run(main.main, autostart: false, () => {
+    run = later_of_two_runs()
+    screen = run.press("")
+    run.process.signal(each(:kill, :hup))
+    wait(1s)
+    expect read_file("s.json") == lettered("ACB") and read_file("s.unsaved.json") == lettered("CAB")
+    expect screen.starts_with("Changes not saved: ") and screen.contains("kept in s.unsaved.json.")
+    expect Run("s.unsaved.json").press("").contains("1. C 2. A 3. B")
+  })
+}
+
+test "a run keeps one copy, under a free name, and names it at the end" with scenarios {
+  scenarios.run(main.main, autostart: false, () => {
+    write_file("s.unsaved.json", "someone else's")
+    run = later_of_two_runs()
+    run.process.type_text("{down.repeat(2)}[")
+    expect run.quit() == 1 and read_file("s.json") == lettered("ACB")
+    expect read_file("s.unsaved.json") == "someone else's"
+    expect read_file("s.2.unsaved.json") == lettered("CBA")
+      and read_file("s.3.unsaved.json") is none
+
+    output = run.process.terminal_output()
+    expect output.lines().last() is some(message) and message.contains("kept in s.2.unsaved.json")
+    expect not output.contains(`"items"`)
+  })
+}
