@@ -1,9 +1,10 @@
 // These tests run the real main on a simulated machine, where several runs can share the disk.
 import extra/tui
-import server/scenarios { HostProcess, read_file, start_command, wait, write_file }
+import server/scenarios { HostProcess, read_file, remove_file, start_command, wait, write_file }
 import ./keyboard { clear_field, down }
 import ./main
 import ./samples { all_of, ask, only_if, survey_of, ticked, yes_or_no }
+import ./survey { Survey }
 import ./survey_file
 
 data Run { process: HostProcess }
@@ -151,5 +152,57 @@ test "a run keeps one copy, under a free name, and names it at the end" with sce
     output = run.process.terminal_output()
     expect output.lines().last() is some(message) and message.contains("kept in s.2.unsaved.json")
     expect not output.contains(`"items"`)
+  })
+}
+
+// Returns the file that the screen says the work is in.
+fn Run.keeps_work_in(self) -> Text {
+  screen = @press("")
+  if not screen.contains("Changes not saved") { return "s.json" }
+  (_, some(rest)) = screen.cut_text("kept in ") else panic("no copy is named: {screen}")
+  rest.cut(' ').0.trim_suffix(".")
+}
+
+fn titled(title: Str) -> Text { survey_file.encode(Survey.blank().with_title(title)) }
+
+// `retitle` is done by each run whose bit is set, at the same moment. The others happen to the file
+// that one run's work is in, if that's a copy.
+type Step = retitle(runs: u8) | overwrite(run: u8) | remove(run: u8)
+type Steps = List<Step> where it.size <= 6
+
+test "each run's work is where its screen says, and nobody else's is overwritten" (steps: Steps)
+    with scenarios {
+  scenarios.run(main.main, autostart: false, () => {
+    runs = List.filled_by(3, _ => Run("s.json"))
+    var titles = Map<Int, Text>(), overwritten = List<Text>()
+    for number, step in steps {
+      match step {
+        :retitle(bits) => for at, run in runs {
+          if (bits >> at) & 1 == 0 { continue }
+          titles[at] = "Step {number}"  // Runs that act together make the same change.
+          run.process.type_text("e{clear_field}Step {number}\r")
+        }
+        :overwrite(at) | :remove(at) => {
+          name = runs[at % 3].keeps_work_in()
+          if name == "s.json" { continue }
+          if step is :remove(_) {
+            remove_file(name)
+          } else {
+            write_file(name, titled("A colleague's"))
+            overwritten.push(name)
+          }
+        }
+      }
+
+      wait(1s)
+      var names = Set<Text>()
+      for at, title in titles {
+        name = runs[at].keeps_work_in()
+        expect read_file(name) == titled(title) and not names.has(name)
+        names.add(name)
+      }
+
+      for name in overwritten { expect read_file(name) == titled("A colleague's") }
+    }
   })
 }
