@@ -2,7 +2,6 @@
 
 ## Open questions
 - Is “Goto question 3” a typed skip? The ticket says that spacing makes no difference, but also that “cargo to Q4” isn't one. Here any number of spaces of any kind will do between the words, but there has to be one.
-- Where should work go that can't be saved, as when someone else has changed the file? Here it's printed at the end, so it's lost if the terminal is closed. It could be saved under a second name.
 
 ## Rules that must always hold
 1. Following the printed skips asks exactly the questions that apply to that respondent, in order.
@@ -16,6 +15,7 @@
 9. A label that's quoted in a check-back means just one box, and a number or a letter names just one place.
 10. No form that's saved has a typed skip in it.
 11. A typed skip never stops a survey from opening.
+12. Keeping my work never overwrites anyone else's, whether in the survey's file or in another run's copy.
 
 ## Other rules
 - A respondent ticks exactly one box at a multiple-choice question.
@@ -34,5 +34,7 @@
 - Wording is one line, and repeated spaces are dropped, whether it's typed or read from the file. A question number that's typed into the wording isn't renumbered.
 - Undo goes back to the start of the run. What's typed or ticked in an editor isn't a change until it's finished.
 - The survey's file is made at the first change. A file that isn't a valid survey is reported and left alone, with exit code 1.
-- If another program has changed the survey's file, it isn't overwritten. While the survey can't be saved, the top of the screen says why, and the save is tried again. If it still can't be saved at the end, it's printed, and the exit code is 1.
+- If another program has changed the survey's file, it isn't overwritten. A file counts as unchanged if it has just the bytes that this run last read or wrote there.
+- If someone else changes a run's copy of its unsaved work, that's left to them, and the run goes on under the first free name. If the copy is removed while the survey still can't be saved, it's made again.
+- A copy is only named, on the screen or at the end, if the latest work could be written to it.
 - Saving the form replaces the last one of that name. It isn't updated by later changes until it's saved again.

@@ -47,6 +47,11 @@ A skip that you type into the title, a heading, a question or a label isn't rewr
 
 Capitals, extra spaces and invisible characters make no difference. **Nothing else counts.** “Jump to question 12”, “go to 12” and “goto Q12” are printed as you typed them, and never renumbered.
 
+## If the survey can't be saved
+The top of the screen says why, and the save is tried again. Meanwhile your work is kept in a copy in the working folder, here travel.unsaved.json, which opens like any survey. If that name is taken, it's the first that's free of travel.2.unsaved.json, travel.3.unsaved.json and so on. A run keeps updating its one copy, and the screen names it. Once a save works, the warning goes, and the copy is left there.
+
+If the survey still can't be saved at the end, the last message names the copy, and the exit code is 1. If the copy can't be written either, the survey is printed.
+
 ## What's proved
 These hold for every survey, whenever the code returns. A respondent is anyone who ticks one box at each multiple-choice question that applies to her, and at no other.
 
@@ -56,6 +61,7 @@ These hold for every survey, whenever the code returns. A respondent is anyone w
 - **The order.** No survey has a question above one whose answer decides whether it's asked, or a condition on a choice that doesn't exist. That's checked on every edit and when a file is read, and the check is proved to miss nothing.
 - **Moves.** A move takes a question past exactly one row, or a section past exactly one section (src/moving.stet). It loses nothing, and changes nobody's conditions. It's refused only if there's no such row or section to pass, or if it would lift a question above its decider. Then the two questions that it blames are a pair that this move would have put out of order. The proof stops before the refusal is put into words.
 - **Other edits.** Adding, replacing or deleting a row leaves every other row as it was. An edit or a move that's refused changes nothing. The proof begins once an editor has handed over its finished row, and which of these edits are accepted is only tested.
+- **Other people's work.** A survey's file or a copy is only replaced if it was just found to hold something that this run counts as its own. Which contents those are is only tested.
 
 ## What's checked at run time
 On every edit and when a file is read, a question is refused if two of its choices would print alike. Recognizing those is only tested, and it can't tell that letters of different alphabets look alike, such as a Latin and a Cyrillic “a”.
@@ -68,5 +74,5 @@ On every edit and when a file is read, a question is refused if two of its choic
 - What's taken for a typed skip, its flag in the outline, and that a file which has one opens.
 - The wording of refusals, with the numbers of the questions that they name.
 - The editors, undo and redo. After each of many random keys, a test checks that only what the key was for has changed.
-- Reading and saving files, including links, disk faults, a power cut and two runs that save at once.
+- Reading and saving files and copies, including links, disk faults, a power cut, a closed terminal and several runs that save at once.
 - That the program doesn't panic or hang. It does slow down if hundreds of questions each depend on the one before: a change takes about a second with 300 of those, and half a minute with 1,000.

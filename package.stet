@@ -4,4 +4,4 @@ stet 55 sha384:26ddffcae810c9e652173bd82c143449b901fbec22662ef3d37be99e9c436ea6b
 // Listing the whole working folder would stop a link in it from leading to a survey elsewhere.
 limits src/main.stet
   may run nothing
-  may edit $1, *.form.txt
+  may edit $1, *.form.txt, *.unsaved.json

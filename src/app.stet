@@ -20,6 +20,9 @@ pub data Naming { named: Named, typed: Text = "" }
 // `selected` is a choice of the walk's current question.
 pub data Walking { walk: Walk, selected: Size = 0 }
 
+// Why the survey's file is out of date, and the copy that has the work, if one could be written.
+pub data SaveFailure { reason: Text, copy_name: Text? }
+
 // What the keys are working on. A draft only reaches the outline once it's accepted.
 pub type Mode =
   | outline
@@ -34,8 +37,8 @@ pub data App {
   outline: Outline,
   mode: Mode = :outline,
   notice: Notice? = none,
-  // Why the survey's file is out of date. Unlike a notice, this stays until a save works.
-  save_failure: Text? = none,
+  // Unlike a notice, this stays until a save works.
+  save_failure: SaveFailure? = none,
 }
 
 pub fn App.new(take survey: Survey) -> App { App { outline: Outline(survey) } }

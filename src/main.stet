@@ -7,11 +7,12 @@ import io
 import screen_io { ScreenIo }
 import terminal
 import extra/term_ui as ui
-import ./app { App }
+import ./app { App, SaveFailure }
 import ./paper
 import ./survey { Survey }
 import ./survey_file { SurveyFile }
 import ./typed_skips { is_free_of_typed_skips }
+import ./unsaved_copy { UnsavedCopy }
 import ./view
 
 // Nothing gets past the claims on these two functions by writing a file in some other way.
@@ -19,7 +20,8 @@ claim never uses files except [files.read, save_form, SurveyFile.save]
 
 // Arranges a paper survey, and works out its go-to instructions. SURVEY is the file that it's kept
 // in, such as travel.json, which needn't exist yet. Its numbered form is saved in the working
-// folder, as travel.form.txt.
+// folder, as travel.form.txt. If SURVEY can't be saved, the work is kept there too, as
+// travel.unsaved.json.
 data Options { survey: cli.File }
 
 Options is cli.Cli { survey as "SURVEY" }
@@ -30,7 +32,7 @@ const time_to_stop = 5s
 const save_interval = 250ms
 
 // `saved` is the survey that the file is known to hold, and is none after a save has failed.
-data State { app: App, file: SurveyFile, saved: Frozen<Survey>? }
+data State { app: App, file: SurveyFile, saved: Frozen<Survey>?, unsaved: UnsavedCopy }
 
 fn State.needs_saving(self) -> Bool {
   not (@saved is some(saved) and saved.value == @app.outline.form.survey)
@@ -43,19 +45,32 @@ fn State.save(edit self, path: Path) {
   @saved = Frozen.of(survey)
 }
 
+// Returns the copy's name, or none if it can't be written either.
+fn State.save_copy(edit self) -> Text? {
+  @unsaved.save(@app.outline.form.survey) catch _ { return none }
+  name_of(@unsaved.path())
+}
+
 // Editing goes on after a failure, and the save is tried again.
 fn autosave(edit state: State, path: Path) {
   if state.needs_saving() and ui.every("save", save_interval) {
     state.app.save_failure = none
-    state.save(path) catch e { state.app.save_failure = "{e}" }
+    state.save(path) catch e {
+      state.app.save_failure = SaveFailure { reason: "{e}", copy_name: state.save_copy() }
+    }
   }
 }
 
-// This is never the survey's own name, so the form can't be saved over it.
-fn form_path(survey_path: Str) -> Path {
+// What the files that go in the working folder are named after.
+fn stem_of(survey_path: Str) -> Str {
   name = survey_path.split('/').last() else survey_path
-  "./{name.trim_suffix(".json")}.form.txt"
+  name.trim_suffix(".json")
 }
+
+// This is never the survey's own name, so the form can't be saved over it.
+fn form_path(survey_path: Str) -> Path { "./{stem_of(survey_path)}.form.txt" }
+
+fn name_of(in_working_folder: Path) -> Text { in_working_folder.display().trim_prefix("./") }
 
 fn save_form(edit app: App, path: Path) {
   // No form that's saved has a typed skip in it, and any other form is let through.
@@ -72,7 +87,7 @@ fn save_form(edit app: App, path: Path) {
     return
   }
 
-  app.notice = :done("Saved the numbered form as {path.display().trim_prefix("./")}.")
+  app.notice = :done("Saved the numbered form as {name_of(path)}.")
   io.save(path, paper.text_of(app.outline.form)) catch e {
     app.notice = :refused("The form wasn't saved: {e}")
   }
@@ -103,7 +118,8 @@ fn main() -> u8 {
     }
   }
 
-  var state = State { app: App(survey), file, saved: Frozen.of(survey) }
+  unsaved = UnsavedCopy(stem_of(path.display()))
+  var state = State { app: App(survey), file, saved: Frozen.of(survey), unsaved }
   exit_code: u8 = match run_on_screen(edit state, path) {
     :quit => 0
     :interrupted => 130  // as a shell reports Ctrl-C
@@ -114,6 +130,10 @@ fn main() -> u8 {
   // The work is kept however the screen ended.
   if state.needs_saving() {
     state.save(path) catch e {
+      if state.save_copy() is some(name) {
+        return io.report(1, "skipbuilder: your work is kept in {name}, as the save failed: {e}")
+      }
+
       Console.print(survey_file.encode(state.app.outline.form.survey))
       return io.report(1, "skipbuilder: can't save the survey, so it's printed above: {e}")
     }

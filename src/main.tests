@@ -68,6 +68,7 @@ test "a change is saved without being asked" {
     },
   )
   expect exit_code == 0 and saved_meanwhile == swapped()
+  expect io.list_names(".") == ["travel.json"]
 }
 
 test "a change at the last moment is saved, however the program is stopped" {
@@ -81,18 +82,19 @@ test "a change at the last moment is saved, however the program is stopped" {
   }
 
   _ = main()
-  expect saved_survey() == swapped()
+  expect saved_survey() == swapped() and io.list_names(".") == ["travel.json"]
 }
 
-test "a survey that can't be saved says so, and is printed at the end" {
+test "a survey that can't be saved or copied says so, and is printed at the end" {
   run_as_written()
   io.save("travel.json", survey_file.encode(travel()))
   Fs.free_bytes = 0
   Stdin.after(1s, swap_sections)
   Stdin.after(2s, "q")
   expect main() == 1 and saved_survey() == travel()
-  expect Stdout.out.contains("Changes not saved")
+  expect Stdout.out.contains("Changes not saved") and not Stdout.out.contains("unsaved.json")
   expect Stdout.out.contains(survey_file.encode(swapped()))
+  expect io.list_names(".") == ["travel.json"]
 }
 
 test "a save that failed is tried again, with no further key" {
@@ -118,7 +120,13 @@ test "a save that failed is tried again, with no further key" {
 test "whatever fails, a survey that's taken for saved survives a power cut" {
   io.save("travel.json", survey_file.encode(travel()))
   (file, opened) = survey_file.open("travel.json")
-  var state = State { app: App(opened), file, saved: Frozen.of(opened) }
+  var state = State {
+    app: App(opened),
+    file,
+    saved: Frozen.of(opened),
+    unsaved: UnsavedCopy("travel"),
+  }
+
   state.app.outline.select(1)
   state.app.move(:down)
   simulate(() => state.save("travel.json") catch _ {})
@@ -143,7 +151,8 @@ test "what another program writes meanwhile isn't overwritten" {
     },
   )
   expect exit_code == 1 and io.read_text("travel.json") == "a colleague's work"
-  expect Stdout.out.contains(survey_file.encode(swapped()))
+  expect io.read_text("travel.unsaved.json") == survey_file.encode(swapped())
+  expect not Stdout.out.contains(survey_file.encode(swapped()))
 }
 
 test "the form is named after the survey" {

@@ -1,6 +1,8 @@
 // These tests run the real main on a simulated machine, where several runs can share the disk.
 import extra/tui
-import server/scenarios { HostProcess, read_file, remove_file, start_command, wait, write_file }
+import server/scenarios {
+  HostProcess, read_file, remove_file, set_disk_fault, start_command, wait, write_file,
+}
 import ./keyboard { clear_field, down }
 import ./main
 import ./samples { all_of, ask, only_if, survey_of, ticked, yes_or_no }
@@ -204,5 +206,42 @@ test "each run's work is where its screen says, and nobody else's is overwritten
 
       for name in overwritten { expect read_file(name) == titled("A colleague's") }
     }
+  })
+}
+
+test "once the survey's own file can be saved, the warning goes and the copy stays" with scenarios {
+  scenarios.run(main.main, autostart: false, () => {
+    run = later_of_two_runs()
+    write_file("s.json", lettered("ABC"))
+    screen = run.press("")
+    expect not screen.contains("Changes not saved") and not screen.contains("unsaved.json")
+    _ = run.press("]]")
+    expect read_file("s.json") == lettered("ABC") and read_file("s.unsaved.json") == lettered("CAB")
+
+    // A later failure goes to the same copy.
+    write_file("s.json", "a colleague's work")
+    expect run.press("[").contains("kept in s.unsaved.json.")
+    expect read_file("s.unsaved.json") == lettered("ACB")
+    remove_file("s.json")
+    expect run.quit() == 0 and read_file("s.json") == lettered("ACB")
+  })
+}
+
+test "a copy that has fallen behind isn't named, and the survey is printed" with scenarios {
+  scenarios.run(main.main, autostart: false, () => {
+    run = later_of_two_runs()
+    set_disk_fault(:full)
+    screen = run.press("]]")
+    expect screen.contains("Changes not saved") and not screen.contains("unsaved.json")
+    expect run.quit() == 1 and read_file("s.unsaved.json") == lettered("CAB")
+    expect run.process.terminal_output().replace("\r\n", "\n").contains(lettered("ABC"))
+  })
+}
+
+test "the copy is in the working folder, wherever the survey is" with scenarios {
+  scenarios.run(main.main, autostart: false, () => {
+    run = Run("missing/trip.json")
+    expect run.press("e{clear_field}Trip\r").contains("kept in trip.unsaved.json.")
+    expect read_file("trip.unsaved.json") == titled("Trip")
   })
 }

@@ -15,10 +15,19 @@ pub data Invalid { reason: Text }
 // too late to stop the new ones.
 pub type SurveyFile { own_contents: List<List<u8>> }
 
+// A file that doesn't exist yet.
+pub fn SurveyFile.new() -> SurveyFile { SurveyFile { own_contents: [] } }
+
+pub fn SurveyFile.was_made(self) -> Bool { not @own_contents.is_empty() }
+
+// Whether the file is still there, with what this run left in it.
+pub fn SurveyFile.is_intact(self, path: Path) -> Bool {
+  file_changes.snapshot(path).bytes is some(found) and @own_contents.has(found)
+}
+
 // A file that doesn't exist yet has an empty survey.
 pub fn open(path: Path) -> (SurveyFile, Survey) {
-  contents =
-    file_changes.snapshot(path).bytes else return (SurveyFile { own_contents: [] }, Survey.blank())
+  contents = file_changes.snapshot(path).bytes else return (SurveyFile(), Survey.blank())
   (SurveyFile { own_contents: [contents] }, decode(contents))
 }
 

@@ -17,8 +17,11 @@ pub fn show(edit app: App, save_form: fn(edit App)) {
     false
   })
 
-  if app.save_failure is some(reason) {
-    ui.text("Changes not saved: {reason}", style: look.problem)
+  if app.save_failure is some(failure) {
+    ui.text("Changes not saved: {failure.reason}", style: look.problem)
+    if failure.copy_name is some(name) {
+      ui.text("Your work is kept in {name}.", style: look.strong)
+    }
   }
 
   match app.mode {
