@@ -245,3 +245,18 @@ test "the copy is in the working folder, wherever the survey is" with scenarios 
     expect read_file("trip.unsaved.json") == titled("Trip")
   })
 }
+
+test "a terminal that closes in the middle of a save leaves one copy, with all of the work"
+    with scenarios {
+  scenarios.run(main.main, autostart: false, () => {
+    write_file("s.json", lettered("ABC"))
+    run = Run("s.json")
+    write_file("s.json", "a colleague's work")
+    set_disk_fault(:slow(100ms))
+    run.process.type_text("{down}]")
+    wait(225ms + 50ms * each(0..10))
+    run.process.signal(:hup)
+    wait(5s)
+    expect read_file("s.unsaved.json") == lettered("BAC") and read_file("s.2.unsaved.json") is none
+  })
+}
