@@ -5,22 +5,31 @@ import fcntl
 import json
 import os
 import pty
+import select
 import struct
 import subprocess
 import termios
 
 
-def type_and_close_terminal(path, title, awaited):
+def wait_for(program, keyboard, text):
+    screen = b""
+    while text.encode() not in screen:
+        if not select.select([keyboard], [], [], 20)[0]:
+            program.kill()
+            raise AssertionError(f"it didn't show {text}")
+        screen += os.read(keyboard, 4096)
+
+
+def type_and_close_terminal(path, title, awaited, once_open=lambda: None):
     keyboard, terminal = pty.openpty()
     fcntl.ioctl(terminal, termios.TIOCSWINSZ, struct.pack("4H", 24, 80, 0, 0))
     program = subprocess.Popen([os.environ["PROGRAM"], path], stdin=terminal, stdout=terminal, stderr=terminal,
                                cwd="desk")
     os.close(terminal)
-    for keys, shown in [("", "Outline"), (f"e\x15{title}\r", awaited)]:
-        os.write(keyboard, keys.encode())
-        screen = b""
-        while shown.encode() not in screen:
-            screen += os.read(keyboard, 4096)
+    wait_for(program, keyboard, "Outline")
+    once_open()
+    os.write(keyboard, f"e\x15{title}\r".encode())
+    wait_for(program, keyboard, awaited)
     os.close(keyboard)
     assert program.wait(timeout=30) != 0
 
@@ -49,3 +58,7 @@ os.symlink("planted.3.unsaved.json", "desk/planted.3.unsaved.json")
 type_and_close_terminal("../missing/planted.json", "Mine", "Changes not saved")
 assert title_in("desk/planted.4.unsaved.json") == "Mine"
 assert title_in("other.json") == "Other" and not os.path.exists("new.json")
+
+# A named pipe that takes the survey's name is one more reason why it can't be saved.
+type_and_close_terminal("piped.json", "Mine", "kept in", once_open=lambda: os.mkfifo("desk/piped.json"))
+assert title_in("desk/piped.unsaved.json") == "Mine"
