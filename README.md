@@ -50,7 +50,7 @@ Capitals, extra spaces and invisible characters make no difference. **Nothing el
 ## If the survey can't be saved
 The top of the screen says why, and the save is tried again. Meanwhile your work is kept in a copy in the working folder, here travel.unsaved.json, which opens like any survey. If that name is taken, it's the first that's free of travel.2.unsaved.json, travel.3.unsaved.json and so on. A run keeps updating its one copy, and the screen names it. Once a save works, the warning goes, and the copy is left there.
 
-If the survey still can't be saved at the end, the last message names the copy, and the exit code is 1. If the copy can't be written either, the survey is printed.
+If the survey still can't be saved at the end, the last message names the copy, and the exit code is 1. If the copy can't be written either, the survey is printed. A save that doesn't answer at all, as on a stalled disk, holds up both the screen and the copy.
 
 ## What's proved
 These hold for every survey, whenever the code returns. A respondent is anyone who ticks one box at each multiple-choice question that applies to her, and at no other.

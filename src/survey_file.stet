@@ -22,7 +22,7 @@ pub fn SurveyFile.was_made(self) -> Bool { not @own_contents.is_empty() }
 
 // Whether the file is still there, with what this run left in it.
 pub fn SurveyFile.is_intact(self, path: Path) -> Bool {
-  file_changes.snapshot(path).bytes is some(found) and @own_contents.has(found)
+  look_again(path).bytes is some(found) and @own_contents.has(found)
 }
 
 // A file that doesn't exist yet has an empty survey.
@@ -38,7 +38,7 @@ pub fn SurveyFile.save(edit self, path: Path, survey: Survey) {
     if seen.bytes is some(found) { (old @own_contents).has(found) }
   }
 
-  snapshot = file_changes.snapshot(path)
+  snapshot = look_again(path)
   if snapshot.bytes is some(found) and not @own_contents.has(found) {
     fail io.error(path, :changed)
   }
@@ -54,8 +54,17 @@ pub fn SurveyFile.save(edit self, path: Path, survey: Survey) {
 }
 
 fn may_hold(path: Path, contents: [u8]) -> Bool {
-  snapshot = file_changes.snapshot(path) catch _ { return true }
+  snapshot = look_again(path) catch _ { return true }
   snapshot.bytes is some(found) and found == contents
+}
+
+// Reading a named pipe would wait for a writer, and hold up the screen and the copy.
+fn look_again(path: Path) -> file_changes.Snapshot {
+  if io.stat(path) is some(stat) and stat.kind is not (:file | :folder) {
+    fail io.error(path, :not_file)
+  }
+
+  file_changes.snapshot(path)
 }
 
 pub fn encode(survey: Survey) -> Text {
