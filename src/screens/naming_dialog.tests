@@ -25,6 +25,11 @@ test "an edit that changes nothing leaves nothing to undo" {
   expect desk.press("e\ru").contains("There's nothing to undo.")
 }
 
+test "a pasted direction mark doesn't hide a typed skip" {
+  var desk = Desk(travel())
+  expect desk.press("nSkip to ques\u{200e}tion 4\r").contains("Skip to question 4 ! Typed skip")
+}
+
 test "a go-to that's typed into a heading or the title is flagged" {
   var desk = Desk(travel())
   screen = desk.press("{each("n", "e", "{down}e")} (no car → Go to question 4)\r")
