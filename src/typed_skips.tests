@@ -42,13 +42,22 @@ test "nothing else is" {
   )
 }
 
+const invisibles = [
+  "\u{ad}",
+  "\u{61c}",
+  "\u{200b}",
+  "\u{200e}",
+  "\u{202a}",
+  "\u{2060}",
+  "\u{2066}",
+  "\u{feff}",
+]
+
 // Changes the capitals and the spacing, and scatters invisible characters.
 fn disguised(text: Str, seed: u64) -> Text {
   var rng = random.new(seed), changed = ""
   for char in text.chars {
-    if rng.below(6) == 0 {
-      changed.add(["\u{ad}", "\u{200b}", "\u{2060}", "\u{feff}"][rng.below(4)])
-    }
+    if rng.below(6) == 0 { changed.add(invisibles[rng.below(invisibles.size)]) }
 
     if char == ' ' {
       changed.add([" ", "   ", "\u{a0}", "\u{3000}", " \u{200b} "][rng.below(5)])
@@ -80,6 +89,8 @@ test "a skip needs each of its parts, and capitals, spacing and invisible charac
       typed.add(options[rng.below(options.size)])
     }
 
-    expect has_typed_skip(disguised(typed, seed)) == (near_miss == 3)
+    pasted = disguised(typed, seed)
+    expect has_typed_skip(pasted) == (near_miss == 3)
+    expect survey.wording_of(pasted) is some(tidied) and has_typed_skip(tidied) == (near_miss == 3)
   }
 }
