@@ -30,6 +30,8 @@
 - A question moves one row at a time, and changes section by passing a heading. A section changes places with the next section, and can't pass questions that come before the first heading.
 - A new heading takes the questions below it, as far as the next heading. Deleting a heading leaves its questions in the section above.
 - Typing only invisible characters is the same as typing nothing. A file that has such wording still opens.
+- A typed or pasted mark that changes the direction of text is dropped.
+- The words of a typed skip end at anything but a Latin letter, so one is found in the middle of Japanese. The digits after “Q” can be of any script.
 - The form is 76 columns wide. A word that's wider, or a sentence with no spaces, is broken at the edge.
 - Wording is one line, and repeated spaces are dropped, whether it's typed or read from the file. A question number that's typed into the wording isn't renumbered.
 - Undo goes back to the start of the run. What's typed or ticked in an editor isn't a change until it's finished.

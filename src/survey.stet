@@ -129,7 +129,11 @@ fn has_distinct_ids(choices: [Choice]) -> Bool {
 pub fn wording_of(typed: Str) -> Wording? {
   var printable = ""
   for char in typed.chars {
-    printable.push_char(if char.is_unsafe_to_print() { ' ' } else { char })
+    if not char.is_unsafe_to_print() {
+      printable.push_char(char)
+    } else if not unicode.is_default_ignorable(char) {
+      printable.push(' ')  // A line break parts two words, but a direction mark doesn't.
+    }
   }
 
   if appearance_of(printable).is_empty() { return none }
