@@ -61,7 +61,7 @@ These hold for every survey, whenever the code returns. A respondent is anyone w
 - **The order.** No survey has a question above one whose answer decides whether it's asked, or a condition on a choice that doesn't exist. That's checked on every edit and when a file is read, and the check is proved to miss nothing.
 - **Moves.** A move takes a question past exactly one row, or a section past exactly one section (src/moving.stet). It loses nothing, and changes nobody's conditions. It's refused only if there's no such row or section to pass, or if it would lift a question above its decider. Then the two questions that it blames are a pair that this move would have put out of order. The proof stops before the refusal is put into words.
 - **Other edits.** Adding, replacing or deleting a row leaves every other row as it was. An edit or a move that's refused changes nothing. The proof begins once an editor has handed over its finished row, and which of these edits are accepted is only tested.
-- **Other people's work.** A survey's file or a copy is only replaced if it was just found to hold something that this run counts as its own. Which contents those are is only tested.
+- **Other people's work.** Saving a survey or a copy only replaces a file that was just found to hold something that this run counts as its own. Which contents those are is only tested.
 
 ## What's checked at run time
 On every edit and when a file is read, a question is refused if two of its choices would print alike. Recognizing those is only tested, and it can't tell that letters of different alphabets look alike, such as a Latin and a Cyrillic “a”.

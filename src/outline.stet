@@ -1,7 +1,7 @@
 // The survey that's being edited, which of its rows is selected, and what can be undone.
 import ./form { Form }
 import ./survey { Direction, Fault, Item, QuestionId, Survey, Wording }
-import ./typed_skips { are_plain, has_typed_skip, is_free_of_typed_skips }
+import ./typed_skips { has_typed_skip, is_free_of_typed_skips, is_plain, is_plain_item }
 
 // Why a change wasn't made, in the designer's words.
 pub data Refusal { message: Text }
@@ -27,6 +27,8 @@ pub fn Outline.item_at(self, row: Size) -> Item? {
 }
 
 pub fn Outline.has_typed_skip_at(self, row: Size) -> Bool {
+  claim result != @is_plain_at(row)
+
   match @item_at(row) {
     none => has_typed_skip(@form.survey.title)
     some(:heading(title)) => has_typed_skip(title)
@@ -40,14 +42,21 @@ pub fn Outline.has_typed_skip_at(self, row: Size) -> Bool {
   }
 }
 
+spec fn Outline.is_plain_at(self, row: Int) -> Bool {
+  if @form.survey.items.get(row - 1) is some(item) {
+    is_plain_item(item)
+  } else {
+    is_plain(@form.survey.title)
+  }
+}
+
 // Returns the reason why the form can't be saved yet, if there is one.
 pub fn Outline.form_refusal(self) -> Refusal? {
   claim (result is none) == is_free_of_typed_skips(@form.survey)
 
   var flagged = List<Size>()
   for row in 0..@row_count() {
-    invariant flagged.is_empty()
-      == (row == 0 or are_plain(@form.survey.title, @form.survey.items[..row - 1]))
+    invariant flagged.is_empty() == every above in 0..row { @is_plain_at(above) }
 
     if @has_typed_skip_at(row) { flagged.push(row) }
   }

@@ -4,20 +4,20 @@ import unicode
 import ./survey { Item, Survey, appearance_of }
 
 // What has to be true of a survey for its form to be saved. It covers all of the designer's words.
-pub spec fn is_free_of_typed_skips(survey: Survey) -> Bool { are_plain(survey.title, survey.items) }
+pub spec fn is_free_of_typed_skips(survey: Survey) -> Bool {
+  is_plain(survey.title) and every item in survey.items { is_plain_item(item) }
+}
 
-pub spec fn are_plain(title: Str, items: [Item]) -> Bool {
-  is_plain(title) and every item in items {
-    match item {
-      :heading(heading) => is_plain(heading)
-      :question(question) => is_plain(question.wording)
-        and every choice in question.choices { is_plain(choice.label) }
-    }
+pub spec fn is_plain_item(item: Item) -> Bool {
+  match item {
+    :heading(title) => is_plain(title)
+    :question(question) => is_plain(question.wording)
+      and every choice in question.choices { is_plain(choice.label) }
   }
 }
 
 // With `returns`, the proofs don't have to assume that the text functions end.
-spec fn is_plain(wording: Str) -> Bool {
+pub spec fn is_plain(wording: Str) -> Bool {
   has_typed_skip(wording) returns _ and not has_typed_skip(wording)
 }
 
