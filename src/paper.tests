@@ -1,9 +1,11 @@
+import codec
+import sha256
 import ./model { all_respondents }
 import ./outline { Outline }
 import ./respondent { fill_in, read_paper }
 import ./samples {
-  all_of, ask, awkward_survey, commute, only_if, random_survey, survey_of, ticked, travel,
-  yes_or_no,
+  all_of, ask, awkward_survey, commute, only_if, product_survey, random_survey, survey_of, ticked,
+  travel, yes_or_no,
 }
 import ./survey { Item, Survey, Wording }
 
@@ -171,4 +173,16 @@ test "a label's own quotes can't be taken for those around it" {
 test "a box in the wording never begins a line, where it would look like a choice" {
   wording = "{"x".repeat(each(60..75))} [ ] here"
   expect read_paper(text_of(Form(survey_of([yes_or_no(1, wording)]))))[0].boxes == ["Yes", "No"]
+}
+
+// The digest is from the program as it was before it had “tick all that apply” questions.
+test "surveys with one tick at each question give the forms that they always have" {
+  var samples = List.filled_by(20, seed => product_survey(u64(seed)))
+  for seed in 0..300 {
+    samples.append([random_survey(u64(seed)), awkward_survey(u64(seed))])
+  }
+
+  forms = samples.map(sample => text_of(Form(sample))).join("")
+  expect codec.hex(sha256.sha256(forms))
+    == "889a6ace091a7f5829e12ca13bb12284d5b084fea3796d956f94a9376e803d45"
 }

@@ -17,6 +17,10 @@ test "a survey reads back as it was written" (seed: u64) {
 
 test "the example is a survey" { expect decode(example).questions().size == 7 }
 
+test "a survey with one tick at each question is saved with just the fields that it always had" {
+  expect json.parse(encode(decode(example))).root().tree() == json.parse(example).root().tree()
+}
+
 test "a missing file is a blank survey, and isn't made until it's saved" {
   var (file, survey) = open("travel.json")
   expect survey == Survey.blank() and not io.exists("travel.json")
