@@ -1,5 +1,6 @@
 // Works out which respondents are asked each question, and which of those give each answer.
 import ./crowds { Crowd, Crowds, TickBox }
+import ./meaning { has_tick }
 import ./ranking { ranks_of }
 import ./survey { ChoiceId, Condition, Group, Question, QuestionId, Ticks, is_filled_in }
 
@@ -17,7 +18,7 @@ pub spec fn Flow.is_right(self, crowds: Crowds, question: Question, ticks: Ticks
 }
 
 spec fn is_right(ticking: Ticking, crowds: Crowds, ticks: Ticks) -> Bool {
-  every box, crowd in ticking { crowds.agrees(crowd, ticks, ticks.get(box.0) == box.1) }
+  every box, crowd in ticking { crowds.agrees(crowd, ticks, has_tick(ticks, box.0, box.1)) }
 }
 
 pub fn flows_of(questions: [Question], edit crowds: Crowds) -> List<Flow> {
@@ -168,11 +169,9 @@ fn who_meets(condition: Condition, ticking: Ticking, edit crowds: Crowds) -> Cro
     invariant crowds.extends(old crowds)
     invariant every ticks: Ticks {
       if is_right(ticking, old crowds, ticks) {
-        crowds.agrees(
-          meeting,
-          ticks,
-          ticks.get(condition.question) is some(ticked) and condition.choices[..at].has(ticked),
-        )
+        crowds.agrees(meeting, ticks, any done in condition.choices[..at] {
+          has_tick(ticks, condition.question, done)
+        })
       }
     }
 

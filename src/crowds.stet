@@ -5,6 +5,7 @@
 // are stored once, so an empty set is always just `:nobody`.
 part proofs/crowds
 
+import ./meaning { has_tick }
 import ./survey { ChoiceId, QuestionId, Ticks }
 
 // Some diagrams grow exponentially. So that the screen can't freeze, one operation does this much
@@ -35,7 +36,7 @@ spec fn is_below(crowd: Crowd, limit: Int) -> Bool {
 }
 
 spec fn Split.branch(self, ticks: Ticks) -> Crowd {
-  if ticks.get(@box.question) == @box.choice { @ticked } else { @unticked }
+  if has_tick(ticks, @box.question, @box.choice) { @ticked } else { @unticked }
 }
 
 // Where a respondent ends up by following a diagram's splits.
@@ -71,7 +72,7 @@ fn Crowds.has(self, crowd: Crowd) -> Bool {
 pub fn Crowds.who_tick(edit self, box: TickBox) -> Crowd {
   claim @extends(old self)
   claim every ticks: Ticks {
-    @agrees(result, ticks, ticks.get(box.question) == box.choice)
+    @agrees(result, ticks, has_tick(ticks, box.question, box.choice))
   }
 
   @store(Split { box, ticked: :everyone, unticked: :nobody })

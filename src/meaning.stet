@@ -1,13 +1,17 @@
 // What a question's conditions mean, in the README's words. Only claims use this. The definitions
 // call none of the program's functions, so that they can't share their mistakes.
-import ./survey { Question, QuestionId, Survey, Ticks }
+import ./survey { ChoiceId, Question, QuestionId, Survey, Ticks }
+
+pub spec fn has_tick(ticks: Ticks, question: QuestionId, choice: ChoiceId) -> Bool {
+  ticks.get(question) is some(ticked) and ticked.has(choice)
+}
 
 // A question with no groups is for everyone. Otherwise a respondent has to be in some group, by
 // having ticked one of its choices at each question that it names.
 pub spec fn is_meant_for(question: Question, ticks: Ticks) -> Bool {
   question.audience.size == 0 or any group in question.audience {
     every condition in group.conditions {
-      any choice in condition.choices { ticks.get(condition.question) == choice }
+      any choice in condition.choices { has_tick(ticks, condition.question, choice) }
     }
   }
 }

@@ -2,15 +2,23 @@
 // program's functions, so that it can't share their mistakes.
 import ./survey { Condition, Question, Survey }
 
-// The positions of a question that was asked and of the choice that was ticked, or 0 for a written
-// answer.
-pub data Answer { question: Size, choice: Size }
+// The positions of a question that was asked and of the choices that were ticked. A written answer
+// has none.
+pub data Answer { question: Size, ticked: List<Size> }
 
 fn is_met(condition: Condition, questions: [Question], answers: [Answer]) -> Bool {
   answers.any(answer => {
     question = questions[answer.question]
-    question.id == condition.question and condition.choices.has(question.choices[answer.choice].id)
+    ticked = answer.ticked.map(box => question.choices[box].id)
+    question.id == condition.question and condition.choices.any(choice => ticked.has(choice))
   })
+}
+
+fn ways_to_answer(question: Question) -> List<List<Size>> {
+  if question.choices.is_empty() { return [[]] }
+  var ways = List<List<Size>>()
+  for box in 0..question.choices.size { ways.push([box]) }
+  ways
 }
 
 // Returns every way to fill in the survey correctly.
@@ -29,8 +37,8 @@ pub fn all_respondents(survey: Survey) -> List<List<Answer>> {
       })
 
       if question.audience.is_empty() or is_in_a_group {
-        for choice in 0..max(question.choices.size, 1) {
-          longer.push(answers + [Answer { question: at, choice }])
+        for ticked in ways_to_answer(question) {
+          longer.push(answers + [Answer { question: at, ticked }])
         }
       } else {
         longer.push(answers)

@@ -4,9 +4,9 @@ import ./samples { ask, random_survey, survey_of }
 data Move { row: u8, direction: Direction }
 
 // Returns what each possible respondent answers, in terms that don't depend on the order.
-fn all_answers(form: Form) -> List<List<(Int, Size)>> {
+fn all_answers(form: Form) -> List<List<(Int, List<Size>)>> {
   sheets = all_respondents(form.survey).map(answers => {
-    answers.map(answer => (Int(form.questions[answer.question].id), answer.choice)).sorted()
+    answers.map(answer => (Int(form.questions[answer.question].id), answer.ticked)).sorted()
   })
 
   sheets.sorted()

@@ -70,14 +70,15 @@ pub fn without_labels(words: Str) -> (Text, List<Text>) {
 }
 
 // Answers a check-back from the labels that have been ticked so far, by question number.
-fn looks_back(words: Str, ticked: Map<Int, Text>) -> Bool {
+fn looks_back(words: Str, ticked: Map<Int, List<Text>>) -> Bool {
   (outside, labels) = without_labels(words)
   outside.split_text("- You ticked").any(group => {
     group.split_text(", and ").all(condition => {
       (named, some(rest)) = condition.cut_text(" at question ") else return false
       number =
         rest.trim().trim_suffix("?").trim_suffix(".").to_int() else panic("no number: {rest}")
-      any at, label in labels { named.contains("<{at}>") and ticked.get(number) == label }
+      hers = ticked.get(number) else return false
+      any at, label in labels { named.contains("<{at}>") and hers.has(label) }
     })
   })
 }
@@ -85,7 +86,7 @@ fn looks_back(words: Str, ticked: Map<Int, Text>) -> Bool {
 // Fills in the form, and expects to be led forward, to just the questions in `answers`. Returns the
 // names of the questions and check-backs on the way.
 pub fn fill_in(steps: [Step], answers: [Answer]) -> List<Text> {
-  var at: Size = 0, done: Size = 0, ticked = Map<Int, Text>(), path = List<Text>()
+  var at: Size = 0, done: Size = 0, ticked = Map<Int, List<Text>>(), path = List<Text>()
   while steps[at].name != "the end" {
     step = steps[at]
     path.push(step.name)
@@ -96,11 +97,8 @@ pub fn fill_in(steps: [Step], answers: [Answer]) -> List<Text> {
         else panic("a check-back has both boxes")
     } else {
       expect done < answers.size and step.name == "question {answers[done].question + 1}"
-      choice = answers[done].choice
-      if not step.boxes.is_empty() {
-        ticked[answers[done].question + 1] = as_seen(step.boxes[choice])
-      }
-
+      choice = answers[done].ticked.first() else 0
+      ticked[answers[done].question + 1] = answers[done].ticked.map(box => as_seen(step.boxes[box]))
       done += 1
     }
 

@@ -64,8 +64,9 @@ fn exits_taken(all_skips: [Skips], answers: [Answer]) -> List<(Exit, Size?)> {
   var taken = List<(Exit, Size?)>()
   for index, answer in answers {
     next = answers.get(index + 1)?.question
-    taken.push(((answer.question, answer.choice), next))
-    var target = all_skips[answer.question].exits[answer.choice], passed = answer.question
+    exit = answer.ticked.first() else 0
+    taken.push(((answer.question, exit), next))
+    var target = all_skips[answer.question].exits[exit], passed = answer.question
     while target is :check(at) and at != next {
       expect at > passed
       taken.push(((at, none), next))

@@ -4,7 +4,7 @@ part proofs/survey
 
 import json { Json }
 import unicode
-import ./meaning { has_condition_on, is_meant_for }
+import ./meaning { has_condition_on, has_tick, is_meant_for }
 import ./moving { Swap }
 
 // Ids stay the same when a question is moved or reworded. A ChoiceId is unique within its question.
@@ -40,8 +40,8 @@ pub type Item = heading(Wording) | question(Question)
 
 pub Item is Json
 
-// The box that one respondent ticked at each multiple-choice question that they were asked.
-pub type Ticks = Map<QuestionId, ChoiceId>
+// The boxes that one respondent ticked at each multiple-choice question that they were asked.
+pub type Ticks = Map<QuestionId, List<ChoiceId>>
 
 // Why a list of items can't be a survey.
 pub type Fault =
@@ -141,7 +141,7 @@ pub fn wording_of(typed: Str) -> Wording? {
 }
 
 pub fn Condition.is_met(self, ticks: Ticks) -> Bool {
-  ticks.get(@question) is some(ticked) and @choices.has(ticked)
+  ticks.get(@question) is some(ticked) and @choices.any(choice => ticked.has(choice))
 }
 
 pub fn Group.includes(self, ticks: Ticks) -> Bool {
@@ -154,27 +154,31 @@ pub fn Question.applies(self, ticks: Ticks) -> Bool {
   @audience.is_empty() or @audience.any(group => group.includes(ticks))
 }
 
-// Whether these could be one respondent's ticks once they've finished. They've ticked a box at each
-// multiple-choice question that applies to them, and at no other.
+// Whether these could be one respondent's ticks once they've finished. They've ticked one box at
+// each multiple-choice question that applies to them, and at no other.
 pub spec fn is_filled_in(questions: [Question], ticks: Ticks) -> Bool {
   every question in questions { question.is_filled_in(ticks) }
 }
 
 pub spec fn Question.is_filled_in(self, ticks: Ticks) -> Bool {
   if @applies(ticks) and not @choices.is_empty() {
-    any at in 0..@choices.size { @is_ticked(at, ticks) }
+    (any at in 0..@choices.size { @is_ticked(at, ticks) }) and every at in 0..@choices.size {
+      every other in 0..@choices.size {
+        if @is_ticked(at, ticks) and @is_ticked(other, ticks) { other == at }
+      }
+    }
   } else {
     not ticks.has(@id)
   }
 }
 
 pub spec fn Question.is_ticked(self, at: Int, ticks: Ticks) -> Bool {
-  0 <= at < @choices.size and ticks.get(@id) == @choices[at].id
+  0 <= at < @choices.size and has_tick(ticks, @id, @choices[at].id)
 }
 
 // The position of the choice that's ticked, or 0 for a written answer.
 pub spec fn Question.exit_taken(self, ticks: Ticks) -> Int {
-  @choices.find_where(choice => ticks.get(@id) == choice.id) else 0
+  @choices.find_where(choice => has_tick(ticks, @id, choice.id)) else 0
 }
 
 pub fn Question.depends_on(self, id: QuestionId) -> Bool {

@@ -1,7 +1,12 @@
 import ./samples { all_of, ask, only_if, survey_of, ticked, travel, yes_or_no }
 
 fn ticks_of(pairs: [(Int, Int)]) -> Ticks {
-  Map.of(pairs, ((question, choice)) => (QuestionId(question), ChoiceId(choice)))
+  var ticks = Ticks()
+  for (question, choice) in pairs {
+    ticks.get_or_insert(QuestionId(question), []).push(ChoiceId(choice))
+  }
+
+  ticks
 }
 
 test "a question with no audience applies to everyone" {

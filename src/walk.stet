@@ -6,7 +6,7 @@ import ./survey { Ticks }
 
 // `at` is a question's position.
 pub type Step = answered(Answered) | checked(Checked)
-pub data Answered { at: Size, exit: Size }
+pub data Answered { at: Size, ticked: List<Size>, exit: Size }
 pub data Checked { at: Size, applies: Bool, target: Target }
 
 // Each method has to be given the form that the walk began with.
@@ -21,12 +21,16 @@ pub fn Walk.new(form: Form) -> Walk {
   Walk { current: if form.questions.is_empty() { none } else { 0 } }
 }
 
-// `exit` is the position of the choice that's ticked, or 0 for a written answer.
-pub fn Walk.answer(edit self, form: Form, exit: Size) {
+// `ticked` has the positions of the choices, and is empty for a written answer.
+pub fn Walk.answer(edit self, form: Form, take ticked: List<Size>) {
   at = @current else panic("only a question can be answered")
   question = form.questions[at]
-  if not question.choices.is_empty() { @ticks[question.id] = question.choices[exit].id }
-  @trail.push(:answered(Answered { at, exit }))
+  if not ticked.is_empty() {
+    @ticks[question.id] = ticked.map(box => question.choices[box].id)
+  }
+
+  exit = ticked.first() else 0
+  @trail.push(:answered(Answered { at, ticked, exit }))
 
   var target = form.skips[at].exits[exit]
   while target is :check(checked) {
@@ -41,13 +45,13 @@ pub fn Walk.answer(edit self, form: Form, exit: Size) {
   @current = if target is :question(next) { next } else { none }
 }
 
-// Takes back the last answer, and returns its exit.
-pub fn Walk.go_back(edit self, form: Form) -> Size? {
+// Takes back the last answer, and returns what was ticked.
+pub fn Walk.go_back(edit self, form: Form) -> List<Size>? {
   loop {
     :answered(last) = (try @trail.pop()) else continue
     _ = @ticks.swap_remove(form.questions[last.at].id)
     @current = last.at
-    return last.exit
+    return last.ticked
   }
 }
 

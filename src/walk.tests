@@ -20,12 +20,12 @@ test "every invented respondent takes the paper's path through what applies, eve
     for answers in all_respondents(form.survey) {
       for answer in answers {
         expect walk.current == answer.question
-        walk.answer(form, answer.choice)
+        walk.answer(form, answer.ticked)
       }
 
       expect walk.current is none and walk.asked() == answers.map(answer => answer.question)
       expect walk.trail.map(step => name_of(form, step)) == fill_in(on_paper, answers)
-      for answer in answers.reversed() { expect walk.go_back(form) == answer.choice }
+      for answer in answers.reversed() { expect walk.go_back(form) == answer.ticked }
       expect walk.go_back(form) is none
     }
   }

@@ -22,8 +22,8 @@ pub fn show(edit app: App) {
       none => show_summary(form, walking.walk)
     }
 
-    if ui.is_pressed(:backspace) and walking.walk.go_back(form) is some(exit) {
-      walking.selected = exit
+    if ui.is_pressed(:backspace) and walking.walk.go_back(form) is some(ticked) {
+      walking.selected = ticked.first() else 0
     }
 
     if ui.is_pressed(:char('n')) { walking = Walking { walk: Walk(form) } }
@@ -49,7 +49,7 @@ fn show_answered(form: Form, answered: Answered) {
   answer = if question.choices.is_empty() {
     "(written)"
   } else {
-    question.choices[answered.exit].quoted()
+    answered.ticked.map(box => question.choices[box].quoted()).join(", ")
   }
 
   look.hanging("{answered.at + 1}.", "{question.wording} {answer}")
@@ -88,7 +88,7 @@ fn ask(form: Form, at: Size, edit walking: Walking) {
   })
 
   if ui.is_pressed(:enter) {
-    walking.walk.answer(form, walking.selected)
+    walking.walk.answer(form, if question.choices.is_empty() { [] } else { [walking.selected] })
     walking.selected = 0
   }
 }

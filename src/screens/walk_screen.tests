@@ -80,7 +80,7 @@ test "the walk-through shows the path that a respondent takes on paper" {
     _ = desk.press("t")
     for turn in 0..3 {
       answers = respondents[(seed + 7 * turn) % respondents.size]
-      typed = answers.map(answer => "{down.repeat(answer.choice)}\r").join("")
+      typed = answers.map(answer => "{down.repeat(answer.ticked.first() else 0)}\r").join("")
       path = read_trail(desk.lines_after("n{typed}"), on_paper)
       expect path == fill_in(on_paper, answers)
       checks += path.count(name => name.starts_with("check"))
