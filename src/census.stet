@@ -4,7 +4,7 @@ import ./meaning { has_tick }
 import ./ranking { ranks_of }
 import ./survey { ChoiceId, Condition, Group, Question, QuestionId, Ticks, is_filled_in }
 
-// `leaving` has a crowd for each choice, or just one if the answer is written.
+// `leaving` has a crowd for each of the question's exits.
 pub data Flow { asked: Crowd, leaving: List<Crowd> }
 
 type Ticking = Map<(QuestionId, ChoiceId), Crowd>
@@ -23,7 +23,7 @@ spec fn is_right(ticking: Ticking, crowds: Crowds, ticks: Ticks) -> Bool {
 
 pub fn flows_of(questions: [Question], edit crowds: Crowds) -> List<Flow> {
   claim result.size == questions.size
-  claim every at, flow in result { flow.leaving.size == max(questions[at].choices.size, 1) }
+  claim every at, flow in result { flow.leaving.size == questions[at].exit_count() }
   claim every ticks: Ticks {
     if is_filled_in(questions, ticks) {
       every at, flow in result { flow.is_right(crowds, questions[at], ticks) }
@@ -34,9 +34,7 @@ pub fn flows_of(questions: [Question], edit crowds: Crowds) -> List<Flow> {
   ranks = ranks_of(questions)
   for at, question in questions {
     invariant flows.size == at
-    invariant every done, flow in flows {
-      flow.leaving.size == max(questions[done].choices.size, 1)
-    }
+    invariant every done, flow in flows { flow.leaving.size == questions[done].exit_count() }
 
     invariant every ticks: Ticks {
       if is_filled_in(questions, ticks) {
@@ -46,12 +44,29 @@ pub fn flows_of(questions: [Question], edit crowds: Crowds) -> List<Flow> {
     }
 
     asked = who_is_asked(question, ticking, edit crowds)
-    by_choice = split_by_choice(asked, question, ranks[at], edit crowds)
+    (by_choice, below) = if question.is_tick_all() {
+      split_by_boxes(asked, question, ranks[at], edit crowds)
+    } else {
+      (split_by_choice(asked, question, ranks[at], edit crowds), asked)
+    }
+
     record(edit ticking, question, by_choice)
-    flows.push(Flow { asked, leaving: if by_choice.is_empty() { [asked] } else { by_choice } })
+    flows.push(Flow { asked, leaving: by_exit(question, by_choice, below) })
   }
 
   flows
+}
+
+// Those who tick a box that doesn't stand alone leave below the boxes, and not beside it.
+fn by_exit(question: Question, by_choice: [Crowd], below: Crowd) -> List<Crowd> {
+  require by_choice.size == question.choices.size
+
+  var leaving = List.filled_by(by_choice.size, at => {
+    if question.is_ticked_alone(question.choices[at]) { by_choice[at] } else { Crowd.nobody }
+  })
+
+  if question.has_exit_below() { leaving.push(below) }
+  leaving
 }
 
 fn record(edit ticking: Ticking, question: Question, by_choice: [Crowd]) {
@@ -73,6 +88,7 @@ fn split_by_choice(
   rank: Size,
   edit crowds: Crowds,
 ) -> List<Crowd> {
+  require not question.is_tick_all()
   claim crowds.extends(old crowds) and result.size == question.choices.size
   claim every ticks: Ticks {
     if question.is_filled_in(ticks) and (old crowds).agrees(asked, ticks, question.applies(ticks)) {
@@ -94,19 +110,62 @@ fn split_by_choice(
       }
     }
 
-    // A later choice ranks lower, so that it adds one split on top of the diagram so far.
-    would_tick = crowds.who_tick(TickBox {
-      rank: (rank, question.choices.size - at),
-      question: question.id,
-      choice: question.choices[at].id,
-    })
-
+    would_tick = crowds.who_tick(box_of(question, at, rank))
     by_choice.push(crowds.both(left, would_tick))
     left = crowds.except(left, would_tick)
   }
 
   by_choice.push(left)
   by_choice
+}
+
+// Returns those who tick each box of a "tick all that apply" question, and those who tick none that
+// stands alone. Crowds doesn't know the rules here either. So a box that stands alone is only for
+// those who are still blank, it bars them from the later boxes, and the last box takes all who are
+// blank.
+fn split_by_boxes(
+  asked: Crowd,
+  question: Question,
+  rank: Size,
+  edit crowds: Crowds,
+) -> (List<Crowd>, Crowd) {
+  require question.is_tick_all()
+  claim crowds.extends(old crowds) and result.0.size == question.choices.size
+  claim every ticks: Ticks {
+    if question.is_filled_in(ticks) and (old crowds).agrees(asked, ticks, question.applies(ticks)) {
+      crowds.agrees(
+        result.1,
+        ticks,
+        question.applies(ticks) and question.exit_taken(ticks) == question.choices.size,
+      )
+        and every at, crowd in result.0 {
+          crowds.agrees(crowd, ticks, question.is_ticked(at, ticks))
+        }
+    }
+  }
+
+  var by_choice = List<Crowd>(), blank = asked, unbarred = asked
+  for at, choice in question.choices {
+    would_tick = crowds.who_tick(box_of(question, at, rank))
+    var crowd = crowds.both(if choice.stands_alone { blank } else { unbarred }, would_tick)
+    if at == question.choices.size - 1 { crowd = crowds.either(crowd, blank) }
+    if choice.stands_alone { unbarred = crowds.except(unbarred, crowd) }
+    blank = crowds.except(blank, would_tick)
+    by_choice.push(crowd)
+  }
+
+  (by_choice, unbarred)
+}
+
+// A later choice ranks lower, so that it adds one split on top of the diagram so far.
+fn box_of(question: Question, at: Size, rank: Size) -> TickBox {
+  require at < question.choices.size
+
+  TickBox {
+    rank: (rank, question.choices.size - at),
+    question: question.id,
+    choice: question.choices[at].id,
+  }
 }
 
 fn who_is_asked(question: Question, ticking: Ticking, edit crowds: Crowds) -> Crowd {

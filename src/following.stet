@@ -24,10 +24,10 @@ pub spec fn all_go_forward(skips: Skips, from: Int, question_count: Int) -> Bool
     and if skips.check_exit is some(exit) { is_forward(exit, from, question_count) }
 }
 
-// There's an exit for each choice, and nobody is asked a question that's flagged as never asked.
+// The question has all of its exits, and nobody is asked a question that's flagged as never asked.
 pub spec fn skips_fit(skips: Skips, questions: [Question], at: Int) -> Bool {
   0 <= at < questions.size
-    and skips.exits.size == max(questions[at].choices.size, 1)
+    and skips.exits.size == questions[at].exit_count()
     and every ticks: Ticks {
       if skips.is_never_asked and is_filled_in(questions, ticks) {
         not questions[at].applies(ticks)

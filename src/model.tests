@@ -14,11 +14,21 @@ fn is_met(condition: Condition, questions: [Question], answers: [Answer]) -> Boo
   })
 }
 
+// She ticks one box, or where it says to tick all that apply, any number that don't stand alone.
 fn ways_to_answer(question: Question) -> List<List<Size>> {
   if question.choices.is_empty() { return [[]] }
   var ways = List<List<Size>>()
-  for box in 0..question.choices.size { ways.push([box]) }
-  ways
+  var ways_with_others = List<List<Size>>()
+  for box, choice in question.choices {
+    if question.kind is none or choice.stands_alone {
+      ways.push([box])
+    } else {
+      ways_with_others.append(ways_with_others.map(way => way + [box]))
+      ways_with_others.push([box])
+    }
+  }
+
+  ways + ways_with_others
 }
 
 // Returns every way to fill in the survey correctly.

@@ -25,6 +25,31 @@ pub fn yes_or_no(id: Int, wording: Str, audience: [Group] = []) -> Item {
   ask(id, wording, ["Yes", "No"], audience)
 }
 
+// `alone` has the ids of the choices that stand alone.
+pub fn tick_all(
+  id: Int,
+  wording: Str,
+  labels: [Str],
+  alone: [Int] = [],
+  audience: [Group] = [],
+) -> Item {
+  :question(plain) = ask(id, wording, labels, audience) else panic("ask makes a question")
+  choices =
+    plain.choices.map(choice => Choice { ..choice, stands_alone: alone.has(Int(choice.id)) })
+  :question(Question { ..plain, kind: :tick_all_that_apply, choices })
+}
+
+// The ids of the choices of `how_you_travel`.
+pub const car = 1
+pub const bus = 2
+pub const bicycle = 3
+pub const none_of_these = 4
+
+pub fn how_you_travel(id: Int, audience: [Group] = []) -> Item {
+  labels = ["Car", "Bus", "Bicycle", "None of these"]
+  tick_all(id, "How do you travel?", labels, [none_of_these], audience)
+}
+
 pub fn survey_of(items: [Item]) -> Survey {
   Survey("Travel", copy items) catch _ { panic("a sample has to be a valid survey") }
 }
@@ -48,6 +73,26 @@ pub fn commute() -> Survey {
     yes_or_no(1, "Own a car?"),
     yes_or_no(2, "Have a job?"),
     yes_or_no(3, "Drive to work?", [all_of([ticked(1, [1]), ticked(2, [1])])]),
+    ask(4, "Any comments?"),
+  ])
+}
+
+// Someone who ticks both “Car” and “Bus” is asked both follow-ups.
+pub fn car_and_bus() -> Survey {
+  survey_of([
+    how_you_travel(1),
+    ask(2, "Where do you park?", [], only_if(1, [car])),
+    ask(3, "Which bus?", [], only_if(1, [bus])),
+    ask(4, "Any comments?"),
+  ])
+}
+
+// All who tick the boxes that don't stand alone can take one go-to.
+pub fn travels_or_not() -> Survey {
+  survey_of([
+    how_you_travel(1),
+    ask(2, "Why not?", [], only_if(1, [none_of_these])),
+    ask(3, "How often?", [], only_if(1, [car, bus, bicycle])),
     ask(4, "Any comments?"),
   ])
 }
@@ -93,6 +138,33 @@ fn random_group(edit rng: random.Rng, deciders: [(Int, Int)]) -> Group {
   }
 
   all_of(conditions)
+}
+
+// Makes up to three of a small survey's questions "tick all that apply", with any marks.
+pub fn with_tick_alls(survey: Survey, seed: u64) -> Survey {
+  var rng = random.new(~seed), items = survey.items, made = 0
+  for edit item in items {
+    :question(question) = edit item else continue
+    if question.choices.is_empty() or made == 3 or rng.below(4) == 0 { continue }
+    var choices = question.choices
+    if rng.below(3) == 0 {
+      choices.push(Choice { id: ChoiceId(choices.size + 1), label: "Other" })
+    }
+
+    for edit choice in choices { choice.stands_alone = rng.below(4) == 0 }
+    question = Question { ..question, kind: :tick_all_that_apply, choices }
+    made += 1
+  }
+
+  survey_of(items)
+}
+
+pub fn mixed_survey(seed: u64) -> Survey { with_tick_alls(random_survey(seed), seed) }
+
+// That many `random_survey`s, and as many `mixed_survey`s.
+pub fn small_surveys(count: Size) -> List<Survey> {
+  List.filled_by(count, seed => random_survey(u64(seed)))
+    + List.filled_by(count, seed => mixed_survey(u64(seed)))
 }
 
 // The labels in each list are easy to take for each other, or for the form's own words.

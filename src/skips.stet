@@ -1,6 +1,6 @@
 // Derives a survey's go-tos and check-backs.
 //
-// An exit is a place where a go-to can be printed: beside a choice, below a written answer, or
+// An exit is a place where a go-to can be printed: beside a choice, below a question, or
 // beside a check-back's "No". Each exit is taken by some crowd of respondents. It jumps over the
 // questions that none of them is asked. If they're all asked the next one it lands there, and
 // otherwise it lands on a check-back just before that question.
@@ -18,7 +18,8 @@ pub type Target = question(Size) | check(Size) | end
 pub data Skips {
   // If the question has a check-back, this is where that sends those who aren't asked.
   check_exit: Target?,
-  // One for each choice, or just one if the answer is written.
+  // One for each of the question's exits. Nobody takes that of a box which can be ticked along with
+  // another.
   exits: List<Target>,
   // Its conditions contradict each other, or those of the questions that they name.
   is_never_asked: Bool,
@@ -34,7 +35,7 @@ type Router {
   checked: List<Crowd>,
 }
   claim @flows.size == @questions.size and @checked.size == @questions.size
-  claim every at, flow in @flows { flow.leaving.size == max(@questions[at].choices.size, 1) }
+  claim every at, flow in @flows { flow.leaving.size == @questions[at].exit_count() }
   claim every ticks: Ticks {
     if is_filled_in(@questions, ticks) {
       every at, flow in @flows { flow.is_right(@crowds, @questions[at], ticks) }
@@ -138,6 +139,7 @@ fn Router.send(edit self, crowd: Crowd, start: Size) -> Target {
     }
   }
 
+  if crowd is :nobody { return :end }
   for at in start..@flows.size {
     invariant @grew_from(old self)
     invariant every ticks: Ticks {

@@ -1,7 +1,7 @@
 import ./model { Answer, all_respondents }
 import ./samples {
-  all_of, ask, commute, only_if, product_survey, random_survey, survey_of, ticked, travel,
-  yes_or_no,
+  all_of, ask, car_and_bus, commute, only_if, product_survey, small_surveys, survey_of, tick_all,
+  ticked, travel, travels_or_not, yes_or_no,
 }
 import ./survey { Group, Item }
 
@@ -53,18 +53,61 @@ test "a question that nobody can be asked is jumped over, and noticed" {
   expect all_skips[1].exits == [:end, :end]
 }
 
+test "those who tick boxes that don't stand alone leave by one exit, and part at check-backs" {
+  all_skips = derive(car_and_bus().questions())
+  expect all_skips[0].exits[3..] == [:question(3), :check(1)]
+  expect all_skips.map(skips => skips.check_exit) == [none, :check(2), :question(3), none]
+}
+
+test "one jump will do if they all go the same way" {
+  all_skips = derive(travels_or_not().questions())
+  expect all_skips[0].exits[3..] == [:question(1), :question(2)] and check_count(all_skips) == 0
+}
+
+test "nobody leaves it blank, so the last of two boxes needs no check-back for those left" {
+  all_skips = skips_of([
+    tick_all(1, "Which?", ["Tea", "Coffee"]),
+    ask(2, "Which tea?", [], only_if(1, [1])),
+    ask(3, "Which coffee?", [], only_if(1, [2])),
+  ])
+  expect all_skips[1].check_exit == :question(2)
+}
+
+test "a follow-up for any of a thousand boxes needs no check-back" {
+  labels = List.filled_by(1001, at => "Town {at}")
+  all_skips = skips_of([
+    tick_all(1, "Where have you lived?", labels.map(label => label[..]), [1001]),
+    ask(2, "For how long?", [], only_if(1, List.filled_by(1000, at => at + 1))),
+  ])
+  expect all_skips[0].exits[1000..] == [:end, :question(1)]
+}
+
 test "an empty survey has no skips" { expect skips_of([]).is_empty() }
 
-// An exit is named by its question and its choice, which is none for a check-back's "No".
+// An exit is named by its question and its number, which is none for a check-back's "No".
 type Exit = (Size, Size?)
+
+// Only a box that can't be ticked with another is a way out. Everyone else leaves below the boxes.
+fn exit_for(question: Question, boxes: [Size]) -> Size {
+  [box] = boxes else return question.choices.size
+  if question.kind is none or question.choices[box].stands_alone {
+    box
+  } else {
+    question.choices.size
+  }
+}
 
 // Follows the skips, and expects them to lead to just the questions that were answered. Returns
 // each exit that was taken, with the question that came next.
-fn exits_taken(all_skips: [Skips], answers: [Answer]) -> List<(Exit, Size?)> {
+fn exits_taken(
+  questions: [Question],
+  all_skips: [Skips],
+  answers: [Answer],
+) -> List<(Exit, Size?)> {
   var taken = List<(Exit, Size?)>()
   for index, answer in answers {
     next = answers.get(index + 1)?.question
-    exit = answer.ticked.first() else 0
+    exit = exit_for(questions[answer.question], answer.ticked)
     taken.push(((answer.question, exit), next))
     var target = all_skips[answer.question].exits[exit], passed = answer.question
     while target is :check(at) and at != next {
@@ -85,24 +128,24 @@ fn exits_taken(all_skips: [Skips], answers: [Answer]) -> List<(Exit, Size?)> {
 }
 
 test "every respondent is asked exactly what applies, whatever the effort" {
-  for seed in 0..500 {
-    survey = random_survey(u64(seed))
+  for survey in small_surveys(500) {
+    questions = survey.questions()
     respondents = all_respondents(survey)
     for effort in [0, 1, 3, crowds.usual_effort] {
-      all_skips = derive(survey.questions(), effort)
-      for answers in respondents { _ = exits_taken(all_skips, answers) }
+      all_skips = derive(questions, effort)
+      for answers in respondents { _ = exits_taken(questions, all_skips, answers) }
     }
   }
 }
 
 test "an exit leads to a check-back only if those who take it have to part ways" {
   var checks = 0
-  for seed in 0..1000 {
-    survey = random_survey(u64(seed))
-    all_skips = derive(survey.questions())
+  for survey in small_surveys(1000) {
+    questions = survey.questions()
+    all_skips = derive(questions)
     var next_questions = Map<Exit, Set<Size?>>()
     for answers in all_respondents(survey) {
-      for (exit, next) in exits_taken(all_skips, answers) {
+      for (exit, next) in exits_taken(questions, all_skips, answers) {
         next_questions.get_or_insert(exit, Set()).add(next)
       }
     }
@@ -119,13 +162,14 @@ test "an exit leads to a check-back only if those who take it have to part ways"
 
     for at, skips in all_skips {
       expect (skips.check_exit is not none) == next_questions.has((at, none))
-      expect skips.is_never_asked == not next_questions.has((at, 0))
+      expect skips.is_never_asked
+        == not next_questions.any((exit, _) => exit.0 == at and exit.1 is not none)
     }
 
     checks += check_count(all_skips)
   }
 
-  expect checks > 500  // The samples really do need check-backs.
+  expect checks > 1000  // The samples really do need check-backs.
 }
 
 test "forty screening questions, then their follow-ups, get no needless check-back" {

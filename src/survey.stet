@@ -14,7 +14,12 @@ pub type ChoiceId = distinct Int
 // One line of a designer's words.
 pub type Wording = Text where is_wording(it), "must be one line, and not blank"
 
-pub data Choice { id: ChoiceId, label: Wording }
+// A choice that stands alone, such as "None of these", can't be ticked along with another.
+pub data Choice { id: ChoiceId, label: Wording, stands_alone: Bool = false }
+
+pub Choice is Json { omits_defaults = true }
+
+pub type Kind = tick_all_that_apply
 
 // A respondent meets this if they ticked any of these choices. Someone who skipped the question
 // ticked nothing, so they don't.
@@ -31,9 +36,15 @@ pub data Group { conditions: List<Condition> }
 pub data Question {
   id: QuestionId,
   wording: Wording,
+  // This is none for one tick or a written answer, and is then left out of the file.
+  kind: Kind? = none,
   choices: List<Choice> = [],
   audience: List<Group> = [],
-} where has_distinct_ids(choices), "can't have two choices with one id"
+}
+  where has_distinct_ids(choices), "can't have two choices with one id",
+    kind is none or not choices.is_empty(), "needs choices to tick",
+    kind is not none or choices.all(choice => not choice.stands_alone),
+    "can't have a choice that stands alone unless it's tick_all_that_apply"
 
 // A section is a heading and the questions between it and the next heading.
 pub type Item = heading(Wording) | question(Question)
@@ -154,8 +165,9 @@ pub fn Question.applies(self, ticks: Ticks) -> Bool {
   @audience.is_empty() or @audience.any(group => group.includes(ticks))
 }
 
-// Whether these could be one respondent's ticks once they've finished. They've ticked one box at
-// each multiple-choice question that applies to them, and at no other.
+// Whether these could be one respondent's ticks once they've finished. They've ticked a box at each
+// multiple-choice question that applies to them, and at no other. They've only ticked several where
+// it says to tick all that apply, and then none that stands alone.
 pub spec fn is_filled_in(questions: [Question], ticks: Ticks) -> Bool {
   every question in questions { question.is_filled_in(ticks) }
 }
@@ -164,7 +176,9 @@ pub spec fn Question.is_filled_in(self, ticks: Ticks) -> Bool {
   if @applies(ticks) and not @choices.is_empty() {
     (any at in 0..@choices.size { @is_ticked(at, ticks) }) and every at in 0..@choices.size {
       every other in 0..@choices.size {
-        if @is_ticked(at, ticks) and @is_ticked(other, ticks) { other == at }
+        if other != at and @is_ticked(at, ticks) and @is_ticked(other, ticks) {
+          @kind is some(:tick_all_that_apply) and not @choices[at].stands_alone
+        }
       }
     }
   } else {
@@ -176,9 +190,26 @@ pub spec fn Question.is_ticked(self, at: Int, ticks: Ticks) -> Bool {
   0 <= at < @choices.size and has_tick(ticks, @id, @choices[at].id)
 }
 
-// The position of the choice that's ticked, or 0 for a written answer.
+pub fn Question.is_tick_all(self) -> Bool { @kind is some(:tick_all_that_apply) }
+
+// Whether someone who ticks this choice ticks no other.
+pub fn Question.is_ticked_alone(self, choice: Choice) -> Bool {
+  choice.stands_alone or not @is_tick_all()
+}
+
+// Exits are numbered like the choices. The one after those is below the question, and is for a
+// written answer, or for all who tick boxes that don't stand alone.
+pub fn Question.has_exit_below(self) -> Bool {
+  @choices.is_empty() or @choices.any(choice => not @is_ticked_alone(choice))
+}
+
+pub fn Question.exit_count(self) -> Int {
+  @choices.size + if @has_exit_below() { 1 } else { 0 }
+}
+
 pub spec fn Question.exit_taken(self, ticks: Ticks) -> Int {
-  @choices.find_where(choice => has_tick(ticks, @id, choice.id)) else 0
+  @choices.find_where(choice => @is_ticked_alone(choice) and has_tick(ticks, @id, choice.id))
+    else @choices.size
 }
 
 pub fn Question.depends_on(self, id: QuestionId) -> Bool {

@@ -1,6 +1,6 @@
 import system { FakeDisk }
 import tasks
-import ./samples { ask, commute, random_survey, survey_of, travel }
+import ./samples { ask, car_and_bus, commute, mixed_survey, random_survey, survey_of, travel }
 
 with Fs, Disk, FileInfo, FileControl = FakeDisk.new()
 
@@ -13,6 +13,7 @@ fn reason_for(contents: Str) -> Text {
 
 test "a survey reads back as it was written" (seed: u64) {
   expect decode(encode(random_survey(seed))) == random_survey(seed)
+  expect decode(encode(mixed_survey(seed))) == mixed_survey(seed)
 }
 
 test "the example is a survey" { expect decode(example).questions().size == 7 }
@@ -43,6 +44,14 @@ test "a file that was edited by hand gets the same checks as an edit" {
   expect reason_for(sound.replace("Own a", "→ Go to a")) == "it's valid"
   expect reason_for(sound.replace(`"T"`, `"T -> go to 2"`)) == "it's valid"
   expect reason_for(sound.replace(`"audience"`, `"audiense"`)).contains("isn't known")
+}
+
+test "in a file, only a question with boxes is tick-all, and only that has boxes that stand alone" {
+  sound = json.encode(Saved { title: "T", items: car_and_bus().items })
+  kind = `"kind":"tick_all_that_apply",`
+  expect reason_for(sound) == "it's valid"
+  expect reason_for(sound.replace(kind, "")).contains("can't have a choice that stands alone")
+  expect reason_for(sound.replace(`bus?",`, `bus?",` + kind)).contains("needs choices to tick")
 }
 
 test "the second of two runs doesn't overwrite what the first has saved" {

@@ -29,7 +29,8 @@ pub fn Walk.answer(edit self, form: Form, take ticked: List<Size>) {
     @ticks[question.id] = ticked.map(box => question.choices[box].id)
   }
 
-  exit = ticked.first() else 0
+  exit = ticked.first_where(box => question.is_ticked_alone(question.choices[box]))
+    else question.choices.size
   @trail.push(:answered(Answered { at, ticked, exit }))
 
   var target = form.skips[at].exits[exit]
