@@ -35,10 +35,20 @@ fn count_checks(all_skips: [Skips]) -> Size {
   all_skips.count(skips => skips.check_exit is not none)
 }
 
-// Returns the go-to that's printed at one of a question's exits. There's none if the respondent
-// would get there by reading on, or if no respondent is ever there.
+// Returns the go-to that's printed at one of a question's exits. There's none if no respondent ever
+// leaves there, or if she would get there by reading on. But she can't read on past a go-to that's
+// below the boxes.
 pub fn Form.go_to(self, at: Size, exit: Size) -> Target? {
+  question = @questions[at]
+  choice = question.choices.get(exit) else return @go_to_below(at)
+  if @skips[at].is_never_asked or not question.is_ticked_alone(choice) { return none }
   target = @skips[at].exits[exit]
+  if target == @printed_after(at) and @go_to_below(at) is none { none } else { target }
+}
+
+// Returns the go-to for a written answer, or for all who tick boxes that don't stand alone.
+pub fn Form.go_to_below(self, at: Size) -> Target? {
+  target = try @skips[at].exits.get(@questions[at].choices.size)
   if target == @printed_after(at) or @skips[at].is_never_asked { none } else { target }
 }
 
@@ -81,9 +91,10 @@ pub fn Form.describe(self, group: Group) -> Text {
 
 fn Form.describe_condition(self, condition: Condition) -> Text {
   at = @position_of(condition.question)
-  named = @questions[at].choices.filter(choice => condition.choices.has(choice.id))
-  labels = named.map(choice => choice.quoted())
-  "{labels.join(" or ")} at question {at + 1}"
+  question = @questions[at]
+  picked = question.quoted_labels(condition.choices)
+  how_many = if question.is_tick_all() and picked.size > 1 { "any of " } else { "" }
+  "{how_many}{picked.join(" or ")} at question {at + 1}"
 }
 
 expect [0, 25, 26, 27, 701, 702].map(position => letters(position)).join(" ") == "A Z AA AB ZZ AAA"

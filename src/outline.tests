@@ -1,5 +1,5 @@
 import ./model { all_respondents }
-import ./samples { ask, random_survey, survey_of }
+import ./samples { ask, mixed_survey, random_survey, survey_of }
 
 data Move { row: u8, direction: Direction }
 
@@ -16,7 +16,7 @@ test "no moves change who is asked what, and they can all be undone" (
   seed: u64,
   moves: List<Move>,
 ) {
-  survey = random_survey(seed)
+  survey = each(random_survey(seed), mixed_survey(seed))
   var outline = Outline(survey), made = 0
   for move in moves {
     outline.select(move.row % outline.row_count())
@@ -49,7 +49,7 @@ test "a question is stopped just by its neighbor's being a decider, or being dec
 }
 
 test "a row can be deleted, or lose a choice, unless a condition names what would go" (seed: u64) {
-  sample = random_survey(seed)
+  sample = each(random_survey(seed), mixed_survey(seed))
   conditions =
     sample.questions().flat_map(question => question.audience).flat_map(group => group.conditions)
   for at, item in sample.items {

@@ -3,7 +3,7 @@ import unicode
 import unicode/wrapping
 import ./form { Form }
 import ./skips { Target }
-import ./survey { Question }
+import ./survey { Choice, Question }
 
 const page_width = 76
 const margin = "     "
@@ -13,8 +13,14 @@ const instructions =
   "Answer the questions in order, unless an arrow at your answer says where to go next. "
     + "Where there are boxes, tick just one."
 
+const instructions_with_tick_all =
+  "Answer the questions in order, unless an arrow at your answer, or below its boxes, says where "
+    + "to go next. Where there are boxes, tick one, unless the question says to tick all that apply."
+
 pub fn text_of(form: Form) -> Text {
-  var blocks: List<Text> = [underlined(form.survey.title, "="), paragraph("", instructions)]
+  has_tick_all = form.questions.any(question => question.is_tick_all())
+  opening = if has_tick_all { instructions_with_tick_all } else { instructions }
+  var blocks: List<Text> = [underlined(form.survey.title, "="), paragraph("", opening)]
   var at: Size = 0
   for item in form.survey.items {
     match item {
@@ -34,17 +40,34 @@ pub fn text_of(form: Form) -> Text {
 fn numbered(form: Form, at: Size, question: Question) -> Text {
   asking = paragraph("{at + 1}. ".pad_start(margin.size), question.wording)
   var lines: List<Text> = [asking]
+  if question.is_tick_all() { lines.push("{margin}Tick all that apply.") }
   if question.choices.is_empty() {
     lines.push("\n{margin}{"_".repeat(page_width - margin.size)}")
-    if form.go_to(at, 0) is some(target) { lines.push("{margin}{arrow(form, target)}") }
   }
 
-  widest = question.choices.map(choice => unicode.display_width(choice.label)).max() else 0
-  for exit, choice in question.choices {
-    lines.push(tick_box(form, choice.label, widest, form.go_to(at, exit)))
+  labels = question.choices.map(choice => label_of(choice))
+  widest = labels.map(label => unicode.display_width(label)).max() else 0
+  for exit, label in labels {
+    lines.push(tick_box(form, label, widest, form.go_to(at, exit)))
+  }
+
+  if form.go_to_below(at) is some(target) {
+    if question.is_tick_all() { lines.push(paragraph(margin, who_leaves_below(question))) }
+    lines.push("{margin}{arrow(form, target)}")
   }
 
   lines.join("\n")
+}
+
+fn label_of(choice: Choice) -> Text {
+  if choice.stands_alone { "{choice.label} (tick this by itself)" } else { choice.label }
+}
+
+// Without these words, the go-to could be taken for the last box's.
+fn who_leaves_below(question: Question) -> Text {
+  alone = question.choices.filter(choice => choice.stands_alone).map(choice => choice.quoted())
+  if alone.is_empty() { return "Whichever boxes you ticked:" }
+  "If you ticked any of the other boxes (not {alone.join(" or ")}):"
 }
 
 fn check_back(form: Form, at: Size, exit: Target) -> Text {

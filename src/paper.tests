@@ -2,10 +2,10 @@ import codec
 import sha256
 import ./model { all_respondents }
 import ./outline { Outline }
-import ./respondent { fill_in, read_paper }
+import ./respondent { fill_in, path_of, read_paper }
 import ./samples {
-  all_of, ask, awkward_survey, commute, only_if, product_survey, random_survey, survey_of, ticked,
-  travel, yes_or_no,
+  all_of, ask, awkward_survey, car_and_bus, commute, mixed_survey, only_if, product_survey,
+  random_survey, survey_of, tick_all, travels_or_not, with_tick_alls, ticked, travel, yes_or_no,
 }
 import ./survey { Item, Survey, Wording }
 
@@ -63,6 +63,60 @@ test "a check-back lists each group that's asked" {
     """)
 }
 
+test "check-backs part those who tick different boxes" {
+  text = text_of(Form(car_and_bus()))
+  expect text.starts_with("""
+    Travel
+    ======
+
+    Answer the questions in order, unless an arrow at your answer, or below its
+    boxes, says where to go next. Where there are boxes, tick one, unless the
+    question says to tick all that apply.
+
+      1. How do you travel?
+         Tick all that apply.
+         [ ] Car
+         [ ] Bus
+         [ ] Bicycle
+         [ ] None of these (tick this by itself)  → Go to question 4
+
+    CHECK A. Look back at your answers.
+         Did you tick “Car” at question 1?
+    """)
+  expect path_of(text, [(1, [0, 1]), (2, []), (3, []), (4, [])]) == "1, A, 2, B, 3, 4"
+  expect path_of(text, [(1, [1, 2]), (3, []), (4, [])]) == "1, A, B, 3, 4"
+  expect path_of(text, [(1, [2]), (4, [])]) == "1, A, B, 4"
+}
+
+test "a go-to below the boxes is for the other boxes, so one that stands alone needs an arrow" {
+  text = text_of(Form(travels_or_not()))
+  expect not text.contains("CHECK") and text.contains("""
+         [ ] Bicycle
+         [ ] None of these (tick this by itself)  → Go to question 2
+         If you ticked any of the other boxes (not “None of these”):
+         → Go to question 3
+
+      2. Why not?
+
+         _______________________________________________________________________
+         → Go to question 4
+
+      3. How often?
+    """)
+}
+
+test "if no box stands alone, a go-to below them is for everyone who answers" {
+  text = text_of(Form(survey_of([
+    yes_or_no(1, "Thirsty?"),
+    tick_all(2, "Which?", ["Tea", "Coffee"], [], only_if(1, [1])),
+    ask(3, "Hungry?", [], only_if(1, [2])),
+    ask(4, "Name?"),
+    ask(5, "Milk?", [], only_if(2, [1, 2])),
+  ])))
+  expect text.contains("[ ] Coffee\n     Whichever boxes you ticked:\n     → Go to question 4\n")
+  expect text.contains("Did you tick any of “Tea” or “Coffee” at question 2?")
+}
+
 test "long wording wraps, and a go-to stays in one piece" {
   long = "très long ".repeat(9).trim()
   text =
@@ -89,6 +143,43 @@ test "the printed text leads every respondent forward, through exactly what appl
 
 test "awkward wording and labels mislead nobody" {
   for seed in 0..1000 { send_everyone_through(awkward_survey(u64(seed))) }
+}
+
+test "the printed text leads everyone right, whichever boxes she ticks" {
+  for seed in 0..1000 { send_everyone_through(mixed_survey(u64(seed))) }
+}
+
+test "awkward wording misleads nobody who ticks several boxes" {
+  for seed in 0..1000 {
+    send_everyone_through(with_tick_alls(awkward_survey(u64(seed)), u64(seed)))
+  }
+}
+
+test "only a box that stands alone has an arrow, and each has one if there's a go-to below" {
+  var go_tos_below = 0
+  for seed in 0..1000 {
+    form = Form(mixed_survey(u64(seed)))
+    steps = read_paper(text_of(form)).filter(step => step.name.starts_with("question"))
+    for at, question in form.questions {
+      step = steps[at]
+      expect step.is_tick_all() == (question.kind is not none)
+      if not step.is_tick_all() { continue }
+      has_go_to_below = step.go_tos.has(step.boxes.size)
+      for box, choice in question.choices {
+        expect step.stands_alone(box) == choice.stands_alone
+        if has_go_to_below or not choice.stands_alone {
+          expect step.go_tos.has(box) == choice.stands_alone
+        }
+      }
+
+      if has_go_to_below {
+        expect question.choices.any(choice => not choice.stands_alone)
+        go_tos_below += 1
+      }
+    }
+  }
+
+  expect go_tos_below > 100
 }
 
 // Returns the survey with this typed into each place that's printed, where its form could still be

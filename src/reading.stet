@@ -27,12 +27,29 @@ pub spec fn read_down(form: Form, ticks: Ticks, count: Int) -> Reader {
   if not reader.course.stops_at(:question(at)) { return reader }
   Reader {
     asked: reader.asked + [at],
-    course: if form.go_to(at, question.exit_taken(ticks)) is some(target) {
+    course: if go_to_seen(form, at, ticks) is some(target) {
       :going_to(target)
     } else {
       :reading_on
     },
   }
+}
+
+// She obeys the first arrow that's beside any of her ticks. If there's none, she obeys a go-to
+// below the question, whoever it says that it's for.
+spec fn go_to_seen(form: Form, at: Int, ticks: Ticks) -> Target? {
+  question = form.questions.get(at) else return none
+  with_arrow = range_list(0, question.choices.size)
+    .find_where(box => question.is_ticked(box, ticks) and form.go_to(at, box) is not none)
+  if with_arrow is some(box) { form.go_to(at, box) } else { form.go_to_below(at) }
+}
+
+// No arrow stands beside a box that can be ticked along with another.
+pub proof fn nobody_is_sent_two_ways(form: Form, ticks: Ticks, at: Size, box: Size, other: Size) {
+  require is_filled_in(form.questions, ticks) and at < form.questions.size
+  require form.questions[at].is_ticked(box, ticks) and form.questions[at].is_ticked(other, ticks)
+
+  claim box == other or form.go_to(at, box) is none
 }
 
 pub proof fn printed_go_tos_ask_what_applies(form: Form, ticks: Ticks) {

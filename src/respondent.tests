@@ -3,13 +3,38 @@
 import unicode
 import ./model { Answer }
 
-// A numbered question or a check-back, named as a go-to would name it. `go_tos` is by box, or has
-// a written answer's at 0.
+// A numbered question or a check-back, named as a go-to would name it. `go_tos` is by box, and one
+// that's below them all comes next. `words_below` say who that one is for.
 pub data Step {
   name: Text,
   words: Text = "",
   boxes: List<Text> = [],
+  words_below: Text = "",
   go_tos: Map<Size, Text> = Map(),
+}
+
+const by_itself = " (tick this by itself)"
+
+pub fn Step.is_tick_all(self) -> Bool { @words.ends_with("Tick all that apply.") }
+
+pub fn Step.stands_alone(self, box: Size) -> Bool { as_seen(@boxes[box]).ends_with(by_itself) }
+
+fn Step.label(self, box: Size) -> Text { as_seen(@boxes[box]).trim_suffix(by_itself) }
+
+// Expects the words to allow these ticks, and to send her one way at most.
+fn Step.go_to_for(self, boxes: [Size]) -> Text? {
+  if boxes.size > 1 {
+    expect @is_tick_all() and not boxes.any(box => @stands_alone(box))
+  }
+
+  var go_tos = boxes.filter_map(box => @go_tos.get(box))
+  if @go_tos.get(@boxes.size) is some(below) {
+    (_, excepted) = without_labels(@words_below)
+    if not boxes.any(box => excepted.has(@label(box))) { go_tos.push(below) }
+  }
+
+  expect go_tos.size <= 1
+  go_tos.first()
 }
 
 // She knows a label when it's quoted, even if it has been wrapped or its own quotes have changed.
@@ -33,17 +58,21 @@ pub fn read_paper(text: Str) -> List<Step> {
 
     edit step = steps[steps.size - 1]
     (said, go_to) = line.cut_text("→ Go to ")
+    var place = step.boxes.size
     if said.strip_prefix("     [ ] ") is some(label) {
       step.boxes.push(label)
     } else if step.boxes.is_empty() {
       // The "2." of "question 2." mustn't begin a line, where it would look like that question.
       expect not (step.name.starts_with("check") and said.ends_with(" question"))
       step.words.add(" {said.trim()}")
+    } else if line.starts_with("         ") {
+      place -= 1
+      step.boxes[place].add(said)
     } else {
-      step.boxes[step.boxes.size - 1].add(said)
+      step.words_below.add(" {said.trim()}")
     }
 
-    if go_to is some(name) { step.go_tos[max(step.boxes.size - 1, 0)] = name }
+    if go_to is some(name) { step.go_tos[place] = name }
   }
 
   steps
@@ -83,6 +112,12 @@ fn looks_back(words: Str, ticked: Map<Int, List<Text>>) -> Bool {
   })
 }
 
+// Returns the path of someone who gives these answers in turn, as in "1, A, 3".
+pub fn path_of(text: Str, answers: [(Int, List<Size>)]) -> Text {
+  given = answers.map(((number, ticked)) => Answer { question: number - 1, ticked })
+  fill_in(read_paper(text), given).map(name => name.cut(' ').1 else name).join(", ")
+}
+
 // Fills in the form, and expects to be led forward, to just the questions in `answers`. Returns the
 // names of the questions and check-backs on the way.
 pub fn fill_in(steps: [Step], answers: [Answer]) -> List<Text> {
@@ -90,19 +125,21 @@ pub fn fill_in(steps: [Step], answers: [Answer]) -> List<Text> {
   while steps[at].name != "the end" {
     step = steps[at]
     path.push(step.name)
-    var choice: Size = 0
+    var boxes = List<Size>()
     if step.name.starts_with("check") {
       reply = if looks_back(step.words, ticked) { "Yes" } else { "No" }
-      choice = step.boxes.find_where(label => label.trim() == reply)
-        else panic("a check-back has both boxes")
+      boxes = [
+        step.boxes.find_where(label => label.trim() == reply)
+          else panic("a check-back has both boxes"),
+      ]
     } else {
       expect done < answers.size and step.name == "question {answers[done].question + 1}"
-      choice = answers[done].ticked.first() else 0
-      ticked[answers[done].question + 1] = answers[done].ticked.map(box => as_seen(step.boxes[box]))
+      boxes = answers[done].ticked
+      ticked[answers[done].question + 1] = boxes.map(box => step.label(box))
       done += 1
     }
 
-    name = step.go_tos.get(choice) else steps[at + 1].name
+    name = step.go_to_for(boxes) else steps[at + 1].name
     next = steps.find_where(other => other.name == name) else panic("the form has no {name}")
     expect next > at and steps.count(other => other.name == name) == 1
     at = next

@@ -223,6 +223,11 @@ pub fn Question.offers(self, id: ChoiceId) -> Bool { @choices.any(choice => choi
 // How a check-back or an instruction names a choice.
 pub fn Choice.quoted(self) -> Text { "“{with_single_quotes(@label)}”" }
 
+// These are in the order of the form.
+pub fn Question.quoted_labels(self, ids: [ChoiceId]) -> List<Text> {
+  @choices.filter(choice => ids.has(choice.id)).map(choice => choice.quoted())
+}
+
 // Otherwise the one label A” or “B would read as two.
 fn with_single_quotes(label: Str) -> Text { label.replace("“", "‘").replace("”", "’") }
 

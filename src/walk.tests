@@ -1,7 +1,7 @@
 import ./model { all_respondents }
 import ./paper
 import ./respondent { fill_in, read_paper }
-import ./samples { random_survey }
+import ./samples { small_surveys }
 
 fn name_of(form: Form, step: Step) -> Text {
   match step {
@@ -11,8 +11,8 @@ fn name_of(form: Form, step: Step) -> Text {
 }
 
 test "every invented respondent takes the paper's path through what applies, even after going back" {
-  for seed in 0..500 {
-    form = Form(random_survey(u64(seed)))
+  for sample in small_surveys(500) {
+    form = Form(sample)
     on_paper = read_paper(paper.text_of(form))
 
     // One walk serves them all, so an answer that outlived going back would mislead a later one.
