@@ -9,6 +9,8 @@ pub const up = "\x1b[A"
 pub const down = "\x1b[B"
 pub const escape = "\x1b"
 pub const clear_field = "\x15"
+pub const change_kind = "\x14"
+pub const mark_alone = "\x0f"
 
 pub type Desk { pub app: App, pub session: ui.Session }
 

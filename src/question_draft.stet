@@ -1,14 +1,16 @@
 // A question while its wording and choices are being typed.
 import ./outline { Refusal }
-import ./survey { Choice, ChoiceId, Direction, Group, Question, QuestionId, wording_of }
+import ./survey { Choice, ChoiceId, Direction, Group, Kind, Question, QuestionId, wording_of }
 
 // A choice keeps its id while its label is retyped, so the conditions on it still hold.
-pub data ChoiceField { id: ChoiceId, typed: Text = "" }
+pub data ChoiceField { id: ChoiceId, typed: Text = "", stands_alone: Bool = false }
 
 pub data QuestionDraft {
   id: QuestionId,
   is_new: Bool,
   typed: Text = "",
+  // The fields keep their marks while this is false, in case turning the question back is refused.
+  is_tick_all: Bool = false,
   fields: List<ChoiceField> = [],
   audience: List<Group> = [],
 }
@@ -25,7 +27,10 @@ pub fn of(question: Question) -> QuestionDraft {
     id: question.id,
     is_new: false,
     typed: question.wording,
-    fields: question.choices.map(choice => ChoiceField { id: choice.id, typed: choice.label }),
+    is_tick_all: question.is_tick_all(),
+    fields: question.choices.map(choice => {
+      ChoiceField { id: choice.id, typed: choice.label, stands_alone: choice.stands_alone }
+    }),
     audience: question.audience,
   }
 
@@ -45,11 +50,27 @@ pub fn QuestionDraft.move_field(edit self, at: Size, direction: Direction) {
   if 0 <= other < spare and at < spare { @fields.swap(at, other) }
 }
 
+// `at` is the field that's being typed in, if there is one.
+pub fn QuestionDraft.toggle_mark(edit self, at: Size?) {
+  if not @is_tick_all {
+    fail Refusal { message: "Make the question “tick all that apply” first." }
+  }
+
+  edit field = @fields[at else fail Refusal { message: "Go to a choice first." }]
+  field.stands_alone = not field.stands_alone
+}
+
 // Blank fields are left out.
 pub fn QuestionDraft.finished(self) -> Question {
   wording = wording_of(@typed) else fail Refusal { message: "Type the question first." }
-  choices = @fields.filter_map(field => Choice { id: field.id, label: try wording_of(field.typed) })
-  Question { id: @id, wording, choices, audience: @audience }
+  choices = @fields.filter_map(field => Choice {
+    id: field.id,
+    label: try wording_of(field.typed),
+    stands_alone: @is_tick_all and field.stands_alone,
+  })
+
+  kind: Kind? = if @is_tick_all and not choices.is_empty() { :tick_all_that_apply } else { none }
+  Question { id: @id, wording, kind, choices, audience: @audience }
 }
 
 fn first_unused(ids: [Int]) -> Int {

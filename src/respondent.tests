@@ -19,7 +19,7 @@ pub fn Step.is_tick_all(self) -> Bool { @words.ends_with("Tick all that apply.")
 
 pub fn Step.stands_alone(self, box: Size) -> Bool { as_seen(@boxes[box]).ends_with(by_itself) }
 
-fn Step.label(self, box: Size) -> Text { as_seen(@boxes[box]).trim_suffix(by_itself) }
+pub fn Step.label(self, box: Size) -> Text { as_seen(@boxes[box]).trim_suffix(by_itself) }
 
 // Expects the words to allow these ticks, and to send her one way at most.
 fn Step.go_to_for(self, boxes: [Size]) -> Text? {
@@ -38,7 +38,7 @@ fn Step.go_to_for(self, boxes: [Size]) -> Text? {
 }
 
 // She knows a label when it's quoted, even if it has been wrapped or its own quotes have changed.
-pub fn as_seen(label: Str) -> Text {
+fn as_seen(label: Str) -> Text {
   plain = label.replace("\u{200b}", "").replace("“", "‘").replace("”", "’")
   unicode.nfc(unicode.words(plain).join(" "))
 }

@@ -1,9 +1,9 @@
 import random
 import ./app { Mode, Naming }
 import ./form { Form }
-import ./keyboard { Desk, down, escape, up }
+import ./keyboard { Desk, change_kind, down, escape, mark_alone, up }
 import ./paper
-import ./samples { birthplaces, random_survey, travel }
+import ./samples { birthplaces, mixed_survey, random_survey, travel }
 import ./survey { Question, Survey }
 
 const keys = [
@@ -19,6 +19,8 @@ const keys = [
   "\x7f",
   "\x13",
   "\x15",
+  change_kind,
+  mark_alone,
   "\x1b[1;2A",
   "\x1b[1;2B",
   " ",
@@ -47,6 +49,8 @@ const phrases: List<List<Text>> = [
   ["e", "é", "\x13"],
   ["e", "\r", "\x15", "\x13"],
   ["e", "\r", "\x1b[1;2B", "\x13"],
+  ["e", change_kind, "\x13"],
+  ["e", "\r", mark_alone, "\x13"],
   ["n", "é", "\r"],
   ["w", " ", "\r"],
   ["w", "a", up, " ", "\r"],
@@ -117,7 +121,8 @@ fn press_at_random(seed: u64) -> List<Change> {
     if rng.below(8) == 0 { script.append([escape] + phrases[rng.below(phrases.size)]) }
   }
 
-  var desk = Desk(random_survey(seed)), changes = List<Change>(), row: Size = 0
+  sample = if seed % 2 == 0 { random_survey(seed) } else { mixed_survey(seed) }
+  var desk = Desk(sample), changes = List<Change>(), row: Size = 0
   var past = List<Survey>(), future = List<Survey>()
   for key in script {
     before = copy desk.app

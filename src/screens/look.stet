@@ -2,6 +2,7 @@
 import extra/term_ui as ui
 import extra/tui { Run, Style }
 import /src/app { Notice }
+import /src/survey { Choice }
 
 pub const strong = Style { bold: true }
 pub const quiet = Style { dim: true }
@@ -27,6 +28,12 @@ pub fn notice(latest: Notice?) {
     some(:refused(message)) => ui.text(message, style: problem)
     none => ui.label("")
   }
+}
+
+pub const alone_mark = "(stands alone)"
+
+pub fn marked_label(choice: Choice) -> Text {
+  if choice.stands_alone { "{choice.label} {alone_mark}" } else { choice.label }
 }
 
 // Begins the line for one group of a question's audience.

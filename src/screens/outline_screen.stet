@@ -105,8 +105,9 @@ fn show_question(form: Form, question: Question, has_typed_skip: Bool) {
   // The flag comes before the choices, since a long list of them can run off the screen.
   look.hanging("{at + 1}.", question.wording, look.strong)
   if has_typed_skip { flag(typed_skip_flag) }
+  if question.is_tick_all() { look.hanging("", "Tick all that apply.") }
   if not question.choices.is_empty() {
-    look.hanging("", question.choices.map(choice => choice.label).join(" / "))
+    look.hanging("", question.choices.map(choice => look.marked_label(choice)).join(" / "))
   }
 
   for index, group in question.audience {
@@ -120,15 +121,19 @@ fn show_question(form: Form, question: Question, has_typed_skip: Bool) {
 
 // Choices that lead to the same place share an instruction, as in "If “No”, go to question 12."
 fn instructions(form: Form, at: Size) -> List<Text> {
-  var exits_by_target = Map<Target, List<Size>>()
-  exit_count = form.skips[at].exits.size
-  for exit in 0..exit_count {
-    if form.go_to(at, exit) is some(target) { exits_by_target.get_or_insert(target, []).push(exit) }
+  choices = form.questions[at].choices
+  var labels_by_target = Map<Target, List<Text>>()
+  for exit, choice in choices {
+    target = form.go_to(at, exit) else continue
+    labels_by_target.get_or_insert(target, []).push(choice.quoted())
   }
 
-  exits_by_target.map((target, exits) => {
-    if exits.size == exit_count { return "Then go to {form.name_of(target)}." }
-    labels = exits.map(exit => form.questions[at].choices[exit].quoted())
+  beside = labels_by_target.map((target, labels) => {
+    if labels.size == choices.size { return "Then go to {form.name_of(target)}." }
     "If {labels.join(" or ")}, go to {form.name_of(target)}."
   })
+
+  below = form.go_to_below(at) else return beside
+  lead = if beside.is_empty() { "Then" } else { "If any of the other boxes," }
+  beside + ["{lead} go to {form.name_of(below)}."]
 }

@@ -1,10 +1,10 @@
 import /src/keyboard { Desk, Line, clear_field, down, escape, up }
 import /src/model { all_respondents }
 import /src/paper
-import /src/respondent { Step, as_seen, fill_in, read_paper, without_labels }
+import /src/respondent { Step, fill_in, read_paper, without_labels }
 import /src/samples {
-  all_of, ask, awkward_survey, birthplaces, commute, only_if, random_survey, survey_of, ticked,
-  travel, yes_or_no,
+  all_of, ask, awkward_survey, birthplaces, commute, mixed_survey, only_if, random_survey,
+  survey_of, ticked, travels_or_not, travel, yes_or_no,
 }
 
 test "the outline shows who is asked each question, and its go-tos" {
@@ -13,6 +13,14 @@ test "the outline shows who is asked each question, and its go-tos" {
   expect screen.contains("5 questions, 0 check-backs")
   expect screen.contains("Cars 1. Own a car? Yes / No → If “No”, go to question 4. 2. Which fuel?")
   expect screen.contains("“Yes” at question 1 → If “Petrol” or “Diesel”, go to question 4.")
+}
+
+test "the outline shows a question's kind and marks, and the go-to for its other boxes" {
+  var desk = Desk(travels_or_not())
+  expect desk.press("").contains(
+    "1. How do you travel? Tick all that apply. Car / Bus / Bicycle / None of these (stands alone) "
+      + "→ If “None of these”, go to question 2. → If any of the other boxes, go to question 3."
+  )
 }
 
 test "a check-back is shown above its question" {
@@ -149,8 +157,11 @@ fn read_outline(lines: [Line], questions: [Question]) -> List<Step> {
       steps.push(Step { name: "question {count}" })
     } else if line.lead.is_empty() and count > 0 {
       last = steps.size - 1
-      if is_labels_next {
-        steps[last].boxes = line.words.split_text(" / ").map(label => "{label}")
+      if is_labels_next and line.words == "Tick all that apply." {
+        steps[last].words = line.words
+      } else if is_labels_next {
+        labels = line.words.replace("(stands alone)", "(tick this by itself)")
+        steps[last].boxes = labels.split_text(" / ").map(label => "{label}")
         is_labels_next = false
       } else if line.words.strip_prefix("→ ") is some(instruction) {
         read_instruction(edit steps[last], instruction)
@@ -169,6 +180,12 @@ fn read_instruction(edit step: Step, instruction: Str) {
   (outside, labels) = without_labels(instruction)
   (when, some(name)) =
     outside.trim_suffix(".").cut_text("go to ") else panic("no go-to: {instruction}")
+  if when == "If any of the other boxes, " {
+    step.words_below = step.go_tos.keys().map(box => "“{step.label(box)}”").join(" or ")
+    step.go_tos[step.boxes.size] = name
+    return
+  }
+
   expect when
     == if labels.is_empty() {
       "Then "
@@ -176,8 +193,17 @@ fn read_instruction(edit step: Step, instruction: Str) {
       "If {List.filled_by(labels.size, at => "<{at}>").join(" or ")}, "
     }
 
-  for box in 0..max(step.boxes.size, 1) {
-    if labels.is_empty() or labels.has(as_seen(step.boxes[box])) {
+  // "Then" is for the boxes that stand alone only if they all do, and is otherwise below them.
+  has_arrows = not step.boxes.is_empty()
+    and (not step.is_tick_all() or every box in 0..step.boxes.size { step.stands_alone(box) })
+  if labels.is_empty() and not has_arrows {
+    expect step.go_tos.is_empty()
+    step.go_tos[step.boxes.size] = name
+    return
+  }
+
+  for box in 0..step.boxes.size {
+    if labels.is_empty() or labels.has(step.label(box)) {
       expect not step.go_tos.has(box)
       step.go_tos[box] = name
     }
@@ -186,7 +212,11 @@ fn read_instruction(edit step: Step, instruction: Str) {
 
 test "the outline's go-tos are the paper's, and lead every respondent the same way" {
   for seed in 0..150 {
-    for sample in [random_survey(u64(seed)), awkward_survey(u64(seed + 1000))] {
+    for sample in [
+      random_survey(u64(seed)),
+      awkward_survey(u64(seed + 1000)),
+      mixed_survey(u64(seed)),
+    ] {
       var desk = Desk(sample)
       on_screen = read_outline(desk.lines_after(""), sample.questions())
       on_paper = read_paper(paper.text_of(Form(sample)))

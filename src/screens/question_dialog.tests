@@ -1,5 +1,6 @@
-import /src/keyboard { Desk, clear_field, down, escape }
-import /src/samples { birthplaces, travel }
+import /src/keyboard { Desk, change_kind, clear_field, down, escape, mark_alone }
+import /src/paper
+import /src/samples { ask, birthplaces, car_and_bus, how_you_travel, only_if, survey_of, travel }
 import /src/survey { Survey }
 
 const finish = "\x13"
@@ -69,4 +70,61 @@ test "the field that's being typed in stays in sight, however many choices there
 test "a choice that's being moved stays in sight" {
   var desk = Desk(birthplaces(15))
   expect desk.press("{down}e\r{shift_down.repeat(12)}").contains("[ ] Country1 ")
+}
+
+test "a new question can be “tick all that apply”, with a choice that stands alone" {
+  var desk = Desk(survey_of([]))
+  dialog =
+    desk.press("aHow do you travel?{change_kind}\rCar\rBus\rBicycle\rNone of these{mark_alone}")
+  expect dialog.contains("Tick all that apply.") and dialog.contains("None of these (stands alone)")
+  expect dialog.contains("Ctrl-T\u{a0}tick") and dialog.contains("Ctrl-O\u{a0}choice")
+  expect desk.press("\r\r")
+    .contains("travel? Tick all that apply. Car / Bus / Bicycle / None of these (stands alone)")
+  expect desk.app.outline.form.survey == survey_of([how_you_travel(1)])
+}
+
+test "only a choice of a “tick all that apply” question can be marked" {
+  var desk = Desk(travel())
+  expect desk.press("{edit_fuel}\r{mark_alone}").contains("“tick all that apply” first.")
+  expect desk.press("{escape}e{change_kind}{mark_alone}").contains("Go to a choice first.")
+  expect not desk.press("\r{mark_alone}{mark_alone}{finish}").contains("(stands alone)")
+}
+
+test "a mark follows a choice that's reworded or moved" {
+  var desk = Desk(car_and_bus())
+  expect desk.press("{down}e\r\r\r\r{clear_field}None{shift_up}{finish}")
+    .contains("Car / Bus / None (stands alone) / Bicycle")
+}
+
+test "changing the kind trades the arrows for a check-back, and changing it back restores them" {
+  var desk = Desk(survey_of([
+    ask(1, "How do you travel?", ["Car", "Bus", "Bicycle"]),
+    ask(2, "Where do you park?", [], only_if(1, [1])),
+    ask(3, "Any comments?"),
+  ]))
+  at_first = paper.text_of(desk.app.outline.form)
+  expect at_first.contains("Bus      → Go to question 3\n     [ ] Bicycle  → Go to question 3")
+  expect not at_first.contains("CHECK")
+
+  expect desk.press("{down}e{change_kind}{finish}").contains("The form now has 1 check-back.")
+  changed = paper.text_of(desk.app.outline.form)
+  expect changed.contains("[ ] Car\n     [ ] Bus\n     [ ] Bicycle\n\nCHECK A.")
+  expect changed.contains("No   → Go to question 3\n\n  2. Where do you park?")
+
+  _ = desk.press("e{change_kind}{finish}")
+  expect paper.text_of(desk.app.outline.form) == at_first
+}
+
+test "turning a question back drops its marks, and undo restores them" {
+  var desk = Desk(car_and_bus())
+  expect desk.press("{down}e{change_kind}{finish}").contains("travel? Car / Bus")
+  expect not desk.press("e{change_kind}{finish}").contains("(stands alone)")
+  _ = desk.press("uu")
+  expect desk.app.outline.form.survey == car_and_bus()
+}
+
+test "a “tick all that apply” question whose choices are all emptied has a written answer" {
+  var desk = Desk(survey_of([how_you_travel(1)]))
+  _ = desk.press("{down}e{"\r{clear_field}".repeat(4)}{finish}")
+  expect desk.app.outline.form.survey == survey_of([ask(1, "How do you travel?")])
 }

@@ -67,12 +67,11 @@ fn show_checked(form: Form, checked: Checked) {
 
 fn ask(form: Form, at: Size, edit walking: Walking) {
   question = form.questions[at]
-  exit_count = form.skips[at].exits.size
   ui.panel("Question {at + 1}", () => {
     ui.text(question.wording, style: look.strong)
     walking.selected = ui.list(
       "choices",
-      exit_count,
+      max(question.choices.size, 1),
       walking.selected,
       height: :at_most(8),
       exit => {
