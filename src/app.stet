@@ -1,9 +1,10 @@
 // The state of the interface. Nothing here knows about the screen or the disk.
 import ./audience_draft { AudienceDraft }
+import ./form { Form }
 import ./outline { Outline, Refusal }
 import ./paper
 import ./question_draft { QuestionDraft }
-import ./survey { Direction, Item, Survey, wording_of }
+import ./survey { Direction, Item, Question, Survey, wording_of }
 import ./walk { Walk }
 
 // What came of the last key.
@@ -17,8 +18,9 @@ pub table Named | title: Str {
 
 pub data Naming { named: Named, typed: Text = "" }
 
-// `selected` is a choice of the walk's current question.
-pub data Walking { walk: Walk, selected: Size = 0 }
+// `selected` is a choice of the walk's current question. If that's "tick all that apply", `ticked`
+// has the choices that are ticked so far, in order.
+pub data Walking { walk: Walk, selected: Size = 0, ticked: List<Size> = [] }
 
 // Why the survey's file is out of date, and the copy that has the work, if one could be written.
 pub data SaveFailure { reason: Text, copy_name: Text? }
@@ -92,6 +94,33 @@ pub fn App.accept_question(edit self, draft: QuestionDraft) {
 }
 
 pub fn App.start_walk(edit self) { @mode = :walk(Walking { walk: Walk(@outline.form) }) }
+
+pub fn Walking.toggle_selected(edit self, question: Question) {
+  if @ticked.has(@selected) { return @ticked.retain(box => box != @selected) }
+  if question.choices[@selected].stands_alone { @ticked.clear() }
+  @ticked.retain(box => not question.choices[box].stands_alone)
+  @ticked.push(@selected)
+  @ticked.sort()
+}
+
+pub fn Walking.go_on(edit self, form: Form, question: Question) {
+  if question.is_tick_all() {
+    if @ticked.is_empty() {
+      fail Refusal { message: "Tick at least one box first, with Space." }
+    }
+
+    @walk.answer(form, @ticked)
+  } else {
+    @walk.answer(form, if question.choices.is_empty() { [] } else { [@selected] })
+  }
+
+  (@selected, @ticked) = (0, [])
+}
+
+pub fn Walking.go_back(edit self, form: Form) {
+  @ticked = @walk.go_back(form) else return
+  @selected = @ticked.first() else 0
+}
 
 pub fn App.start_preview(edit self) {
   @mode = :preview(Frozen.of(paper.text_of(@outline.form).lines().map(line => "{line}")))

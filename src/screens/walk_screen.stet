@@ -5,9 +5,15 @@ import /src/form { Form }
 import /src/walk { Answered, Checked, Walk }
 import ./look
 
-const keys = [
+const one_tick_keys: List<(Str, Str)> = [("↑↓", "choose"), ("Enter", "answer")]
+
+const tick_all_keys: List<(Str, Str)> = [
   ("↑↓", "choose"),
-  ("Enter", "answer"),
+  ("Space", "tick, untick"),
+  ("Enter", "go on"),
+]
+
+const other_keys: List<(Str, Str)> = [
   ("Backspace", "go back"),
   ("n", "new respondent"),
   ("Esc", "outline"),
@@ -15,22 +21,24 @@ const keys = [
 
 pub fn show(edit app: App) {
   form = app.outline.form
+  var is_tick_all = false
   if edit app.mode is :walk(walking) {
     show_trail(form, walking.walk)
     match walking.walk.current {
-      some(at) => ask(form, at, edit walking)
+      some(at) => {
+        is_tick_all = form.questions[at].is_tick_all()
+        ask(form, at, edit walking) catch refusal { app.notice = :refused(refusal.message) }
+      }
       none => show_summary(form, walking.walk)
     }
 
-    if ui.is_pressed(:backspace) and walking.walk.go_back(form) is some(ticked) {
-      walking.selected = ticked.first() else 0
-    }
-
+    if ui.is_pressed(:backspace) { walking.go_back(form) }
     if ui.is_pressed(:char('n')) { walking = Walking { walk: Walk(form) } }
   }
 
   if ui.is_pressed(:escape) { app.mode = :outline }
-  look.key_help(keys)
+  if is_tick_all { look.notice(app.notice) }
+  look.key_help((if is_tick_all { tick_all_keys } else { one_tick_keys }) + other_keys)
 }
 
 fn show_trail(form: Form, walk: Walk) {
@@ -69,27 +77,23 @@ fn ask(form: Form, at: Size, edit walking: Walking) {
   question = form.questions[at]
   ui.panel("Question {at + 1}", () => {
     ui.text(question.wording, style: look.strong)
+    if question.is_tick_all() { ui.text("Tick all that apply.") }
+    ticked = copy walking.ticked
     walking.selected = ui.list(
       "choices",
       max(question.choices.size, 1),
       walking.selected,
       height: :at_most(8),
-      exit => {
-        ui.text(
-          if question.choices.is_empty() {
-            "(a written answer)"
-          } else {
-            "[ ] {question.choices[exit].label}"
-          }
-        )
+      box => {
+        choice = question.choices.get(box) else return ui.text("(a written answer)")
+        is_ticked = question.is_tick_all() and ticked.has(box)
+        ui.text("[{if is_ticked { "x" } else { " " }}] {look.marked_label(choice)}")
       },
     )
   })
 
-  if ui.is_pressed(:enter) {
-    walking.walk.answer(form, if question.choices.is_empty() { [] } else { [walking.selected] })
-    walking.selected = 0
-  }
+  if question.is_tick_all() and ui.is_pressed(:char(' ')) { walking.toggle_selected(question) }
+  if ui.is_pressed(:enter) { walking.go_on(form, question) }
 }
 
 fn show_summary(form: Form, walk: Walk) {

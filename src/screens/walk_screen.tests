@@ -1,9 +1,12 @@
-import /src/keyboard { Desk, Line, down, escape }
-import /src/model { all_respondents }
+import /src/keyboard { Desk, Line, down, escape, up }
+import /src/model { Answer, all_respondents }
 import /src/paper
 import /src/respondent { Step, fill_in, read_paper }
-import /src/samples { awkward_survey, commute, only_if, survey_of, travel, yes_or_no }
-import /src/survey { Survey }
+import /src/samples {
+  awkward_survey, car_and_bus, commute, only_if, survey_of, tick_all, travel, travels_or_not,
+  with_tick_alls, yes_or_no,
+}
+import /src/survey { Question, Survey }
 
 const backspace = "\x7f"
 
@@ -25,6 +28,37 @@ test "a check-back is answered from the earlier ticks, which can be changed" {
     .contains("did you tick “Yes” at question 1, and “Yes” at question 2? No. → Go to question 4.")
   expect desk.press("{backspace.repeat(3)}\r\r").contains("? No. → Go to question 4.")
   expect desk.press("n\r\r").contains("? Yes. → Go to question 3.")
+}
+
+test "boxes are ticked and then she goes on, and going back restores them" {
+  var desk = Desk(car_and_bus())
+  blank = desk.press("t\r")
+  expect blank.contains("Question 1") and blank.contains("Tick at least one box first")
+  expect blank.contains("Space\u{a0}tick,\u{a0}untick")
+  expect desk.press(" {down} ").contains("[x] Car [x] Bus [ ] Bicycle [ ] None of these")
+  expect desk.press("{down}{down} ").contains("[ ] Car [ ] Bus [ ] Bicycle [x] None of these")
+  expect desk.press("{up}{up} {up} ").contains("[x] Car [x] Bus [ ] Bicycle [ ] None of these")
+  gone_on = desk.press("\r")
+  expect gone_on.contains("1. How do you travel? “Car”, “Bus”") and gone_on.contains("Question 2")
+  expect desk.press(backspace).contains("[x] Car [x] Bus [ ] Bicycle [ ] None of these")
+  expect desk.press(" {down} \r").contains("Tick at least one box first")
+}
+
+test "one box that stands alone clears another, and no tick is carried to another question" {
+  var desk = Desk(survey_of([
+    yes_or_no(1, "Thirsty?"),
+    tick_all(2, "Which?", ["Tea", "Neither", "Don't know"], [2, 3]),
+  ]))
+  expect desk.press("t\r{down} {down} ").contains("[ ] Neither (stands alone) [x] Don't know")
+  expect not desk.press(backspace).contains("[x]")
+  expect not desk.press(" \r").contains("[x]")
+  expect not desk.press(" n\r").contains("[x]")
+}
+
+test "the trail shows the go-to that she takes, whether it's beside her box or below" {
+  var desk = Desk(travels_or_not())
+  expect desk.press("t {down} \r").contains("“Car”, “Bus” → Go to question 3.")
+  expect desk.press("n{down.repeat(3)} \r").contains("“None of these” → Go to question 2.")
 }
 
 test "every question that was skipped can be seen at the end" {
@@ -70,22 +104,29 @@ fn read_on(path: [Text], on_paper: [Step]) -> Text {
   on_paper[last + 1].name
 }
 
+fn keys_for(question: Question, answer: Answer) -> Text {
+  if question.kind is none { return "{down.repeat(answer.ticked.first() else 0)}\r" }
+  answer.ticked.map(box => "{down.repeat(box)} {up.repeat(box)}").join("") + "\r"
+}
+
 test "the walk-through shows the path that a respondent takes on paper" {
   var checks = 0
-  for seed in 0..100 {
-    sample = awkward_survey(u64(seed))
+  for seed in 0..200 {
+    one_tick = awkward_survey(u64(seed))
+    sample = if seed < 100 { one_tick } else { with_tick_alls(one_tick, u64(seed)) }
+    questions = sample.questions()
     on_paper = read_paper(paper.text_of(Form(sample)))
     respondents = all_respondents(sample)
     var desk = Desk(sample)
     _ = desk.press("t")
     for turn in 0..3 {
       answers = respondents[(seed + 7 * turn) % respondents.size]
-      typed = answers.map(answer => "{down.repeat(answer.ticked.first() else 0)}\r").join("")
+      typed = answers.map(answer => keys_for(questions[answer.question], answer)).join("")
       path = read_trail(desk.lines_after("n{typed}"), on_paper)
       expect path == fill_in(on_paper, answers)
       checks += path.count(name => name.starts_with("check"))
     }
   }
 
-  expect checks > 50  // The samples really do need check-backs.
+  expect checks > 100  // The samples really do need check-backs.
 }
