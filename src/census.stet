@@ -7,7 +7,8 @@ import ./survey { ChoiceId, Condition, Group, Question, QuestionId, Ticks, is_fi
 // `leaving` has a crowd for each of the question's exits.
 pub data Flow { asked: Crowd, leaving: List<Crowd> }
 
-type Ticking = Map<(QuestionId, ChoiceId), Crowd>
+// Who ticks each choice of each question. With no choice, it's who ticks anything there.
+type Ticking = Map<(QuestionId, ChoiceId?), Crowd>
 
 pub spec fn Flow.is_right(self, crowds: Crowds, question: Question, ticks: Ticks) -> Bool {
   crowds.agrees(@asked, ticks, question.applies(ticks))
@@ -18,7 +19,13 @@ pub spec fn Flow.is_right(self, crowds: Crowds, question: Question, ticks: Ticks
 }
 
 spec fn is_right(ticking: Ticking, crowds: Crowds, ticks: Ticks) -> Bool {
-  every box, crowd in ticking { crowds.agrees(crowd, ticks, has_tick(ticks, box.0, box.1)) }
+  every box, crowd in ticking {
+    crowds.agrees(
+      crowd,
+      ticks,
+      if box.1 is some(choice) { has_tick(ticks, box.0, choice) } else { ticks.has(box.0) },
+    )
+  }
 }
 
 pub fn flows_of(questions: [Question], edit crowds: Crowds) -> List<Flow> {
@@ -50,7 +57,7 @@ pub fn flows_of(questions: [Question], edit crowds: Crowds) -> List<Flow> {
       (split_by_choice(asked, question, ranks[at], edit crowds), asked)
     }
 
-    record(edit ticking, question, by_choice)
+    if not by_choice.is_empty() { record(edit ticking, question, asked, by_choice) }
     flows.push(Flow { asked, leaving: by_exit(question, by_choice, below) })
   }
 
@@ -69,14 +76,17 @@ fn by_exit(question: Question, by_choice: [Crowd], below: Crowd) -> List<Crowd> 
   leaving
 }
 
-fn record(edit ticking: Ticking, question: Question, by_choice: [Crowd]) {
+fn record(edit ticking: Ticking, question: Question, asked: Crowd, by_choice: [Crowd]) {
   require by_choice.size == question.choices.size
   claim every box, crowd in ticking {
-    (old ticking).get(box) == crowd or any at, choice in question.choices {
-      box == (question.id, choice.id) and crowd == by_choice[at]
-    }
+    (old ticking).get(box) == crowd
+      or (box.0 == question.id and box.1 is none and crowd == asked)
+      or any at, choice in question.choices {
+        box.0 == question.id and box.1 == choice.id and crowd == by_choice[at]
+      }
   }
 
+  ticking[(question.id, none)] = asked
   for at, choice in question.choices { ticking[(question.id, choice.id)] = by_choice[at] }
 }
 
@@ -223,21 +233,74 @@ fn who_meets(condition: Condition, ticking: Ticking, edit crowds: Crowds) -> Cro
     }
   }
 
-  var meeting = Crowd.nobody
-  for at, choice in condition.choices {
+  wanted = if condition.needs_all {
+    who_tick_all(condition.question, condition.choices, ticking, edit crowds)
+  } else if condition.choices.is_empty() {
+    look_up(ticking, condition.question, none)
+  } else {
+    who_tick_any(condition.question, condition.choices, ticking, edit crowds)
+  }
+
+  unwanted = who_tick_any(condition.question, condition.ruled_out, ticking, edit crowds)
+  crowds.except(wanted, unwanted)
+}
+
+fn who_tick_any(
+  question: QuestionId,
+  choices: [ChoiceId],
+  ticking: Ticking,
+  edit crowds: Crowds,
+) -> Crowd {
+  claim crowds.extends(old crowds)
+  claim every ticks: Ticks {
+    if is_right(ticking, old crowds, ticks) {
+      crowds.agrees(result, ticks, any choice in choices { has_tick(ticks, question, choice) })
+    }
+  }
+
+  var crowd = Crowd.nobody
+  for at, choice in choices {
     invariant crowds.extends(old crowds)
     invariant every ticks: Ticks {
       if is_right(ticking, old crowds, ticks) {
-        crowds.agrees(meeting, ticks, any done in condition.choices[..at] {
-          has_tick(ticks, condition.question, done)
-        })
+        crowds.agrees(crowd, ticks, any done in choices[..at] { has_tick(ticks, question, done) })
       }
     }
 
-    crowd = ticking.get((condition.question, choice))
-      else panic("a survey's conditions name choices that are above")
-    meeting = crowds.either(meeting, crowd)
+    crowd = crowds.either(crowd, look_up(ticking, question, choice))
   }
 
-  meeting
+  crowd
+}
+
+fn who_tick_all(
+  question: QuestionId,
+  choices: [ChoiceId],
+  ticking: Ticking,
+  edit crowds: Crowds,
+) -> Crowd {
+  claim crowds.extends(old crowds)
+  claim every ticks: Ticks {
+    if is_right(ticking, old crowds, ticks) {
+      crowds.agrees(result, ticks, every choice in choices { has_tick(ticks, question, choice) })
+    }
+  }
+
+  var crowd = Crowd.everyone
+  for at, choice in choices {
+    invariant crowds.extends(old crowds)
+    invariant every ticks: Ticks {
+      if is_right(ticking, old crowds, ticks) {
+        crowds.agrees(crowd, ticks, every done in choices[..at] { has_tick(ticks, question, done) })
+      }
+    }
+
+    crowd = crowds.both(crowd, look_up(ticking, question, choice))
+  }
+
+  crowd
+}
+
+fn look_up(ticking: Ticking, question: QuestionId, choice: ChoiceId?) -> Crowd {
+  ticking.get((question, choice)) else panic("a survey's conditions name choices that are above")
 }

@@ -93,8 +93,28 @@ fn Form.describe_condition(self, condition: Condition) -> Text {
   at = @position_of(condition.question)
   question = @questions[at]
   picked = question.quoted_labels(condition.choices)
-  how_many = if question.is_tick_all() and picked.size > 1 { "any of " } else { "" }
-  "{how_many}{picked.join(" or ")} at question {at + 1}"
+  ruled_out = question.quoted_labels(condition.ruled_out)
+
+  // There's always a tick to look for, so someone who skipped the question can only say no.
+  wanted: Text = if picked.is_empty() {
+    "at least one box"
+  } else if condition.needs_all {
+    "all of {picked.join(" and ")}"
+  } else if question.is_tick_all() and picked.size > 1 {
+    "any of {picked.join(" or ")}"
+  } else {
+    picked.join(" or ")
+  }
+
+  // "At least one box but not “Car”" could be read as any box besides that one.
+  unwanted: Text = match ruled_out {
+    [] => ""
+    [only] if picked.is_empty() => " without ticking {only} there"
+    [only] => " but not {only} there"
+    else => " but none of {ruled_out.join(" or ")} there"
+  }
+
+  "{wanted} at question {at + 1}{unwanted}"
 }
 
 expect [0, 25, 26, 27, 701, 702].map(position => letters(position)).join(" ") == "A Z AA AB ZZ AAA"

@@ -1,18 +1,29 @@
 // What a question's conditions mean, in the README's words. Only claims use this. The definitions
 // call none of the program's functions, so that they can't share their mistakes.
-import ./survey { ChoiceId, Question, QuestionId, Survey, Ticks }
+import ./survey { ChoiceId, Condition, Question, QuestionId, Survey, Ticks }
 
 pub spec fn has_tick(ticks: Ticks, question: QuestionId, choice: ChoiceId) -> Bool {
   ticks.get(question) is some(ticked) and ticked.has(choice)
 }
 
+// She has to have answered the question, without ticking a box that's ruled out. If any boxes are
+// picked, she has to have ticked one of them, or all if the condition says so.
+pub spec fn meets(ticks: Ticks, condition: Condition) -> Bool {
+  ticks.has(condition.question)
+    and (every choice in condition.ruled_out { not has_tick(ticks, condition.question, choice) })
+    and if condition.needs_all {
+      every choice in condition.choices { has_tick(ticks, condition.question, choice) }
+    } else {
+      condition.choices.size == 0
+        or any choice in condition.choices { has_tick(ticks, condition.question, choice) }
+    }
+}
+
 // A question with no groups is for everyone. Otherwise a respondent has to be in some group, by
-// having ticked one of its choices at each question that it names.
+// meeting each of its conditions.
 pub spec fn is_meant_for(question: Question, ticks: Ticks) -> Bool {
   question.audience.size == 0 or any group in question.audience {
-    every condition in group.conditions {
-      any choice in condition.choices { has_tick(ticks, condition.question, choice) }
-    }
+    every condition in group.conditions { meets(ticks, condition) }
   }
 }
 

@@ -9,8 +9,16 @@ pub data Answer { question: Size, ticked: List<Size> }
 fn is_met(condition: Condition, questions: [Question], answers: [Answer]) -> Bool {
   answers.any(answer => {
     question = questions[answer.question]
+    if question.id != condition.question { return false }
     ticked = answer.ticked.map(box => question.choices[box].id)
-    question.id == condition.question and condition.choices.any(choice => ticked.has(choice))
+    matches = condition.choices.count(choice => ticked.has(choice))
+    needed = if condition.needs_all {
+      condition.choices.size
+    } else {
+      min(condition.choices.size, 1)
+    }
+
+    matches >= needed and not ticked.any(choice => condition.ruled_out.has(choice))
   })
 }
 

@@ -177,6 +177,9 @@ fn Outline.refusal(self, fault: Fault) -> Refusal {
         + "whose answer decides whether it's asked."
     :missing_choice(question, _) =>
       "A choice that decides who is asked {@quote(question.id)} can't be removed."
+    :decider_takes_one_tick(question, _) =>
+      "It has to stay “tick all that apply”, since {@quote(question.id)} needs several of its "
+        + "boxes together, or rules one out."
     :single_choice(_) => "Give at least two choices, or none for a written answer."
     :repeated_choice(_) => "Two of the choices are the same."
     :repeated_id(_) => panic("a new question gets an unused id")

@@ -62,7 +62,7 @@ test "a row can be deleted, or lose a choice, unless a condition names what woul
     expect (sample.without(at) succeeds) == on_it.is_empty()
     if question.choices is [first, second, third] {
       shorter = Item.question(survey.Question { ..question, choices: [first, third] })
-      is_named = on_it.any(condition => condition.choices.has(second.id))
+      is_named = on_it.any(condition => (condition.choices + condition.ruled_out).has(second.id))
       expect (sample.with_replaced(at, shorter) succeeds) != is_named
     }
   }
@@ -100,6 +100,37 @@ test "every refusal gives the numbers and the wording of the two questions at fa
   }
 
   expect section_refusals > 100
+}
+
+test "a question can be turned back to one tick, unless a condition stops that, and the first is named" {
+  var refusals = 0
+  for seed in 0..500 {
+    sample = mixed_survey(u64(seed))
+    for at, item in sample.items {
+      :question(question) = item else continue
+      var outline = Outline(sample)
+      outline.select(at + 1)
+      choices = question.choices.map(choice => survey.Choice { ..choice, stands_alone: false })
+      turned_back = Item.question(survey.Question { ..question, kind: none, choices })
+      first = sample.questions().first_where(other => {
+        other.audience.flat_map(group => group.conditions).any(condition => {
+          condition.question == question.id
+            and ((condition.needs_all and condition.choices.size > 1)
+              or condition.ruled_out.size > 0)
+        })
+      })
+
+      if first is some(blamed) {
+        expect outline.replace_selected(turned_back) fails Refusal(refusal)
+          and refusal.message.contains("since {named(sample, blamed.id)} needs")
+        refusals += 1
+      } else {
+        expect outline.replace_selected(turned_back) succeeds
+      }
+    }
+  }
+
+  expect refusals > 100
 }
 
 test "the form's refusal names the first row that has a typed skip, and counts the rows" {

@@ -4,8 +4,9 @@ import ./model { all_respondents }
 import ./outline { Outline }
 import ./respondent { fill_in, path_of, read_paper }
 import ./samples {
-  all_of, ask, awkward_survey, car_and_bus, commute, mixed_survey, only_if, product_survey,
-  random_survey, survey_of, tick_all, travels_or_not, with_tick_alls, ticked, travel, yes_or_no,
+  all_of, ask, awkward_survey, car_and_bus, commute, how_you_travel, just, mixed_survey, only_if,
+  product_survey, random_survey, survey_of, tick_all, ticked, ticked_but_not, travel,
+  travels_or_not, why_not_drive, with_and_without_car, with_tick_alls, yes_or_no,
 }
 import ./survey { Item, Survey, Wording }
 
@@ -115,6 +116,41 @@ test "if no box stands alone, a go-to below them is for everyone who answers" {
   ])))
   expect text.contains("[ ] Coffee\n     Whichever boxes you ticked:\n     → Go to question 4\n")
   expect text.contains("Did you tick any of “Tea” or “Coffee” at question 2?")
+}
+
+test "a check-back can ask for all of some boxes, or for one but not another" {
+  text = text_of(Form(with_and_without_car()))
+  expect text.count("CHECK") == 2
+  expect text.contains("Did you tick all of “Car” and “Bus” at question 1?")
+  expect text.contains("""
+         Did you tick “Car” at question 1 but not “Bus” there?
+         [ ] Yes  → Go to question 3
+         [ ] No   → Go to question 4
+    """)
+  expect path_of(text, [(1, [0, 1]), (2, [])]) == "1, A, 2"
+  expect path_of(text, [(1, [0, 2]), (3, [])]) == "1, A, B, 3"
+  expect path_of(text, [(1, [1]), (4, [])]) == "1, A, B, 4"
+  expect path_of(text, [(1, [3]), (4, [])]) == "1, 4"
+}
+
+test "someone who skipped the question says no to a check-back that only rules a box out" {
+  text = text_of(Form(why_not_drive()))
+  expect text.contains(
+    "Did you tick at least one box at question 2 without ticking “Car”\n     there?"
+  )
+  expect path_of(text, [(1, [1]), (3, [])]) == "1, 3, A"
+  expect path_of(text, [(1, [0]), (2, [1]), (3, []), (4, [])]) == "1, 2, 3, A, 4"
+}
+
+test "a check-back says none of several boxes that are ruled out" {
+  text = text_of(Form(survey_of([
+    how_you_travel(1),
+    ask(2, "Why?", [], just(ticked_but_not(1, [], [2, 1]))),
+  ])))
+  expect text.words()
+    .list()
+    .join(" ")
+    .contains("Did you tick at least one box at question 1 but none of “Car” or “Bus” there?")
 }
 
 test "long wording wraps, and a go-to stays in one piece" {

@@ -102,14 +102,39 @@ pub fn without_labels(words: Str) -> (Text, List<Text>) {
 fn looks_back(words: Str, ticked: Map<Int, List<Text>>) -> Bool {
   (outside, labels) = without_labels(words)
   outside.split_text("- You ticked").any(group => {
-    group.split_text(", and ").all(condition => {
-      (named, some(rest)) = condition.cut_text(" at question ") else return false
-      number =
-        rest.trim().trim_suffix("?").trim_suffix(".").to_int() else panic("no number: {rest}")
-      hers = ticked.get(number) else return false
-      any at, label in labels { named.contains("<{at}>") and hers.has(label) }
-    })
+    group.split_text(", and ").all(condition => is_true_of(condition, labels, ticked))
   })
+}
+
+// She takes the words literally. So if they only said what she mustn't have ticked, they would be
+// true of someone who skipped the question.
+fn is_true_of(condition: Str, labels: [Text], ticked: Map<Int, List<Text>>) -> Bool {
+  (wanted, some(rest)) = condition.cut_text(" at question ") else return false
+  (digits, after) = rest.trim().trim_suffix("?").trim_suffix(".").cut(' ')
+  hers = ticked.get(digits.to_int() else panic("no number: {rest}")) else []
+  if after is some(unwanted) {
+    expect ["but not <", "but none of <", "without ticking <"].any(
+      lead => unwanted.starts_with(lead)
+    )
+    if quoted_in(unwanted, labels).any(label => hers.has(label)) { return false }
+  }
+
+  if wanted.ends_with("at least one box") { return not hers.is_empty() }
+  named = quoted_in(wanted, labels)
+  if wanted.contains("all of <") { return named.all(label => hers.has(label)) }
+
+  // With several ticks, a bare "or" could mean just one of them.
+  if hers.size > 1 and named.size > 1 { expect wanted.contains("any of <") }
+  named.any(label => hers.has(label))
+}
+
+fn quoted_in(words: Str, labels: [Text]) -> List<Text> {
+  var quoted = List<Text>()
+  for at, label in labels {
+    if words.contains("<{at}>") { quoted.push(label) }
+  }
+
+  quoted
 }
 
 // Returns the path of someone who gives these answers in turn, as in "1, A, 3".

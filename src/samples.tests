@@ -14,12 +14,26 @@ pub fn ticked(question: Int, choices: [Int]) -> Condition {
   Condition { question: QuestionId(question), choices: choices.map(id => ChoiceId(id)) }
 }
 
+pub fn ticked_all(question: Int, choices: [Int]) -> Condition {
+  Condition { ..ticked(question, choices), needs_all: true }
+}
+
+pub fn ticked_but_not(question: Int, choices: [Int], ruled_out: [Int]) -> Condition {
+  Condition {
+    question: QuestionId(question),
+    choices: choices.map(id => ChoiceId(id)),
+    ruled_out: ruled_out.map(id => ChoiceId(id)),
+  }
+}
+
 pub fn all_of(conditions: [Condition]) -> Group { Group { conditions: copy conditions } }
 
 // An audience with just one condition.
 pub fn only_if(question: Int, choices: [Int]) -> List<Group> {
   [all_of([ticked(question, choices)])]
 }
+
+pub fn just(condition: Condition) -> List<Group> { [all_of([condition])] }
 
 pub fn yes_or_no(id: Int, wording: Str, audience: [Group] = []) -> Item {
   ask(id, wording, ["Yes", "No"], audience)
@@ -97,6 +111,26 @@ pub fn travels_or_not() -> Survey {
   ])
 }
 
+// Its conditions need two boxes together, and rule boxes out.
+pub fn with_and_without_car() -> Survey {
+  survey_of([
+    how_you_travel(1),
+    ask(2, "Which do you prefer?", [], just(ticked_all(1, [car, bus]))),
+    ask(3, "Why not the bus?", [], just(ticked_but_not(1, [car], [bus]))),
+    ask(4, "Why not drive?", [], just(ticked_but_not(1, [], [car]))),
+  ])
+}
+
+// Its last question only rules out a box, at a question that some skip.
+pub fn why_not_drive() -> Survey {
+  survey_of([
+    yes_or_no(1, "Do you go out to work?"),
+    how_you_travel(2, only_if(1, [1])),
+    ask(3, "Your age?"),
+    ask(4, "Why not drive?", [], just(ticked_but_not(2, [], [car]))),
+  ])
+}
+
 // Its first question has this many choices, and its second is for all but one of them.
 pub fn birthplaces(count: Size) -> Survey {
   countries = List.filled_by(count, at => "Country{at + 1}")
@@ -140,12 +174,24 @@ fn random_group(edit rng: random.Rng, deciders: [(Int, Int)]) -> Group {
   all_of(conditions)
 }
 
-// Makes up to three of a small survey's questions "tick all that apply", with any marks.
+// Makes up to three of a small survey's questions "tick all that apply", with any marks, and any
+// sort of condition on them.
 pub fn with_tick_alls(survey: Survey, seed: u64) -> Survey {
-  var rng = random.new(~seed), items = survey.items, made = 0
+  var rng = random.new(~seed), items = survey.items, made = Map<QuestionId, List<Choice>>()
   for edit item in items {
     :question(question) = edit item else continue
-    if question.choices.is_empty() or made == 3 or rng.below(4) == 0 { continue }
+    for edit group in question.audience {
+      group = all_of(group.conditions.map(condition => {
+        choices = made.get(condition.question) else return condition
+        if rng.below(3) == 0 {
+          condition
+        } else {
+          random_condition(edit rng, condition.question, choices)
+        }
+      }))
+    }
+
+    if question.choices.is_empty() or made.size == 3 or rng.below(4) == 0 { continue }
     var choices = question.choices
     if rng.below(3) == 0 {
       choices.push(Choice { id: ChoiceId(choices.size + 1), label: "Other" })
@@ -153,10 +199,19 @@ pub fn with_tick_alls(survey: Survey, seed: u64) -> Survey {
 
     for edit choice in choices { choice.stands_alone = rng.below(4) == 0 }
     question = Question { ..question, kind: :tick_all_that_apply, choices }
-    made += 1
+    made[question.id] = choices
   }
 
   survey_of(items)
+}
+
+fn random_condition(edit rng: random.Rng, question: QuestionId, offered: [Choice]) -> Condition {
+  var ids = offered.map(choice => choice.id)
+  rng.shuffle(edit ids)
+  named = ids[..1 + rng.below(ids.size)]
+  picked = rng.below(named.size + 1)
+  needs_all = picked > 1 and rng.below(3) > 0
+  Condition { question, choices: named[..picked], needs_all, ruled_out: named[picked..] }
 }
 
 pub fn mixed_survey(seed: u64) -> Survey { with_tick_alls(random_survey(seed), seed) }

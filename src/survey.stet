@@ -21,10 +21,21 @@ pub Choice is Json { omits_defaults = true }
 
 pub type Kind = tick_all_that_apply
 
-// A respondent meets this if they ticked any of these choices. Someone who skipped the question
-// ticked nothing, so they don't.
-pub data Condition { question: QuestionId, choices: List<ChoiceId> }
-  where not choices.is_empty(), "needs a choice"
+// A respondent meets this if they ticked any of `choices`, or all of them if it `needs_all`, and
+// none that's ruled out. With no `choices`, any other answer will do. Someone who skipped the
+// question doesn't meet it.
+pub data Condition {
+  question: QuestionId,
+  choices: List<ChoiceId>,
+  needs_all: Bool = false,
+  ruled_out: List<ChoiceId> = [],
+}
+  where not (choices.is_empty() and ruled_out.is_empty()), "needs a choice",
+    not needs_all or choices.any(id => id != choices[0]),
+    "can only need all of two or more choices",
+    not ruled_out.any(id => choices.has(id)), "can't both pick a choice and rule it out"
+
+pub Condition is Json { omits_defaults = true }
 
 // The respondents who meet all of these conditions.
 pub data Group { conditions: List<Condition> }
@@ -63,6 +74,8 @@ pub type Fault =
   | decider_not_above(Question, QuestionId)
   // The first question has a condition on a choice that the second doesn't have.
   | missing_choice(Question, QuestionId)
+  // The first question needs several boxes of the second or rules one out, but that takes one tick.
+  | decider_takes_one_tick(Question, QuestionId)
 
 pub type Direction = up | down
 
@@ -90,14 +103,14 @@ spec fn is_consistent(questions: [Question]) -> Bool {
   }
 }
 
-// Any condition on the other question is on choices that it has.
+// Any condition on the other question is on choices that it has, and suits its kind.
 spec fn Question.fits(self, other: Question) -> Bool {
   every group in @audience {
     every condition in group.conditions {
       if condition.question == other.id {
-        every id in condition.choices {
-          any choice in other.choices { choice.id == id }
-        }
+        (every id in condition.choices { other.offers(id) })
+          and (every id in condition.ruled_out { other.offers(id) })
+          and (other.is_tick_all() or not condition.is_for_tick_all())
       }
     }
   }
@@ -152,8 +165,16 @@ pub fn wording_of(typed: Str) -> Wording? {
 }
 
 pub fn Condition.is_met(self, ticks: Ticks) -> Bool {
-  ticks.get(@question) is some(ticked) and @choices.any(choice => ticked.has(choice))
+  ticked = ticks.get(@question) else return false
+  if @ruled_out.any(id => ticked.has(id)) { return false }
+  if @needs_all { return @choices.all(id => ticked.has(id)) }
+  @choices.is_empty() or @choices.any(id => ticked.has(id))
 }
+
+// The choices that it picks or rules out.
+pub fn Condition.named(self) -> List<ChoiceId> { @choices + @ruled_out }
+
+fn Condition.is_for_tick_all(self) -> Bool { @needs_all or not @ruled_out.is_empty() }
 
 pub fn Group.includes(self, ticks: Ticks) -> Bool {
   @conditions.all(condition => condition.is_met(ticks))
@@ -267,8 +288,12 @@ fn Question.fault_below(self, above: [Question]) -> Fault? {
     for condition in group.conditions {
       decider = above.first_where(earlier => earlier.id == condition.question)
         else return :decider_not_above(self, condition.question)
-      if not condition.choices.all(id => decider.offers(id)) {
+      if not condition.named().all(id => decider.offers(id)) {
         return :missing_choice(self, condition.question)
+      }
+
+      if condition.is_for_tick_all() and not decider.is_tick_all() {
+        return :decider_takes_one_tick(self, condition.question)
       }
     }
   }

@@ -101,5 +101,8 @@ fn explain(fault: Fault) -> Text {
       "the question with id {Int(question.id)} depends on id {Int(decider)}, which isn't above it"
     :missing_choice(question, decider) =>
       "the question with id {Int(question.id)} depends on a choice that id {Int(decider)} lacks"
+    :decider_takes_one_tick(question, decider) =>
+      "the question with id {Int(question.id)} needs all of some choices, or rules one out, but id "
+        + "{Int(decider)} takes one tick"
   }
 }

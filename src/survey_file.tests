@@ -1,6 +1,8 @@
 import system { FakeDisk }
 import tasks
-import ./samples { ask, car_and_bus, commute, mixed_survey, random_survey, survey_of, travel }
+import ./samples {
+  ask, car_and_bus, commute, mixed_survey, random_survey, survey_of, travel, with_and_without_car,
+}
 
 with Fs, Disk, FileInfo, FileControl = FakeDisk.new()
 
@@ -52,6 +54,17 @@ test "in a file, only a question with boxes is tick-all, and only that has boxes
   expect reason_for(sound) == "it's valid"
   expect reason_for(sound.replace(kind, "")).contains("can't have a choice that stands alone")
   expect reason_for(sound.replace(`bus?",`, `bus?",` + kind)).contains("needs choices to tick")
+}
+
+test "a file's conditions have to make sense, and to suit the kind of their question" {
+  sound = json.encode(Saved { title: "T", items: with_and_without_car().items })
+  expect reason_for(sound) == "it's valid"
+  expect reason_for(sound.replace(`"ruled_out":[2]`, `"ruled_out":[1]`)).contains("both pick")
+  expect reason_for(sound.replace(`"ruled_out":[2]`, `"ruled_out":[7]`)).contains("id 1 lacks")
+  expect reason_for(sound.replace("[1,2]", each("[1]", "[1,1]"))).contains("two or more choices")
+  one_tick = sound.replace(`"kind":"tick_all_that_apply",`, "").replace(`,"stands_alone":true`, "")
+  expect reason_for(one_tick)
+    == "the question with id 2 needs all of some choices, or rules one out, but id 1 takes one tick"
 }
 
 test "the second of two runs doesn't overwrite what the first has saved" {

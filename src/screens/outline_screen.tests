@@ -1,10 +1,11 @@
-import /src/keyboard { Desk, Line, clear_field, down, escape, up }
+import /src/keyboard { Desk, Line, clear_field, down, escape, mark_alone, up }
 import /src/model { all_respondents }
 import /src/paper
 import /src/respondent { Step, fill_in, read_paper, without_labels }
 import /src/samples {
-  all_of, ask, awkward_survey, birthplaces, commute, mixed_survey, only_if, random_survey,
-  survey_of, ticked, travels_or_not, travel, yes_or_no,
+  all_of, ask, awkward_survey, bicycle, birthplaces, bus, car, commute, how_you_travel, just,
+  mixed_survey, none_of_these, only_if, random_survey, survey_of, ticked, ticked_all,
+  ticked_but_not, travel, travels_or_not, why_not_drive, yes_or_no,
 }
 
 test "the outline shows who is asked each question, and its go-tos" {
@@ -38,6 +39,31 @@ test "it says so if nobody can be asked a question" {
   screen = desk.press("")
   expect screen.contains("Then go to the end.")
     and screen.contains("Nobody can give those answers.")
+}
+
+test "it says so if nobody can tick the boxes that a condition asks for" {
+  impossible = each(
+    ticked_all(1, [car, none_of_these]),
+    ticked_but_not(1, [], [car, bus, bicycle, none_of_these]),
+  )
+  var desk = Desk(survey_of([how_you_travel(1), ask(2, "Why?", [], just(impossible))]))
+  expect desk.press("").contains("Nobody can give those answers.")
+}
+
+test "marking a box as standing alone can leave nobody to ask, until that's undone" {
+  var desk = Desk(survey_of([
+    how_you_travel(1),
+    ask(2, "Why?", [], just(ticked_all(1, [car, bus, bicycle]))),
+  ]))
+  expect not desk.press("").contains("Nobody")
+  expect desk.press("{down}e\r\r\r{mark_alone}\x13").contains("Nobody can give those answers.")
+  expect not desk.press("u").contains("Nobody")
+}
+
+test "a question that only rules a box out has to stay below its decider" {
+  var desk = Desk(why_not_drive())
+  expect desk.press("{down.repeat(4)}[").contains("Moved.")
+  expect desk.press("[").contains("has to stay below question 2 (“How do you travel?”)")
 }
 
 test "a typed skip is accepted and flagged, in the title, a heading, a question or a label" {

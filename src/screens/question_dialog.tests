@@ -1,6 +1,9 @@
 import /src/keyboard { Desk, change_kind, clear_field, down, escape, mark_alone }
 import /src/paper
-import /src/samples { ask, birthplaces, car_and_bus, how_you_travel, only_if, survey_of, travel }
+import /src/samples {
+  ask, birthplaces, car_and_bus, how_you_travel, only_if, survey_of, travel, why_not_drive,
+  with_and_without_car,
+}
 import /src/survey { Survey }
 
 const finish = "\x13"
@@ -127,4 +130,19 @@ test "a “tick all that apply” question whose choices are all emptied has a w
   var desk = Desk(survey_of([how_you_travel(1)]))
   _ = desk.press("{down}e{"\r{clear_field}".repeat(4)}{finish}")
   expect desk.app.outline.form.survey == survey_of([ask(1, "How do you travel?")])
+}
+
+test "a question can't be turned back while a condition needs several of its boxes" {
+  var desk = Desk(with_and_without_car())
+  expect desk.press("{down}e{change_kind}{finish}").contains("since question 2 (“Which")
+  expect desk.app.outline.form.survey == with_and_without_car()
+
+  // The dialog is still open, and hasn't lost the mark.
+  expect desk.press("{change_kind}{finish}u").contains("There's nothing to undo.")
+}
+
+test "a box that's only ruled out can't be removed" {
+  var desk = Desk(why_not_drive())
+  expect desk.press("{down}{down}e\r{clear_field}{finish}")
+    .contains("A choice that decides who is asked question 4")
 }
