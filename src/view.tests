@@ -3,7 +3,7 @@ import ./app { Mode, Naming }
 import ./form { Form }
 import ./keyboard { Desk, change_kind, down, escape, mark_alone, up }
 import ./paper
-import ./samples { birthplaces, mixed_survey, random_survey, travel }
+import ./samples { birthplaces, mixed_survey, random_survey, travel, with_and_without_car }
 import ./survey { Question, Survey }
 
 const keys = [
@@ -31,6 +31,7 @@ const keys = [
   "d",
   "e",
   "g",
+  "m",
   "n",
   "p",
   "r",
@@ -53,6 +54,7 @@ const phrases: List<List<Text>> = [
   ["e", "\r", mark_alone, "\x13"],
   ["n", "é", "\r"],
   ["w", " ", "\r"],
+  ["w", "m", " ", down, " ", down, "r", "\r"],
   ["w", "a", up, " ", "\r"],
   [down, down, "]", "d"],
   ["u", "u", "r"],
@@ -162,7 +164,7 @@ test "the random keys make every kind of change" {
 }
 
 test "every screen can be drawn at any size" (columns: u8, rows: u8) {
-  var desk = Desk(travel())
+  var desk = Desk(each(travel(), with_and_without_car()))
   desk.session.resize((Int(columns), Int(rows)))
   for step in [
     "",

@@ -1,6 +1,5 @@
 // Chooses who should answer a question, by ticking the choices of earlier ones.
 import extra/term_ui as ui
-import extra/tui { Style }
 import /src/app { App }
 import /src/audience_draft { AudienceDraft }
 import /src/form { Form }
@@ -11,6 +10,8 @@ const groups_in_sight = 4
 
 const keys = [
   ("Space", "tick"),
+  ("r", "rule out"),
+  ("m", "match any or all"),
   ("a", "add another group"),
   ("g", "next group"),
   ("c", "copy from the question above"),
@@ -30,7 +31,14 @@ pub fn show(edit app: App) {
       })
     })
 
-    if ui.is_pressed(:char(' ')) { draft.toggle_selected() }
+    if ui.is_pressed(:char(' ')) { draft.toggle_picked() }
+    {
+      if ui.is_pressed(:char('r')) { draft.toggle_ruled_out() }
+      if ui.is_pressed(:char('m')) { draft.toggle_needs_all() }
+    } catch refusal {
+      app.notice = :refused(refusal.message)
+    }
+
     if ui.is_pressed(:char('a')) { draft.add_group() }
     if ui.is_pressed(:char('g')) { draft.next_group() }
 
@@ -40,6 +48,7 @@ pub fn show(edit app: App) {
   }
 
   if ui.is_pressed(:escape) { app.mode = :outline }
+  if app.notice is not none { look.notice(app.notice) }
   look.key_help(keys)
 }
 
@@ -58,13 +67,13 @@ fn show_summary(form: Form, draft: AudienceDraft, room: Size) {
       height: :at_most(rows_each),
       () => look.hanging(number, draft.question.wording, look.strong),
     )
-    if draft.groups.all(conditions => conditions.is_empty()) {
+    if draft.groups.all(group => group.conditions.is_empty()) {
       return look.hanging("", "For everyone", look.audience)
     }
 
     first = max(draft.current + 1 - groups_in_sight, 0)
     for index in first..min(first + groups_in_sight, draft.groups.size) {
-      conditions = draft.groups[index]
+      conditions = draft.groups[index].conditions
       answers = if conditions.is_empty() { "…" } else { form.describe(Group { conditions }) }
       mark = if index == draft.current { "▸" } else { "" }
       ui.column(height: :at_most(rows_each), () => {
@@ -79,9 +88,20 @@ fn show_row(form: Form, draft: AudienceDraft, at: Size) {
   row = draft.rows[at]
   if at == 0 or draft.rows[at - 1].position != row.position {
     look.hanging("{row.position + 1}.", form.questions[row.position].wording, look.strong)
+    if row.is_tick_all {
+      how_many = if draft.needs_all(row) { "all" } else { "any" }
+      look.hanging(
+        "",
+        "Tick all that apply. This group needs {how_many} of the boxes you pick.",
+        look.quiet,
+      )
+    }
   }
 
-  is_ticked = draft.is_ticked(row)
-  style = if is_ticked { look.audience } else { Style {} }
-  look.hanging("", "[{if is_ticked { "x" } else { " " }}] {row.label}", style)
+  label = look.marked_label(row.choice)
+  match draft.mark_of(row) {
+    some(:picked) => look.hanging("", "[x] {label}", look.audience)
+    some(:ruled_out) => look.hanging("", "[-] {label} (ruled out)", look.audience)
+    none => look.hanging("", "[ ] {label}")
+  }
 }

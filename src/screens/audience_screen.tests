@@ -1,5 +1,9 @@
-import /src/keyboard { Desk, down, escape, up }
-import /src/samples { all_of, birthplaces, commute, only_if, ticked, travel }
+import /src/keyboard { Desk, change_kind, down, escape, up }
+import /src/samples {
+  all_of, ask, bicycle, birthplaces, bus, car, commute, how_you_travel, just, only_if, survey_of,
+  ticked, ticked_all, ticked_but_not, travel, yes_or_no,
+}
+import /src/survey { Condition }
 
 const home = "\x1b[H"
 const last_row = "\x1b[F"
@@ -58,4 +62,57 @@ test "a long list of ticks leaves room for the choices and the keys" {
   var desk = Desk(birthplaces(195))
   screen = desk.press("{last_row}w")
   expect screen.contains("[x] Country2 [x] Country3") and screen.contains("Enter\u{a0}finish")
+}
+
+fn below_how_you_travel() -> Desk { Desk(survey_of([how_you_travel(1), ask(2, "Why?")])) }
+
+test "a group can need any or all of the boxes, and that can be said before they're picked" {
+  var desk = below_how_you_travel()
+  opened = desk.press("{last_row}w")
+  expect opened.contains("needs any of the boxes") and opened.contains("these (stands alone)")
+  expect opened.contains("r\u{a0}rule\u{a0}out") and opened.contains("m\u{a0}match")
+  expect desk.press("m").contains("needs all of the boxes")
+  expect desk.press(" {down} ").contains("ticked all of “Car” and “Bus” at question 1")
+  _ = desk.press("\r")
+  expect last_audience(desk) == just(ticked_all(1, [car, bus]))
+  expect desk.press("wm").contains("ticked any of “Car” or “Bus” at question 1")
+  _ = desk.press("\r")
+  expect last_audience(desk) == only_if(1, [car, bus])
+}
+
+test "a box is picked or ruled out, but never both" {
+  var desk = below_how_you_travel()
+  screen = desk.press("{last_row}w {down} r")
+  expect screen.contains("[x] Car [-] Bus (ruled out) [ ] Bicycle")
+  expect screen.contains("ticked “Car” at question 1 but not “Bus” there")
+  expect desk.press(" ").contains("[x] Car [x] Bus")
+  _ = desk.press("rr{up}r\r")
+  expect last_audience(desk) == just(ticked_but_not(1, [], [car]))
+}
+
+test "all and ruling out mix with other conditions and groups, and are copied" {
+  var desk =
+    Desk(survey_of([yes_or_no(1, "Work?"), how_you_travel(2), ask(3, "Why?"), ask(4, "When?")]))
+  _ = desk.press("{last_row}{up}w {down} m{down}r{home} a{down.repeat(3)} {down} \r")
+  not_by_bicycle = Condition { ..ticked_but_not(2, [car, bus], [bicycle]), needs_all: true }
+  audience = [all_of([ticked(1, [1]), not_by_bicycle])] + only_if(2, [bus, bicycle])
+  expect desk.app.outline.form.questions[2].audience == audience
+
+  // Ticking and unticking at another question loses nothing of the copy.
+  _ = desk.press("{down}wc{home}{down}  \r")
+  expect last_audience(desk) == audience
+}
+
+test "a question with one tick has no all, and nothing is ruled out there" {
+  var desk = Desk(travel())
+  expect desk.press("{last_row}w{each("r", "m")}").contains("only for a “tick all that apply”")
+  _ = desk.press("{down} {up}  \r")
+  expect last_audience(desk) == only_if(4, [1, 2])
+}
+
+test "all of one box doesn't stop a change of kind, or come back after one" {
+  var desk = below_how_you_travel()
+  expect desk.press("{last_row}w m\r{up}e{change_kind}\x13").contains("Done.")
+  _ = desk.press("e{change_kind}\x13{down}w{down} \r")
+  expect last_audience(desk) == only_if(1, [car, bus])
 }
