@@ -1,7 +1,7 @@
 // Works out which respondents are asked each question, and which of those give each answer.
 import ./crowds { Crowd, Crowds, TickBox }
 import ./meaning { has_tick }
-import ./ranking { ranks_of }
+import ./ranking { Ranks, ranks_of }
 import ./survey { ChoiceId, Condition, Group, Question, QuestionId, Ticks, is_filled_in }
 
 // `leaving` has a crowd for each of the question's exits.
@@ -52,9 +52,9 @@ pub fn flows_of(questions: [Question], edit crowds: Crowds) -> List<Flow> {
 
     asked = who_is_asked(question, ticking, edit crowds)
     (by_choice, below) = if question.is_tick_all() {
-      split_by_boxes(asked, question, ranks[at], edit crowds)
+      split_by_boxes(asked, question, ranks, edit crowds)
     } else {
-      (split_by_choice(asked, question, ranks[at], edit crowds), asked)
+      (split_by_choice(asked, question, ranks, edit crowds), asked)
     }
 
     if not by_choice.is_empty() { record(edit ticking, question, asked, by_choice) }
@@ -95,7 +95,7 @@ fn record(edit ticking: Ticking, question: Question, asked: Crowd, by_choice: [C
 fn split_by_choice(
   asked: Crowd,
   question: Question,
-  rank: Size,
+  ranks: Ranks,
   edit crowds: Crowds,
 ) -> List<Crowd> {
   require not question.is_tick_all()
@@ -120,7 +120,7 @@ fn split_by_choice(
       }
     }
 
-    would_tick = crowds.who_tick(box_of(question, at, rank))
+    would_tick = crowds.who_tick(box_of(question, at, ranks))
     by_choice.push(crowds.both(left, would_tick))
     left = crowds.except(left, would_tick)
   }
@@ -136,7 +136,7 @@ fn split_by_choice(
 fn split_by_boxes(
   asked: Crowd,
   question: Question,
-  rank: Size,
+  ranks: Ranks,
   edit crowds: Crowds,
 ) -> (List<Crowd>, Crowd) {
   require question.is_tick_all()
@@ -156,7 +156,7 @@ fn split_by_boxes(
 
   var by_choice = List<Crowd>(), blank = asked, unbarred = asked
   for at, choice in question.choices {
-    would_tick = crowds.who_tick(box_of(question, at, rank))
+    would_tick = crowds.who_tick(box_of(question, at, ranks))
     var crowd = crowds.both(if choice.stands_alone { blank } else { unbarred }, would_tick)
     if at == question.choices.size - 1 { crowd = crowds.either(crowd, blank) }
     if choice.stands_alone { unbarred = crowds.except(unbarred, crowd) }
@@ -168,9 +168,10 @@ fn split_by_boxes(
 }
 
 // A later choice ranks lower, so that it adds one split on top of the diagram so far.
-fn box_of(question: Question, at: Size, rank: Size) -> TickBox {
+fn box_of(question: Question, at: Size, ranks: Ranks) -> TickBox {
   require at < question.choices.size
 
+  rank = ranks.get((question.id, question.choices[at].id)) else panic("every choice has a rank")
   TickBox {
     rank: (rank, question.choices.size - at),
     question: question.id,

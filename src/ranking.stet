@@ -4,17 +4,30 @@
 // A diagram stays small if the questions that belong together, such as all those about one product,
 // are ranked together. In the form's own order, twenty screening questions and then their
 // follow-ups could take a million splits.
-import ./survey { Question, QuestionId }
+//
+// What's ranked is a unit. That's a question, or one box of a "tick all that apply" question, since
+// each of those may be about another product.
+import ./survey { ChoiceId, Question, QuestionId }
 
-// The positions of a question and its decider, or of two questions that one group names.
-// `is_loose` is for a question that sums up several groups, which needn't be near any one of them.
+pub type Ranks = Map<(QuestionId, ChoiceId), Size>
+
+// A unit and its decider, or two units that one group names. `is_loose` is for a question that sums
+// up several groups or boxes, which needn't be near any one of them.
 data Tie { earlier: Size, later: Size, is_loose: Bool }
 
-// Returns a rank for each question. Each tie joins two clusters of questions, end to end. A
-// question like "Will you take part?" is tied to many, and would gather them in the form's own
-// order. So the ties between questions that have few others go first.
-pub fn ranks_of(questions: [Question]) -> List<Size> {
-  var ties = ties_of(questions).keys(), tie_counts = List.filled(questions.size, 0)
+// Units are numbered in the order of the form.
+data Units {
+  count: Size,
+  by_question: List<List<Size>>,
+  by_choice: Map<(QuestionId, ChoiceId), Size>,
+}
+
+// Returns a rank for each choice of each question. Each tie joins two clusters of units, end to
+// end. A question like "Will you take part?" is tied to many, and would gather them in the form's
+// own order. So the ties between units that have few others go first.
+pub fn ranks_of(questions: [Question]) -> Ranks {
+  units = units_of(questions)
+  var ties = ties_of(questions, units).keys(), tie_counts = List.filled(units.count, 0)
   for tie in ties.filter(tie => not tie.is_loose) {
     tie_counts[tie.earlier] += 1
     tie_counts[tie.later] += 1
@@ -22,8 +35,8 @@ pub fn ranks_of(questions: [Question]) -> List<Size> {
 
   ties.sort_by(tie => (tie.is_loose, max(tie_counts[tie.earlier], tie_counts[tie.later])))
 
-  var clusters = List.filled_by(questions.size, at => List.filled(1, Size(at)))
-  var cluster_of = List.filled_by(questions.size, at => Size(at))
+  var clusters = List.filled_by(units.count, at => List.filled(1, Size(at)))
+  var cluster_of = List.filled_by(units.count, at => Size(at))
   for tie in ties {
     (kept, emptied) = (cluster_of[tie.earlier], cluster_of[tie.later])
     if kept == emptied { continue }
@@ -33,28 +46,55 @@ pub fn ranks_of(questions: [Question]) -> List<Size> {
   }
 
   // A follow-up ranks lower than its decider, so that it adds one split on top of that diagram.
-  var ranks = List.filled(questions.size, Size(0))
+  var ranks = List.filled(units.count, Size(0))
   for rank, at in clusters.flat_map(cluster => cluster).reversed() { ranks[at] = rank }
-  ranks
+  Map.of_pairs(units.by_choice.map((choice, unit) => (choice, ranks[unit])))
 }
 
-fn ties_of(questions: [Question]) -> Set<Tie> {
-  var ties = Set<Tie>(), positions = Map<QuestionId, Size>()
+fn units_of(questions: [Question]) -> Units {
+  var units = Units { count: 0, by_question: [], by_choice: Map() }
+  for question in questions {
+    count = if question.is_tick_all() { question.choices.size } else { 1 }
+    own = List.filled_by(count, at => Size(units.count + at))
+    for at, choice in question.choices {
+      units.by_choice[(question.id, choice.id)] = own[if question.is_tick_all() { at } else { 0 }]
+    }
+
+    units.by_question.push(own)
+    units.count += count
+  }
+
+  units
+}
+
+fn ties_of(questions: [Question], units: Units) -> Set<Tie> {
+  var ties = Set<Tie>()
   for at, question in questions {
     for group in question.audience {
-      deciders = group.conditions.map(condition => {
-        positions.get(condition.question) else panic("a survey's conditions name questions above")
-      })
+      var deciders = List<Size>(), summed_up = List<Size>()
+      for condition in group.conditions {
+        named = Set.of(condition.named().map(choice => {
+          units.by_choice.get((condition.question, choice))
+            else panic("a survey's conditions name choices above")
+        }))
+
+        if named.size > 2 { summed_up.append(named.keys()) } else { deciders.append(named.keys()) }
+      }
 
       for earlier in deciders {
-        ties.add(Tie { earlier, later: at, is_loose: question.audience.size > 2 })
+        for later in units.by_question[at] {
+          ties.add(Tie { earlier, later, is_loose: question.audience.size > 2 })
+        }
+
         for later in deciders {
           if earlier < later { ties.add(Tie { earlier, later, is_loose: false }) }
         }
       }
-    }
 
-    positions[question.id] = at
+      for earlier in summed_up {
+        ties.add(Tie { earlier, later: units.by_question[at][0], is_loose: true })
+      }
+    }
   }
 
   ties

@@ -286,6 +286,33 @@ pub fn product_survey(seed: u64) -> Survey {
   survey_of(items)
 }
 
+// A `product_survey` in which each round that's for the same people throughout is one question,
+// with a box for each product.
+pub fn product_survey_with_boxes(seed: u64) -> Survey {
+  var items = List<Item>(), boxes = Map<QuestionId, Condition>()
+  for round in product_survey(seed).questions().chunks_by(question => Int(question.id) / 100) {
+    var questions = copy round
+    for edit question in questions {
+      question.audience = question.audience.map(group => {
+        all_of(group.conditions.map(condition => boxes.get(condition.question) else condition))
+      })
+    }
+
+    (id, audience) = (Int(questions[0].id), questions[0].audience)
+    if not 100 <= id < 1000 or questions.any(question => question.audience != audience) {
+      items.append(questions.map(question => Item.question(question)))
+      continue
+    }
+
+    for at, question in questions { boxes[question.id] = ticked(id, [at + 1]) }
+    labels = List.filled_by(questions.size + 1, at => "Box {at}")
+    offered = labels[..questions.size + Int(seed % 2)].map(label => label[..])
+    items.push(tick_all(id, "Which of these?", offered, [labels.size], audience))
+  }
+
+  survey_of(items)
+}
+
 // A “Yes” about the same product in each of these rounds, and perhaps at one of the first
 // questions.
 data Pattern { gate: Int?, rounds: List<Int> }

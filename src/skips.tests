@@ -1,7 +1,7 @@
 import ./model { Answer, all_respondents }
 import ./samples {
-  all_of, ask, car_and_bus, commute, only_if, product_survey, small_surveys, survey_of, tick_all,
-  ticked, travel, travels_or_not, yes_or_no,
+  all_of, ask, car_and_bus, commute, only_if, product_survey, product_survey_with_boxes,
+  small_surveys, survey_of, tick_all, ticked, travel, travels_or_not, yes_or_no,
 }
 import ./survey { Group, Item }
 
@@ -241,4 +241,37 @@ test "many questions about each of a few products get no needless check-back" {
     ask(2001, "What?", [], only_if(2000, [1])),
   ])
   expect skips_of(items)[16 * 12].exits == [:question(16 * 12 + 1), :end]
+}
+
+fn numbered_boxes(id: Int, count: Size) -> Item {
+  tick_all(id, "Which?", List.filled_by(count, at => "Box {at + 1}").map(label => label[..]))
+}
+
+test "a simple jump passes the follow-up of a question that pairs the boxes of two others" {
+  brands = each(10, 40)
+  knows_and_uses = List.filled_by(brands, at => all_of([ticked(1, [at + 1]), ticked(2, [at + 1])]))
+  all_skips = skips_of([
+    numbered_boxes(1, brands),
+    numbered_boxes(2, brands),
+    yes_or_no(3, "Any trouble?", knows_and_uses),
+    ask(4, "What?", [], only_if(3, [1])),
+  ])
+  expect all_skips[2].exits == [:question(3), :end] and check_count(all_skips) == 1
+}
+
+test "forty boxes, then their follow-ups, get no needless check-back" {
+  var items: List<Item> = [numbered_boxes(0, 40)], used_any = List<Group>()
+  for product in 1..=40 {
+    items.push(yes_or_no(product, "Used it?", only_if(0, [product])))
+    used_any.push(all_of([ticked(product, [1])]))
+  }
+
+  items.append([ask(200, "When?", [], used_any), ask(201, "Where?", [], used_any)])
+  all_skips = skips_of(items)
+  expect all_skips[41].check_exit == :end and all_skips[41].exits == [:question(42)]
+}
+
+test "rounds with a box for each product get no needless check-back" (seed: u64) {
+  questions = product_survey_with_boxes(seed).questions()
+  expect derive(questions) == derive(questions, effort: 1_000_000_000)
 }
