@@ -156,6 +156,22 @@ fn split_by_boxes(
 
   var by_choice = List<Crowd>(), blank = asked, unbarred = asked
   for at, choice in question.choices {
+    invariant crowds.extends(old crowds) and by_choice.size == at
+    invariant every ticks: Ticks {
+      if question.is_filled_in(ticks)
+          and (old crowds).agrees(asked, ticks, question.applies(ticks)) {
+        crowds.agrees(blank, ticks, is_blank_above(question, at, ticks))
+          and crowds.agrees(
+            unbarred,
+            ticks,
+            question.applies(ticks) and question.exit_taken(ticks) >= at,
+          )
+          and every done, crowd in by_choice {
+            crowds.agrees(crowd, ticks, question.is_ticked(done, ticks))
+          }
+      }
+    }
+
     would_tick = crowds.who_tick(box_of(question, at, ranks))
     var crowd = crowds.both(if choice.stands_alone { blank } else { unbarred }, would_tick)
     if at == question.choices.size - 1 { crowd = crowds.either(crowd, blank) }
@@ -165,6 +181,10 @@ fn split_by_boxes(
   }
 
   (by_choice, unbarred)
+}
+
+spec fn is_blank_above(question: Question, at: Int, ticks: Ticks) -> Bool {
+  question.applies(ticks) and every above in 0..at { not question.is_ticked(above, ticks) }
 }
 
 // A later choice ranks lower, so that it adds one split on top of the diagram so far.

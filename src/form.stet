@@ -39,6 +39,10 @@ fn count_checks(all_skips: [Skips]) -> Size {
 // leaves there, or if she would get there by reading on. But she can't read on past a go-to that's
 // below the boxes.
 pub fn Form.go_to(self, at: Size, exit: Size) -> Target? {
+  require at < @questions.size
+  claim never panics
+  claim terminates
+
   question = @questions[at]
   choice = question.choices.get(exit) else return @go_to_below(at)
   if @skips[at].is_never_asked or not question.is_ticked_alone(choice) { return none }
@@ -48,6 +52,10 @@ pub fn Form.go_to(self, at: Size, exit: Size) -> Target? {
 
 // Returns the go-to for a written answer, or for all who tick boxes that don't stand alone.
 pub fn Form.go_to_below(self, at: Size) -> Target? {
+  require at < @questions.size
+  claim never panics
+  claim terminates
+
   target = try @skips[at].exits.get(@questions[at].choices.size)
   if target == @printed_after(at) or @skips[at].is_never_asked { none } else { target }
 }

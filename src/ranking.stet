@@ -73,7 +73,7 @@ fn ties_of(questions: [Question], units: Units) -> Set<Tie> {
     for group in question.audience {
       var deciders = List<Size>(), summed_up = List<Size>()
       for condition in group.conditions {
-        named = Set.of(condition.named().map(choice => {
+        named = Set.of((condition.choices + condition.ruled_out).map(choice => {
           units.by_choice.get((condition.question, choice))
             else panic("a survey's conditions name choices above")
         }))

@@ -52,6 +52,14 @@ pub proof fn nobody_is_sent_two_ways(form: Form, ticks: Ticks, at: Size, box: Si
   claim box == other or form.go_to(at, box) is none
 }
 
+// Someone who ticks a box that stands alone never reads on to the go-to for the other boxes.
+pub proof fn an_arrow_passes_the_go_to_below(form: Form, at: Size, box: Size) {
+  require at < form.questions.size and box < form.questions[at].choices.size
+  require form.questions[at].choices[box].stands_alone
+
+  claim form.go_to_below(at) is none or form.go_to(at, box) is not none
+}
+
 pub proof fn printed_go_tos_ask_what_applies(form: Form, ticks: Ticks) {
   require is_filled_in(form.questions, ticks)
 

@@ -107,13 +107,19 @@ spec fn is_consistent(questions: [Question]) -> Bool {
 spec fn Question.fits(self, other: Question) -> Bool {
   every group in @audience {
     every condition in group.conditions {
-      if condition.question == other.id {
-        (every id in condition.choices { other.offers(id) })
-          and (every id in condition.ruled_out { other.offers(id) })
-          and (other.is_tick_all() or not condition.is_for_tick_all())
-      }
+      if condition.question == other.id { condition.fits(other) }
     }
   }
+}
+
+spec fn Condition.fits(self, decider: Question) -> Bool {
+  (every id in @choices {
+    any choice in decider.choices { choice.id == id }
+  })
+    and (every id in @ruled_out {
+      any choice in decider.choices { choice.id == id }
+    })
+    and if decider.kind is none { not @needs_all and @ruled_out.size == 0 }
 }
 
 // With `returns`, the proofs don't have to assume that the text functions end.
@@ -170,9 +176,6 @@ pub fn Condition.is_met(self, ticks: Ticks) -> Bool {
   if @needs_all { return @choices.all(id => ticked.has(id)) }
   @choices.is_empty() or @choices.any(id => ticked.has(id))
 }
-
-// The choices that it picks or rules out.
-pub fn Condition.named(self) -> List<ChoiceId> { @choices + @ruled_out }
 
 fn Condition.is_for_tick_all(self) -> Bool { @needs_all or not @ruled_out.is_empty() }
 
@@ -241,6 +244,8 @@ pub fn Question.depends_on(self, id: QuestionId) -> Bool {
 
 pub fn Question.offers(self, id: ChoiceId) -> Bool { @choices.any(choice => choice.id == id) }
 
+fn Question.offers_all(self, ids: [ChoiceId]) -> Bool { ids.all(id => @offers(id)) }
+
 // How a check-back or an instruction names a choice.
 pub fn Choice.quoted(self) -> Text { "“{with_single_quotes(@label)}”" }
 
@@ -288,7 +293,11 @@ fn Question.fault_below(self, above: [Question]) -> Fault? {
     for condition in group.conditions {
       decider = above.first_where(earlier => earlier.id == condition.question)
         else return :decider_not_above(self, condition.question)
-      if not condition.named().all(id => decider.offers(id)) {
+      prove every other in above {
+        if has_unique_ids(above) and other.id == condition.question { other == decider }
+      }
+
+      if not (decider.offers_all(condition.choices) and decider.offers_all(condition.ruled_out)) {
         return :missing_choice(self, condition.question)
       }
 
