@@ -5,7 +5,8 @@ import system { FakeDisk, FakeEnv, FakeLog, FakeStdin, FakeStdout }
 import tasks
 import unix { FakeTerminal }
 import ./form { Form }
-import ./samples { travel }
+import ./keyboard { change_kind, down, mark_alone }
+import ./samples { car_and_bus, travel }
 
 with Env = FakeEnv { vars: Map(), arguments: ["travel.json"] },
   Fs, Disk, FileInfo, FileControl = FakeDisk.new(),
@@ -167,6 +168,23 @@ test "s saves the numbered form as it is now, from the outline or the preview" {
   Stdin.after(2s, "\x03")
   _ = main()
   expect io.read_text("travel.form.txt") == paper.text_of(Form(swapped()))
+}
+
+test "a “tick all that apply” question gives the same form once the file is opened again" {
+  run_as_written()
+  Stdin.after(1s, "e\x15Travel\r")
+  Stdin.after(
+    2s,
+    "aHow do you travel?{change_kind}\rCar\rBus\rBicycle\rNone of these{mark_alone}\r\r",
+  )
+  Stdin.after(3s, "aWhere do you park?\r\rw \raWhich bus?\r\rw{down} \raAny comments?\r\rsq")
+  expect main() == 0 and saved_survey() == car_and_bus()
+  at_first = io.read_text("travel.form.txt")
+  io.remove("travel.form.txt")
+
+  Stdin.after(9s, "sq")
+  expect main() == 0 and io.read_text("travel.form.txt") == at_first
+  expect at_first == paper.text_of(Form(car_and_bus()))
 }
 
 test "it says so if the form can't be saved" {

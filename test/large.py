@@ -1,6 +1,8 @@
 #!/usr/bin/env python3
 """Moves a section of a large survey in the built program, $PROGRAM, and saves the form. Then sends
-random respondents through the saved text, and checks that each is asked just what applies."""
+random respondents through the saved text, and checks that each is asked just what applies. It does
+that for a survey with one tick at each question, for one with "tick all that apply" questions too,
+and for one with a follow-up for each of 200 boxes."""
 import fcntl
 import json
 import os
@@ -40,6 +42,33 @@ def random_questions():
     return questions
 
 
+def with_tick_alls(questions):
+    by_id = {question["id"]: question for question in questions}
+    for question in questions:
+        if question["choices"] and rng.random() < 0.5:
+            question["kind"] = "tick_all_that_apply"
+            if rng.random() < 0.5:
+                question["choices"][-1]["stands_alone"] = True
+        for condition in (each for group in question["audience"] for each in group["conditions"]):
+            if "kind" in by_id[condition["question"]]:
+                if rng.random() < 0.3:
+                    condition["ruled_out"] = [condition["choices"].pop()]
+                if len(condition["choices"]) > 1 and rng.random() < 0.5:
+                    condition["needs_all"] = True
+    return questions
+
+
+def follow_ups_of_boxes():
+    questions = []
+    for id in range(0, 210, 21):
+        boxes = [{"id": at, "label": f"Box{at}"} for at in range(20)]
+        questions.append({"id": id, "wording": f"Topic {id}?", "kind": "tick_all_that_apply", "choices": boxes, "audience": []})
+        for at in range(20):
+            audience = [{"conditions": [{"question": id, "choices": [at]}]}]
+            questions.append({"id": id + 1 + at, "wording": f"Topic {id + 1 + at}?", "choices": [], "audience": audience})
+    return questions
+
+
 def run_program(keys):
     keyboard, terminal = pty.openpty()
     fcntl.ioctl(terminal, termios.TIOCSWINSZ, struct.pack("4H", 24, 80, 0, 0))
@@ -69,10 +98,20 @@ def read_form():
     return steps
 
 
+def is_true(words, ticked):
+    wanted, number, unwanted = re.fullmatch(r"(.*) at question (\d+)(.*)", words).groups()
+    hers, named = ticked.get(number, set()), set(re.findall(r"“(\w+)”", wanted))
+    if hers & set(re.findall(r"“(\w+)”", unwanted)):
+        return False
+    if "at least one box" in wanted:
+        return bool(hers)
+    return named <= hers if "all of" in wanted else bool(named & hers)
+
+
 def looks_back(block, ticked):
     words = " ".join(block.split("[ ]")[0].split())
-    groups = [re.findall(r"((?:“\w+”(?: or )?)+) at question (\d+)", group) for group in words.split("- You")]
-    return any(group and all(f"“{ticked.get(number)}”" in labels for labels, number in group) for group in groups)
+    groups = [group.split(", and ") for group in words.split("- You") if "at question" in group]
+    return any(all(is_true(condition, ticked) for condition in group) for group in groups)
 
 
 def follow(steps, labels):
@@ -80,41 +119,68 @@ def follow(steps, labels):
     while names[at] != "the end":
         block = steps[names[at]]
         if names[at].startswith("check"):
-            label = "Yes" if looks_back(block, ticked) else "No"
+            hers = {"Yes" if looks_back(block, ticked) else "No"}
         else:
             asked.append(int(re.search(r"Topic (\d+)", block)[1]))
-            label = ticked[names[at].split()[1]] = labels[asked[-1]]
-        go_to = re.search(rf"\[ \] {label} +→ Go to (.*)" if label else "→ Go to (.*)", block)
-        at = names.index(go_to[1], at + 1) if go_to else at + 1
+            hers = ticked[names[at].split()[1]] = labels[asked[-1]]
+        beside = [name for label, name in re.findall(r"\[ \] (\w+).*→ Go to (.*)", block) if label in hers]
+        assert not beside or len(hers) == 1
+        go_tos = beside or re.findall(r"^ +→ Go to (.*)", block, flags=re.M)
+        at = names.index(go_tos[0], at + 1) if go_tos else at + 1
     return asked
+
+
+def meets(condition, ticks):
+    hers, picked = ticks.get(condition["question"]), set(condition["choices"])
+    if hers is None or hers & set(condition.get("ruled_out", [])):
+        return False
+    return picked <= hers if condition.get("needs_all") or not picked else bool(picked & hers)
 
 
 def applicable(questions, picks):
     ticks = {}
     for question in questions:
         groups = [group["conditions"] for group in question["audience"]]
-        if not groups or any(all(ticks.get(c["question"]) in c["choices"] for c in group) for group in groups):
+        if not groups or any(all(meets(condition, ticks) for condition in group) for group in groups):
             ticks[question["id"]] = picks[question["id"]]
     return list(ticks)
 
 
-questions = random_questions()
-last = {"id": QUESTIONS, "wording": f"Topic {QUESTIONS}?", "choices": [], "audience": []}
-items = [{"heading": "Main"}] + [{"question": q} for q in questions] + [{"heading": "Last"}, {"question": last}]
-with open("large.json", "w") as file:
-    json.dump({"title": "Large", "items": items}, file)
+def random_ticks(question):
+    if not question["choices"]:
+        return set()
+    first = rng.choice(question["choices"])
+    if "kind" not in question or first.get("stands_alone"):
+        return {first["id"]}
+    return {first["id"]} | {c["id"] for c in question["choices"] if not c.get("stands_alone") and rng.random() < 0.4}
 
-# Select the first section, move it down, and save the form.
-started = time.monotonic()
-run_program(b"\x1b[B]sq")
-print(f"opened, moved and saved in {time.monotonic() - started:.2f} s")
 
-questions.insert(0, last)
-with open("large.json") as file:
-    assert [item["question"] for item in json.load(file)["items"] if "question" in item] == questions
+def try_survey(questions):
+    """Returns the steps of the saved form, and the seconds that the whole run took."""
+    last = {"id": QUESTIONS, "wording": f"Topic {QUESTIONS}?", "choices": [], "audience": []}
+    items = [{"heading": "Main"}] + [{"question": q} for q in questions] + [{"heading": "Last"}, {"question": last}]
+    with open("large.json", "w") as file:
+        json.dump({"title": "Large", "items": items}, file)
 
-steps = read_form()
-for _ in range(100):
-    picks = {q["id"]: rng.randrange(len(q["choices"])) if q["choices"] else None for q in questions}
-    labels = {id: None if pick is None else LABELS[pick] for id, pick in picks.items()}
-    assert follow(steps, labels) == applicable(questions, picks)
+    # Select the first section, move it down, and save the form.
+    started = time.monotonic()
+    run_program(b"\x1b[B]sq")
+    seconds = time.monotonic() - started
+    print(f"{len(questions)} questions opened, moved and saved in {seconds:.2f} s")
+
+    questions.insert(0, last)
+    with open("large.json") as file:
+        assert [item["question"] for item in json.load(file)["items"] if "question" in item] == questions
+
+    steps = read_form()
+    for _ in range(100):
+        picks = {q["id"]: random_ticks(q) for q in questions}
+        labels = {q["id"]: {q["choices"][at]["label"] for at in picks[q["id"]]} for q in questions}
+        assert follow(steps, labels) == applicable(questions, picks)
+    return steps, seconds
+
+
+try_survey(random_questions())
+try_survey(with_tick_alls(random_questions()))
+steps, seconds = try_survey(follow_ups_of_boxes())
+assert sum(name.startswith("check") for name in steps) == 200 and seconds < 1
