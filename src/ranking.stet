@@ -7,7 +7,7 @@
 //
 // What's ranked is a unit. That's a question, or one box of a "tick all that apply" question, since
 // each of those may be about another product.
-import ./survey { ChoiceId, Question, QuestionId }
+import ./survey { ChoiceId, Condition, Question, QuestionId }
 
 pub type Ranks = Map<(QuestionId, ChoiceId), Size>
 
@@ -71,16 +71,8 @@ fn ties_of(questions: [Question], units: Units) -> Set<Tie> {
   var ties = Set<Tie>()
   for at, question in questions {
     for group in question.audience {
-      var deciders = List<Size>(), summed_up = List<Size>()
-      for condition in group.conditions {
-        named = Set.of((condition.choices + condition.ruled_out).map(choice => {
-          units.by_choice.get((condition.question, choice))
-            else panic("a survey's conditions name choices above")
-        }))
-
-        if named.size > 2 { summed_up.append(named.keys()) } else { deciders.append(named.keys()) }
-      }
-
+      named = group.conditions.map(condition => units.named_by(condition))
+      deciders = named.filter(boxes => boxes.size <= 2).flat_map(boxes => boxes)
       for earlier in deciders {
         for later in units.by_question[at] {
           ties.add(Tie { earlier, later, is_loose: question.audience.size > 2 })
@@ -91,11 +83,24 @@ fn ties_of(questions: [Question], units: Units) -> Set<Tie> {
         }
       }
 
-      for earlier in summed_up {
-        ties.add(Tie { earlier, later: units.by_question[at][0], is_loose: true })
+      // More boxes than that are strung together in order, and the follow-up comes after them.
+      for boxes in named.filter(boxes => boxes.size > 2) {
+        string = boxes + units.by_question[at]
+        for next in 1..string.size {
+          ties.add(Tie { earlier: string[next - 1], later: string[next], is_loose: true })
+        }
       }
     }
   }
 
   ties
+}
+
+fn Units.named_by(self, condition: Condition) -> List<Size> {
+  named = (condition.choices + condition.ruled_out).map(choice => {
+    @by_choice.get((condition.question, choice))
+      else panic("a survey's conditions name choices above")
+  })
+
+  Set.of(named).keys().sorted()
 }

@@ -2,7 +2,7 @@
 """Moves a section of a large survey in the built program, $PROGRAM, and saves the form. Then sends
 random respondents through the saved text, and checks that each is asked just what applies. It does
 that for a survey with one tick at each question, for one with "tick all that apply" questions too,
-and for one with a follow-up for each of 200 boxes."""
+for one with a follow-up for each of 200 boxes, and for a long chain of such questions."""
 import fcntl
 import json
 import os
@@ -58,14 +58,22 @@ def with_tick_alls(questions):
     return questions
 
 
+def twenty_boxes(id, audience):
+    boxes = [{"id": at, "label": f"Box{at}"} for at in range(20)]
+    return {"id": id, "wording": f"Topic {id}?", "kind": "tick_all_that_apply", "choices": boxes, "audience": audience}
+
+
+def only_if(id, choices):
+    return [{"conditions": [{"question": id, "choices": choices}]}]
+
+
 def follow_ups_of_boxes():
     questions = []
     for id in range(0, 210, 21):
-        boxes = [{"id": at, "label": f"Box{at}"} for at in range(20)]
-        questions.append({"id": id, "wording": f"Topic {id}?", "kind": "tick_all_that_apply", "choices": boxes, "audience": []})
+        questions.append(twenty_boxes(id, []))
         for at in range(20):
-            audience = [{"conditions": [{"question": id, "choices": [at]}]}]
-            questions.append({"id": id + 1 + at, "wording": f"Topic {id + 1 + at}?", "choices": [], "audience": audience})
+            own = id + 1 + at
+            questions.append({"id": own, "wording": f"Topic {own}?", "choices": [], "audience": only_if(id, [at])})
     return questions
 
 
@@ -184,3 +192,7 @@ try_survey(random_questions())
 try_survey(with_tick_alls(random_questions()))
 steps, seconds = try_survey(follow_ups_of_boxes())
 assert sum(name.startswith("check") for name in steps) == 200 and seconds < 1
+
+# With the boxes ranked in a poor order, this takes five seconds.
+_, seconds = try_survey([twenty_boxes(id, only_if(id - 1, [0, 1, 2]) if id else []) for id in range(100)])
+assert seconds < 2
