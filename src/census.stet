@@ -109,7 +109,6 @@ fn split_by_choice(
   var by_choice = List<Crowd>(), left = asked
   if question.choices.is_empty() { return by_choice }
   for at in 0..question.choices.size - 1 {
-    invariant crowds.extends(old crowds) and by_choice.size == at
     invariant every ticks: Ticks {
       if question.is_filled_in(ticks)
           and (old crowds).agrees(asked, ticks, question.applies(ticks)) {
@@ -210,7 +209,6 @@ fn who_is_asked(question: Question, ticking: Ticking, edit crowds: Crowds) -> Cr
   if question.audience.is_empty() { return :everyone }
   var asked = Crowd.nobody
   for at, group in question.audience {
-    invariant crowds.extends(old crowds)
     invariant every ticks: Ticks {
       if is_right(ticking, old crowds, ticks) {
         crowds.agrees(asked, ticks, question.audience[..at].any(done => done.includes(ticks)))
@@ -309,7 +307,6 @@ fn who_tick_all(
 
   var crowd = Crowd.everyone
   for at, choice in choices {
-    invariant crowds.extends(old crowds)
     invariant every ticks: Ticks {
       if is_right(ticking, old crowds, ticks) {
         crowds.agrees(crowd, ticks, every done in choices[..at] { has_tick(ticks, question, done) })

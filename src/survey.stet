@@ -293,6 +293,9 @@ fn Question.fault_below(self, above: [Question]) -> Fault? {
     for condition in group.conditions {
       decider = above.first_where(earlier => earlier.id == condition.question)
         else return :decider_not_above(self, condition.question)
+
+      // No other question has this id, so the decider is the only one that the condition has to
+      // fit.
       prove every other in above {
         if has_unique_ids(above) and other.id == condition.question { other == decider }
       }
