@@ -5,8 +5,9 @@ import ./outline { Outline }
 import ./respondent { fill_in, path_of, read_paper }
 import ./samples {
   all_of, ask, awkward_survey, car_and_bus, commute, how_you_travel, just, mixed_survey, only_if,
-  product_survey, random_survey, survey_of, tick_all, ticked, ticked_but_not, travel,
-  travels_or_not, why_not_drive, with_and_without_car, with_tick_alls, yes_or_no,
+  product_survey, product_survey_with_boxes, random_survey, survey_of, tick_all, ticked,
+  ticked_but_not, travel, travels_or_not, why_not_drive, with_and_without_car, with_tick_alls,
+  yes_or_no,
 }
 import ./survey { Item, Survey, Wording }
 
@@ -312,4 +313,16 @@ test "surveys with one tick at each question give the forms that they always hav
   forms = samples.map(sample => text_of(Form(sample))).join("")
   expect codec.hex(sha256.sha256(forms))
     == "889a6ace091a7f5829e12ca13bb12284d5b084fea3796d956f94a9376e803d45"
+}
+
+// The digest is from the program as it was before it had optional questions.
+test "surveys with no optional question give the forms that they always have" {
+  var samples = List.filled_by(20, seed => product_survey_with_boxes(u64(seed)))
+  for seed in 0..300 {
+    samples.append([mixed_survey(u64(seed)), with_tick_alls(awkward_survey(u64(seed)), u64(seed))])
+  }
+
+  forms = samples.map(sample => text_of(Form(sample))).join("")
+  expect codec.hex(sha256.sha256(forms))
+    == "c1e17598b5f90562e29e1064528e3cd695eb0b14b77436b6c5edabeffc492a8a"
 }

@@ -1,3 +1,5 @@
+import codec
+import sha256
 import system { FakeDisk }
 import tasks
 import ./samples {
@@ -22,6 +24,13 @@ test "the example is a survey" { expect decode(example).questions().size == 7 }
 
 test "a survey with one tick at each question is saved with just the fields that it always had" {
   expect json.parse(encode(decode(example))).root().tree() == json.parse(example).root().tree()
+}
+
+// The digest is from the program as it was before it had optional questions.
+test "a survey with no optional question is saved just as it always was" {
+  files = List.filled_by(100, seed => encode(mixed_survey(u64(seed)))).join("")
+  expect codec.hex(sha256.sha256(files))
+    == "46983c472bc337e11d5d47ce966e6538d3e79ebd13adc79cf5560ad7e672aae2"
 }
 
 test "a missing file is a blank survey, and isn't made until it's saved" {
