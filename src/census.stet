@@ -7,6 +7,10 @@ import ./survey { ChoiceId, Condition, Group, Question, QuestionId, Ticks, is_fi
 // `leaving` has a crowd for each of the question's exits.
 pub data Flow { asked: Crowd, leaving: List<Crowd> }
 
+// How those who are asked a question answer it. `below` is for its exit below, if it has one, and
+// `blank` is those who tick none of its boxes.
+data Answers { by_choice: List<Crowd>, below: Crowd, blank: Crowd }
+
 // Who ticks each choice of each question. With no choice, it's who ticks anything there.
 type Ticking = Map<(QuestionId, ChoiceId?), Crowd>
 
@@ -15,6 +19,18 @@ pub spec fn Flow.is_right(self, crowds: Crowds, question: Question, ticks: Ticks
     and if question.applies(ticks) {
       question.exit_taken(ticks) < @leaving.size
         and crowds.agrees(@leaving[question.exit_taken(ticks)], ticks, true)
+    }
+}
+
+spec fn Answers.is_right(self, crowds: Crowds, question: Question, ticks: Ticks) -> Bool {
+  (every at, crowd in @by_choice { crowds.agrees(crowd, ticks, question.is_ticked(at, ticks)) })
+    and crowds.agrees(@blank, ticks, is_blank_above(question, question.choices.size, ticks))
+    and if question.has_exit_below() {
+      crowds.agrees(
+        @below,
+        ticks,
+        question.applies(ticks) and question.exit_taken(ticks) == question.choices.size,
+      )
     }
 }
 
@@ -51,64 +67,64 @@ pub fn flows_of(questions: [Question], edit crowds: Crowds) -> List<Flow> {
     }
 
     asked = who_is_asked(question, ticking, edit crowds)
-    (by_choice, below) = if question.is_tick_all() {
+    answers = if question.is_tick_all() {
       split_by_boxes(asked, question, ranks, edit crowds)
     } else {
-      (split_by_choice(asked, question, ranks, edit crowds), asked)
+      split_by_choice(asked, question, ranks, edit crowds)
     }
 
-    if not by_choice.is_empty() { record(edit ticking, question, asked, by_choice) }
-    flows.push(Flow { asked, leaving: by_exit(question, by_choice, below) })
+    if not question.choices.is_empty() {
+      record(edit ticking, question, crowds.except(asked, answers.blank), answers.by_choice)
+    }
+
+    flows.push(Flow { asked, leaving: by_exit(question, answers) })
   }
 
   flows
 }
 
 // Those who tick a box that doesn't stand alone leave below the boxes, and not beside it.
-fn by_exit(question: Question, by_choice: [Crowd], below: Crowd) -> List<Crowd> {
-  require by_choice.size == question.choices.size
+fn by_exit(question: Question, answers: Answers) -> List<Crowd> {
+  require answers.by_choice.size == question.choices.size
 
+  by_choice = answers.by_choice
   var leaving = List.filled_by(by_choice.size, at => {
     if question.is_ticked_alone(question.choices[at]) { by_choice[at] } else { Crowd.nobody }
   })
 
-  if question.has_exit_below() { leaving.push(below) }
+  if question.has_exit_below() { leaving.push(answers.below) }
+  if question.has_exit_if_blank() { leaving.push(answers.blank) }
   leaving
 }
 
-fn record(edit ticking: Ticking, question: Question, asked: Crowd, by_choice: [Crowd]) {
+fn record(edit ticking: Ticking, question: Question, answered: Crowd, by_choice: [Crowd]) {
   require by_choice.size == question.choices.size
   claim every box, crowd in ticking {
     (old ticking).get(box) == crowd
-      or (box.0 == question.id and box.1 is none and crowd == asked)
+      or (box.0 == question.id and box.1 is none and crowd == answered)
       or any at, choice in question.choices {
         box.0 == question.id and box.1 == choice.id and crowd == by_choice[at]
       }
   }
 
-  ticking[(question.id, none)] = asked
+  ticking[(question.id, none)] = answered
   for at, choice in question.choices { ticking[(question.id, choice.id)] = by_choice[at] }
 }
 
 // Crowds doesn't know that a respondent ticks exactly one box. So each choice takes its crowd from
-// those who are left, and the last choice takes the rest.
-fn split_by_choice(
-  asked: Crowd,
-  question: Question,
-  ranks: Ranks,
-  edit crowds: Crowds,
-) -> List<Crowd> {
+// those who are left, and the last choice takes the rest, unless they may leave it blank.
+fn split_by_choice(asked: Crowd, question: Question, ranks: Ranks, edit crowds: Crowds) -> Answers {
   require not question.is_tick_all()
-  claim crowds.extends(old crowds) and result.size == question.choices.size
+  claim crowds.extends(old crowds) and result.by_choice.size == question.choices.size
   claim every ticks: Ticks {
     if question.is_filled_in(ticks) and (old crowds).agrees(asked, ticks, question.applies(ticks)) {
-      every at, crowd in result { crowds.agrees(crowd, ticks, question.is_ticked(at, ticks)) }
+      result.is_right(crowds, question, ticks)
     }
   }
 
   var by_choice = List<Crowd>(), left = asked
-  if question.choices.is_empty() { return by_choice }
-  for at in 0..question.choices.size - 1 {
+  if question.choices.is_empty() { return Answers { by_choice, below: asked, blank: asked } }
+  for at in 0..question.choices.size - if question.is_optional() { 0 } else { 1 } {
     invariant every ticks: Ticks {
       if question.is_filled_in(ticks)
           and (old crowds).agrees(asked, ticks, question.applies(ticks)) {
@@ -124,32 +140,19 @@ fn split_by_choice(
     left = crowds.except(left, would_tick)
   }
 
-  by_choice.push(left)
-  by_choice
+  if not question.is_optional() { by_choice.push(replace(edit left, :nobody)) }
+  Answers { by_choice, below: :nobody, blank: left }
 }
 
-// Returns those who tick each box of a "tick all that apply" question, and those who tick none that
-// stands alone. Crowds doesn't know the rules here either. So a box that stands alone is only for
-// those who are still blank, it bars them from the later boxes, and the last box takes all who are
-// blank.
-fn split_by_boxes(
-  asked: Crowd,
-  question: Question,
-  ranks: Ranks,
-  edit crowds: Crowds,
-) -> (List<Crowd>, Crowd) {
+// Crowds doesn't know the rules of a "tick all that apply" question either. So a box that stands
+// alone is only for those who are still blank, it bars them from the later boxes, and the last box
+// takes all who are blank, unless they may stay so.
+fn split_by_boxes(asked: Crowd, question: Question, ranks: Ranks, edit crowds: Crowds) -> Answers {
   require question.is_tick_all()
-  claim crowds.extends(old crowds) and result.0.size == question.choices.size
+  claim crowds.extends(old crowds) and result.by_choice.size == question.choices.size
   claim every ticks: Ticks {
     if question.is_filled_in(ticks) and (old crowds).agrees(asked, ticks, question.applies(ticks)) {
-      crowds.agrees(
-        result.1,
-        ticks,
-        question.applies(ticks) and question.exit_taken(ticks) == question.choices.size,
-      )
-        and every at, crowd in result.0 {
-          crowds.agrees(crowd, ticks, question.is_ticked(at, ticks))
-        }
+      result.is_right(crowds, question, ticks)
     }
   }
 
@@ -173,13 +176,17 @@ fn split_by_boxes(
 
     would_tick = crowds.who_tick(box_of(question, at, ranks))
     var crowd = crowds.both(if choice.stands_alone { blank } else { unbarred }, would_tick)
-    if at == question.choices.size - 1 { crowd = crowds.either(crowd, blank) }
+    if at == question.choices.size - 1 and not question.is_optional() {
+      crowd = crowds.either(crowd, blank)
+    }
+
     if choice.stands_alone { unbarred = crowds.except(unbarred, crowd) }
     blank = crowds.except(blank, would_tick)
     by_choice.push(crowd)
   }
 
-  (by_choice, unbarred)
+  if not question.is_optional() { blank = :nobody }
+  Answers { by_choice, below: crowds.except(unbarred, blank), blank }
 }
 
 spec fn is_blank_above(question: Question, at: Int, ticks: Ticks) -> Bool {

@@ -3,13 +3,13 @@
 import ./survey { Condition, Question, Survey }
 
 // The positions of a question that was asked and of the choices that were ticked. A written answer
-// has none.
+// has none, and nor has a question that was left blank.
 pub data Answer { question: Size, ticked: List<Size> }
 
 fn is_met(condition: Condition, questions: [Question], answers: [Answer]) -> Bool {
   answers.any(answer => {
     question = questions[answer.question]
-    if question.id != condition.question { return false }
+    if question.id != condition.question or answer.ticked.is_empty() { return false }
     ticked = answer.ticked.map(box => question.choices[box].id)
     matches = condition.choices.count(choice => ticked.has(choice))
     needed = if condition.needs_all {
@@ -22,7 +22,8 @@ fn is_met(condition: Condition, questions: [Question], answers: [Answer]) -> Boo
   })
 }
 
-// She ticks one box, or where it says to tick all that apply, any number that don't stand alone.
+// She ticks one box, or where it says to tick all that apply, any number that don't stand alone. If
+// it's optional, she may tick none.
 fn ways_to_answer(question: Question) -> List<List<Size>> {
   if question.choices.is_empty() { return [[]] }
   var ways = List<List<Size>>()
@@ -36,6 +37,7 @@ fn ways_to_answer(question: Question) -> List<List<Size>> {
     }
   }
 
+  if question.answering is not none { ways.push([]) }
   ways + ways_with_others
 }
 

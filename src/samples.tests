@@ -53,6 +53,11 @@ pub fn tick_all(
   :question(Question { ..plain, kind: :tick_all_that_apply, choices })
 }
 
+pub fn optional(item: Item) -> Item {
+  :question(question) = item else panic("only a question can be optional")
+  :question(Question { ..question, answering: :optional })
+}
+
 // The ids of the choices of `how_you_travel`.
 pub const car = 1
 pub const bus = 2
@@ -128,6 +133,16 @@ pub fn why_not_drive() -> Survey {
     how_you_travel(2, only_if(1, [1])),
     ask(3, "Your age?"),
     ask(4, "Why not drive?", [], just(ticked_but_not(2, [], [car]))),
+  ])
+}
+
+// Those who leave its first question blank jump over both follow-ups.
+pub fn optional_decider() -> Survey {
+  survey_of([
+    optional(yes_or_no(1, "Have a job?")),
+    ask(2, "Where?", [], only_if(1, [1])),
+    ask(3, "Why not?", [], only_if(1, [2])),
+    ask(4, "Any comments?"),
   ])
 }
 
@@ -215,6 +230,19 @@ fn random_condition(edit rng: random.Rng, question: QuestionId, offered: [Choice
 }
 
 pub fn mixed_survey(seed: u64) -> Survey { with_tick_alls(random_survey(seed), seed) }
+
+// Makes about half of the questions optional.
+pub fn with_optionals(survey: Survey, seed: u64) -> Survey {
+  var rng = random.new(seed +% 1_000_000)
+  survey_of(survey.items.map(item => {
+    if item is :question(_) and rng.below(2) == 0 { optional(item) } else { item }
+  }))
+}
+
+// A small survey with optional questions. An odd seed gives it "tick all that apply" ones too.
+pub fn optional_survey(seed: u64) -> Survey {
+  with_optionals(if seed % 2 == 0 { random_survey(seed) } else { mixed_survey(seed) }, seed)
+}
 
 // That many `random_survey`s, and as many `mixed_survey`s.
 pub fn small_surveys(count: Size) -> List<Survey> {

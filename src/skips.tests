@@ -1,6 +1,7 @@
 import ./model { Answer, all_respondents }
 import ./samples {
-  all_of, ask, car_and_bus, commute, only_if, product_survey, product_survey_with_boxes,
+  all_of, ask, car_and_bus, commute, how_you_travel, just, only_if, optional, optional_decider,
+  optional_survey, ticked_but_not, with_optionals, product_survey, product_survey_with_boxes,
   small_surveys, survey_of, tick_all, ticked, travel, travels_or_not, yes_or_no,
 }
 import ./survey { Group, Item }
@@ -82,13 +83,39 @@ test "a follow-up for any of a thousand boxes needs no check-back" {
   expect all_skips[0].exits[1000..] == [:end, :question(1)]
 }
 
+test "those who leave a question blank have their own exit, and jump over all its follow-ups" {
+  all_skips = derive(optional_decider().questions())
+  expect all_skips[0].exits == [:question(1), :question(2), :question(3)]
+  expect check_count(all_skips) == 0
+}
+
+test "someone who leaves it blank isn't among those who answered without ticking a box" {
+  all_skips = skips_of([
+    optional(how_you_travel(1)),
+    ask(2, "Why not drive?", [], just(ticked_but_not(1, [], [1]))),
+  ])
+  expect all_skips[0].exits[3..] == [:question(1), :check(1), :end]
+}
+
+test "a follow-up for every choice of an optional question isn't for everyone" {
+  all_skips = skips_of([
+    optional(yes_or_no(1, "Have a job?")),
+    ask(2, "Name?"),
+    ask(3, "Since when?", [], only_if(1, [1, 2])),
+  ])
+  expect all_skips[1].exits == [:check(2)] and all_skips[2].check_exit == :end
+}
+
 test "an empty survey has no skips" { expect skips_of([]).is_empty() }
 
 // An exit is named by its question and its number, which is none for a check-back's "No".
 type Exit = (Size, Size?)
 
-// Only a box that can't be ticked with another is a way out. Everyone else leaves below the boxes.
+// Only a box that can't be ticked with another is a way out. Everyone else leaves below the boxes,
+// where those who left them blank come after any others.
 fn exit_for(question: Question, boxes: [Size]) -> Size {
+  has_others = question.kind is not none and question.choices.any(choice => not choice.stands_alone)
+  if boxes.is_empty() and has_others { return question.choices.size + 1 }
   [box] = boxes else return question.choices.size
   if question.kind is none or question.choices[box].stands_alone {
     box
@@ -128,7 +155,7 @@ fn exits_taken(
 }
 
 test "every respondent is asked exactly what applies, whatever the effort" {
-  for survey in small_surveys(500) {
+  for survey in small_surveys(500) + List.filled_by(300, seed => optional_survey(u64(seed))) {
     questions = survey.questions()
     respondents = all_respondents(survey)
     for effort in [0, 1, 3, crowds.usual_effort] {
@@ -140,7 +167,7 @@ test "every respondent is asked exactly what applies, whatever the effort" {
 
 test "an exit leads to a check-back only if those who take it have to part ways" {
   var checks = 0
-  for survey in small_surveys(1000) {
+  for survey in small_surveys(1000) + List.filled_by(600, seed => optional_survey(u64(seed))) {
     questions = survey.questions()
     all_skips = derive(questions)
     var next_questions = Map<Exit, Set<Size?>>()
@@ -273,5 +300,11 @@ test "forty boxes, then their follow-ups, get no needless check-back" {
 
 test "rounds with a box for each product get no needless check-back" (seed: u64) {
   questions = product_survey_with_boxes(seed).questions()
+  expect derive(questions) == derive(questions, effort: 1_000_000_000)
+}
+
+test "rounds with optional questions get no needless check-back" (seed: u64, has_boxes: Bool) {
+  sample = if has_boxes { product_survey_with_boxes(seed) } else { product_survey(seed) }
+  questions = with_optionals(sample, seed).questions()
   expect derive(questions) == derive(questions, effort: 1_000_000_000)
 }

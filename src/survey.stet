@@ -20,10 +20,11 @@ pub data Choice { id: ChoiceId, label: Wording, stands_alone: Bool = false }
 pub Choice is Json { omits_defaults = true }
 
 pub type Kind = tick_all_that_apply
+pub type Answering = optional
 
 // A respondent meets this if they ticked any of `choices`, or all of them if it `needs_all`, and
 // none that's ruled out. With no `choices`, any other answer will do. Someone who skipped the
-// question doesn't meet it.
+// question, or left it blank, doesn't meet it.
 pub data Condition {
   question: QuestionId,
   choices: List<ChoiceId>,
@@ -49,6 +50,8 @@ pub data Question {
   wording: Wording,
   // This is none for one tick or a written answer, and is then left out of the file.
   kind: Kind? = none,
+  // This is none if an answer is needed, and is then left out of the file too.
+  answering: Answering? = none,
   choices: List<Choice> = [],
   audience: List<Group> = [],
 }
@@ -62,7 +65,8 @@ pub type Item = heading(Wording) | question(Question)
 
 pub Item is Json
 
-// The boxes that one respondent ticked at each multiple-choice question that they were asked.
+// The boxes that one respondent ticked at each multiple-choice question that they were asked. One
+// that they left blank isn't in it.
 pub type Ticks = Map<QuestionId, List<ChoiceId>>
 
 // Why a list of items can't be a survey.
@@ -190,14 +194,15 @@ pub fn Question.applies(self, ticks: Ticks) -> Bool {
 }
 
 // Whether these could be one respondent's ticks once they've finished. They've ticked a box at each
-// multiple-choice question that applies to them, and at no other. They've only ticked several where
-// it says to tick all that apply, and then none that stands alone.
+// multiple-choice question that applies to them, unless it's optional and they left it blank, and
+// at no other. They've only ticked several where it says to tick all that apply, and then none that
+// stands alone.
 pub spec fn is_filled_in(questions: [Question], ticks: Ticks) -> Bool {
   every question in questions { question.is_filled_in(ticks) }
 }
 
 pub spec fn Question.is_filled_in(self, ticks: Ticks) -> Bool {
-  if @applies(ticks) and not @choices.is_empty() {
+  if @applies(ticks) and not @choices.is_empty() and (@answering is none or ticks.has(@id)) {
     (any at in 0..@choices.size { @is_ticked(at, ticks) }) and every at in 0..@choices.size {
       every other in 0..@choices.size {
         if other != at and @is_ticked(at, ticks) and @is_ticked(other, ticks) {
@@ -216,6 +221,8 @@ pub spec fn Question.is_ticked(self, at: Int, ticks: Ticks) -> Bool {
 
 pub fn Question.is_tick_all(self) -> Bool { @kind is some(:tick_all_that_apply) }
 
+pub fn Question.is_optional(self) -> Bool { @answering is some(:optional) }
+
 // Whether someone who ticks this choice ticks no other.
 pub fn Question.is_ticked_alone(self, choice: Choice) -> Bool {
   choice.stands_alone or not @is_tick_all()
@@ -227,11 +234,16 @@ pub fn Question.has_exit_below(self) -> Bool {
   @choices.is_empty() or @choices.any(choice => not @is_ticked_alone(choice))
 }
 
+// The last exit is for those who leave the boxes blank, if they may. A written answer decides
+// nothing, so one exit will do there.
+pub fn Question.has_exit_if_blank(self) -> Bool { @is_optional() and not @choices.is_empty() }
+
 pub fn Question.exit_count(self) -> Int {
-  @choices.size + if @has_exit_below() { 1 } else { 0 }
+  @choices.size + (if @has_exit_below() { 1 } else { 0 }) + if @has_exit_if_blank() { 1 } else { 0 }
 }
 
 pub spec fn Question.exit_taken(self, ticks: Ticks) -> Int {
+  if @has_exit_if_blank() and not ticks.has(@id) { return @exit_count() - 1 }
   @choices.find_where(choice => @is_ticked_alone(choice) and has_tick(ticks, @id, choice.id))
     else @choices.size
 }

@@ -3,7 +3,8 @@ import sha256
 import system { FakeDisk }
 import tasks
 import ./samples {
-  ask, car_and_bus, commute, mixed_survey, random_survey, survey_of, travel, with_and_without_car,
+  ask, car_and_bus, commute, mixed_survey, optional_survey, random_survey, survey_of, travel,
+  with_and_without_car,
 }
 
 with Fs, Disk, FileInfo, FileControl = FakeDisk.new()
@@ -18,6 +19,7 @@ fn reason_for(contents: Str) -> Text {
 test "a survey reads back as it was written" (seed: u64) {
   expect decode(encode(random_survey(seed))) == random_survey(seed)
   expect decode(encode(mixed_survey(seed))) == mixed_survey(seed)
+  expect decode(encode(optional_survey(seed))) == optional_survey(seed)
 }
 
 test "the example is a survey" { expect decode(example).questions().size == 7 }
