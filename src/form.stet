@@ -44,10 +44,15 @@ pub fn Form.go_to(self, at: Size, exit: Size) -> Target? {
   claim terminates
 
   question = @questions[at]
-  choice = question.choices.get(exit) else return @go_to_below(at)
-  if @skips[at].is_never_asked or not question.is_ticked_alone(choice) { return none }
-  target = @skips[at].exits[exit]
-  if target == @printed_after(at) and @go_to_below(at) is none { none } else { target }
+  target = try @skips[at].exits.get(exit)
+  if @skips[at].is_never_asked { return none }
+  if question.choices.get(exit) is some(choice) and not question.is_ticked_alone(choice) {
+    return none
+  }
+
+  next = @printed_after(at)
+  exits_below = @skips[at].exits[question.choices.size..]
+  if target == next and exits_below.all(below => below == next) { none } else { target }
 }
 
 // Returns the go-to for a written answer, or for all who tick boxes that don't stand alone.
@@ -56,8 +61,18 @@ pub fn Form.go_to_below(self, at: Size) -> Target? {
   claim never panics
   claim terminates
 
-  target = try @skips[at].exits.get(@questions[at].choices.size)
-  if target == @printed_after(at) or @skips[at].is_never_asked { none } else { target }
+  question = @questions[at]
+  if question.has_exit_below() { @go_to(at, question.choices.size) } else { none }
+}
+
+// Returns the go-to for those who leave an optional question's boxes blank.
+pub fn Form.go_to_if_blank(self, at: Size) -> Target? {
+  require at < @questions.size
+  claim never panics
+  claim terminates
+
+  question = @questions[at]
+  if question.has_exit_if_blank() { @go_to(at, question.exit_count() - 1) } else { none }
 }
 
 fn Form.printed_after(self, at: Size) -> Target {

@@ -17,10 +17,11 @@ const instructions_with_tick_all =
   "Answer the questions in order, unless an arrow at your answer, or below its boxes, says where "
     + "to go next. Where there are boxes, tick one, unless the question says to tick all that apply."
 
+const instructions_if_blank =
+  "If you leave a question blank, read on, unless an arrow below it is meant for you."
+
 pub fn text_of(form: Form) -> Text {
-  has_tick_all = form.questions.any(question => question.is_tick_all())
-  opening = if has_tick_all { instructions_with_tick_all } else { instructions }
-  var blocks: List<Text> = [underlined(form.survey.title, "="), paragraph("", opening)]
+  var blocks: List<Text> = [underlined(form.survey.title, "="), paragraph("", opening(form))]
   var at: Size = 0
   for item in form.survey.items {
     match item {
@@ -37,10 +38,24 @@ pub fn text_of(form: Form) -> Text {
   blocks.join("\n\n") + "\n"
 }
 
+fn opening(form: Form) -> Text {
+  has_tick_all = form.questions.any(question => question.is_tick_all())
+  usual = if has_tick_all { instructions_with_tick_all } else { instructions }
+  for at, question in form.questions {
+    // An optional question's last exit is always the one to take with no answer.
+    if question.is_optional() and form.go_to(at, question.exit_count() - 1) is not none {
+      return "{usual} {instructions_if_blank}"
+    }
+  }
+
+  usual
+}
+
 fn numbered(form: Form, at: Size, question: Question) -> Text {
   asking = paragraph("{at + 1}. ".pad_start(margin.size), question.wording)
   var lines: List<Text> = [asking]
   if question.is_tick_all() { lines.push("{margin}Tick all that apply.") }
+  if question.is_optional() { lines.push("{margin}You may leave this blank.") }
   if question.choices.is_empty() {
     lines.push("\n{margin}{"_".repeat(page_width - margin.size)}")
   }
@@ -52,7 +67,17 @@ fn numbered(form: Form, at: Size, question: Question) -> Text {
   }
 
   if form.go_to_below(at) is some(target) {
-    if question.is_tick_all() { lines.push(paragraph(margin, who_leaves_below(question))) }
+    if question.is_tick_all() {
+      lines.push(paragraph(margin, who_leaves_below(question)))
+    } else if question.is_optional() {
+      lines.push("{margin}Whether or not you answered:")
+    }
+
+    lines.push("{margin}{arrow(form, target)}")
+  }
+
+  if form.go_to_if_blank(at) is some(target) {
+    lines.push("{margin}If you left this question blank:")
     lines.push("{margin}{arrow(form, target)}")
   }
 

@@ -4,10 +4,11 @@ import ./model { all_respondents }
 import ./outline { Outline }
 import ./respondent { fill_in, path_of, read_paper }
 import ./samples {
-  all_of, ask, awkward_survey, car_and_bus, commute, how_you_travel, just, mixed_survey, only_if,
-  product_survey, product_survey_with_boxes, random_survey, survey_of, tick_all, ticked,
-  ticked_but_not, travel, travels_or_not, why_not_drive, with_and_without_car, with_tick_alls,
-  yes_or_no,
+  all_of, ask, awkward_survey, car_and_bus, commute, how_you_travel, just, made_optional,
+  mixed_survey, only_if, optional, optional_decider, optional_income, optional_survey, short,
+  with_optionals, product_survey, product_survey_with_boxes, random_survey, survey_of, tick_all,
+  ticked, ticked_but_not, travel, travels_or_not, why_not_drive, with_and_without_car,
+  with_tick_alls, yes_or_no,
 }
 import ./survey { Item, Survey, Wording }
 
@@ -154,6 +155,78 @@ test "a check-back says none of several boxes that are ruled out" {
     .contains("Did you tick at least one box at question 1 but none of “Car” or “Bus” there?")
 }
 
+test "an optional question that decides nothing adds just one line to the form" {
+  asking = "What is your income?\n"
+  text = text_of(Form(optional_income()))
+  expect text == text_of(Form(short())).replace(asking, "{asking}     You may leave this blank.\n")
+  expect text.contains("blank.\n     [ ] Low")
+    and not (text.contains("→") or text.contains("CHECK"))
+}
+
+test "an optional follow-up needs no go-to of its own" {
+  text = text_of(Form(survey_of([
+    yes_or_no(1, "Do you go out to work?"),
+    optional(ask(2, "What do you earn?", ["Low", "High"], only_if(1, [1]))),
+    ask(3, "Any comments?"),
+  ])))
+  expect text.contains("[ ] No   → Go to question 3") and text.count("→") == 1
+  expect path_of(text, [(1, [0]), (2, []), (3, [])]) == "1, 2, 3"
+}
+
+test "those who leave a deciding question blank have a go-to, so every box needs an arrow" {
+  text = text_of(Form(optional_decider()))
+  expect text.contains("""
+    Answer the questions in order, unless an arrow at your answer says where to
+    go next. Where there are boxes, tick just one. If you leave a
+    question blank, read on, unless an arrow below it is meant for you.
+
+      1. Have a job?
+         You may leave this blank.
+         [ ] Yes  → Go to question 2
+         [ ] No   → Go to question 3
+         If you left this question blank:
+         → Go to question 4
+    """)
+  expect path_of(text, [(1, []), (4, [])]) == "1, 4"
+}
+
+test "those who tick the other boxes and those who tick none each have a go-to" {
+  text = text_of(Form(survey_of([
+    optional(how_you_travel(1)),
+    ask(2, "Why not drive?", [], just(ticked_but_not(1, [], [1]))),
+  ])))
+  expect text.contains("""
+      1. How do you travel?
+         Tick all that apply.
+         You may leave this blank.
+         [ ] Car
+         [ ] Bus
+         [ ] Bicycle
+         [ ] None of these (tick this by itself)  → Go to question 2
+         If you ticked any of the other boxes (not “None of these”):
+         → Go to check A
+         If you left this question blank:
+         → Go to the end
+    """)
+}
+
+test "the go-to below an optional written answer is for those who write nothing too" {
+  text = text_of(Form(made_optional(optional_decider(), 1)))
+  expect text.contains("""
+      2. Where?
+         You may leave this blank.
+
+         _______________________________________________________________________
+         Whether or not you answered:
+         → Go to question 4
+    """)
+}
+
+test "someone who left the question blank says no to a check-back that only rules a box out" {
+  text = text_of(Form(made_optional(why_not_drive(), 1)))
+  expect path_of(text, [(1, [0]), (2, []), (3, [])]) == "1, 2, 3, A"
+}
+
 test "long wording wraps, and a go-to stays in one piece" {
   long = "très long ".repeat(9).trim()
   text =
@@ -190,6 +263,35 @@ test "awkward wording misleads nobody who ticks several boxes" {
   for seed in 0..1000 {
     send_everyone_through(with_tick_alls(awkward_survey(u64(seed)), u64(seed)))
   }
+}
+
+test "the printed text leads everyone right, whatever she leaves blank" {
+  for seed in 0..1000 { send_everyone_through(optional_survey(u64(seed))) }
+}
+
+test "awkward wording misleads nobody who leaves a question blank" {
+  for seed in 0..1000 {
+    one_tick = awkward_survey(u64(seed))
+    sample = if seed % 2 == 0 { one_tick } else { with_tick_alls(one_tick, u64(seed)) }
+    send_everyone_through(with_optionals(sample, u64(seed)))
+  }
+}
+
+test "just the optional questions say so, and the opening tells of any go-to for a blank" {
+  var go_tos_if_blank = 0
+  for seed in 0..1000 {
+    form = Form(optional_survey(u64(seed)))
+    text = text_of(form)
+    steps = read_paper(text).filter(step => step.name.starts_with("question"))
+    expect steps.map(step => step.is_optional())
+      == form.questions.map(question => question.answering is not none)
+    count = steps.count(step => step.go_to_if_blank is not none)
+    expect without_spaces(text).contains(without_spaces(instructions_if_blank))
+      == (count > 0 or text.contains("Whether or not"))
+    go_tos_if_blank += count
+  }
+
+  expect go_tos_if_blank > 100
 }
 
 test "only a box that stands alone has an arrow, and each has one if there's a go-to below" {

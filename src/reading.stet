@@ -36,12 +36,17 @@ pub spec fn read_down(form: Form, ticks: Ticks, count: Int) -> Reader {
 }
 
 // She obeys the first arrow that's beside any of her ticks. If there's none, she obeys a go-to
-// below the question, whoever it says that it's for.
+// below the question: her own if there are two, and otherwise whoever it says that it's for.
 spec fn go_to_seen(form: Form, at: Int, ticks: Ticks) -> Target? {
   question = form.questions.get(at) else return none
   with_arrow = range_list(0, question.choices.size)
     .find_where(box => question.is_ticked(box, ticks) and form.go_to(at, box) is not none)
-  if with_arrow is some(box) { form.go_to(at, box) } else { form.go_to_below(at) }
+  if with_arrow is some(box) { return form.go_to(at, box) }
+  if any box in 0..question.choices.size { question.is_ticked(box, ticks) } {
+    form.go_to_below(at) else form.go_to_if_blank(at)
+  } else {
+    form.go_to_if_blank(at) else form.go_to_below(at)
+  }
 }
 
 // No arrow stands beside a box that can be ticked along with another.
@@ -58,6 +63,23 @@ pub proof fn an_arrow_passes_the_go_to_below(form: Form, at: Size, box: Size) {
   require form.questions[at].choices[box].stands_alone
 
   claim form.go_to_below(at) is none or form.go_to(at, box) is not none
+}
+
+// Nobody who ticks a box reads on to the go-to for those who left the question blank.
+pub proof fn a_tick_passes_the_go_to_if_blank(form: Form, at: Size, box: Size) {
+  require at < form.questions.size and box < form.questions[at].choices.size
+
+  claim form.go_to_if_blank(at) is none
+    or form.go_to(at, box) is not none
+    or form.go_to_below(at) is not none
+}
+
+// Nobody who leaves the boxes blank has only a go-to for other people to go by.
+pub proof fn a_blank_passes_the_go_to_below(form: Form, at: Size) {
+  require at < form.questions.size and form.questions[at].choices.size > 0
+  require form.questions[at].answering is some(:optional)
+
+  claim form.go_to_below(at) is none or form.go_to_if_blank(at) is not none
 }
 
 pub proof fn printed_go_tos_ask_what_applies(form: Form, ticks: Ticks) {

@@ -4,18 +4,26 @@ import unicode
 import ./model { Answer }
 
 // A numbered question or a check-back, named as a go-to would name it. `go_tos` is by box, and one
-// that's below them all comes next. `words_below` say who that one is for.
+// that's below them all comes next. `words_below` say who that one is for. One that says it's for
+// those who left the question blank is kept apart.
 pub data Step {
   name: Text,
   words: Text = "",
   boxes: List<Text> = [],
   words_below: Text = "",
   go_tos: Map<Size, Text> = Map(),
+  go_to_if_blank: Text? = none,
 }
 
 const by_itself = " (tick this by itself)"
+const if_blank = "     If you left this question blank:"
+const may_be_blank = " You may leave this blank."
 
-pub fn Step.is_tick_all(self) -> Bool { @words.ends_with("Tick all that apply.") }
+pub fn Step.is_optional(self) -> Bool { @words.ends_with(may_be_blank) }
+
+pub fn Step.is_tick_all(self) -> Bool {
+  @words.trim_suffix(may_be_blank).ends_with("Tick all that apply.")
+}
 
 pub fn Step.stands_alone(self, box: Size) -> Bool { as_seen(@boxes[box]).ends_with(by_itself) }
 
@@ -23,6 +31,16 @@ pub fn Step.label(self, box: Size) -> Text { as_seen(@boxes[box]).trim_suffix(by
 
 // Expects the words to allow these ticks, and to send her one way at most.
 fn Step.go_to_for(self, boxes: [Size]) -> Text? {
+  if boxes.is_empty() and not @boxes.is_empty() {
+    expect @is_optional()
+    return @go_to_if_blank
+  }
+
+  // Someone who writes nothing has no answer for an arrow to be at.
+  if @boxes.is_empty() and @is_optional() and @go_tos.has(0) {
+    expect @words_below.trim() == "Whether or not you answered:"
+  }
+
   if boxes.size > 1 {
     expect @is_tick_all() and not boxes.any(box => @stands_alone(box))
   }
@@ -48,20 +66,28 @@ fn is_underlined(block: Str) -> Bool {
 }
 
 pub fn read_paper(text: Str) -> List<Step> {
-  var steps = List<Step>()
+  var steps = List<Step>(), previous = "", is_below_line = false
   blocks = text.split_text("\n\n").filter(block => not is_underlined(block))
   for line in blocks.flat_map(block => block.lines()) {
     if not line.starts_with("     ") {
       if name_in_margin(line) is some(name) { steps.push(Step { name }) }
+      is_below_line = false
       continue
     }
 
     edit step = steps[steps.size - 1]
     (said, go_to) = line.cut_text("→ Go to ")
     var place = step.boxes.size
+    if replace(edit previous, line) == if_blank {
+      step.go_to_if_blank = go_to else panic("no go-to follows: {if_blank}")
+      continue
+    }
+
+    if line.starts_with("     _____") { is_below_line = true }
+    if line == if_blank or line.starts_with("     _____") { continue }
     if said.strip_prefix("     [ ] ") is some(label) {
       step.boxes.push(label)
-    } else if step.boxes.is_empty() {
+    } else if step.boxes.is_empty() and not is_below_line {
       // The "2." of "question 2." mustn't begin a line, where it would look like that question.
       expect not (step.name.starts_with("check") and said.ends_with(" question"))
       step.words.add(" {said.trim()}")

@@ -58,6 +58,12 @@ pub fn optional(item: Item) -> Item {
   :question(Question { ..question, answering: :optional })
 }
 
+pub fn made_optional(survey: Survey, at: Size) -> Survey {
+  var items = survey.items
+  items[at] = optional(items[at])
+  survey_of(items)
+}
+
 // The ids of the choices of `how_you_travel`.
 pub const car = 1
 pub const bus = 2
@@ -135,6 +141,16 @@ pub fn why_not_drive() -> Survey {
     ask(4, "Why not drive?", [], just(ticked_but_not(2, [], [car]))),
   ])
 }
+
+pub fn short() -> Survey {
+  survey_of([
+    ask(1, "How old are you?", ["Under 40", "40 or over"]),
+    ask(2, "What is your income?", ["Low", "Middle", "High"]),
+    ask(3, "Any comments?"),
+  ])
+}
+
+pub fn optional_income() -> Survey { made_optional(short(), 1) }
 
 // Those who leave its first question blank jump over both follow-ups.
 pub fn optional_decider() -> Survey {
