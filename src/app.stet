@@ -4,7 +4,7 @@ import ./form { Form }
 import ./outline { Outline, Refusal }
 import ./paper
 import ./question_draft { QuestionDraft }
-import ./survey { Direction, Item, Question, Survey, wording_of }
+import ./survey { Direction, Question, Survey, wording_of }
 import ./walk { Walk }
 
 // What came of the last key.
@@ -88,8 +88,10 @@ pub fn App.accept_name(edit self, naming: Naming) {
 
 pub fn App.accept_question(edit self, draft: QuestionDraft) {
   @attempt("Done.", (edit outline) => {
-    item = Item.question(draft.finished())
-    if draft.is_new { outline.add(item) } else { outline.replace_selected(item) }
+    if draft.is_new { return outline.add(:question(draft.finished())) }
+    original = outline.form.questions[outline.form.position_of(draft.id)]
+    edited = draft.applied_to(original)
+    outline.replace_selected(:question(edited))
   })
 }
 

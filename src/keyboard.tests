@@ -11,6 +11,7 @@ pub const escape = "\x1b"
 pub const clear_field = "\x15"
 pub const change_kind = "\x14"
 pub const mark_alone = "\x0f"
+pub const mark_optional = "\x10"
 
 pub type Desk { pub app: App, pub session: ui.Session }
 

@@ -1,6 +1,8 @@
 // A question while its wording and choices are being typed.
 import ./outline { Refusal }
-import ./survey { Choice, ChoiceId, Direction, Group, Kind, Question, QuestionId, wording_of }
+import ./survey {
+  Answering, Choice, ChoiceId, Direction, Group, Kind, Question, QuestionId, wording_of,
+}
 
 // A choice keeps its id while its label is retyped, so the conditions on it still hold.
 pub data ChoiceField { id: ChoiceId, typed: Text = "", stands_alone: Bool = false }
@@ -11,6 +13,7 @@ pub data QuestionDraft {
   typed: Text = "",
   // The fields keep their marks while this is false, in case turning the question back is refused.
   is_tick_all: Bool = false,
+  is_optional: Bool = false,
   fields: List<ChoiceField> = [],
   audience: List<Group> = [],
 }
@@ -28,6 +31,7 @@ pub fn of(question: Question) -> QuestionDraft {
     is_new: false,
     typed: question.wording,
     is_tick_all: question.is_tick_all(),
+    is_optional: question.is_optional(),
     fields: question.choices.map(choice => {
       ChoiceField { id: choice.id, typed: choice.label, stands_alone: choice.stands_alone }
     }),
@@ -70,7 +74,18 @@ pub fn QuestionDraft.finished(self) -> Question {
   })
 
   kind: Kind? = if @is_tick_all and not choices.is_empty() { :tick_all_that_apply } else { none }
-  Question { id: @id, wording, kind, choices, audience: @audience }
+  Question { id: @id, wording, kind, answering: @answering(), choices, audience: @audience }
+}
+
+// Finishes an edit of `original`. If just its optional mark has changed, the rest stays exactly as
+// it was, even wording from a file that can't be seen and would count as blank.
+pub fn QuestionDraft.applied_to(self, original: Question) -> Question {
+  marked = Question { ..original, answering: @answering() }
+  if marked != original and self == of(marked) { marked } else { @finished() }
+}
+
+fn QuestionDraft.answering(self) -> Answering? {
+  if @is_optional { :optional } else { none }
 }
 
 fn first_unused(ids: [Int]) -> Int {

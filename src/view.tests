@@ -1,7 +1,7 @@
 import random
 import ./app { Mode, Naming }
 import ./form { Form }
-import ./keyboard { Desk, change_kind, down, escape, mark_alone, up }
+import ./keyboard { Desk, change_kind, down, escape, mark_alone, mark_optional, up }
 import ./paper
 import ./samples { birthplaces, mixed_survey, random_survey, travel, with_and_without_car }
 import ./survey { Question, Survey }
@@ -21,6 +21,7 @@ const keys = [
   "\x15",
   change_kind,
   mark_alone,
+  mark_optional,
   "\x1b[1;2A",
   "\x1b[1;2B",
   " ",
@@ -52,6 +53,7 @@ const phrases: List<List<Text>> = [
   ["e", "\r", "\x1b[1;2B", "\x13"],
   ["e", change_kind, "\x13"],
   ["e", "\r", mark_alone, "\x13"],
+  ["e", mark_optional, "\x13"],
   ["n", "é", "\r"],
   ["w", " ", "\r"],
   ["w", "m", " ", down, " ", down, "r", "\r"],
@@ -231,7 +233,7 @@ test "the choice that the keys are working on is in sight, and so are the keys" 
   var desk = Desk(birthplaces(count))
   desk.session.resize((columns, rows))
   moves = steps % min(count - 1, 16)
-  dialog = desk.press("{down}e\r{"\x1b[1;2B".repeat(moves)}")
+  dialog = desk.press("{down}e{each("", mark_optional)}\r{"\x1b[1;2B".repeat(moves)}")
   expect dialog.contains("[ ] Country1 ") and dialog.contains("Esc\u{a0}cancel")
 
   // This adds up to four more groups, and goes on to one of them.

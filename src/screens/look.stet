@@ -30,6 +30,7 @@ pub fn notice(latest: Notice?) {
   }
 }
 
+pub const optional_mark = "Optional: you may leave this blank."
 pub const alone_mark = "(stands alone)"
 
 pub fn marked_label(choice: Choice) -> Text {

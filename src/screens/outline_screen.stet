@@ -106,6 +106,7 @@ fn show_question(form: Form, question: Question, has_typed_skip: Bool) {
   look.hanging("{at + 1}.", question.wording, look.strong)
   if has_typed_skip { flag(typed_skip_flag) }
   if question.is_tick_all() { look.hanging("", "Tick all that apply.") }
+  if question.is_optional() { look.hanging("", look.optional_mark) }
   if not question.choices.is_empty() {
     look.hanging("", question.choices.map(choice => look.marked_label(choice)).join(" / "))
   }
@@ -122,18 +123,26 @@ fn show_question(form: Form, question: Question, has_typed_skip: Bool) {
 // Choices that lead to the same place share an instruction, as in "If “No”, go to question 12."
 fn instructions(form: Form, at: Size) -> List<Text> {
   choices = form.questions[at].choices
+  for_any_answer = if form.questions[at].has_exit_if_blank() { "If answered," } else { "Then" }
   var labels_by_target = Map<Target, List<Text>>()
   for exit, choice in choices {
     target = form.go_to(at, exit) else continue
     labels_by_target.get_or_insert(target, []).push(choice.quoted())
   }
 
-  beside = labels_by_target.map((target, labels) => {
-    if labels.size == choices.size { return "Then go to {form.name_of(target)}." }
+  var lines = labels_by_target.map((target, labels) => {
+    if labels.size == choices.size { return "{for_any_answer} go to {form.name_of(target)}." }
     "If {labels.join(" or ")}, go to {form.name_of(target)}."
   })
 
-  below = form.go_to_below(at) else return beside
-  lead = if beside.is_empty() { "Then" } else { "If any of the other boxes," }
-  beside + ["{lead} go to {form.name_of(below)}."]
+  if form.go_to_below(at) is some(target) {
+    lead = if lines.is_empty() { for_any_answer } else { "If any of the other boxes," }
+    lines.push("{lead} go to {form.name_of(target)}.")
+  }
+
+  if form.go_to_if_blank(at) is some(target) {
+    lines.push("If left blank, go to {form.name_of(target)}.")
+  }
+
+  lines
 }

@@ -4,8 +4,8 @@ import /src/paper
 import /src/respondent { Step, fill_in, read_paper, without_labels }
 import /src/samples {
   all_of, ask, awkward_survey, bicycle, birthplaces, bus, car, commute, how_you_travel, just,
-  mixed_survey, none_of_these, only_if, random_survey, survey_of, ticked, ticked_all,
-  ticked_but_not, travel, travels_or_not, why_not_drive, yes_or_no,
+  mixed_survey, none_of_these, only_if, optional_decider, optional_survey, random_survey, survey_of,
+  ticked, ticked_all, ticked_but_not, travel, travels_or_not, why_not_drive, yes_or_no,
 }
 
 test "the outline shows who is asked each question, and its go-tos" {
@@ -21,6 +21,14 @@ test "the outline shows a question's kind and marks, and the go-to for its other
   expect desk.press("").contains(
     "1. How do you travel? Tick all that apply. Car / Bus / Bicycle / None of these (stands alone) "
       + "→ If “None of these”, go to question 2. → If any of the other boxes, go to question 3."
+  )
+}
+
+test "the outline shows that a question is optional, and where those who leave it blank go" {
+  var desk = Desk(optional_decider())
+  expect desk.press("").contains(
+    "1. Have a job? Optional: you may leave this blank. Yes / No → If “Yes”, go to question 2. "
+      + "→ If “No”, go to question 3. → If left blank, go to question 4. 2. Where? For those"
   )
 }
 
@@ -183,7 +191,11 @@ fn read_outline(lines: [Line], questions: [Question]) -> List<Step> {
       steps.push(Step { name: "question {count}" })
     } else if line.lead.is_empty() and count > 0 {
       last = steps.size - 1
-      if is_labels_next and line.words == "Tick all that apply." {
+      if line.words == "Optional: you may leave this blank." {
+        // A written answer's "Then" is for everyone who is asked.
+        if not is_labels_next { steps[last].words_below = "Whether or not you answered:" }
+        steps[last].words.add(" You may leave this blank.")
+      } else if is_labels_next and line.words == "Tick all that apply." {
         steps[last].words = line.words
       } else if is_labels_next {
         labels = line.words.replace("(stands alone)", "(tick this by itself)")
@@ -206,6 +218,11 @@ fn read_instruction(edit step: Step, instruction: Str) {
   (outside, labels) = without_labels(instruction)
   (when, some(name)) =
     outside.trim_suffix(".").cut_text("go to ") else panic("no go-to: {instruction}")
+  if when == "If left blank, " {
+    step.go_to_if_blank = name
+    return
+  }
+
   if when == "If any of the other boxes, " {
     step.words_below = step.go_tos.keys().map(box => "“{step.label(box)}”").join(" or ")
     step.go_tos[step.boxes.size] = name
@@ -214,7 +231,7 @@ fn read_instruction(edit step: Step, instruction: Str) {
 
   expect when
     == if labels.is_empty() {
-      "Then "
+      if step.is_optional() and not step.boxes.is_empty() { "If answered, " } else { "Then " }
     } else {
       "If {List.filled_by(labels.size, at => "<{at}>").join(" or ")}, "
     }
@@ -242,6 +259,7 @@ test "the outline's go-tos are the paper's, and lead every respondent the same w
       random_survey(u64(seed)),
       awkward_survey(u64(seed + 1000)),
       mixed_survey(u64(seed)),
+      optional_survey(u64(seed)),
     ] {
       var desk = Desk(sample)
       on_screen = read_outline(desk.lines_after(""), sample.questions())
@@ -249,6 +267,7 @@ test "the outline's go-tos are the paper's, and lead every respondent the same w
       expect on_screen.map(step => step.name) == on_paper.map(step => step.name)
       for at, step in on_screen {
         if step.name.starts_with("question") { expect step.go_tos == on_paper[at].go_tos }
+        expect step.go_to_if_blank == on_paper[at].go_to_if_blank
       }
 
       for answers in all_respondents(sample) {

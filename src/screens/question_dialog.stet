@@ -10,6 +10,7 @@ const keys = [
   ("Shift-↑↓", "move choice"),
   ("Ctrl-T", "tick one, or all that apply"),
   ("Ctrl-O", "choice stands alone"),
+  ("Ctrl-P", "optional"),
   ("Ctrl-S", "finish"),
   ("Esc", "cancel"),
 ]
@@ -41,6 +42,7 @@ fn show_fields(edit draft: QuestionDraft) -> Bool {
   }
 
   ui.label(if draft.is_tick_all { "Tick all that apply." } else { "" })
+  if draft.is_optional { ui.label(look.optional_mark) }
   ui.text("Choices, or none for a written answer. Empty one to remove it.", style: look.quiet)
   var is_finished = false
   ui.scroll("choices", takes_focus: false, height: :at_most(10), () => {
@@ -52,6 +54,7 @@ fn show_fields(edit draft: QuestionDraft) -> Bool {
   draft.keep_a_spare_field()
   if ui.is_pressed(:char('s'), mods: :ctrl) { is_finished = true }
   if ui.is_pressed(:char('t'), mods: :ctrl) { draft.is_tick_all = not draft.is_tick_all }
+  if ui.is_pressed(:char('p'), mods: :ctrl) { draft.is_optional = not draft.is_optional }
   if ui.is_pressed(:up, mods: :shift) { move_focused(edit draft, :up) }
   if ui.is_pressed(:down, mods: :shift) { move_focused(edit draft, :down) }
   is_finished

@@ -1,10 +1,10 @@
-import /src/keyboard { Desk, change_kind, clear_field, down, escape, mark_alone }
+import /src/keyboard { Desk, change_kind, clear_field, down, escape, mark_alone, mark_optional }
 import /src/paper
 import /src/samples {
-  ask, birthplaces, car_and_bus, how_you_travel, only_if, survey_of, travel, why_not_drive,
-  with_and_without_car,
+  ask, birthplaces, car_and_bus, how_you_travel, made_optional, only_if, optional, optional_income,
+  optional_survey, short, survey_of, travel, why_not_drive, with_and_without_car,
 }
-import /src/survey { Survey }
+import /src/survey { Question, Survey }
 
 const finish = "\x13"
 const shift_up = "\x1b[1;2A"
@@ -145,4 +145,64 @@ test "a box that's only ruled out can't be removed" {
   var desk = Desk(why_not_drive())
   expect desk.press("{down}{down}e\r{clear_field}{finish}")
     .contains("A choice that decides who is asked question 4")
+}
+
+test "a new question isn't optional until it's marked, in any field" {
+  var desk = Desk(survey_of([]))
+  dialog = desk.press("aName?")
+  expect dialog.contains("Ctrl-P\u{a0}optional") and not dialog.contains("Optional:")
+  expect desk.press("{each("", "\r")}{mark_optional}").contains("Optional:")
+  _ = desk.press("{finish}aAge?{finish}")
+  expect desk.app.outline.form.survey == survey_of([optional(ask(1, "Name?")), ask(2, "Age?")])
+}
+
+test "the optional mark can be undone, redone and taken off" {
+  var desk = Desk(short())
+  at_first = paper.text_of(desk.app.outline.form)
+  screen = desk.press("{down}{down}e{mark_optional}{finish}")
+  expect screen.contains("2. What is your income? Optional:") and screen.count("Optional:") == 1
+  expect not desk.press("u").contains("Optional:")
+  expect paper.text_of(desk.app.outline.form) == at_first
+  expect desk.press("r").contains("Optional:") and desk.app.outline.form.survey == optional_income()
+  expect not desk.press("e{mark_optional}{finish}").contains("Optional:")
+  expect paper.text_of(desk.app.outline.form) == at_first
+}
+
+test "a question stays optional when it's reworded and moved" {
+  var desk = Desk(short())
+  _ = desk.press("{down.repeat(3)}e{mark_optional}{finish}e{clear_field}Anything else?{finish}[")
+  text = paper.text_of(desk.app.outline.form)
+  expect text.contains("  2. Anything else?\n     You may leave this blank.\n\n     ____")
+  expect text.contains("  3. What is your income?\n     [ ] Low") and text.count("You may") == 1
+}
+
+test "a question stays optional when its kind, its choices or who answers it change" {
+  var desk = Desk(optional_income())
+  _ = desk.press("{down}{down}e{change_kind}{finish}")
+  expect paper.text_of(desk.app.outline.form)
+    .contains("income?\n     Tick all that apply.\n     You may leave this blank.\n     [ ] Low")
+  expect desk.press("e{change_kind}\r{clear_field}{finish}").contains("blank. Middle / High")
+  expect desk.press("e{"\r{clear_field}".repeat(2)}{finish}w \r").contains("blank. For those who")
+}
+
+test "marking any question, or taking the mark off, changes nothing else" (seed: u64) {
+  sample = optional_survey(seed)
+  var desk = Desk(sample), expected = sample.items
+  for edit item in expected {
+    _ = desk.press(down)
+    :question(question) = edit item else continue
+    question.answering = if question.answering is none { :optional } else { none }
+    _ = desk.press("e{mark_optional}{finish}")
+  }
+
+  expect desk.app.outline.form.survey == survey_of(expected)
+}
+
+test "marking a question keeps wording from a file that can't be seen" {
+  unseen = survey_of([ask(1, each("Agree?", "\u{200b}"), ["Yes", "No", "\u{200b}"])])
+  var desk = Desk(unseen)
+  _ = desk.press("{down}e{mark_optional}{finish}")
+  expect desk.app.outline.form.survey == made_optional(unseen, 0)
+  _ = desk.press("e{mark_optional}{finish}")
+  expect desk.app.outline.form.survey == unseen
 }
