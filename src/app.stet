@@ -108,7 +108,8 @@ pub fn Walking.toggle_selected(edit self, question: Question) {
 pub fn Walking.go_on(edit self, form: Form, question: Question) {
   if question.is_tick_all() {
     if @ticked.is_empty() {
-      fail Refusal { message: "Tick at least one box first, with Space." }
+      or_else = if question.is_optional() { ", or press b to leave it blank" } else { "" }
+      fail Refusal { message: "Tick at least one box first, with Space{or_else}." }
     }
 
     @walk.answer(form, @ticked)
@@ -116,6 +117,15 @@ pub fn Walking.go_on(edit self, form: Form, question: Question) {
     @walk.answer(form, if question.choices.is_empty() { [] } else { [@selected] })
   }
 
+  (@selected, @ticked) = (0, [])
+}
+
+pub fn Walking.leave_blank(edit self, form: Form, question: Question) {
+  claim succeeds == (question.answering is some(:optional))
+  claim if fails { identical(self, old self) }
+
+  if not question.is_optional() { fail Refusal { message: "This question isn't optional." } }
+  @walk.leave_blank(form)
   (@selected, @ticked) = (0, [])
 }
 

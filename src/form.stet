@@ -72,7 +72,7 @@ pub fn Form.go_to_if_blank(self, at: Size) -> Target? {
   claim terminates
 
   question = @questions[at]
-  if question.has_exit_if_blank() { @go_to(at, question.exit_count() - 1) } else { none }
+  if question.has_exit_if_blank() { @go_to(at, question.exit_if_blank()) } else { none }
 }
 
 fn Form.printed_after(self, at: Size) -> Target {

@@ -42,8 +42,7 @@ fn opening(form: Form) -> Text {
   has_tick_all = form.questions.any(question => question.is_tick_all())
   usual = if has_tick_all { instructions_with_tick_all } else { instructions }
   for at, question in form.questions {
-    // An optional question's last exit is always the one to take with no answer.
-    if question.is_optional() and form.go_to(at, question.exit_count() - 1) is not none {
+    if question.is_optional() and form.go_to(at, question.exit_if_blank()) is not none {
       return "{usual} {instructions_if_blank}"
     }
   }

@@ -242,8 +242,14 @@ pub fn Question.exit_count(self) -> Int {
   @choices.size + (if @has_exit_below() { 1 } else { 0 }) + if @has_exit_if_blank() { 1 } else { 0 }
 }
 
+pub fn Question.exit_if_blank(self) -> Size {
+  require @is_optional()
+
+  @exit_count() - 1
+}
+
 pub spec fn Question.exit_taken(self, ticks: Ticks) -> Int {
-  if @has_exit_if_blank() and not ticks.has(@id) { return @exit_count() - 1 }
+  if @has_exit_if_blank() and not ticks.has(@id) { return @exit_if_blank() }
   @choices.find_where(choice => @is_ticked_alone(choice) and has_tick(ticks, @id, choice.id))
     else @choices.size
 }

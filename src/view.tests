@@ -3,7 +3,9 @@ import ./app { Mode, Naming }
 import ./form { Form }
 import ./keyboard { Desk, change_kind, down, escape, mark_alone, mark_optional, up }
 import ./paper
-import ./samples { birthplaces, mixed_survey, random_survey, travel, with_and_without_car }
+import ./samples {
+  birthplaces, mixed_survey, random_survey, travel, with_and_without_car, with_optionals,
+}
 import ./survey { Question, Survey }
 
 const keys = [
@@ -28,6 +30,7 @@ const keys = [
   "[",
   "]",
   "a",
+  "b",
   "c",
   "d",
   "e",
@@ -125,7 +128,8 @@ fn press_at_random(seed: u64) -> List<Change> {
     if rng.below(8) == 0 { script.append([escape] + phrases[rng.below(phrases.size)]) }
   }
 
-  sample = if seed % 2 == 0 { random_survey(seed) } else { mixed_survey(seed) }
+  var sample = if seed % 2 == 0 { random_survey(seed) } else { mixed_survey(seed) }
+  if seed % 3 == 0 { sample = with_optionals(sample, seed) }
   var desk = Desk(sample), changes = List<Change>(), row: Size = 0
   var past = List<Survey>(), future = List<Survey>()
   for key in script {

@@ -6,7 +6,7 @@ import ./survey { Ticks }
 
 // `at` is a question's position.
 pub type Step = answered(Answered) | checked(Checked)
-pub data Answered { at: Size, ticked: List<Size>, exit: Size }
+pub data Answered { at: Size, ticked: List<Size>, exit: Size, is_blank: Bool = false }
 pub data Checked { at: Size, applies: Bool, target: Target }
 
 // Each method has to be given the form that the walk began with.
@@ -31,9 +31,22 @@ pub fn Walk.answer(edit self, form: Form, take ticked: List<Size>) {
 
   exit = ticked.first_where(box => question.is_ticked_alone(question.choices[box]))
     else question.choices.size
-  @trail.push(:answered(Answered { at, ticked, exit }))
+  @go_on(form, Answered { at, ticked, exit })
+}
 
-  var target = form.skips[at].exits[exit]
+pub fn Walk.leave_blank(edit self, form: Form) {
+  at = @current else panic("only a question can be left blank")
+  @go_on(form, Answered {
+    at,
+    ticked: [],
+    exit: form.questions[at].exit_if_blank(),
+    is_blank: true,
+  })
+}
+
+fn Walk.go_on(edit self, form: Form, take answered: Answered) {
+  var target = form.skips[answered.at].exits[answered.exit]
+  @trail.push(:answered(answered))
   while target is :check(checked) {
     applies = form.questions[checked].applies(@ticks)
     exit_if_not =
@@ -56,7 +69,7 @@ pub fn Walk.go_back(edit self, form: Form) -> List<Size>? {
   }
 }
 
-// Returns the positions of the questions that have been answered.
+// Returns the positions of the questions that have been answered or left blank.
 pub fn Walk.asked(self) -> List<Size> {
   @trail.filter_map(step => if step is :answered(answered) { answered.at } else { none })
 }

@@ -1,7 +1,7 @@
 import ./model { all_respondents }
 import ./paper
 import ./respondent { fill_in, read_paper }
-import ./samples { small_surveys }
+import ./samples { optional_survey, small_surveys }
 
 fn name_of(form: Form, step: Step) -> Text {
   match step {
@@ -11,7 +11,7 @@ fn name_of(form: Form, step: Step) -> Text {
 }
 
 test "every invented respondent takes the paper's path through what applies, even after going back" {
-  for sample in small_surveys(500) {
+  for sample in small_surveys(500) + List.filled_by(300, seed => optional_survey(u64(seed))) {
     form = Form(sample)
     on_paper = read_paper(paper.text_of(form))
 
@@ -20,7 +20,11 @@ test "every invented respondent takes the paper's path through what applies, eve
     for answers in all_respondents(form.survey) {
       for answer in answers {
         expect walk.current == answer.question
-        walk.answer(form, answer.ticked)
+        if answer.ticked.is_empty() and form.questions[answer.question].answering is not none {
+          walk.leave_blank(form)
+        } else {
+          walk.answer(form, answer.ticked)
+        }
       }
 
       expect walk.current is none and walk.asked() == answers.map(answer => answer.question)

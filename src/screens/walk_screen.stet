@@ -14,6 +14,7 @@ const tick_all_keys: List<(Str, Str)> = [
 ]
 
 const other_keys: List<(Str, Str)> = [
+  ("b", "leave blank"),
   ("Backspace", "go back"),
   ("n", "new respondent"),
   ("Esc", "outline"),
@@ -37,7 +38,7 @@ pub fn show(edit app: App) {
   }
 
   if ui.is_pressed(:escape) { app.mode = :outline }
-  if is_tick_all { look.notice(app.notice) }
+  if is_tick_all or app.notice is not none { look.notice(app.notice) }
   look.key_help((if is_tick_all { tick_all_keys } else { one_tick_keys }) + other_keys)
 }
 
@@ -54,7 +55,9 @@ fn show_trail(form: Form, walk: Walk) {
 
 fn show_answered(form: Form, answered: Answered) {
   question = form.questions[answered.at]
-  answer = if question.choices.is_empty() {
+  answer = if answered.is_blank {
+    "(left blank)"
+  } else if question.choices.is_empty() {
     "(written)"
   } else {
     answered.ticked.map(box => question.choices[box].quoted()).join(", ")
@@ -78,6 +81,7 @@ fn ask(form: Form, at: Size, edit walking: Walking) {
   ui.panel("Question {at + 1}", () => {
     ui.text(question.wording, style: look.strong)
     if question.is_tick_all() { ui.text("Tick all that apply.") }
+    if question.is_optional() { ui.text("You may leave this blank.") }
     ticked = copy walking.ticked
     walking.selected = ui.list(
       "choices",
@@ -94,6 +98,7 @@ fn ask(form: Form, at: Size, edit walking: Walking) {
 
   if question.is_tick_all() and ui.is_pressed(:char(' ')) { walking.toggle_selected(question) }
   if ui.is_pressed(:enter) { walking.go_on(form, question) }
+  if ui.is_pressed(:char('b')) { walking.leave_blank(form, question) }
 }
 
 fn show_summary(form: Form, walk: Walk) {

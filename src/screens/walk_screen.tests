@@ -1,10 +1,10 @@
-import /src/keyboard { Desk, Line, down, escape, up }
+import /src/keyboard { Desk, Line, change_kind, down, escape, up }
 import /src/model { Answer, all_respondents }
 import /src/paper
 import /src/respondent { Step, fill_in, read_paper }
 import /src/samples {
-  awkward_survey, car_and_bus, commute, only_if, survey_of, tick_all, travel, travels_or_not,
-  with_tick_alls, yes_or_no,
+  awkward_survey, car_and_bus, commute, made_optional, only_if, optional_decider, optional_income,
+  short, with_optionals, survey_of, tick_all, travel, travels_or_not, with_tick_alls, yes_or_no,
 }
 import /src/survey { Question, Survey }
 
@@ -61,6 +61,43 @@ test "the trail shows the go-to that she takes, whether it's beside her box or b
   expect desk.press("n{down.repeat(3)} \r").contains("“None of these” → Go to question 2.")
 }
 
+test "only an optional question can be left blank, and she can go back and answer it" {
+  var desk = Desk(optional_income())
+  refused = desk.press("tb")
+  expect refused.contains("Question 1") and refused.contains("This question isn't optional.")
+  expect refused.contains("b\u{a0}leave\u{a0}blank") and not refused.contains("You may")
+  expect desk.press("\r").contains("What is your income? You may leave this blank. [ ] Low")
+  blank = desk.press("b")
+  expect blank.contains("2. What is your income? (left blank)") and blank.contains("Question 3")
+  answered = desk.press("{backspace}{down}\r")
+  expect answered.contains("2. What is your income? “Middle”") and answered.contains("Question 3")
+  expect not answered.contains("(left blank)")
+}
+
+test "leaving a question blank drops its ticks, but a refusal keeps them" {
+  var desk = Desk(optional_income())
+  _ = desk.press("{down}e{change_kind}\x13{down}e{change_kind}\x13")
+  expect desk.press("t b").contains("[x] Under 40")
+  expect desk.press("\r\r").contains("with Space, or press b to leave it blank.")
+  expect desk.press(" ").contains("Tick all that apply. You may leave this blank. [x] Low")
+  blank = desk.press("b")
+  expect blank.contains("income? (left blank)") and blank.contains("Question 3")
+  expect not blank.contains("Low") and not desk.press(backspace).contains("[x]")
+}
+
+test "an optional written answer can be given or left blank" {
+  var desk = Desk(made_optional(short(), 2))
+  expect desk.press("t\r\r\r").contains("Any comments? (written)")
+  screen = desk.press("{backspace}bb")
+  expect screen.contains("Any comments? (left blank)") and screen.contains("Asked 3 of 3")
+}
+
+test "someone who leaves a deciding question blank takes its go-to" {
+  var desk = Desk(optional_decider())
+  screen = desk.press("t\r{backspace}b")
+  expect screen.contains("(left blank) → Go to question 4.") and screen.contains("Question 4")
+}
+
 test "every question that was skipped can be seen at the end" {
   count = each(10, 100, 400)
   follow_ups = List.filled_by(count - 1, at => samples.ask(at + 2, "Why?", [], only_if(1, [1])))
@@ -105,15 +142,17 @@ fn read_on(path: [Text], on_paper: [Step]) -> Text {
 }
 
 fn keys_for(question: Question, answer: Answer) -> Text {
+  if question.answering is not none and answer.ticked.is_empty() { return "b" }
   if question.kind is none { return "{down.repeat(answer.ticked.first() else 0)}\r" }
   answer.ticked.map(box => "{down.repeat(box)} {up.repeat(box)}").join("") + "\r"
 }
 
 test "the walk-through shows the path that a respondent takes on paper" {
   var checks = 0
-  for seed in 0..200 {
+  for seed in 0..300 {
     one_tick = awkward_survey(u64(seed))
-    sample = if seed < 100 { one_tick } else { with_tick_alls(one_tick, u64(seed)) }
+    var sample = if seed < 100 { one_tick } else { with_tick_alls(one_tick, u64(seed)) }
+    if seed >= 200 { sample = with_optionals(sample, u64(seed)) }
     questions = sample.questions()
     on_paper = read_paper(paper.text_of(Form(sample)))
     respondents = all_respondents(sample)
