@@ -5,8 +5,8 @@ import system { FakeDisk, FakeEnv, FakeLog, FakeStdin, FakeStdout }
 import tasks
 import unix { FakeTerminal }
 import ./form { Form }
-import ./keyboard { change_kind, down, mark_alone }
-import ./samples { car_and_bus, travel }
+import ./keyboard { change_kind, down, mark_alone, mark_optional }
+import ./samples { car_and_bus, optional_income, short, travel }
 
 with Env = FakeEnv { vars: Map(), arguments: ["travel.json"] },
   Fs, Disk, FileInfo, FileControl = FakeDisk.new(),
@@ -185,6 +185,19 @@ test "a “tick all that apply” question gives the same form once the file is 
   Stdin.after(9s, "sq")
   expect main() == 0 and io.read_text("travel.form.txt") == at_first
   expect at_first == paper.text_of(Form(car_and_bus()))
+}
+
+test "an optional question gives the same form once the file is opened again" {
+  run_as_written()
+  io.save("travel.json", survey_file.encode(short()))
+  Stdin.after(1s, "{down}{down}e{mark_optional}\x13sq")
+  expect main() == 0 and saved_survey() == optional_income()
+  at_first = io.read_text("travel.form.txt")
+  io.remove("travel.form.txt")
+
+  Stdin.after(9s, "sq")
+  expect main() == 0 and io.read_text("travel.form.txt") == at_first
+  expect at_first == paper.text_of(Form(optional_income()))
 }
 
 test "it says so if the form can't be saved" {

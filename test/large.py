@@ -2,7 +2,8 @@
 """Moves a section of a large survey in the built program, $PROGRAM, and saves the form. Then sends
 random respondents through the saved text, and checks that each is asked just what applies. It does
 that for a survey with one tick at each question, for one with "tick all that apply" questions too,
-for one with a follow-up for each of 200 boxes, and for a long chain of such questions."""
+for one with a follow-up for each of 200 boxes, for a long chain of such questions, and for one
+with optional questions, which some respondents leave blank."""
 import fcntl
 import json
 import os
@@ -55,6 +56,13 @@ def with_tick_alls(questions):
                     condition["ruled_out"] = [condition["choices"].pop()]
                 if len(condition["choices"]) > 1 and rng.random() < 0.5:
                     condition["needs_all"] = True
+    return questions
+
+
+def with_optionals(questions):
+    for question in questions:
+        if rng.random() < 0.5:
+            question["answering"] = "optional"
     return questions
 
 
@@ -133,14 +141,16 @@ def follow(steps, labels):
             hers = ticked[names[at].split()[1]] = labels[asked[-1]]
         beside = [name for label, name in re.findall(r"\[ \] (\w+).*→ Go to (.*)", block) if label in hers]
         assert not beside or len(hers) == 1
-        go_tos = beside or re.findall(r"^ +→ Go to (.*)", block, flags=re.M)
+        if_answered, _, if_blank = block.partition("If you left this question blank:")
+        below = if_blank if "[ ]" in block and not hers else if_answered
+        go_tos = beside or re.findall(r"^ +→ Go to (.*)", below, flags=re.M)
         at = names.index(go_tos[0], at + 1) if go_tos else at + 1
     return asked
 
 
 def meets(condition, ticks):
     hers, picked = ticks.get(condition["question"]), set(condition["choices"])
-    if hers is None or hers & set(condition.get("ruled_out", [])):
+    if not hers or hers & set(condition.get("ruled_out", [])):
         return False
     return picked <= hers if condition.get("needs_all") or not picked else bool(picked & hers)
 
@@ -155,7 +165,7 @@ def applicable(questions, picks):
 
 
 def random_ticks(question):
-    if not question["choices"]:
+    if not question["choices"] or ("answering" in question and rng.random() < 0.3):
         return set()
     first = rng.choice(question["choices"])
     if "kind" not in question or first.get("stands_alone"):
@@ -196,3 +206,6 @@ assert sum(name.startswith("check") for name in steps) == 200 and seconds < 1
 # With the boxes ranked in a poor order, this takes five seconds.
 _, seconds = try_survey([twenty_boxes(id, only_if(id - 1, [0, 1, 2]) if id else []) for id in range(100)])
 assert seconds < 2
+
+steps, _ = try_survey(with_optionals(with_tick_alls(random_questions())))
+assert sum("If you left this question blank:" in block for block in steps.values()) > 50
