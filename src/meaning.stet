@@ -43,6 +43,13 @@ pub proof fn skipping_its_deciders_skips_it(question: Question, ticks: Ticks) {
   claim not question.applies(ticks)
 }
 
+// What's proved of every respondent is proved of one who leaves an optional question blank.
+pub proof fn a_blank_is_allowed(question: Question, ticks: Ticks) {
+  require question.answering is some(:optional) and not ticks.has(question.id)
+
+  claim question.is_filled_in(ticks)
+}
+
 // A respondent never needs an answer that she hasn't given yet. Two who gave the same answers above
 // a question are both asked it, or neither is.
 pub proof fn earlier_answers_settle_it(survey: Survey, at: Size, one: Ticks, other: Ticks) {

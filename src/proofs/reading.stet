@@ -23,6 +23,16 @@ proof fn is_well_so_far(form: Form, ticks: Ticks, count: Int) {
   if count < form.questions.size { is_well_so_far(form, ticks, count + 1) }
 }
 
+// By a go-to or by reading on, she gets to where her own exit leads.
+proof fn sees_her_own_go_to(form: Form, ticks: Ticks, at: Size) {
+  require at < form.questions.size and form.questions[at].is_filled_in(ticks)
+  require form.questions[at].applies(ticks) and not form.skips[at].is_never_asked
+
+  spec exit = form.questions[at].exit_taken(ticks)
+  claim 0 <= exit < form.skips[at].exits.size
+  claim (go_to_seen(form, at, ticks) else form.printed_after(at)) == form.skips[at].exits[exit]
+}
+
 proof fn keeps_step(form: Form, ticks: Ticks, count: Int) {
   require is_filled_in(form.questions, ticks) and 0 <= count <= form.questions.size
 
@@ -35,6 +45,7 @@ proof fn keeps_step(form: Form, ticks: Ticks, count: Int) {
     keeps_step(form, ticks, count - 1)
     is_well_so_far(form, ticks, count)
     prove form.skips[..count][..count - 1] == form.skips[..count - 1]
+    if form.questions[count - 1].applies(ticks) { sees_her_own_go_to(form, ticks, count - 1) }
   }
 }
 
