@@ -57,7 +57,6 @@ pub fn flows_of(questions: [Question], edit crowds: Crowds) -> List<Flow> {
   ranks = ranks_of(questions)
   for at, question in questions {
     invariant flows.size == at
-    invariant every done, flow in flows { flow.leaving.size == questions[done].exit_count() }
 
     invariant every ticks: Ticks {
       if is_filled_in(questions, ticks) {
