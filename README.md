@@ -64,6 +64,20 @@ At such a question, `w` has two more keys. `m` switches between any and all of t
 
 Turning a question back drops its marks. It's refused while a condition needs several of its boxes together, or rules one out. In the walk-through, Space ticks or unticks a box, and Enter goes on.
 
+## Optional questions
+While you add or edit a question, Ctrl-P makes it optional, or takes the mark off. In the walk-through, `b` leaves an optional question blank.
+
+Someone who leaves a question blank meets no condition on it, just as if she had skipped it. So if it decides other questions, she may need a go-to of her own:
+
+      1. Do you have a job?
+         You may leave this blank.
+         [ ] Yes  → Go to question 2
+         [ ] No   → Go to question 3
+         If you left this question blank:
+         → Go to question 4
+
+The opening instructions then tell her to look for one. Below an optional written answer, a go-to begins “Whether or not you answered”.
+
 ## Typed skips
 A skip that you type into the title, a heading, a question or a label isn't rewritten when questions move. It can stay as a reminder while you say who answers what with `w`, and its row is flagged in the outline. But `s` is refused while any is left, even in a question that nobody is asked, and an earlier saved form stays as it was. A typed skip is either of these:
 
@@ -78,10 +92,10 @@ The top of the screen says why, and the save is tried again. Meanwhile your work
 If the survey still can't be saved at the end, the last message names the copy, and the exit code is 1. If the copy can't be written either, the survey is printed. A save that doesn't answer at all, as on a stalled disk, holds up both the screen and the copy.
 
 ## What's proved
-These hold for every survey, whenever the code returns. A respondent is anyone who ticks a box at each multiple-choice question that applies to her, and at no other. Where it says to tick all that apply, she may tick any number of the boxes that don't stand alone.
+These hold for every survey, whenever the code returns. A respondent is anyone who ticks a box at each multiple-choice question that applies to her, and at no other, except that she may leave any optional one blank. Where it says to tick all that apply, she may tick any number of the boxes that don't stand alone.
 
 - **The skips.** A respondent who obeys the go-tos that are chosen for printing, answers the check-backs truthfully and otherwise reads on is asked exactly the questions that apply, in order, and reaches the end (src/reading.stet). Every derived jump goes forward. No two questions or check-backs share a number or a letter, and nobody is asked a question that's flagged as never asked. The proof stops before these are laid out as text.
-- **Nobody is sent two ways.** No arrow is chosen for a box that can be ticked along with another. If there's a go-to below the boxes, every box that stands alone gets an arrow. This proof stops before the text too.
+- **Nobody is sent two ways.** No arrow is chosen for a box that can be ticked along with another. If there's a go-to below the boxes, every box that stands alone gets an arrow. If there's one for those who leave the question blank, every box has an arrow or shares a go-to of its own, and if the boxes share one, a blank has one too. This proof stops before the text too.
 - **Typed skips.** A form is never written while its title, a heading, a question or a label has a typed skip, and any other form goes on to be written. Recognizing one in a piece of wording is only tested.
 - **Who a question applies to.** It's everyone if it has no groups, and otherwise those who meet all of some group's conditions. She meets one if she answered its question, ticked none of the boxes that it rules out, and ticked any of those that it picks, if it picks some, or all of them if it says so. That's defined apart from the code, in src/meaning.stet. The answers above a question always settle it.
 - **The order.** No survey has a question above one whose answer decides whether it's asked, a condition on a choice that doesn't exist, or one that needs several boxes or rules one out at a question with one tick. That's checked on every edit and when a file is read, and the check is proved to miss nothing.
@@ -93,13 +107,13 @@ These hold for every survey, whenever the code returns. A respondent is anyone w
 On every edit and when a file is read, a question is refused if two of its choices would print alike. Recognizing those is only tested, and it can't tell that letters of different alphabets look alike, such as a Latin and a Cyrillic “a”.
 
 ## What's only tested
-- The text on paper, including the wording of check-backs. Tests read it as a respondent would, for every respondent of two thousand small surveys and of two thousand more with awkward wording, and for a hundred respondents each of two surveys with a thousand questions. Half of each kind are drawn with “tick all that apply” questions.
-- That surveys from before those questions give the same forms, and are saved with the same fields.
+- The text on paper, including the wording of check-backs. Tests read it as a respondent would, for every respondent of two thousand small surveys and of two thousand more with awkward wording, and for a hundred respondents each of two surveys with a thousand questions. Half of each kind are drawn with “tick all that apply” questions. Half as many again have optional questions, and respondents who leave them blank.
+- That surveys from before those questions, and those with no optional question, give the same forms as they did, and are saved with the same fields.
 - The go-tos on the outline screen, and the walk-through. Tests read those screens too, and compare each path with the paper's.
 - That any wording fits the page, and that all of a long question can be seen on the screen.
 - That there's a check-back only where a jump won't do, and that a question which nobody can be asked gets flagged. Very tangled conditions are an exception (rule 5 in NOTES.md).
 - What's taken for a typed skip, its flag in the outline, and that a file which has one opens.
 - The wording of refusals, with the numbers of the questions that they name.
-- The editors, including changing a question's kind, and undo and redo. After each of many random keys, a test checks that only what the key was for has changed.
+- The editors, including changing a question's kind or marking it as optional, and undo and redo. After each of many random keys, a test checks that only what the key was for has changed.
 - Reading and saving files and copies, including links, disk faults, a power cut, a closed terminal and several runs that save at once.
-- That the program doesn't panic or hang. It does slow down if hundreds of questions each depend on the one before: a change takes about a second with 300 of those, and half a minute with 1,000.
+- That the program doesn't panic or hang. It does slow down if hundreds of questions each depend on the one before: a change takes about a second with 300 of those, and half a minute with 1,000. If they're all optional, it takes two to four times as long.
