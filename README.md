@@ -92,16 +92,18 @@ The top of the screen says why, and the save is tried again. Meanwhile your work
 If the survey still can't be saved at the end, the last message names the copy, and the exit code is 1. If the copy can't be written either, the survey is printed. A save that doesn't answer at all, as on a stalled disk, holds up both the screen and the copy.
 
 ## What's proved
-These hold for every survey, whenever the code returns. A respondent is anyone who ticks a box at each multiple-choice question that applies to her, and at no other, except that she may leave any optional one blank. Where it says to tick all that apply, she may tick any number of the boxes that don't stand alone.
+These hold for every survey, whenever the code returns. They cover every respondent who keeps to the form's rules: she ticks one box, or several where it says to tick all that apply, and leaves only optional questions blank.
 
-- **The skips.** A respondent who obeys the go-tos that are chosen for printing, answers the check-backs truthfully and otherwise reads on is asked exactly the questions that apply, in order, and reaches the end (src/reading.stet). Every derived jump goes forward. No two questions or check-backs share a number or a letter, and nobody is asked a question that's flagged as never asked. The proof stops before these are laid out as text.
-- **Nobody is sent two ways.** No arrow is chosen for a box that can be ticked along with another. If there's a go-to below the boxes, every box that stands alone gets an arrow. If there's one for those who leave the question blank, every box has an arrow or shares a go-to of its own, and if the boxes share one, a blank has one too. This proof stops before the text too.
-- **Typed skips.** A form is never written while its title, a heading, a question or a label has a typed skip, and any other form goes on to be written. Recognizing one in a piece of wording is only tested.
-- **Who a question applies to.** It's everyone if it has no groups, and otherwise those who meet all of some group's conditions. She meets one if she answered its question, ticked none of the boxes that it rules out, and ticked any of those that it picks, if it picks some, or all of them if it says so. That's defined apart from the code, in src/meaning.stet. The answers above a question always settle it.
-- **The order.** No survey has a question above one whose answer decides whether it's asked, a condition on a choice that doesn't exist, or one that needs several boxes or rules one out at a question with one tick. That's checked on every edit and when a file is read, and the check is proved to miss nothing.
-- **Moves.** A move takes a question past exactly one row, or a section past exactly one section (src/moving.stet). It loses nothing, and changes nobody's conditions. It's refused only if there's no such row or section to pass, or if it would lift a question above its decider. Then the two questions that it blames are a pair that this move would have put out of order. The proof stops before the refusal is put into words.
-- **Other edits.** Adding, replacing or deleting a row leaves every other row as it was. An edit or a move that's refused changes nothing. The proof begins once an editor has handed over its finished row, and which of these edits are accepted is only tested.
-- **Other people's work.** Saving a survey or a copy only replaces a file that was just found to hold something that this run counts as its own. Which contents those are is only tested.
+The proofs are about the survey and its go-tos. How keys turn into edits, and the words on the screen and on paper, are only tested. That includes what a check-back asks and what a refusal says.
+
+- **The skips.** A respondent who obeys the go-tos, answers each check-back correctly and otherwise reads on is asked exactly the questions that apply to her, in order, and reaches the end (src/reading.stet). Every jump goes forward. No two questions or check-backs share a number or a letter, and nobody is asked a question that's flagged as never asked. That every check-back is needed isn't proved, and some aren't (see REVIEWS.md).
+- **Nobody is sent two ways.** A box that can be ticked along with another never has an arrow. Nobody has to read on past a go-to that's meant for other people, such as the one for those who left the question blank, since she's given her own.
+- **Typed skips.** The form is never saved while the title, a heading, a question or a label is found to have a typed skip. Otherwise the save is always tried. Finding typed skips is only tested.
+- **Who a question applies to.** A question with no groups is for everyone. Otherwise it's for those who meet every condition in at least one group. To meet a condition, she must have answered its question and ticked no box that it rules out. If it picks boxes, she must have ticked one of them, or all if it says so (src/meaning.stet). The answers above a question always settle whether it applies.
+- **The order.** No question is ever above one whose answer decides whether it's asked. No condition names a choice that doesn't exist. At a question with one tick, no condition needs several boxes or rules one out. No edit and no file can get past these rules.
+- **Moves.** A move takes a question past exactly one row, or a section past exactly one section (src/moving.stet). It loses nothing, and changes nobody's conditions. It's refused only if there's no such row or section to pass, or if it would lift a question above one that decides whether it's asked. The refusal then blames two questions that it would have put out of order.
+- **Other edits.** Adding, replacing or deleting a question or a heading leaves every other question and heading as it was. An edit or a move that's refused changes nothing. Which edits are accepted is only tested, and so is changing the survey's title.
+- **Other people's work.** Before the survey's file or a copy is replaced, it's read again, and it's left alone unless it holds what this run counts as its own. Keeping track of what's its own is only tested. The form has no such protection: `s` replaces an earlier form of that name, even one from another survey or one edited by hand.
 
 ## What's checked at run time
 On every edit and when a file is read, a question is refused if two of its choices would print alike. Recognizing those is only tested, and it can't tell that letters of different alphabets look alike, such as a Latin and a Cyrillic “a”.
