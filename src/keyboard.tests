@@ -38,7 +38,7 @@ pub fn Desk.lines_after(edit self, keys: Str) -> List<Line> {
   lines
 }
 
-fn Desk.screen_after(edit self, keys: Str) -> Text {
+pub fn Desk.screen_after(edit self, keys: Str) -> Text {
   @session.send_keys(keys, uses_alt: false)
   frame = @session.render((edit provider) => with ui.View = edit provider {
     view.show(edit @app, (edit _app) => {})

@@ -6,8 +6,8 @@ import ./respondent { fill_in, path_of, read_paper }
 import ./samples {
   all_of, ask, awkward_survey, car_and_bus, commute, how_you_travel, just, made_optional,
   mixed_survey, only_if, optional, optional_decider, optional_income, optional_survey, short,
-  with_optionals, product_survey, product_survey_with_boxes, random_survey, survey_of, tick_all,
-  ticked, ticked_but_not, travel, travels_or_not, why_not_drive, with_and_without_car,
+  with_optionals, product_survey, product_survey_with_boxes, random_survey, services, survey_of,
+  tick_all, ticked, ticked_but_not, travel, travels_or_not, why_not_drive, with_and_without_car,
   with_tick_alls, yes_or_no,
 }
 import ./survey { Item, Survey, Wording }
@@ -233,6 +233,41 @@ test "long wording wraps, and a go-to stays in one piece" {
     text_of(Form(survey_of([ask(1, long, ["Yes", long]), ask(2, "Why?", [], only_if(1, [1]))])))
   expect text.lines().all(line => unicode.display_width(line) <= page_width)
   expect text.contains(" très long\n         → Go to the end\n")
+}
+
+fn lines_with_arrows(text: Str) -> List<Text> {
+  text.lines().filter(line => line.contains("→")).map(line => "{line}")
+}
+
+test "the last box's arrow is beside its words, so that nobody takes it for everyone's" {
+  (second, last) = each(
+    ("Pool", "I don't use any of these services"),
+    ("Advice on housing, benefits, debt or immigration", "None of these"),
+  )
+  text = text_of(Form(services(second, last)))
+  [line] = lines_with_arrows(text) else panic("it has one go-to")
+  expect line.ends_with("(tick this by itself)  → Go to question 3")
+  expect path_of(text, [(1, [0]), (2, []), (3, [])]) == "1, 2, 3"
+  expect path_of(text, [(1, [2]), (3, [])]) == "1, 3"
+}
+
+fn paid_work(no: Str) -> Text {
+  text_of(Form(survey_of([
+    ask(1, "Are you in paid work?", ["Yes, whether full time, part time or self-employed", no]),
+    ask(2, "Where?", [], only_if(1, [1])),
+    ask(3, "Any comments?"),
+  ])))
+}
+
+test "a short label keeps its arrow when another is long, and a long one has it at its end" {
+  expect lines_with_arrows(paid_work("No")) == ["     [ ] No  → Go to question 3"]
+  expect paid_work(
+    "No, I am retired, a student, looking after the home or family, or out of work for some other reason"
+  )
+    .contains("""
+           [ ] No, I am retired, a student, looking after the home or family, or
+               out of work for some other reason  → Go to question 3
+      """)
 }
 
 test "wording in a language that has no spaces wraps too" {

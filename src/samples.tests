@@ -142,6 +142,15 @@ pub fn why_not_drive() -> Survey {
   ])
 }
 
+// Only its last box, which stands alone, has a go-to.
+pub fn services(second: Str, last: Str) -> Survey {
+  survey_of([
+    tick_all(1, "Which of these do you use?", ["Library", second, last], [3]),
+    ask(2, "How often do you go?", [], only_if(1, [1, 2])),
+    ask(3, "Any comments?"),
+  ])
+}
+
 pub fn short() -> Survey {
   survey_of([
     ask(1, "How old are you?", ["Under 40", "40 or over"]),

@@ -1,5 +1,5 @@
 import /src/keyboard { Desk, escape }
-import /src/samples { travel }
+import /src/samples { services, travel }
 
 test "the preview shows the paper, and scrolls to its end" {
   var desk = Desk(travel())
@@ -12,4 +12,10 @@ test "a narrow terminal doesn't cut off a go-to" {
   var desk = Desk(travel())
   desk.session.resize((36, 40))
   expect desk.press("p").contains("[ ] Petrol → Go to question 4")
+}
+
+test "a box's arrow is beside its words in the preview too, even if that fills the page's width" {
+  var desk = Desk(services("Pool", each("I don't use any of these services", "x".repeat(25))))
+  desk.session.resize((80, 16))
+  expect desk.screen_after("p").contains("(tick this by itself)  → Go to question 3")
 }
