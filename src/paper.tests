@@ -414,16 +414,58 @@ const scraps: List<Text> = [
 
 fn without_spaces(text: Str) -> Text { unicode.words(text).join("") }
 
-test "any wording fits the page, and none of it is lost" (runs: List<(u8, u8)>) {
+fn scrap_wording(runs: [(u8, u8)]) -> Wording {
   pieces =
     runs.first_items(8).map(((scrap, count)) => scraps[scrap % scraps.size].repeat(count % 24))
-  typed = survey.wording_of("Q{pieces.join("")}") else panic("it isn't blank")
+  survey.wording_of("Q{pieces.join("")}") else panic("it isn't blank")
+}
+
+test "any wording fits the page, and none of it is lost" (runs: List<(u8, u8)>) {
+  typed = scrap_wording(runs)
   text = text_of(Form(typed_everywhere(commute(), typed)))
   expect text.lines().all(line => unicode.display_width(line) <= page_width)
 
   // That's the title, a heading, a written question and a label of each of the other three.
   expect without_spaces(text).count(without_spaces(typed)) >= 6
   expect read_paper(text).map(step => step.boxes.size) == [2, 2, 2, 2, 0, 0]
+}
+
+// Gives the first two boxes these labels and an arrow each, and expects each arrow to be on the
+// line where its label ends, with a whole word if that's of any ordinary length.
+fn expect_arrows_beside(first: Str, second: Str, stand_alone: Bool) {
+  labels = [first, second, "Other"]
+  text = text_of(Form(survey_of([
+    if stand_alone { tick_all(1, "Which?", labels, [1, 2]) } else { ask(1, "Which?", labels) },
+    ask(2, "What else?", [], only_if(1, [3])),
+    ask(3, "Why?", [], only_if(1, [1])),
+  ])))
+  expect text.lines().all(line => unicode.display_width(line) <= page_width)
+  step = read_paper(text)[0]
+  expect step.boxes.size == 3 and step.go_tos.get(0) == "question 3"
+  expect step.go_tos.get(1) == "the end"
+  for box, line in lines_with_arrows(text)[..2] {
+    label =
+      survey.appearance_of(labels[box] + if stand_alone { " (tick this by itself)" } else { "" })
+    expect without_spaces(survey.appearance_of(step.boxes[box])) == without_spaces(label)
+    beside = survey.appearance_of(line.trim_prefix("     [ ]").cut_text("→").0)
+    expect not beside.is_empty() and without_spaces(label).ends_with(without_spaces(beside))
+    last_word = label.cut_last(' ').1 else label
+    if last_word.size <= 20 { expect beside.ends_with(last_word) }
+  }
+}
+
+test "every arrow shares a line with the last words of its label, whatever its length" {
+  label = "A {each("word ", "x", "電", "question ").repeat(each(0..150))}end".trim()
+  ending = each("", " \u{200b}", "\u{a0}".repeat(70))
+  expect_arrows_beside(label + ending, "No", each(false, true))
+}
+
+test "every arrow shares a line with the last words of its label, whatever it says" (
+  first: List<(u8, u8)>,
+  second: List<(u8, u8)>,
+  stand_alone: Bool,
+) {
+  expect_arrows_beside(scrap_wording(first), "B{scrap_wording(second)}", stand_alone)
 }
 
 test "a label's own quotes can't be taken for those around it" {

@@ -91,14 +91,19 @@ pub fn read_paper(text: Str) -> List<Step> {
       // The "2." of "question 2." mustn't begin a line, where it would look like that question.
       expect not (step.name.starts_with("check") and said.ends_with(" question"))
       step.words.add(" {said.trim()}")
-    } else if line.starts_with("         ") {
+    } else if line.starts_with("         ") and (go_to is none or not as_seen(said).is_empty()) {
+      // An arrow with no words beside it is below the boxes, however far it's indented.
       place -= 1
       step.boxes[place].add(said)
     } else {
       step.words_below.add(" {said.trim()}")
     }
 
-    if go_to is some(name) { step.go_tos[place] = name }
+    if go_to is some(name) {
+      // One that's below boxes has to say who it's for.
+      expect place < step.boxes.size or step.boxes.is_empty() or not step.words_below.is_blank()
+      step.go_tos[place] = name
+    }
   }
 
   steps
