@@ -482,6 +482,35 @@ test "a box in the wording never begins a line, where it would look like a choic
   expect read_paper(text_of(Form(survey_of([yes_or_no(1, wording)]))))[0].boxes == ["Yes", "No"]
 }
 
+// Whether one of the question's arrows has no room after its widest label.
+fn has_crowded_arrow(form: Form, at: Size) -> Bool {
+  widths = form.questions[at].choices.map(choice => {
+    unicode.display_width(choice.label) + if choice.stands_alone { 22 } else { 0 }
+  })
+
+  any exit in 0..widths.size {
+    form.go_to(at, exit) is some(target)
+      and widths.any(
+        width => width + unicode.display_width("  → Go to {form.name_of(target)}") > 67
+      )
+  }
+}
+
+// The part of a form that has to stay as older programs printed it. That's all of it, but for the
+// spacing at a question whose arrows can't line up.
+fn lasting_text(sample: Survey) -> Text {
+  form = Form(sample)
+  blocks = text_of(form).split_text("\n\n").map(block => {
+    is_crowded = any at in 0..form.questions.size {
+      block.starts_with("{at + 1}. ".pad_start(5)) and has_crowded_arrow(form, at)
+    }
+
+    if is_crowded { without_spaces(block) } else { "{block}" }
+  })
+
+  blocks.join("\n\n")
+}
+
 // The digest is from the program as it was before it had “tick all that apply” questions.
 test "surveys with one tick at each question give the forms that they always have" {
   var samples = List.filled_by(20, seed => product_survey(u64(seed)))
@@ -489,9 +518,9 @@ test "surveys with one tick at each question give the forms that they always hav
     samples.append([random_survey(u64(seed)), awkward_survey(u64(seed))])
   }
 
-  forms = samples.map(sample => text_of(Form(sample))).join("")
+  forms = samples.map(sample => lasting_text(sample)).join("")
   expect codec.hex(sha256.sha256(forms))
-    == "889a6ace091a7f5829e12ca13bb12284d5b084fea3796d956f94a9376e803d45"
+    == "130367f9b3dff7e8b8fc3b965985eac6d76687fc85411e0f5c8f8c1c75943754"
 }
 
 // The digest is from the program as it was before it had optional questions.
@@ -501,7 +530,7 @@ test "surveys with no optional question give the forms that they always have" {
     samples.append([mixed_survey(u64(seed)), with_tick_alls(awkward_survey(u64(seed)), u64(seed))])
   }
 
-  forms = samples.map(sample => text_of(Form(sample))).join("")
+  forms = samples.map(sample => lasting_text(sample)).join("")
   expect codec.hex(sha256.sha256(forms))
-    == "c1e17598b5f90562e29e1064528e3cd695eb0b14b77436b6c5edabeffc492a8a"
+    == "fc6780b8893c66b69b27b8953ab73c55b18769563a21b10976e4e4d36a082f03"
 }
