@@ -17,10 +17,11 @@ None.
 11. A typed skip never stops a survey from opening.
 12. Keeping my work never overwrites anyone else's, whether in the survey's file or in another run's copy.
 13. Nobody is sent two ways: no arrow stands beside a box that can be ticked along with another.
-14. A survey from before “tick all that apply” still opens, and gives the same form.
+14. A survey from before “tick all that apply” still opens, and gives the same form, but for what rule 18 changes.
 15. Someone who skipped a question, or left it blank, meets no condition on it, and can tell that from a check-back's words.
-16. A survey with no optional question gives the same form as before there were any.
+16. A survey with no optional question gives the same form as before there were any, but for what rule 18 changes.
 17. Marking a question as optional, or taking the mark off, leaves every question's wording, choices and conditions as they were.
+18. A box's arrow never stands on a line by itself. It shares one with the last words of its own label.
 
 ## Other rules
 - A respondent ticks exactly one box at a multiple-choice question, unless it's “tick all that apply”. There she ticks either one box that stands alone, or one or more of the others. She may give no answer only at an optional question.
@@ -43,6 +44,7 @@ None.
 - A typed or pasted mark that changes the direction of text is dropped.
 - The words of a typed skip need at least one space between them, so “Goto question 3” isn't one. They end at anything but a Latin letter, so one is found in the middle of Japanese. The digits after “Q” can be of any script.
 - The form is 76 columns wide. A word that's wider, or a sentence with no spaces, is broken at the edge.
+- A question's arrows line up after its widest label. One that has no room there comes right after its own label, whose last words move down a line with it if they have to. A last word that's too wide to share a line with the arrow is broken.
 - Wording is one line, and repeated spaces are dropped, whether it's typed or read from the file. A question number that's typed into the wording isn't renumbered.
 - In the walk-through, going on from a “tick all that apply” question needs a tick. Ticking a box that stands alone clears the rest, and ticking any other clears it. Going back restores the ticks, unless the question was left blank, which drops them. Only its own key leaves a question blank, and Enter never does.
 - Undo goes back to the start of the run. What's typed or ticked in an editor isn't a change until it's finished.

@@ -232,7 +232,7 @@ test "long wording wraps, and a go-to stays in one piece" {
   text =
     text_of(Form(survey_of([ask(1, long, ["Yes", long]), ask(2, "Why?", [], only_if(1, [1]))])))
   expect text.lines().all(line => unicode.display_width(line) <= page_width)
-  expect text.contains(" très long\n         → Go to the end\n")
+  expect text.contains("\n         long très long très long  → Go to the end\n")
 }
 
 fn lines_with_arrows(text: Str) -> List<Text> {

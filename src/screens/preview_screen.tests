@@ -1,4 +1,4 @@
-import /src/keyboard { Desk, escape }
+import /src/keyboard { Desk, down, escape }
 import /src/samples { services, travel }
 
 test "the preview shows the paper, and scrolls to its end" {
@@ -17,5 +17,5 @@ test "a narrow terminal doesn't cut off a go-to" {
 test "a box's arrow is beside its words in the preview too, even if that fills the page's width" {
   var desk = Desk(services("Pool", each("I don't use any of these services", "x".repeat(25))))
   desk.session.resize((80, 16))
-  expect desk.screen_after("p").contains("(tick this by itself)  → Go to question 3")
+  expect desk.screen_after("p{down}").contains("(tick this by itself)  → Go to question 3")
 }
