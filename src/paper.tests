@@ -4,11 +4,11 @@ import ./model { all_respondents }
 import ./outline { Outline }
 import ./respondent { fill_in, path_of, read_paper }
 import ./samples {
-  all_of, ask, awkward_survey, car_and_bus, commute, how_you_travel, just, made_optional,
-  mixed_survey, only_if, optional, optional_decider, optional_income, optional_survey, short,
-  with_optionals, product_survey, product_survey_with_boxes, random_survey, services, survey_of,
-  tick_all, ticked, ticked_but_not, travel, travels_or_not, why_not_drive, with_and_without_car,
-  with_tick_alls, yes_or_no,
+  all_of, ask, awkward_survey, bus, car, car_and_bus, commute, could_drive, drivers_without_cars,
+  how_you_travel, just, made_optional, mixed_survey, only_if, optional, optional_decider,
+  optional_income, optional_survey, short, with_optionals, product_survey,
+  product_survey_with_boxes, random_survey, services, survey_of, tick_all, ticked, ticked_but_not,
+  travel, travels_or_not, why_not_drive, with_and_without_car, with_tick_alls, yes_or_no,
 }
 import ./survey { Item, Survey, Wording }
 
@@ -153,6 +153,52 @@ test "a check-back says none of several boxes that are ruled out" {
     .list()
     .join(" ")
     .contains("Did you tick at least one box at question 1 but none of “Car” or “Bus” there?")
+}
+
+test "a condition beside one that rules a box out is a clause of its own" {
+  text = text_of(Form(could_drive([drivers_without_cars()])))
+  expect text.count("CHECK") == 1 and text.contains("""
+    CHECK A. Look back at your answers.
+         Are all of these true?
+         - You ticked at least one box at question 1 without ticking “Car”
+           there.
+         - You ticked “Yes” at question 2.
+         [ ] Yes  → Go to question 4
+         [ ] No   → Go to question 5
+    """)
+  expect path_of(text, [(1, [1]), (2, [0]), (3, []), (4, []), (5, [])]) == "1, 2, 3, A, 4, 5"
+  expect path_of(text, [(1, [1]), (2, [1]), (3, []), (5, [])]) == "1, 2, 3, A, 5"
+  expect path_of(text, [(1, [0]), (2, [0]), (3, []), (5, [])]) == "1, 2, 3, A, 5"
+}
+
+test "the clauses are just as separate after “but not” and “but none of”" {
+  (condition, words) = each(
+    (ticked_but_not(1, [car], [bus]), "“Car” at question 1 but not “Bus”"),
+    (
+      ticked_but_not(1, [], [car, bus]),
+      "at least one box at question 1 but none of “Car” or “Bus”",
+    ),
+  )
+  text = text_of(Form(could_drive([all_of([ticked(2, [1]), condition])])))
+  expect read_paper(text)[3].words
+    == " Are all of these true? - You ticked {words} there. - You ticked “Yes” at question 2."
+}
+
+test "the clauses are just as separate when there's another group" {
+  survey = could_drive([drivers_without_cars(), all_of([ticked(1, [car]), ticked(2, [2])])])
+  expect text_of(Form(survey)).contains("""
+    CHECK A. Look back at your answers.
+         Is at least one of these true?
+         - All of these are true:
+           * You ticked at least one box at question 1 without ticking “Car”
+             there.
+           * You ticked “Yes” at question 2.
+         - All of these are true:
+           * You ticked “Car” at question 1.
+           * You ticked “No” at question 2.
+         [ ] Yes  → Go to question 4
+    """)
+  send_everyone_through(survey)
 }
 
 test "an optional question that decides nothing adds just one line to the form" {

@@ -142,6 +142,20 @@ pub fn why_not_drive() -> Survey {
   ])
 }
 
+// Question 4 is for this audience, and needs a check-back.
+pub fn could_drive(audience: [Group]) -> Survey {
+  survey_of([
+    tick_all(1, "How do you travel?", ["Car", "Bus", "Bicycle"]),
+    yes_or_no(2, "Can you drive?"),
+    ask(3, "Your age?"),
+    ask(4, "Why not drive?", [], audience),
+    ask(5, "Any comments?"),
+  ])
+}
+
+// Those who didn't tick “Car” in `could_drive`, and ticked “Yes”.
+pub fn drivers_without_cars() -> Group { all_of([ticked_but_not(1, [], [car]), ticked(2, [1])]) }
+
 // Only its last box, which stands alone, has a go-to.
 pub fn services(second: Str, last: Str) -> Survey {
   survey_of([

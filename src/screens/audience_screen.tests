@@ -1,7 +1,7 @@
 import /src/keyboard { Desk, change_kind, down, escape, up }
 import /src/samples {
-  all_of, ask, bicycle, birthplaces, bus, car, commute, how_you_travel, just, only_if, survey_of,
-  ticked, ticked_all, ticked_but_not, travel, yes_or_no,
+  all_of, ask, bicycle, birthplaces, bus, car, commute, could_drive, drivers_without_cars,
+  how_you_travel, just, only_if, survey_of, ticked, ticked_all, ticked_but_not, travel, yes_or_no,
 }
 import /src/survey { Condition }
 
@@ -88,6 +88,12 @@ test "a box is picked or ruled out, but never both" {
   expect desk.press(" ").contains("[x] Car [x] Bus")
   _ = desk.press("rr{up}r\r")
   expect last_audience(desk) == just(ticked_but_not(1, [], [car]))
+}
+
+test "a condition after a box that's ruled out has its own verb, here and in the outline" {
+  var desk = Desk(could_drive([drivers_without_cars()]))
+  words = "without ticking “Car” there, and who also ticked “Yes” at question 2"
+  expect desk.press("{last_row}{up}").contains(words) and desk.press("w").contains(words)
 }
 
 test "all and ruling out mix with other conditions and groups, and are copied" {

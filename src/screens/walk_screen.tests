@@ -3,8 +3,9 @@ import /src/model { Answer, all_respondents }
 import /src/paper
 import /src/respondent { Step, fill_in, read_paper }
 import /src/samples {
-  awkward_survey, car_and_bus, commute, made_optional, only_if, optional_decider, optional_income,
-  short, with_optionals, survey_of, tick_all, travel, travels_or_not, with_tick_alls, yes_or_no,
+  awkward_survey, car, car_and_bus, commute, could_drive, drivers_without_cars, just,
+  ticked_but_not, made_optional, only_if, optional_decider, optional_income, short, with_optionals,
+  survey_of, tick_all, travel, travels_or_not, with_tick_alls, yes_or_no,
 }
 import /src/survey { Question, Survey }
 
@@ -28,6 +29,18 @@ test "a check-back is answered from the earlier ticks, which can be changed" {
     .contains("did you tick “Yes” at question 1, and “Yes” at question 2? No. → Go to question 4.")
   expect desk.press("{backspace.repeat(3)}\r\r").contains("? No. → Go to question 4.")
   expect desk.press("n\r\r").contains("? Yes. → Go to question 3.")
+}
+
+test "a check-back doesn't run on from a box that's ruled out into another condition" {
+  (audience, asking) = each(
+    (List.filled(1, drivers_without_cars()), "Are all of these true?"),
+    (just(ticked_but_not(1, [], [car])) + only_if(2, [1]), "Is at least one of these true?"),
+  )
+  var desk = Desk(could_drive(audience))
+  expect desk.press("t{down} \r\r\r").contains(
+    "Check A: {asking} - You ticked at least one box at question 1 without ticking “Car” there. "
+      + "- You ticked “Yes” at question 2. Yes. → Go to question 4."
+  )
 }
 
 test "boxes are ticked and then she goes on, and going back restores them" {
