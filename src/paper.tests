@@ -6,11 +6,11 @@ import ./respondent { fill_in, path_of, read_paper }
 import ./samples {
   all_of, ask, awkward_survey, bus, car, car_and_bus, commute, could_drive, drivers_without_cars,
   how_you_travel, just, made_optional, mixed_survey, only_if, optional, optional_decider,
-  optional_income, optional_survey, short, with_optionals, product_survey,
+  optional_income, optional_survey, short, ticked_all, with_optionals, product_survey,
   product_survey_with_boxes, random_survey, services, survey_of, tick_all, ticked, ticked_but_not,
   travel, travels_or_not, why_not_drive, with_and_without_car, with_tick_alls, yes_or_no,
 }
-import ./survey { Item, Survey, Wording }
+import ./survey { Condition, Group, Item, Survey, Wording }
 
 test "the form has numbers, boxes, go-tos and check-backs" {
   expect text_of(Form(commute().with_inserted(0, :heading("Getting about")))) == """
@@ -344,6 +344,32 @@ test "awkward wording misleads nobody who ticks several boxes" {
   for seed in 0..1000 {
     send_everyone_through(with_tick_alls(awkward_survey(u64(seed)), u64(seed)))
   }
+}
+
+fn each_kind_of_condition(id: Int) -> Condition {
+  each(
+    ticked(id, [car, bus]),
+    ticked_all(id, [car, bus]),
+    ticked_but_not(id, [car], [bus]),
+    ticked_but_not(id, [], [car]),
+    ticked_but_not(id, [], [car, bus]),
+  )
+}
+
+test "a check-back's words pick one set of people, whichever kinds of condition it joins" {
+  conditions = [each_kind_of_condition(1), each_kind_of_condition(2), ticked(3, [1])]
+  first_group = each(1..=3)
+  var audience: List<Group> = [all_of(conditions[..first_group])]
+  if first_group < 3 { audience.push(all_of(conditions[first_group..])) }
+  survey = survey_of([
+    how_you_travel(1),
+    optional(how_you_travel(2)),
+    yes_or_no(3, "Can you drive?"),
+    ask(4, "Your age?"),
+    ask(5, "Why?", [], audience),
+  ])
+  expect Form(survey).check_count() == 1
+  send_everyone_through(survey)
 }
 
 test "the printed text leads everyone right, whatever she leaves blank" {

@@ -129,18 +129,46 @@ pub fn without_labels(words: Str) -> (Text, List<Text>) {
   (outside, labels)
 }
 
+// In a sentence that rules a box out, a condition with no verb of its own could be read as one more
+// thing that she mustn't have ticked.
+pub fn expect_one_meaning(words: Str) {
+  for sentence in without_labels(words).0.split('.') {
+    if not sentence.contains("> there") { continue }
+    leads = sentence.split_text(" at question ").list()
+    expect leads[..leads.size - 1].all(lead => lead.contains(" tick ") or lead.contains(" ticked "))
+  }
+}
+
 // Answers a check-back from the labels that have been ticked so far, by question number.
 fn looks_back(words: Str, ticked: Map<Int, List<Text>>) -> Bool {
+  expect_one_meaning(words)
   (outside, labels) = without_labels(words)
-  outside.split_text("- You ticked").any(group => {
-    group.split_text(", and ").all(condition => is_true_of(condition, labels, ticked))
-  })
+  parts = outside.split_text("- ").list()
+  (asking, items) = (parts[0], parts[1..])
+  match asking.trim() {
+    "Is at least one of these true?" => items.any(item => is_true(item, labels, ticked))
+    "Are all of these true?" => items.all(item => is_true(item, labels, ticked))
+    else => {
+      expect items.is_empty()
+      is_true(asking, labels, ticked)
+    }
+  }
+}
+
+fn is_true(statement: Str, labels: [Text], ticked: Map<Int, List<Text>>) -> Bool {
+  conditions = if statement.strip_prefix("All of these are true: * ") is some(list) {
+    list.split_text("* ").list()
+  } else {
+    statement.split_text(", and ").list()
+  }
+
+  conditions.all(condition => is_true_of(condition, labels, ticked))
 }
 
 // She takes the words literally. So if they only said what she mustn't have ticked, they would be
 // true of someone who skipped the question.
 fn is_true_of(condition: Str, labels: [Text], ticked: Map<Int, List<Text>>) -> Bool {
-  (wanted, some(rest)) = condition.cut_text(" at question ") else return false
+  (wanted, some(rest)) = condition.cut_text(" at question ") else panic("no question: {condition}")
   (digits, after) = rest.trim().trim_suffix("?").trim_suffix(".").cut(' ')
   hers = ticked.get(digits.to_int() else panic("no number: {rest}")) else []
   if after is some(unwanted) {

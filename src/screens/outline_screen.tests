@@ -182,6 +182,7 @@ fn read_outline(lines: [Line], questions: [Question]) -> List<Step> {
       exit = rest.trim_prefix(" look back, and if question {count + 1} doesn't apply, go to ")
       steps.push(Step {
         name: name.replace("Check", "check"),
+        words: "Is at least one of these true?",
         boxes: ["Yes", "No"],
         go_tos: Map.of_pairs([(1, exit.trim_suffix("."))]),
       })
@@ -205,7 +206,7 @@ fn read_outline(lines: [Line], questions: [Question]) -> List<Step> {
         read_instruction(edit steps[last], instruction)
       } else if line.words.cut_text("or those who ticked ").1 is some(group) {
         if steps[last - 1].name.starts_with("check") {
-          steps[last - 1].words.add("- You ticked {group}.")
+          steps[last - 1].words.add(" - You ticked {group}.")
         }
       }
     }

@@ -1,7 +1,7 @@
 import /src/keyboard { Desk, Line, change_kind, down, escape, up }
 import /src/model { Answer, all_respondents }
 import /src/paper
-import /src/respondent { Step, fill_in, read_paper }
+import /src/respondent { Step, expect_one_meaning, fill_in, read_paper }
 import /src/samples {
   awkward_survey, car, car_and_bus, commute, could_drive, drivers_without_cars, just,
   ticked_but_not, made_optional, only_if, optional_decider, optional_income, short, with_optionals,
@@ -129,6 +129,7 @@ test "an empty survey ends at once" {
 fn read_trail(lines: [Line], on_paper: [Step]) -> List<Text> {
   var path = List<Text>(), promised: Text? = none
   for line in lines {
+    if line.lead == "◆" { expect_one_meaning(line.words) }
     if line.lead.is_empty() {
       if line.words.strip_prefix("→ Go to ") is some(name) { promised = name.trim_suffix(".") }
       continue
