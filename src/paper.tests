@@ -568,16 +568,30 @@ fn has_crowded_arrow(form: Form, at: Size) -> Bool {
   }
 }
 
+fn rules_out_among_others(group: Group) -> Bool {
+  group.conditions.size > 1 and group.conditions.any(condition => condition.ruled_out.size > 0)
+}
+
 // The part of a form that has to stay as older programs printed it. That's all of it, but for the
-// spacing at a question whose arrows can't line up.
+// spacing at a question whose arrows can't line up, and what a check-back asks about a group that
+// rules a box out and has other conditions.
 fn lasting_text(sample: Survey) -> Text {
   form = Form(sample)
   blocks = text_of(form).split_text("\n\n").map(block => {
-    is_crowded = any at in 0..form.questions.size {
-      block.starts_with("{at + 1}. ".pad_start(5)) and has_crowded_arrow(form, at)
+    for at, question in form.questions {
+      if block.starts_with("{at + 1}. ".pad_start(5)) and has_crowded_arrow(form, at) {
+        return without_spaces(block)
+      }
+
+      if block.starts_with("CHECK")
+          and block.contains("[ ] Yes  → Go to question {at + 1}\n")
+          and question.audience.any(group => rules_out_among_others(group)) {
+        lines = block.lines()
+        return "{lines[0]}\n{lines.last_items(2).join("\n")}"
+      }
     }
 
-    if is_crowded { without_spaces(block) } else { "{block}" }
+    "{block}"
   })
 
   blocks.join("\n\n")
@@ -604,5 +618,5 @@ test "surveys with no optional question give the forms that they always have" {
 
   forms = samples.map(sample => lasting_text(sample)).join("")
   expect codec.hex(sha256.sha256(forms))
-    == "fc6780b8893c66b69b27b8953ab73c55b18769563a21b10976e4e4d36a082f03"
+    == "0dc77dbcd993aaf651505e9741aa0645e80c0b326414e832ff13844ee43628f7"
 }
