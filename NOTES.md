@@ -1,7 +1,7 @@
 # Notes
 
 ## Open questions
-None.
+- **May rule 16 yield to the new words of check-backs?** The owner said that the rules about older forms yield only to stray arrows and spare check-backs. But the owner's own example of a check-back with two meanings has no optional question, and asks for new words. A file doesn't say how old it is, so rule 19 applies to every survey.
 
 ## Rules that must always hold
 1. Following the printed skips asks exactly the questions that apply to that respondent, in order, whichever boxes she ticks and whichever optional questions she leaves blank.
@@ -19,9 +19,10 @@ None.
 13. Nobody is sent two ways: no arrow stands beside a box that can be ticked along with another.
 14. A survey from before “tick all that apply” still opens, and gives the same form, but for what rule 18 changes.
 15. Someone who skipped a question, or left it blank, meets no condition on it, and can tell that from a check-back's words.
-16. A survey with no optional question gives the same form as before there were any, but for what rule 18 changes.
+16. A survey with no optional question gives the same form as before there were any, but for what rules 18 and 19 change.
 17. Marking a question as optional, or taking the mark off, leaves every question's wording, choices and conditions as they were.
 18. A box's arrow never stands on a line by itself. It shares one with the last words of its own label.
+19. A check-back's words pick just one set of people. Where a group rules a box out and has other conditions, each is a clause with its own verb, and the words say that all must be true.
 
 ## Other rules
 - A respondent ticks exactly one box at a multiple-choice question, unless it's “tick all that apply”. There she ticks either one box that stands alone, or one or more of the others. She may give no answer only at an optional question.
@@ -35,6 +36,7 @@ None.
 - A question has a written answer, or at least two choices with labels that print differently. Spacing, invisible characters and how an accent was typed don't make a difference, but capitals and alphabets do. A file with two choices that print alike isn't a valid survey.
 - Where a label is quoted, its own “double quotes” become ‘single’ ones. So two labels can't differ in just that.
 - A question or a choice can't be deleted while a condition names it, even just to rule it out. Rewording or reordering choices keeps the conditions on them.
+- If a check-back lists one group's conditions as clauses, it lists those of its other groups too. The outline and the `w` screen join such clauses with “and who also ticked”. The walk-through shows the paper's list for such a check-back, and for one in which another group follows a box that's ruled out.
 - A question that nobody can be asked is flagged in the outline. It's still numbered and printed, with no go-tos of its own, and everyone jumps over it.
 - Questions are numbered straight through the sections. Check-backs have letters: A to Z, then AA.
 - A go-to isn't printed where the respondent would get there by reading on, except in a check-back, and at a question that has a go-to below its boxes. There everyone is told where to go, so that nobody has to read on past it.

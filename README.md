@@ -62,6 +62,13 @@ At such a question, `w` has two more keys. `m` switches between any and all of t
 | Just Car ruled out | at least one box at question 1 without ticking “Car” there? |
 | Just Car and Bus ruled out | at least one box at question 1 but none of “Car” or “Bus” there? |
 
+If a group rules a box out and has other conditions, each gets a line of its own:
+
+    CHECK A. Look back at your answers.
+         Are all of these true?
+         - You ticked “Car” at question 1 but not “Bus” there.
+         - You ticked “Yes” at question 2.
+
 Turning a question back drops its marks. It's refused while a condition needs several of its boxes together, or rules one out. In the walk-through, Space ticks or unticks a box, and Enter goes on.
 
 ## Optional questions

@@ -106,10 +106,49 @@ pub fn Form.name_of(self, target: Target) -> Text {
   }
 }
 
-// Returns what follows "ticked", as in: “Yes” at question 1, and “Bus” or “Tram” at question 3.
+// One line of what a check-back asks. An item of a list has a `bullet`, with its indent.
+pub data CheckLine { bullet: Text = "", words: Text }
+
+pub fn Form.check_lines(self, at: Size) -> List<CheckLine> {
+  audience = @questions[at].audience
+  has_clauses = audience.any(group => needs_clauses(group))
+  if audience is [group] {
+    if not has_clauses {
+      return [CheckLine { words: "Did you tick {@describe(group)}?" }]
+    }
+
+    return [CheckLine { words: "Are all of these true?" }] + @clauses(group, "- ")
+  }
+
+  var lines: List<CheckLine> = [CheckLine { words: "Is at least one of these true?" }]
+  for group in audience {
+    if has_clauses and group.conditions.size > 1 {
+      lines.push(CheckLine { bullet: "- ", words: "All of these are true:" })
+      lines.append(@clauses(group, "  * "))
+    } else {
+      lines.push(CheckLine { bullet: "- ", words: "You ticked {@describe(group)}." })
+    }
+  }
+
+  lines
+}
+
+// Whether each condition needs a verb of its own. In "without ticking “Car” there, and “Yes” at
+// question 2", the “Yes” could be taken for another box that's ruled out.
+pub fn needs_clauses(group: Group) -> Bool { group.conditions.size > 1 and group.rules_out() }
+
+fn Form.clauses(self, group: Group, bullet: Str) -> List<CheckLine> {
+  @describe_each(group).map(answers => CheckLine { bullet, words: "You ticked {answers}." })
+}
+
+// Returns what follows "those who ticked", as in: “Yes” at question 1, and “Bus” at question 3.
 pub fn Form.describe(self, group: Group) -> Text {
+  @describe_each(group).join(if needs_clauses(group) { ", and who also ticked " } else { ", and " })
+}
+
+fn Form.describe_each(self, group: Group) -> List<Text> {
   in_order = group.conditions.sorted_by(condition => @position_of(condition.question))
-  in_order.map(condition => @describe_condition(condition)).join(", and ")
+  in_order.map(condition => @describe_condition(condition))
 }
 
 fn Form.describe_condition(self, condition: Condition) -> Text {

@@ -99,16 +99,7 @@ fn who_leaves_below(question: Question) -> Text {
 
 fn check_back(form: Form, at: Size, exit: Target) -> Text {
   var lines: List<Text> = ["CHECK {form.check_letter(at)}. Look back at your answers."]
-  audience = form.questions[at].audience
-  if audience is [group] {
-    lines.push(paragraph(margin, "Did you tick {form.describe(group)}?"))
-  } else {
-    lines.push("{margin}Is at least one of these true?")
-    for group in audience {
-      lines.push(paragraph("{margin}- ", "You ticked {form.describe(group)}."))
-    }
-  }
-
+  for line in form.check_lines(at) { lines.push(paragraph("{margin}{line.bullet}", line.words)) }
   lines.push(tick_box(form, "Yes", "Yes".size, :question(at)))
   lines.push(tick_box(form, "No", "Yes".size, exit))
   lines.join("\n")

@@ -129,13 +129,14 @@ pub fn without_labels(words: Str) -> (Text, List<Text>) {
   (outside, labels)
 }
 
-// In a sentence that rules a box out, a condition with no verb of its own could be read as one more
-// thing that she mustn't have ticked.
+// Beside a box that's ruled out, a condition with no verb of its own could be read as one more
+// thing that she mustn't have ticked. One that has been closed with a semicolon before then
+// couldn't.
 pub fn expect_one_meaning(words: Str) {
   for sentence in without_labels(words).0.split('.') {
-    if not sentence.contains("> there") { continue }
-    leads = sentence.split_text(" at question ").list()
-    expect leads[..leads.size - 1].all(lead => lead.contains(" tick ") or lead.contains(" ticked "))
+    (before, some(after)) = sentence.cut_text("> there") else continue
+    leads = "{before.cut_last(';').1 else before}{after}".split_text(" at question ").list()
+    expect leads[1..leads.size - 1].all(lead => lead.contains(" ticked "))
   }
 }
 

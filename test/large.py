@@ -126,8 +126,9 @@ def is_true(words, ticked):
 
 def looks_back(block, ticked):
     words = " ".join(block.split("[ ]")[0].split())
-    groups = [group.split(", and ") for group in words.split("- You") if "at question" in group]
-    return any(all(is_true(condition, ticked) for condition in group) for group in groups)
+    groups = [re.split(r", and |\* You", group) for group in words.split("- ") if "at question" in group]
+    truths = [all(is_true(each, ticked) for each in group if "at question" in each) for group in groups]
+    return all(truths) if "Are all of these true?" in words else any(truths)
 
 
 def follow(steps, labels):

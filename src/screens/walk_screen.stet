@@ -1,7 +1,7 @@
 // Walks through the form as an invented respondent.
 import extra/term_ui as ui
 import /src/app { App, Walking }
-import /src/form { Form }
+import /src/form { Form, needs_clauses }
 import /src/walk { Answered, Checked, Walk }
 import ./look
 
@@ -70,10 +70,22 @@ fn show_answered(form: Form, answered: Answered) {
 }
 
 fn show_checked(form: Form, checked: Checked) {
-  groups = form.questions[checked.at].audience.map(group => form.describe(group))
-  asking = "Check {form.check_letter(checked.at)}: did you tick {groups.join("; or ")}?"
-  look.hanging("◆", "{asking} {if checked.applies { "Yes" } else { "No" }}.", look.check_back)
+  asking = "Check {form.check_letter(checked.at)}: {check_words(form, checked.at)}"
+  look.hanging("◆", "{asking}{if checked.applies { "Yes" } else { "No" }}.", look.check_back)
   look.hanging("", "→ Go to {form.name_of(checked.target)}.", look.go_to)
+}
+
+// A check-back is put in one sentence, unless that would run on from a box that's ruled out. Then
+// it's listed as it is on paper.
+fn check_words(form: Form, at: Size) -> Text {
+  audience = form.questions[at].audience
+  for index, group in audience {
+    if needs_clauses(group) or (group.rules_out() and index < audience.size - 1) {
+      return form.check_lines(at).map(line => "{line.bullet}{line.words}\n").join("")
+    }
+  }
+
+  "did you tick {audience.map(group => form.describe(group)).join("; or ")}? "
 }
 
 fn ask(form: Form, at: Size, edit walking: Walking) {
