@@ -56,6 +56,16 @@ test "a file that isn't a survey is left alone" {
   expect Log.lines.any(line => line.contains("not a valid survey"))
 }
 
+test "a file with a choice that prints like one that stands alone is reported and left alone" {
+  run_as_written()
+  contents =
+    survey_file.encode(car_and_bus()).replace("Bicycle", "None of these (tick this by itself)")
+  io.save("travel.json", contents)
+  Stdin.after(1s, "q")
+  expect main() == 1 and io.read_text("travel.json") == contents
+  expect Log.lines.any(line => line.contains("repeats a choice"))
+}
+
 test "a change is saved without being asked" {
   run_as_written()
   io.save("travel.json", survey_file.encode(travel()))

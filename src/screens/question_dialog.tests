@@ -2,7 +2,7 @@ import /src/keyboard { Desk, change_kind, clear_field, down, escape, mark_alone,
 import /src/paper
 import /src/samples {
   ask, birthplaces, car_and_bus, how_you_travel, made_optional, only_if, optional, optional_income,
-  optional_survey, short, survey_of, travel, why_not_drive, with_and_without_car,
+  optional_survey, short, survey_of, tick_all, travel, why_not_drive, with_and_without_car,
 }
 import /src/survey { Question, Survey }
 
@@ -31,6 +31,23 @@ test "a question that can't be used stays open, to be corrected" {
   expect desk.press(" Yes\r\r").contains("Two of the choices are the same.")
   _ = desk.press(escape)
   expect desk.app.outline.form.survey == Survey.blank()
+}
+
+test "a choice can't print like one that stands alone, whichever is added or marked last" {
+  marked = survey_of([tick_all(1, "Which?", ["Car", "None"], [2])])
+  var desk = Desk(marked)
+  adding = "{down}e\r\r\rNone (tick this by itself){finish}"
+  expect desk.press(adding).contains("Two of the choices are the same.")
+  expect desk.app.outline.form.survey == marked
+
+  desk = Desk(survey_of([tick_all(1, "Which?", ["Car", "None"])]))
+  expect desk.press(adding).contains("Done.")
+  unmarked = copy desk.app.outline.form.survey
+  expect desk.press("e\r\r{mark_alone}{finish}").contains("Two of the choices are the same.")
+  expect desk.app.outline.form.survey == unmarked
+
+  desk = Desk(survey_of([ask(1, "Which?", ["Car", "None"])]))
+  expect desk.press(adding).contains("Done.")
 }
 
 test "a pasted character that can't be seen isn't a question or a choice" {
