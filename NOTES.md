@@ -1,7 +1,7 @@
 # Notes
 
 ## Open questions
-- **May rule 16 yield to the new words of check-backs?** The owner said that the rules about older forms yield only to stray arrows and spare check-backs. But the owner's own example of a check-back with two meanings has no optional question, and asks for new words. A file doesn't say how old it is, so rule 19 applies to every survey.
+- **May rule 16 yield to more than stray arrows and spare check-backs?** The owner said that the rules about older forms yield to nothing else. But the owner's own examples of a check-back with two meanings, and of two boxes that print alike, have no optional question. They ask for new words, and for the file to be reported. A file doesn't say how old it is, so both apply to every survey.
 
 ## Rules that must always hold
 1. Following the printed skips asks exactly the questions that apply to that respondent, in order, whichever boxes she ticks and whichever optional questions she leaves blank.
@@ -19,7 +19,7 @@
 13. Nobody is sent two ways: no arrow stands beside a box that can be ticked along with another.
 14. A survey from before “tick all that apply” still opens, and gives the same form, but for what rule 18 changes.
 15. Someone who skipped a question, or left it blank, meets no condition on it, and can tell that from a check-back's words.
-16. A survey with no optional question gives the same form as before there were any, but for what rules 18 and 19 change.
+16. A survey with no optional question gives the same form as before there were any, but for what rules 18 and 19 change, and provided that no two of its boxes print alike.
 17. Marking a question as optional, or taking the mark off, leaves every question's wording, choices and conditions as they were.
 18. A box's arrow never stands on a line by itself. It shares one with the last words of its own label.
 19. A check-back's words pick just one set of people. Where a group rules a box out and has other conditions, each is a clause with its own verb, and the words say that all must be true.
@@ -33,7 +33,7 @@
 - All who leave an optional question blank read on, or take one go-to below it that says it's for them. At a written answer they go the same way as those who answer, and the go-to says that it's for both. The opening instructions mention these go-tos only on a form that has one.
 - A question stays optional when it's reworded or moved, or its choices or its kind change. A new one isn't optional.
 - Only questions have conditions. One key copies those of the question above.
-- A question has a written answer, or at least two choices with labels that print differently. Spacing, invisible characters and how an accent was typed don't make a difference, but capitals and alphabets do. A file with two choices that print alike isn't a valid survey.
+- A question has a written answer, or at least two choices with labels that print differently. Spacing, invisible characters and how an accent was typed don't make a difference, but capitals and alphabets do. The “(tick this by itself)” of a box that stands alone counts as part of what it prints, but doesn't excuse two with the same label. A file with two choices that print alike isn't a valid survey.
 - Where a label is quoted, its own “double quotes” become ‘single’ ones. So two labels can't differ in just that.
 - A question or a choice can't be deleted while a condition names it, even just to rule it out. Rewording or reordering choices keeps the conditions on them.
 - If a check-back lists one group's conditions as clauses, it lists those of its other groups too. The outline and the `w` screen join such clauses with “and who also ticked”. The walk-through shows the paper's list for such a check-back, and for one in which another group follows a box that's ruled out.

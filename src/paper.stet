@@ -3,7 +3,7 @@ import unicode
 import unicode/wrapping
 import ./form { Form }
 import ./skips { Target }
-import ./survey { Choice, Question, appearance_of }
+import ./survey { Question, appearance_of }
 
 const page_width = 76
 const margin = "     "
@@ -62,7 +62,7 @@ fn numbered(form: Form, at: Size, question: Question) -> Text {
     lines.push("\n{margin}{"_".repeat(page_width - margin.size)}")
   }
 
-  labels = question.choices.map(choice => label_of(choice))
+  labels = question.choices.map(choice => choice.printed())
   widest = labels.map(label => unicode.display_width(label)).max() else 0
   for exit, label in labels {
     lines.push(tick_box(form, label, widest, form.go_to(at, exit)))
@@ -84,10 +84,6 @@ fn numbered(form: Form, at: Size, question: Question) -> Text {
   }
 
   lines.join("\n")
-}
-
-fn label_of(choice: Choice) -> Text {
-  if choice.stands_alone { "{choice.label} (tick this by itself)" } else { choice.label }
 }
 
 // Without these words, the go-to could be taken for the last box's.

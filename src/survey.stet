@@ -268,6 +268,11 @@ pub fn Question.offers(self, id: ChoiceId) -> Bool { @choices.any(choice => choi
 
 fn Question.offers_all(self, ids: [ChoiceId]) -> Bool { ids.all(id => @offers(id)) }
 
+// The words beside a choice's box.
+pub fn Choice.printed(self) -> Text {
+  if @stands_alone { "{@label} (tick this by itself)" } else { @label }
+}
+
 // How a check-back or an instruction names a choice.
 pub fn Choice.quoted(self) -> Text { "“{with_single_quotes(@label)}”" }
 
@@ -279,10 +284,14 @@ pub fn Question.quoted_labels(self, ids: [ChoiceId]) -> List<Text> {
 // Otherwise the one label A” or “B would read as two.
 fn with_single_quotes(label: Str) -> Text { label.replace("“", "‘").replace("”", "’") }
 
-// Two choices that print alike would make a check-back ambiguous.
+// A respondent has to tell the choices apart as boxes, and also where a check-back quotes them.
 fn Question.repeats_a_choice(self) -> Bool {
-  seen = @choices.map(choice => appearance_of(with_single_quotes(choice.label)))
-  Set.of(seen).size < seen.size
+  has_look_alikes(@choices.map(choice => choice.printed()))
+    or has_look_alikes(@choices.map(choice => with_single_quotes(choice.label)))
+}
+
+fn has_look_alikes(labels: [Text]) -> Bool {
+  Set.of(labels.map(label => appearance_of(label))).size < labels.size
 }
 
 // Returns what's wrong with this question wherever it stands, if anything is.
