@@ -7,6 +7,8 @@ import ./view
 
 pub const up = "\x1b[A"
 pub const down = "\x1b[B"
+pub const page_up = "\x1b[5~"
+pub const page_down = "\x1b[6~"
 pub const escape = "\x1b"
 pub const clear_field = "\x15"
 pub const change_kind = "\x14"

@@ -165,6 +165,14 @@ pub fn services(second: Str, last: Str) -> Survey {
   ])
 }
 
+// Its first question says one sentence this many times, before it gets to the point.
+pub fn consent(count: Size) -> Survey {
+  survey_of([
+    yes_or_no(1, "{"Please read this before you answer. ".repeat(count)}Do you agree?"),
+    ask(2, "Your name?", [], only_if(1, [1])),
+  ])
+}
+
 pub fn short() -> Survey {
   survey_of([
     ask(1, "How old are you?", ["Under 40", "40 or over"]),

@@ -1,6 +1,6 @@
 import /src/keyboard { Desk, change_kind, down, escape, up }
 import /src/samples {
-  all_of, ask, bicycle, birthplaces, bus, car, commute, could_drive, drivers_without_cars,
+  all_of, ask, bicycle, birthplaces, bus, car, commute, consent, could_drive, drivers_without_cars,
   how_you_travel, just, only_if, survey_of, ticked, ticked_all, ticked_but_not, travel, yes_or_no,
 }
 import /src/survey { Condition }
@@ -62,6 +62,14 @@ test "a long list of ticks leaves room for the choices and the keys" {
   var desk = Desk(birthplaces(195))
   screen = desk.press("{last_row}w")
   expect screen.contains("[x] Country2 [x] Country3") and screen.contains("Enter\u{a0}finish")
+}
+
+test "a long question doesn't push its first box out of sight" {
+  var desk = Desk(consent(each(30, 38, 100)))
+  desk.session.resize((80, 24))
+  screen = desk.press("{last_row}w")
+  expect screen.contains("1. Please read this") and screen.contains("[x] Yes")
+  expect desk.press(" ").contains("[ ] Yes")
 }
 
 fn below_how_you_travel() -> Desk { Desk(survey_of([how_you_travel(1), ask(2, "Why?")])) }

@@ -1,9 +1,9 @@
-import /src/keyboard { Desk, Line, change_kind, down, escape, up }
+import /src/keyboard { Desk, Line, change_kind, down, escape, page_down, page_up, up }
 import /src/model { Answer, all_respondents }
 import /src/paper
 import /src/respondent { Step, expect_one_meaning, fill_in, read_paper }
 import /src/samples {
-  awkward_survey, car, car_and_bus, commute, could_drive, drivers_without_cars, just,
+  awkward_survey, car, car_and_bus, commute, consent, could_drive, drivers_without_cars, just,
   ticked_but_not, made_optional, only_if, optional_decider, optional_income, short, with_optionals,
   survey_of, tick_all, travel, travels_or_not, with_tick_alls, yes_or_no,
 }
@@ -118,6 +118,20 @@ test "every question that was skipped can be seen at the end" {
   expect desk.press("t{down}\r").contains("Asked 1 of {count} questions. Skipped: 2, 3,")
   expect desk.press(down.repeat(30)).contains("{count - 1}, {count} ")
   expect desk.press(backspace).contains("[ ] Yes [ ] No")
+}
+
+test "a long question can be read to its end by the keys that are listed, with its boxes in sight" {
+  var desk = Desk(consent(each(38, 100)))
+  desk.session.resize((80, 24))
+  opened = desk.press("t")
+  expect opened.contains("╮ Please read this before") and opened.contains("[ ] Yes [ ] No")
+  expect opened.contains("PgUp\u{a0}PgDn") and not opened.contains("Do you agree?")
+  expect desk.press(page_down.repeat(4)).contains("Do you agree? [ ] Yes [ ] No")
+  expect desk.press(page_up.repeat(4)) == opened
+  expect desk.press("{page_down}n") == opened
+  expect desk.press("{page_down}\r").contains("Question 2")
+  expect not desk.press("").contains("PgDn") and desk.press(backspace) == opened
+  expect desk.press("{down}\r").contains("“No” → Go to the end.")
 }
 
 test "an empty survey ends at once" {
