@@ -1,6 +1,7 @@
 // Types into the interface with no terminal.
 import unicode
 import extra/term_ui as ui
+import extra/tui { Frame }
 import ./app { App }
 import ./survey { Survey }
 import ./view
@@ -41,10 +42,17 @@ pub fn Desk.lines_after(edit self, keys: Str) -> List<Line> {
 }
 
 pub fn Desk.screen_after(edit self, keys: Str) -> Text {
+  @frame_after(keys).text().replace("│", " ").replace("┃", " ")
+}
+
+// Returns as much of the selected item as is in sight after these keys.
+pub fn Desk.selection_after(edit self, keys: Str) -> Text {
+  ui.highlighted_text(@frame_after(keys)).words().list().join(" ")
+}
+
+fn Desk.frame_after(edit self, keys: Str) -> Frame {
   @session.send_keys(keys, uses_alt: false)
-  frame = @session.render((edit provider) => with ui.View = edit provider {
+  @session.render((edit provider) => with ui.View = edit provider {
     view.show(edit @app, (edit _app) => {})
   })
-
-  frame.text().replace("│", " ").replace("┃", " ")
 }

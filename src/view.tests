@@ -1,10 +1,11 @@
 import random
 import ./app { Mode, Naming }
 import ./form { Form }
-import ./keyboard { Desk, change_kind, down, escape, mark_alone, mark_optional, up }
+import ./keyboard { Desk, change_kind, down, escape, mark_alone, mark_optional, page_down, up }
 import ./paper
 import ./samples {
-  birthplaces, mixed_survey, random_survey, travel, with_and_without_car, with_optionals,
+  ask, birthplaces, consent, mixed_survey, only_if, optional, random_survey, survey_of, tick_all,
+  travel, with_and_without_car, with_optionals,
 }
 import ./survey { Question, Survey }
 
@@ -170,7 +171,7 @@ test "the random keys make every kind of change" {
 }
 
 test "every screen can be drawn at any size" (columns: u8, rows: u8) {
-  var desk = Desk(each(travel(), with_and_without_car()))
+  var desk = Desk(each(travel(), with_and_without_car(), consent(38)))
   desk.session.resize((Int(columns), Int(rows)))
   for step in [
     "",
@@ -246,4 +247,64 @@ test "the choice that the keys are working on is in sight, and so are the keys" 
   )
   expect ticking.contains("] Country{moves + 1} ") and ticking.contains("Esc\u{a0}cancel")
   expect ticking.contains("▸")
+}
+
+// Anything from one word to several screens.
+type WordCount = Size where 1 <= it <= 600
+
+fn numbered_words(stem: Str, count: Size) -> Text {
+  List.filled_by(count, at => "{stem}{at}").join(" ")
+}
+
+// Its first question has four boxes, of which the first and the third may be long.
+fn wordy(wording: Str, label: Str, has_notes: Bool) -> Survey {
+  labels = ["Box0 {label}", "Box1", "Box2 {label}", "Box3"]
+  offered = labels.map(each => each[..])
+  survey_of([
+    if has_notes { optional(tick_all(1, wording, offered)) } else { ask(1, wording, offered) },
+    ask(2, wording, [], only_if(1, [1])),
+  ])
+}
+
+test "the selected box is in sight, however long the wording is" (
+  columns: Columns,
+  rows: Rows,
+  wording_size: WordCount,
+  label_size: WordCount,
+  has_notes: Bool,
+) {
+  label = numbered_words("label", each(1, label_size))
+  var desk = Desk(wordy(numbered_words("word", wording_size), label, has_notes))
+  desk.session.resize((columns, rows))
+
+  // The last key of each is refused at a question with one tick, which takes a row for the notice.
+  for opening in ["{down}{down}wmm", "{escape}t{if has_notes { "\r" } else { "b" }}"] {
+    expect desk.selection_after(opening).contains("] Box0")
+    for box in 1..4 { expect desk.selection_after(down).contains("] Box{box}") }
+    for box in reverse 0..3 { expect desk.selection_after(up).contains("] Box{box}") }
+    expect desk.press("").contains("Esc\u{a0}")
+  }
+}
+
+test "every word of a question can be read in the walk-through, by keys that it lists" (
+  columns: Columns,
+  rows: Rows,
+  wording_size: WordCount,
+  label_size: WordCount,
+  has_notes: Bool,
+) {
+  wording = numbered_words("word", wording_size)
+  label = numbered_words("label", each(1, label_size))
+  var desk = Desk(wordy(wording, label, has_notes))
+  desk.session.resize((columns, rows))
+  var words = Set<Text>(), screen = desk.press("t")
+  loop {
+    for word in screen.words() { words.add(word) }
+    expect desk.selection_after("").contains("] Box0")
+    if not screen.contains("PgDn") { break }
+    if replace(edit screen, desk.press(page_down)) == screen { break }
+  }
+
+  expect has_every_word(words, "{wording} {label}")
+  expect screen.contains("Tick all that apply. You may leave this blank.") == has_notes
 }
