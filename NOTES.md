@@ -49,6 +49,7 @@
 - A question's arrows line up after its widest label. One that has no room there comes right after its own label, whose last words move down a line with it if they have to. A last word that's too wide to share a line with the arrow is broken.
 - Wording is one line, and repeated spaces are dropped, whether it's typed or read from the file. A question number that's typed into the wording isn't renumbered.
 - In the walk-through, going on from a “tick all that apply” question needs a tick. Ticking a box that stands alone clears the rest, and ticking any other clears it. Going back restores the ticks, unless the question was left blank, which drops them. Only its own key leaves a question blank, and Enter never does.
+- The selected box is always in sight. In `w`, a question's wording is cut short to make room for it. In the walk-through, the wording scrolls above the boxes, and a selected label that's too tall for them follows it there.
 - Undo goes back to the start of the run. What's typed or ticked in an editor isn't a change until it's finished.
 - The survey's file is made at the first change. A file that isn't a valid survey is reported and left alone, with exit code 1.
 - If another program has changed the survey's file, it isn't overwritten. A file counts as unchanged if it has just the bytes that this run last read or wrote there.

@@ -39,6 +39,8 @@ Each screen lists its own keys at the bottom. These are the outline's.
 
 After `w`, tick the earlier answers that lead to the question. A respondent needs one of your ticks at each question where you made any, as in "Yes at 1, and Bus or Bicycle at 5". To ask other people as well, add another group. Someone in any group is asked.
 
+In the walk-through, Page Up and Page Down scroll a question that's too long for the screen.
+
 ## Tick all that apply
 While you edit a question, Ctrl-T makes it “tick all that apply”, or turns it back. Ctrl-O marks the choice that you're on as standing alone, or unmarks it. A respondent ticks either one box that stands alone, or one or more of the others.
 
@@ -119,7 +121,8 @@ On every edit and when a file is read, a question is refused if two of its choic
 - The text on paper, including the wording of check-backs. Tests read it as a respondent would, for every respondent of two thousand small surveys and of two thousand more with awkward wording, and for a hundred respondents each of two surveys with a thousand questions. Half of each kind are drawn with “tick all that apply” questions. Half as many again have optional questions, and respondents who leave them blank.
 - That surveys from before those questions, and those with no optional question, give the same forms as they did, and are saved with the same fields.
 - The go-tos on the outline screen, and the walk-through. Tests read those screens too, and compare each path with the paper's.
-- That any wording fits the page, and that all of a long question can be seen on the screen.
+- That any wording fits the page, with each box's arrow beside the last words of its label.
+- That all of a long question can be seen on the screen, and that the selected box stays in sight. Those tests use terminals of at least 50 by 20.
 - That there's a check-back only where a jump won't do, and that a question which nobody can be asked gets flagged. Very tangled conditions are an exception (rule 5 in NOTES.md).
 - What's taken for a typed skip, its flag in the outline, and that a file which has one opens.
 - The wording of refusals, with the numbers of the questions that they name.

@@ -1,7 +1,8 @@
 // Chooses who should answer a question, by ticking the choices of earlier ones.
 import extra/term_ui as ui
+import extra/tui { Style }
 import /src/app { App }
-import /src/audience_draft { AudienceDraft }
+import /src/audience_draft { AudienceDraft, Row }
 import /src/form { Form }
 import /src/survey { Group }
 import ./look
@@ -26,8 +27,11 @@ pub fn show(edit app: App) {
     ui.with_size((_, rows) => {
       show_summary(form, draft, rows / 2)
       ui.panel("Tick the answers that lead to it", height: :fill, () => {
-        draft.selected =
-          ui.list("answers", draft.rows.size, draft.selected, at => show_row(form, draft, at))
+        ui.with_size((columns, room) => {
+          draft.selected = ui.list("answers", draft.rows.size, draft.selected, at => {
+            show_row(form, draft, at, columns, room)
+          })
+        })
       })
     })
 
@@ -83,25 +87,34 @@ fn show_summary(form: Form, draft: AudienceDraft, room: Size) {
   })
 }
 
-// A question is shown with its first choice, so that only choices can be selected.
-fn show_row(form: Form, draft: AudienceDraft, at: Size) {
+// A question is shown with its first choice, so that only choices can be selected. It's cut short
+// if it would push that choice out of a list of this size.
+fn show_row(form: Form, draft: AudienceDraft, at: Size, columns: Size, rows: Size) {
   row = draft.rows[at]
-  if at == 0 or draft.rows[at - 1].position != row.position {
-    look.hanging("{row.position + 1}.", form.questions[row.position].wording, look.strong)
-    if row.is_tick_all {
-      how_many = if draft.needs_all(row) { "all" } else { "any" }
-      look.hanging(
-        "",
-        "Tick all that apply. This group needs {how_many} of the boxes you pick.",
-        look.quiet,
-      )
-    }
+  label = look.marked_label(row.choice)
+  (box, style) = match draft.mark_of(row) {
+    some(:picked) => ("[x] {label}", look.audience)
+    some(:ruled_out) => ("[-] {label} (ruled out)", look.audience)
+    none => ("[ ] {label}", Style {})
   }
 
-  label = look.marked_label(row.choice)
-  match draft.mark_of(row) {
-    some(:picked) => look.hanging("", "[x] {label}", look.audience)
-    some(:ruled_out) => look.hanging("", "[-] {label} (ruled out)", look.audience)
-    none => look.hanging("", "[ ] {label}")
+  if at == 0 or draft.rows[at - 1].position != row.position {
+    box_rows = min(look.hanging_height(box, columns), max(rows / 2, 1))
+    show_decider(form, draft, row, columns, max(rows - box_rows, 0))
   }
+
+  look.hanging("", box, style)
+}
+
+fn show_decider(form: Form, draft: AudienceDraft, row: Row, columns: Size, room: Size) {
+  how_many = if draft.needs_all(row) { "all" } else { "any" }
+  note = "Tick all that apply. This group needs {how_many} of the boxes you pick."
+  note_rows = if row.is_tick_all { look.hanging_height(note, columns) } else { 0 }
+  ui.column(height: :at_most(room), () => {
+    ui.column(height: :at_most(max(room - note_rows, 1)), () => {
+      look.hanging("{row.position + 1}.", form.questions[row.position].wording, look.strong)
+    })
+
+    if row.is_tick_all { look.hanging("", note, look.quiet) }
+  })
 }

@@ -22,6 +22,13 @@ pub fn hanging(lead: Str, text: Str, style: Style = Style {}) {
   })
 }
 
+// How many rows `ui.text` takes in a list or a pane this wide, which may have a scrollbar.
+pub fn height_of(text: Str, columns: Int) -> Size {
+  tui.wrap([Run { text }], max(columns - 1, 1)).size
+}
+
+pub fn hanging_height(text: Str, columns: Int) -> Size { height_of(text, columns - lead_width - 1) }
+
 pub fn notice(latest: Notice?) {
   match latest {
     some(:done(message)) => ui.text(message, style: strong)

@@ -1,7 +1,9 @@
 // Walks through the form as an invented respondent.
 import extra/term_ui as ui
+import extra/tui { Style }
 import /src/app { App, Walking }
 import /src/form { Form, needs_clauses }
+import /src/survey { Question }
 import /src/walk { Answered, Checked, Walk }
 import ./look
 
@@ -20,26 +22,39 @@ const other_keys: List<(Str, Str)> = [
   ("Esc", "outline"),
 ]
 
+const paging_keys: List<(Str, Str)> = [("PgUp PgDn", "scroll question")]
+
+const boxes_in_sight = 8
+
 pub fn show(edit app: App) {
   form = app.outline.form
-  var is_tick_all = false
+  var is_tick_all = false, is_paged = false
   if edit app.mode is :walk(walking) {
-    show_trail(form, walking.walk)
-    match walking.walk.current {
-      some(at) => {
-        is_tick_all = form.questions[at].is_tick_all()
-        ask(form, at, edit walking) catch refusal { app.notice = :refused(refusal.message) }
-      }
-      none => show_summary(form, walking.walk)
+    ui.with_size((columns, rows) => {
+      show_trail(form, walking.walk)
+      at = walking.walk.current else return show_summary(form, walking.walk)
+      ui.panel("Question {at + 1}", () => {
+        // The question may take all of the room, but for the borders of both panels.
+        is_paged = show_question(form.questions[at], edit walking, columns - 2, rows - 4)
+      })
+    })
+
+    if walking.walk.current is some(at) {
+      is_tick_all = form.questions[at].is_tick_all()
+      take_answer(form, at, edit walking) catch refusal { app.notice = :refused(refusal.message) }
     }
 
     if ui.is_pressed(:backspace) { walking.go_back(form) }
-    if ui.is_pressed(:char('n')) { walking = Walking { walk: Walk(form) } }
+    if ui.is_pressed(:char('n')) {
+      walking = Walking { walk: Walk(form) }
+      ui.scroll_to("wording", 0)
+    }
   }
 
   if ui.is_pressed(:escape) { app.mode = :outline }
   if is_tick_all or app.notice is not none { look.notice(app.notice) }
-  look.key_help((if is_tick_all { tick_all_keys } else { one_tick_keys }) + other_keys)
+  answer_keys = if is_tick_all { tick_all_keys } else { one_tick_keys }
+  look.key_help(answer_keys + (if is_paged { paging_keys } else { [] }) + other_keys)
 }
 
 fn show_trail(form: Form, walk: Walk) {
@@ -88,26 +103,75 @@ fn check_words(form: Form, at: Size) -> Text {
   "did you tick {audience.map(group => form.describe(group)).join("; or ")}? "
 }
 
-fn ask(form: Form, at: Size, edit walking: Walking) {
-  question = form.questions[at]
-  ui.panel("Question {at + 1}", () => {
-    ui.text(question.wording, style: look.strong)
-    if question.is_tick_all() { ui.text("Tick all that apply.") }
-    if question.is_optional() { ui.text("You may leave this blank.") }
-    ticked = copy walking.ticked
-    walking.selected = ui.list(
-      "choices",
-      max(question.choices.size, 1),
-      walking.selected,
-      height: :at_most(8),
-      box => {
-        choice = question.choices.get(box) else return ui.text("(a written answer)")
-        is_ticked = question.is_tick_all() and ticked.has(box)
-        ui.text("[{if is_ticked { "x" } else { " " }}] {look.marked_label(choice)}")
-      },
-    )
+// The boxes always keep some of the room. Returns whether the wording has to be read page by page.
+fn show_question(question: Question, edit walking: Walking, columns: Int, room: Int) -> Bool {
+  var notes = List<Str>()
+  if question.is_tick_all() { notes.push("Tick all that apply.") }
+  if question.is_optional() { notes.push("You may leave this blank.") }
+  rows = room - notes.sum(note => look.height_of(note, columns))
+
+  ticked = copy walking.ticked
+  box_count = max(question.choices.size, 1)
+  heights = List.filled_by(min(box_count, boxes_in_sight), box => {
+    look.height_of(box_text(question, box, ticked), columns)
   })
 
+  wording_rows = look.height_of(question.wording, columns)
+  box_rows = min(min(heights.sum(), boxes_in_sight), max(max(rows - wording_rows, rows / 2), 1))
+
+  // A label that's too tall for the list can be read in full below the wording.
+  var reading: List<Text> = [question.wording]
+  if look.height_of(box_text(question, walking.selected, ticked), columns) > box_rows
+      and question.choices.get(walking.selected) is some(choice) {
+    reading.push(look.marked_label(choice))
+  }
+
+  page_rows = max(rows - box_rows, 1)
+  is_paged = reading.size > 1 or wording_rows > page_rows
+  if is_paged {
+    ui.component("{Int(question.id)}", () => show_pages(reading, page_rows))
+  } else {
+    ui.text(question.wording, style: look.strong)
+  }
+
+  for note in notes { ui.text(note) }
+  walking.selected = ui.list(
+    "choices",
+    box_count,
+    walking.selected,
+    height: :at_most(box_rows),
+    box => { ui.text(box_text(question, box, ticked)) },
+  )
+
+  is_paged
+}
+
+fn box_text(question: Question, box: Size, ticked: [Size]) -> Text {
+  choice = question.choices.get(box) else return "(a written answer)"
+  is_ticked = question.is_tick_all() and ticked.has(box)
+  "[{if is_ticked { "x" } else { " " }}] {look.marked_label(choice)}"
+}
+
+// The list of boxes has the focus, and would otherwise take these keys.
+fn show_pages(paragraphs: [Text], rows: Size) {
+  ui.scroll_list("wording", paragraphs.size, takes_focus: false, height: :fixed(rows), at => {
+    ui.text(paragraphs[at], style: if at == 0 { look.strong } else { Style {} })
+  })
+
+  step = max(rows - 1, 1)
+  ui.intercept_keys(event => {
+    match event {
+      :key(:page_up, :plain) => ui.scroll_by("wording", -step)
+      :key(:page_down, :plain) => ui.scroll_by("wording", step)
+      else => return false
+    }
+
+    true
+  })
+}
+
+fn take_answer(form: Form, at: Size, edit walking: Walking) {
+  question = form.questions[at]
   if question.is_tick_all() and ui.is_pressed(:char(' ')) { walking.toggle_selected(question) }
   if ui.is_pressed(:enter) { walking.go_on(form, question) }
   if ui.is_pressed(:char('b')) { walking.leave_blank(form, question) }

@@ -134,6 +134,14 @@ test "a long question can be read to its end by the keys that are listed, with i
   expect desk.press("{down}\r").contains("“No” → Go to the end.")
 }
 
+test "a question that fits the screen is shown whole" {
+  var desk = Desk(consent(30))
+  desk.session.resize((80, 24))
+  screen = desk.press("t")
+  expect screen.count("Please") == 30 and screen.contains("Do you agree? [ ] Yes [ ] No")
+  expect not screen.contains("PgDn")
+}
+
 test "an empty survey ends at once" {
   var desk = Desk(Survey.blank())
   expect desk.press("t\r{backspace}").contains("Asked 0 of 0 questions.")
