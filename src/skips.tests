@@ -308,3 +308,69 @@ test "rounds with optional questions get no needless check-back" (seed: u64, has
   questions = with_optionals(sample, seed).questions()
   expect derive(questions) == derive(questions, effort: 1_000_000_000)
 }
+
+// Each day has the same boxes. Each box then has a question for those who ticked it on any day, or
+// on all of them, and that has a follow-up.
+fn diary(days: Size, boxes: Size, needs_all_days: Bool) -> List<Item> {
+  List.filled_by(days, day => numbered_boxes(day, boxes))
+    + troubles(days, boxes, needs_all_days)
+    + [ask(999, "Any comments?")]
+}
+
+fn troubles(days: Size, boxes: Size, needs_all_days: Bool) -> List<Item> {
+  var items = List<Item>()
+  for box in 1..=boxes {
+    conditions = List.filled_by(days, day => ticked(day, [box]))
+    audience: List<Group> = if needs_all_days {
+      [all_of(conditions)]
+    } else {
+      conditions.map(condition => all_of([condition]))
+    }
+
+    items.push(yes_or_no(100 + box, "Any trouble?", audience))
+    items.push(ask(200 + box, "What trouble?", [], only_if(100 + box, [1])))
+  }
+
+  items
+}
+
+// Each stage has a box for each brand and a “None”, and is for any brand at the stage before.
+fn brand_funnel(stages: Size, brands: Size) -> List<Item> {
+  labels = List.filled_by(brands, at => "Brand {at + 1}") + ["None"]
+  any_brand = List.filled_by(brands, at => at + 1)
+  funnel = List.filled_by(stages, stage => {
+    audience = if stage == 0 { [] } else { only_if(stage - 1, any_brand) }
+    tick_all(stage, "Which?", labels.map(label => label[..]), [brands + 1], audience)
+  })
+
+  funnel + troubles(stages, brands, true) + [ask(999, "Any comments?")]
+}
+
+fn numbered_choices(id: Int, count: Size, audience: [Group] = []) -> Item {
+  labels = List.filled_by(count, at => "Choice {at + 1}")
+  ask(id, "Which?", labels.map(label => label[..]), audience)
+}
+
+// Each question is for all but the last choice of the one before.
+fn chain(length: Size, choices: Size) -> List<Item> {
+  going_on = List.filled_by(choices - 1, at => at + 1)
+  List.filled_by(length, at => {
+    numbered_choices(at, choices, if at == 0 { [] } else { only_if(at - 1, going_on) })
+  })
+}
+
+test "a week's diary has one check-back for each box, whose “No” passes the follow-up" {
+  all_skips = skips_of(diary(7, 8, false))
+  expect check_count(all_skips) == 8 and all_skips[21].check_exit == :question(23)
+  expect check_count(skips_of(diary(7, 6, true))) == 6
+}
+
+test "a survey of thirty brands has one check-back for each" {
+  all_skips = skips_of(brand_funnel(6, 30))
+  expect all_skips.size == 67 and check_count(all_skips) == 30
+}
+
+test "a long chain has no check-back" {
+  all_skips = skips_of(chain(230, 10))
+  expect check_count(all_skips) == 0 and all_skips.all(skips => skips.exits[9] == :end)
+}
