@@ -1,3 +1,4 @@
+import random
 import ./model { Answer, all_respondents }
 import ./samples {
   all_of, ask, car_and_bus, commute, how_you_travel, just, only_if, optional, optional_decider,
@@ -373,4 +374,97 @@ test "a survey of thirty brands has one check-back for each" {
 test "a long chain has no check-back" {
   all_skips = skips_of(chain(230, 10))
   expect check_count(all_skips) == 0 and all_skips.all(skips => skips.exits[9] == :end)
+}
+
+// These sizes go well beyond what a respondent would put up with.
+type Days = Size where 2 <= it <= 31
+type Boxes = Size where 2 <= it <= 30
+type Stages = Size where 2 <= it <= 10
+type Length = Size where 1 <= it <= 400
+
+fn checked_questions(items: [Item]) -> List<Text> {
+  questions = survey_of(items).questions()
+  var checked = List<Text>()
+  for at, skips in derive(questions) {
+    if skips.check_exit is not none { checked.push(questions[at].wording) }
+  }
+
+  checked
+}
+
+// Nobody's path says which boxes she ticked, so each box needs a check-back. Nothing else does.
+test "a diary of any size has just the check-backs that it needs" (
+  days: Days,
+  boxes: Boxes,
+  needs_all_days: Bool,
+) {
+  expect checked_questions(diary(days, boxes, needs_all_days))
+    == List<Text>.filled(boxes, "Any trouble?")
+}
+
+test "a brand survey of any size has just the check-backs that it needs" (
+  stages: Stages,
+  brands: Boxes,
+) {
+  expect checked_questions(brand_funnel(stages, brands))
+    == List<Text>.filled(brands, "Any trouble?")
+}
+
+test "a chain of any length has no check-back" (length: Length, choices: Stages, seed: u64) {
+  items = with_optionals(survey_of(chain(length, choices)), seed).items
+  expect checked_questions(items).is_empty()
+}
+
+// Each choice has a question of its own, and anyone who says no to that is asked why.
+fn branches(count: Size) -> List<Item> {
+  each_branch = List.filled_by(count, at => yes_or_no(501 + at, "Happy?", only_if(500, [at + 1])))
+  unhappy = List.filled_by(count, at => all_of([ticked(501 + at, [2])]))
+  [numbered_choices(500, count)]
+    + each_branch
+    + [yes_or_no(600, "Did you complain?", unhappy), ask(601, "Who to?", [], only_if(600, [1]))]
+}
+
+test "branches that meet again have no check-back, however many there are" (count: Boxes) {
+  expect checked_questions(branches(count)).is_empty()
+}
+
+test "a question that sums up a diary adds just its own check-back" {
+  (days, boxes) = each((7, 8), (7, 12), (14, 6))
+  any_trouble = List.filled_by(boxes, at => all_of([ticked(101 + at, [1])]))
+  checked = checked_questions(
+    diary(days, boxes, false) + [
+      yes_or_no(600, "Did you complain?", any_trouble),
+      ask(601, "Who to?", [], only_if(600, [1])),
+    ]
+  )
+  expect checked == List<Text>.filled(boxes, "Any trouble?") + ["Did you complain?"]
+}
+
+// Its groups pair up sixty questions in so many ways that no diagram could hold them.
+fn tangle() -> List<Item> {
+  var rng = random.new(1)
+  groups = List.filled_by(120, _ => {
+    first = rng.below(59)
+    second = first + 1 + rng.below(59 - first)
+    all_of([ticked(1000 + first, [1]), ticked(1000 + second, [1])])
+  })
+
+  List.filled_by(60, at => yes_or_no(1000 + at, "And this?")) + [
+    yes_or_no(1100, "Tangled?", groups),
+    ask(1101, "Tangled too?", [], only_if(1100, [1])),
+    ask(1102, "Your name?"),
+  ]
+}
+
+test "tangled conditions cost the rest of a survey no check-back" {
+  rest = match each(0..4) {
+    0 => diary(7, 8, false)
+    1 => brand_funnel(6, 30)
+    2 => chain(230, 10)
+    else => branches(20) + diary(14, 12, true)
+  }
+
+  checked = checked_questions(tangle() + rest)
+  expect checked.filter(wording => not wording.starts_with("Tangled")) == checked_questions(rest)
+  expect checked.count(wording => wording == "What trouble?") == 0
 }
