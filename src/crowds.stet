@@ -8,9 +8,14 @@ part proofs/crowds
 import ./meaning { has_tick }
 import ./survey { ChoiceId, QuestionId, Ticks }
 
-// Some diagrams grow exponentially. So that the screen can't freeze, one operation does this much
-// work at most, and leaves the rest of its answer `:unsure`.
+// Some diagrams grow exponentially. So that the screen can't freeze, one operation takes this many
+// steps, and then draws on a reserve that all operations share. If that runs out, it leaves the
+// rest of its answer `:unsure`. Later operations still have their own steps.
 pub const usual_effort = 2000
+pub const usual_reserve = 300_000
+
+// How many answers are kept from earlier operations, at least.
+const memo_size = 10_000
 
 // `:unsure` may or may not include any given respondent. It's never taken for `:nobody`.
 pub type Crowd = nobody | everyone | unsure | split(Size)
@@ -23,11 +28,22 @@ TickBox is Ordered
 
 data Split { box: TickBox, ticked: Crowd, unticked: Crowd }
 
-// What `choose` has already worked out during one operation.
+// What `choose` has already worked out in full. It outlasts an operation, since down a chain of
+// questions each is the one before with a few more splits on top.
 type Memo = Map<(Crowd, Crowd, Crowd), Crowd>
 
 // A Crowd only has a meaning in the Crowds that made it.
-pub type Crowds { effort: Size, splits: List<Split>, positions: Map<Split, Size> }
+pub type Crowds {
+  effort: Size,
+  reserve: Size,
+  steps_left: Size = 0,
+  // How often there were no steps left. Until then, no crowd is unsure.
+  pub readonly shortfalls: Int = 0,
+  splits: List<Split> = [],
+  positions: Map<Split, Size> = Map(),
+  memo: Memo = Map(),
+}
+  claim is_right(@memo, @splits)
   claim every at, split in @splits { is_below(split.ticked, at) and is_below(split.unticked, at) }
   claim every split, at in @positions { at < @splits.size and @splits[at] == split }
 
@@ -61,8 +77,8 @@ pub spec fn Crowds.extends(self, earlier: Crowds) -> Bool {
   }
 }
 
-pub fn Crowds.new(effort: Size = usual_effort) -> Crowds {
-  Crowds { effort, splits: [], positions: Map() }
+pub fn Crowds.new(effort: Size = usual_effort, reserve: Size = 0) -> Crowds {
+  Crowds { effort, reserve }
 }
 
 fn Crowds.has(self, crowd: Crowd) -> Bool {
@@ -87,8 +103,7 @@ pub fn Crowds.both(edit self, a: Crowd, b: Crowd) -> Crowd {
     }
   }
 
-  var memo = Memo()
-  @choose(a, b, :nobody, edit memo)
+  @combine(a, b, :nobody)
 }
 
 pub fn Crowds.either(edit self, a: Crowd, b: Crowd) -> Crowd {
@@ -100,8 +115,7 @@ pub fn Crowds.either(edit self, a: Crowd, b: Crowd) -> Crowd {
     }
   }
 
-  var memo = Memo()
-  @choose(a, :everyone, b, edit memo)
+  @combine(a, :everyone, b)
 }
 
 // Returns those in `a` who aren't in `b`.
@@ -114,29 +128,49 @@ pub fn Crowds.except(edit self, a: Crowd, b: Crowd) -> Crowd {
     }
   }
 
-  var memo = Memo()
-  @choose(b, :nobody, a, edit memo)
+  @combine(b, :nobody, a)
+}
+
+// One operation, within its effort.
+fn Crowds.combine(edit self, test: Crowd, inside: Crowd, outside: Crowd) -> Crowd {
+  proved require @has(test) and @has(inside) and @has(outside)
+  claim (old @splits).is_prefix_of(@splits) and is_choice(@splits, test, inside, outside, result)
+
+  if @memo.size > 2 * memo_size { @forget_older_answers() }
+  @steps_left = @effort + @reserve
+  chosen = @choose(test, inside, outside)
+  @reserve = min(@reserve, @steps_left)
+  chosen
+}
+
+fn Crowds.forget_older_answers(edit self) {
+  @memo = Map.of_pairs(@memo.map((asked, chosen) => (asked, chosen)).last_items(memo_size))
 }
 
 // Returns those of `inside` who are in `test`, along with those of `outside` who aren't.
-fn Crowds.choose(edit self, test: Crowd, inside: Crowd, outside: Crowd, edit memo: Memo) -> Crowd {
-  proved require @has(test) and @has(inside) and @has(outside) and is_right(memo, @splits)
-  claim (old @splits).is_prefix_of(@splits) and is_right(memo, @splits)
+fn Crowds.choose(edit self, test: Crowd, inside: Crowd, outside: Crowd) -> Crowd {
+  proved require @has(test) and @has(inside) and @has(outside)
+  claim (old @splits).is_prefix_of(@splits)
   claim is_choice(@splits, test, inside, outside, result)
 
   if test is :everyone or inside == outside { return inside }
   if test is :nobody { return outside }
   if inside is :everyone and outside is :nobody { return test }
-  if memo.get((test, inside, outside)) is some(known) { return known }
+  if @memo.get((test, inside, outside)) is some(known) { return known }
   :split(at) = test else return :unsure
-  if memo.size >= @effort { return :unsure }
+  if @steps_left == 0 {
+    @shortfalls += 1
+    return :unsure
+  }
 
+  shortfalls = @shortfalls
   box = @earlier_box(@earlier_box(@splits[at].box, inside), outside)
   (a, b, c) = (@split_by(test, box), @split_by(inside, box), @split_by(outside, box))
-  ticked = @choose(a.ticked, b.ticked, c.ticked, edit memo)
-  unticked = @choose(a.unticked, b.unticked, c.unticked, edit memo)
+  ticked = @choose(a.ticked, b.ticked, c.ticked)
+  unticked = @choose(a.unticked, b.unticked, c.unticked)
   chosen = @store(Split { box, ticked, unticked })
-  memo[(test, inside, outside)] = chosen
+  if @steps_left > 0 { @steps_left -= 1 }
+  if @shortfalls == shortfalls { @memo[(test, inside, outside)] = chosen }
   chosen
 }
 

@@ -50,7 +50,7 @@ test "crowds agree with plain sets, and an empty one is :nobody" (steps: List<St
 }
 
 test "with little effort a crowd may be unsure, but is never wrong" (steps: List<Step>) {
-  var crowds = Crowds(each(0, 1, 3))
+  var crowds = Crowds(each(0, 1, 3), each(0, 9))
   for (crowd, bits) in combined(edit crowds, steps) {
     for respondent in 0..16 {
       is_member = crowds.look_up(crowd, respondent) else continue
@@ -60,7 +60,8 @@ test "with little effort a crowd may be unsure, but is never wrong" (steps: List
 }
 
 test "a diagram that would have a trillion splits stays small" {
-  var crowds = Crowds(), any_pair = Crowd.nobody
+  reserve = each(0, usual_reserve)
+  var crowds = Crowds(usual_effort, reserve), any_pair = Crowd.nobody
   for number in 0..40 {
     first = crowds.who_tick(box(number))
     second = crowds.who_tick(box(40 + number))
@@ -68,5 +69,5 @@ test "a diagram that would have a trillion splits stays small" {
     any_pair = crowds.either(any_pair, pair)
   }
 
-  expect any_pair is :split(_) and crowds.splits.size < 100_000
+  expect any_pair is :split(_) and crowds.splits.size < 100_000 + reserve
 }

@@ -42,9 +42,13 @@ type Router {
     }
   }
 
-// Returns the skips for each of a survey's questions. With too little `effort` they're still right,
-// but may have check-backs that aren't needed.
-pub fn derive(questions: [Question], effort: Size = crowds.usual_effort) -> List<Skips> {
+// Returns the skips for each of a survey's questions. With too little `effort` and `reserve`
+// they're still right, but may have check-backs that aren't needed.
+pub fn derive(
+  questions: [Question],
+  effort: Size = crowds.usual_effort,
+  reserve: Size = crowds.usual_reserve,
+) -> List<Skips> {
   require questions.is_empty() or questions[0].audience.is_empty()
   claim result.size == questions.size
   claim every at, skips in result { all_go_forward(skips, at, questions.size) }
@@ -52,7 +56,7 @@ pub fn derive(questions: [Question], effort: Size = crowds.usual_effort) -> List
   claim every at, skips in result { skips_fit(skips, questions, at) }
   claim result.is_empty() or result[0].check_exit is none
 
-  var router = Router(questions, effort), all_skips = List<Skips>()
+  var router = Router(questions, Crowds(effort, reserve)), all_skips = List<Skips>()
   for at in 0..questions.size {
     invariant all_skips.size == at and router.questions == questions
     invariant if at == 0 {
@@ -74,10 +78,9 @@ pub fn derive(questions: [Question], effort: Size = crowds.usual_effort) -> List
   all_skips
 }
 
-fn Router.new(questions: [Question], effort: Size) -> Router {
+fn Router.new(questions: [Question], take crowds: Crowds) -> Router {
   claim result.questions == questions and result.checked.all(crowd => crowd is :nobody)
 
-  var crowds = Crowds(effort)
   flows = census.flows_of(questions, edit crowds)
   Router {
     questions: proof_only(questions),

@@ -159,8 +159,8 @@ test "every respondent is asked exactly what applies, whatever the effort" {
   for survey in small_surveys(500) + List.filled_by(300, seed => optional_survey(u64(seed))) {
     questions = survey.questions()
     respondents = all_respondents(survey)
-    for effort in [0, 1, 3, crowds.usual_effort] {
-      all_skips = derive(questions, effort)
+    for (effort, reserve) in [(0, 0), (1, 0), (3, 0), (1, 9), (crowds.usual_effort, 0)] {
+      all_skips = derive(questions, effort, reserve)
       for answers in respondents { _ = exits_taken(questions, all_skips, answers) }
     }
   }
