@@ -8,7 +8,7 @@
 2. Every jump goes forward.
 3. A question is never above one whose answer decides whether it's asked. A move that would put it there is refused, and the refusal names that question.
 4. Moving questions and sections never changes who is asked what, and never loses a question.
-5. There's a check-back only where a simple jump won't do. At a “tick all that apply” question, that's a jump from a box that stands alone, or one for all who tick the other boxes. At an optional question, those who leave it blank have a jump of their own. The exception is conditions so tangled that working that out would freeze the screen, such as dozens of groups that pair up the same questions in many ways. Those, and their follow-ups, may get spare check-backs, which break no other rule and aren't announced.
+5. There's a check-back only where a simple jump won't do. At a “tick all that apply” question, that's a jump from a box that stands alone, or one for all who tick the other boxes. At an optional question, those who leave it blank have a jump of their own. The exception is conditions so tangled that working that out would freeze the screen, and README.md gives that limit. Diaries, brand surveys and long chains aren't among them. Those, and their follow-ups, may get spare check-backs, which break no other rule and aren't announced.
 6. The walk-through takes the same path as a respondent with the saved form.
 7. My work isn't lost. A change is saved, or I'm told that it wasn't.
 8. Adding, editing or deleting one question leaves every other question's conditions as they were.
@@ -17,9 +17,9 @@
 11. A typed skip never stops a survey from opening.
 12. Keeping my work never overwrites anyone else's, whether in the survey's file or in another run's copy.
 13. Nobody is sent two ways: no arrow stands beside a box that can be ticked along with another.
-14. A survey from before “tick all that apply” still opens, and gives the same form, but for what rule 18 changes.
+14. A survey from before “tick all that apply” still opens, and gives the same form, but for what rules 5 and 18 change.
 15. Someone who skipped a question, or left it blank, meets no condition on it, and can tell that from a check-back's words.
-16. A survey with no optional question gives the same form as before there were any, but for what rules 18 and 19 change, and provided that no two of its boxes print alike.
+16. A survey with no optional question gives the same form as before there were any, but for what rules 5, 18 and 19 change, and provided that no two of its boxes print alike.
 17. Marking a question as optional, or taking the mark off, leaves every question's wording, choices and conditions as they were.
 18. A box's arrow never stands on a line by itself. It shares one with the last words of its own label.
 19. A check-back's words pick just one set of people. Where a group rules a box out and has other conditions, each is a clause with its own verb, and the words say that all must be true.

@@ -87,6 +87,17 @@ Someone who leaves a question blank meets no condition on it, just as if she had
 
 The opening instructions then tell her to look for one. Below an optional written answer, a go-to begins “Whether or not you answered”.
 
+## Spare check-backs
+There's a check-back only where a jump won't do, unless working that out would freeze the screen. Each combination of two sets of respondents may take 2,000 steps, and a survey has 300,000 more to draw on, which is about a tenth of a second. If those run out, the program may try once more in another order, and keeps the better form.
+
+That's enough for a diary of 31 days with 30 boxes, ten stages of 30 brands, or a chain of 1,000 questions. It may not be enough for:
+
+- several dozen groups that pair up the same questions in many ways, such as 80 groups over 60 questions
+- a question for those who answered any of many follow-ups, where each of those spans many questions. Eight follow-ups across 7 days are within the limit. Twenty aren't, and nor are twelve across 14 days.
+- a chain of well over 1,000 questions, which can also take half a minute
+
+Such a question, and its follow-ups, may get a check-back that isn't needed. It isn't announced, and everyone is still asked just what applies to her.
+
 ## Typed skips
 A skip that you type into the title, a heading, a question or a label isn't rewritten when questions move. It can stay as a reminder while you say who answers what with `w`, and its row is flagged in the outline. But `s` is refused while any is left, even in a question that nobody is asked, and an earlier saved form stays as it was. A typed skip is either of these:
 
@@ -105,7 +116,7 @@ These hold for every survey, whenever the code returns. They cover every respond
 
 The proofs are about the survey and its go-tos. How keys turn into edits, and the words on the screen and on paper, are only tested. That includes what a check-back asks and what a refusal says.
 
-- **The skips.** A respondent who obeys the go-tos, answers each check-back correctly and otherwise reads on is asked exactly the questions that apply to her, in order, and reaches the end (src/reading.stet). Every jump goes forward. No two questions or check-backs share a number or a letter, and nobody is asked a question that's flagged as never asked. That every check-back is needed isn't proved, and some aren't (see REVIEWS.md).
+- **The skips.** A respondent who obeys the go-tos, answers each check-back correctly and otherwise reads on is asked exactly the questions that apply to her, in order, and reaches the end (src/reading.stet). Every jump goes forward. No two questions or check-backs share a number or a letter, and nobody is asked a question that's flagged as never asked. That every check-back is needed isn't proved, and some aren't (see “Spare check-backs”).
 - **Nobody is sent two ways.** A box that can be ticked along with another never has an arrow. Nobody has to read on past a go-to that's meant for other people, such as the one for those who left the question blank, since she's given her own.
 - **Typed skips.** The form is never saved while the title, a heading, a question or a label is found to have a typed skip. Otherwise the save is always tried. Finding typed skips is only tested.
 - **Who a question applies to.** A question with no groups is for everyone. Otherwise it's for those who meet every condition in at least one group. To meet a condition, she must have answered its question and ticked no box that it rules out. If it picks boxes, she must have ticked one of them, or all if it says so (src/meaning.stet). The answers above a question always settle whether it applies.
@@ -115,7 +126,7 @@ The proofs are about the survey and its go-tos. How keys turn into edits, and th
 - **Other people's work.** Before the survey's file or a copy is replaced, it's read again, and it's left alone unless it holds what this run counts as its own. Keeping track of what's its own is only tested. The form has no such protection: `s` replaces an earlier form of that name, even one from another survey or one edited by hand.
 
 ## What's checked at run time
-On every edit and when a file is read, a question is refused if two of its choices would print alike. Recognizing those is only tested, and it can't tell that letters of different alphabets look alike, such as a Latin and a Cyrillic “a”.
+On every edit and when a file is read, a question is refused if two of its choices would print alike, as boxes or where they're quoted. Recognizing those is only tested, and it can't tell that letters of different alphabets look alike, such as a Latin and a Cyrillic “a”.
 
 ## What's only tested
 - The text on paper, including the wording of check-backs. Tests read it as a respondent would, for every respondent of two thousand small surveys and of two thousand more with awkward wording, and for a hundred respondents each of two surveys with a thousand questions. Half of each kind are drawn with “tick all that apply” questions. Half as many again have optional questions, and respondents who leave them blank.
@@ -123,9 +134,9 @@ On every edit and when a file is read, a question is refused if two of its choic
 - The go-tos on the outline screen, and the walk-through. Tests read those screens too, and compare each path with the paper's.
 - That any wording fits the page, with each box's arrow beside the last words of its label.
 - That all of a long question can be seen on the screen, and that the selected box stays in sight. Those tests use terminals of at least 50 by 20.
-- That there's a check-back only where a jump won't do, and that a question which nobody can be asked gets flagged. Very tangled conditions are an exception (rule 5 in NOTES.md).
+- That there's a check-back only where a jump won't do, and that a question which nobody can be asked gets flagged. Tests try every respondent of small surveys, and count the check-backs of diaries, brand surveys, chains and branches of many sizes. Very tangled conditions are an exception.
 - What's taken for a typed skip, its flag in the outline, and that a file which has one opens.
 - The wording of refusals, with the numbers of the questions that they name.
 - The editors, including changing a question's kind or marking it as optional, and undo and redo. After each of many random keys, a test checks that only what the key was for has changed.
 - Reading and saving files and copies, including links, disk faults, a power cut, a closed terminal and several runs that save at once.
-- That the program doesn't panic or hang. It does slow down if hundreds of questions each depend on the one before: a change takes about a second with 300 of those, and half a minute with 1,000. If they're all optional, it takes two to four times as long.
+- That the program doesn't panic or hang. A change takes about half a second in a chain of 1,000 questions that each depend on the one before, and about a second in a survey with dozens of very tangled questions.

@@ -1,7 +1,7 @@
 // Works out which respondents are asked each question, and which of those give each answer.
 import ./crowds { Crowd, Crowds, TickBox }
 import ./meaning { has_tick }
-import ./ranking { Ranks, ranks_of }
+import ./ranking { Ranks }
 import ./survey { ChoiceId, Condition, Group, Question, QuestionId, Ticks, is_filled_in }
 
 // `leaving` has a crowd for each of the question's exits.
@@ -44,7 +44,7 @@ spec fn is_right(ticking: Ticking, crowds: Crowds, ticks: Ticks) -> Bool {
   }
 }
 
-pub fn flows_of(questions: [Question], edit crowds: Crowds) -> List<Flow> {
+pub fn flows_of(questions: [Question], ranks: Ranks, edit crowds: Crowds) -> List<Flow> {
   claim result.size == questions.size
   claim every at, flow in result { flow.leaving.size == questions[at].exit_count() }
   claim every ticks: Ticks {
@@ -54,7 +54,6 @@ pub fn flows_of(questions: [Question], edit crowds: Crowds) -> List<Flow> {
   }
 
   var flows = List<Flow>(), ticking = Ticking()
-  ranks = ranks_of(questions)
   for at, question in questions {
     invariant flows.size == at
 

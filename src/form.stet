@@ -3,7 +3,7 @@ part reading, proofs/reading
 
 import ./following { all_go_forward, applying, asks_what_applies, follow, skips_fit }
 import ./meaning { is_meant_for }
-import ./skips { Skips, Target }
+import ./skips { Skips, Target, count_checks }
 import ./survey { Condition, Group, Question, QuestionId, Survey, Ticks, is_filled_in }
 
 // `questions` and `skips` have the same positions, and position 0 is question 1.
@@ -30,10 +30,6 @@ pub fn Form.position_of(self, id: QuestionId) -> Size {
 }
 
 pub fn Form.check_count(self) -> Size { count_checks(@skips) }
-
-fn count_checks(all_skips: [Skips]) -> Size {
-  all_skips.count(skips => skips.check_exit is not none)
-}
 
 // Returns the go-to that's printed at one of a question's exits. There's none if no respondent ever
 // leaves there, or if she would get there by reading on. But she can't read on past a go-to that's

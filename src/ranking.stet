@@ -5,11 +5,19 @@
 // are ranked together. In the form's own order, twenty screening questions and then their
 // follow-ups could take a million splits.
 //
-// What's ranked is a unit. That's a question, or one box of a "tick all that apply" question, since
-// each of those may be about another product.
+// What's ranked is a unit. That's a question, or one box of a question that's parted, since each of
+// those may be about another product. No one choice of the questions to part suits every survey, so
+// there's a second to try.
 import ./survey { ChoiceId, Condition, Question, QuestionId }
 
 pub type Ranks = Map<(QuestionId, ChoiceId), Size>
+
+// The questions whose boxes are ranked one by one.
+pub type Parted = Set<QuestionId>
+
+// Beyond these, it's worth trying a question the other way.
+const few_rounds = 4
+const few_branches = 6
 
 // A unit and its decider, or two units that one group names. `is_loose` is for a question that sums
 // up several groups or boxes, which needn't be near any one of them.
@@ -22,11 +30,43 @@ data Units {
   by_choice: Map<(QuestionId, ChoiceId), Size>,
 }
 
+pub fn usually_parted(questions: [Question]) -> Parted {
+  Set.of(questions.filter(question => question.is_tick_all()).map(question => question.id))
+}
+
+// A question with one tick is parted too if many of its choices have their own follow-ups, since
+// each that's ranked away from its choice can double a diagram. But each question whose boxes are
+// shuffled in with another's can double it too. So where one audience names many rounds of boxes,
+// such as the days of a diary, those stay whole.
+pub fn otherwise_parted(questions: [Question]) -> Parted {
+  var branches = Map<QuestionId, Set<ChoiceId?>>()
+  for condition in questions.flat_map(question => conditions_of(question)) {
+    branches.get_or_insert(condition.question, Set()).add(condition.choices.first())
+  }
+
+  var parted = usually_parted(questions), whole = Set<QuestionId>()
+  for id, firsts in branches {
+    if firsts.size > few_branches { parted.add(id) }
+  }
+
+  for question in questions {
+    named = Set.of(conditions_of(question).map(condition => condition.question))
+    rounds = named.intersection(parted)
+    if rounds.size > few_rounds { whole.add_all(rounds) }
+  }
+
+  parted.difference(whole)
+}
+
+fn conditions_of(question: Question) -> List<Condition> {
+  question.audience.flat_map(group => group.conditions)
+}
+
 // Returns a rank for each choice of each question. Each tie joins two clusters of units, end to
 // end. A question like "Will you take part?" is tied to many, and would gather them in the form's
 // own order. So the ties between units that have few others go first.
-pub fn ranks_of(questions: [Question]) -> Ranks {
-  units = units_of(questions)
+pub fn ranks_of(questions: [Question], parted: Parted) -> Ranks {
+  units = units_of(questions, parted)
   var ties = ties_of(questions, units).keys(), tie_counts = List.filled(units.count, 0)
   for tie in ties.filter(tie => not tie.is_loose) {
     tie_counts[tie.earlier] += 1
@@ -51,13 +91,14 @@ pub fn ranks_of(questions: [Question]) -> Ranks {
   Map.of_pairs(units.by_choice.map((choice, unit) => (choice, ranks[unit])))
 }
 
-fn units_of(questions: [Question]) -> Units {
+fn units_of(questions: [Question], parted: Parted) -> Units {
   var units = Units { count: 0, by_question: [], by_choice: Map() }
   for question in questions {
-    count = if question.is_tick_all() { question.choices.size } else { 1 }
+    is_parted = parted.has(question.id)
+    count = if is_parted { question.choices.size } else { 1 }
     own = List.filled_by(count, at => Size(units.count + at))
     for at, choice in question.choices {
-      units.by_choice[(question.id, choice.id)] = own[if question.is_tick_all() { at } else { 0 }]
+      units.by_choice[(question.id, choice.id)] = own[if is_parted { at } else { 0 }]
     }
 
     units.by_question.push(own)

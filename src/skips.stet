@@ -9,6 +9,7 @@ part proofs/skips
 import ./census { Flow }
 import ./crowds { Crowd, Crowds }
 import ./following { all_go_forward, applying, asks_what_applies, follow, is_forward, skips_fit }
+import ./ranking { Ranks }
 import ./survey { Question, Ticks, is_filled_in }
 
 // A number here is a position in the list of questions. A check-back has its question's position.
@@ -24,6 +25,10 @@ pub data Skips {
   // Its conditions contradict each other, or those of the questions that they name.
   is_never_asked: Bool,
 }
+
+// The skips that one ranking gave. They're exact if its effort never ran out, and any other exact
+// ones would be the same.
+data Routing { all_skips: List<Skips>, is_exact: Bool }
 
 // Sends each exit's crowd on its way, from the top of the form to the bottom.
 type Router {
@@ -56,7 +61,31 @@ pub fn derive(
   claim every at, skips in result { skips_fit(skips, questions, at) }
   claim result.is_empty() or result[0].check_exit is none
 
-  var router = Router(questions, Crowds(effort, reserve)), all_skips = List<Skips>()
+  usual = ranking.usually_parted(questions)
+  first = route(questions, ranking.ranks_of(questions, usual), Crowds(effort, reserve))
+  if first.is_exact { return first.all_skips }
+
+  other = ranking.otherwise_parted(questions)
+  if other == usual { return first.all_skips }
+  second = route(questions, ranking.ranks_of(questions, other), Crowds(effort, reserve))
+  is_better = second.is_exact or count_checks(second.all_skips) < count_checks(first.all_skips)
+  if is_better { second.all_skips } else { first.all_skips }
+}
+
+pub fn count_checks(all_skips: [Skips]) -> Size {
+  all_skips.count(skips => skips.check_exit is not none)
+}
+
+fn route(questions: [Question], ranks: Ranks, take crowds: Crowds) -> Routing {
+  require questions.is_empty() or questions[0].audience.is_empty()
+  spec derived = result.all_skips
+  claim derived.size == questions.size
+  claim every at, skips in derived { all_go_forward(skips, at, questions.size) }
+  claim asks_what_applies(questions, derived)
+  claim every at, skips in derived { skips_fit(skips, questions, at) }
+  claim derived.is_empty() or derived[0].check_exit is none
+
+  var router = Router(questions, ranks, crowds), all_skips = List<Skips>()
   for at in 0..questions.size {
     invariant all_skips.size == at and router.questions == questions
     invariant if at == 0 {
@@ -75,13 +104,13 @@ pub fn derive(
     all_skips.push(router.skips_at(at))
   }
 
-  all_skips
+  Routing { all_skips, is_exact: router.crowds.shortfalls == 0 }
 }
 
-fn Router.new(questions: [Question], take crowds: Crowds) -> Router {
+fn Router.new(questions: [Question], ranks: Ranks, take crowds: Crowds) -> Router {
   claim result.questions == questions and result.checked.all(crowd => crowd is :nobody)
 
-  flows = census.flows_of(questions, edit crowds)
+  flows = census.flows_of(questions, ranks, edit crowds)
   Router {
     questions: proof_only(questions),
     checked: List.filled(flows.size, Crowd.nobody),

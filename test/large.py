@@ -3,7 +3,8 @@
 random respondents through the saved text, and checks that each is asked just what applies. It does
 that for a survey with one tick at each question, for one with "tick all that apply" questions too,
 for one with a follow-up for each of 200 boxes, for a long chain of such questions, and for one
-with optional questions, which some respondents leave blank."""
+with optional questions, which some respondents leave blank. Last, it counts the check-backs of a
+diary, a brand survey and a chain, and times those and a survey that's too tangled to work out."""
 import fcntl
 import json
 import os
@@ -66,11 +67,6 @@ def with_optionals(questions):
     return questions
 
 
-def twenty_boxes(id, audience):
-    boxes = [{"id": at, "label": f"Box{at}"} for at in range(20)]
-    return {"id": id, "wording": f"Topic {id}?", "kind": "tick_all_that_apply", "choices": boxes, "audience": audience}
-
-
 def only_if(id, choices):
     return [{"conditions": [{"question": id, "choices": choices}]}]
 
@@ -78,10 +74,54 @@ def only_if(id, choices):
 def follow_ups_of_boxes():
     questions = []
     for id in range(0, 210, 21):
-        questions.append(twenty_boxes(id, []))
+        questions.append(tick_all(id, 20, []))
         for at in range(20):
             own = id + 1 + at
             questions.append({"id": own, "wording": f"Topic {own}?", "choices": [], "audience": only_if(id, [at])})
+    return questions
+
+
+def ask(id, count=0, audience=()):
+    choices = [{"id": at, "label": f"Box{at}"} for at in range(count)]
+    return {"id": id, "wording": f"Topic {id}?", "choices": choices, "audience": list(audience)}
+
+
+def tick_all(id, count, audience=()):
+    return ask(id, count, audience) | {"kind": "tick_all_that_apply"}
+
+
+def group(ticks):
+    return {"conditions": [{"question": id, "choices": [choice]} for id, choice in ticks]}
+
+
+def with_follow_up(id, audience):
+    return [ask(id, 2, audience), ask(id + 1, 0, only_if(id, [0]))]
+
+
+def diary(days, boxes):
+    questions = [tick_all(day, boxes) for day in range(days)]
+    for box in range(boxes):
+        questions += with_follow_up(100 + 2 * box, [group([(day, box)]) for day in range(days)])
+    return questions
+
+
+def brand_funnel(stages, brands):
+    questions = [tick_all(id, brands + 1, only_if(id - 1, list(range(brands))) if id else []) for id in range(stages)]
+    for stage in questions:
+        stage["choices"][-1]["stands_alone"] = True
+    for brand in range(brands):
+        questions += with_follow_up(100 + 2 * brand, [group((id, brand) for id in range(stages))])
+    return questions
+
+
+def chain(length):
+    return [ask(id, 10, only_if(id - 1, list(range(9))) if id else []) for id in range(length)]
+
+
+def tangles():
+    questions = [ask(id, 2) for id in range(60)]
+    for id in range(100, 110, 2):
+        questions += with_follow_up(id, [group((id, 0) for id in rng.sample(range(60), 2)) for _ in range(120)])
     return questions
 
 
@@ -205,8 +245,17 @@ steps, seconds = try_survey(follow_ups_of_boxes())
 assert sum(name.startswith("check") for name in steps) == 200 and seconds < 1
 
 # With the boxes ranked in a poor order, this takes five seconds.
-_, seconds = try_survey([twenty_boxes(id, only_if(id - 1, [0, 1, 2]) if id else []) for id in range(100)])
+_, seconds = try_survey([tick_all(id, 20, only_if(id - 1, [0, 1, 2]) if id else []) for id in range(100)])
 assert seconds < 2
 
 steps, _ = try_survey(with_optionals(with_tick_alls(random_questions())))
 assert sum("If you left this question blank:" in block for block in steps.values()) > 50
+
+# Each run works the skips out twice, when it opens and after the move.
+for questions, needed, limit in [(diary(7, 8), 8, 1), (diary(31, 30), 30, 2), (brand_funnel(6, 30), 30, 2),
+                                 (chain(230), 0, 1), (chain(QUESTIONS), 0, 6)]:
+    steps, seconds = try_survey(questions)
+    assert sum(name.startswith("check") for name in steps) == needed and seconds < limit
+
+_, seconds = try_survey(tangles())
+assert seconds < 2
