@@ -8,7 +8,7 @@
 2. Every jump goes forward.
 3. A question is never above one whose answer decides whether it's asked. A move that would put it there is refused, and the refusal names that question.
 4. Moving questions and sections never changes who is asked what, and never loses a question.
-5. There's a check-back only where a simple jump won't do. At a “tick all that apply” question, that's a jump from a box that stands alone, or one for all who tick the other boxes. At an optional question, those who leave it blank have a jump of their own. The exception is conditions so tangled that working that out would freeze the screen, and README.md gives that limit. Diaries, brand surveys and long chains aren't among them. Those, and their follow-ups, may get spare check-backs, which break no other rule and aren't announced.
+5. There's a check-back only where a simple jump won't do. At a “tick all that apply” question, that's a jump from a box that stands alone, or one for all who tick the other boxes. At an optional question, those who leave it blank have a jump of their own. The exception is conditions so tangled that working that out would freeze the screen. Those, and their follow-ups, may get spare check-backs, which break no other rule and aren't announced. README.md gives that limit, and diaries, brand surveys and chains of ordinary sizes are within it.
 6. The walk-through takes the same path as a respondent with the saved form.
 7. My work isn't lost. A change is saved, or I'm told that it wasn't.
 8. Adding, editing or deleting one question leaves every other question's conditions as they were.

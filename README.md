@@ -52,7 +52,7 @@ While you edit a question, Ctrl-T makes it “tick all that apply”, or turns i
          If you ticked any of the other boxes (not “None of these”):
          → Go to question 3
 
-Only a box that stands alone can have an arrow. All who tick the others read on, or take one go-to below the boxes, and check-backs part them after that.
+Only a box that stands alone can have an arrow, which is always beside its last words. All who tick the others read on, or take one go-to below the boxes, and check-backs part them after that.
 
 At such a question, `w` has two more keys. `m` switches between any and all of the boxes that you pick, and `r` rules a box out. These are the words that a check-back uses:
 
@@ -96,7 +96,7 @@ That's enough for a diary of 31 days with 30 boxes, ten stages of 30 brands, or 
 - a question for those who answered any of many follow-ups, where each of those spans many questions. Eight follow-ups across 7 days are within the limit. Twenty aren't, and nor are twelve across 14 days.
 - a chain of well over 1,000 questions, which can also take half a minute
 
-Such a question, and its follow-ups, may get a check-back that isn't needed. It isn't announced, and everyone is still asked just what applies to her.
+Such a question, and its follow-ups, may get a check-back that isn't needed. That happens sooner if another tangled question has used up the spare steps. The check-back isn't announced, and everyone is still asked just what applies to her.
 
 ## Typed skips
 A skip that you type into the title, a heading, a question or a label isn't rewritten when questions move. It can stay as a reminder while you say who answers what with `w`, and its row is flagged in the outline. But `s` is refused while any is left, even in a question that nobody is asked, and an earlier saved form stays as it was. A typed skip is either of these:

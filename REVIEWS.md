@@ -1,4 +1,5 @@
 # Reviews
+The ticket in 5adf284 has since dealt with bugs 1 to 3, the check-back with two meanings and the two boxes that print alike. It settled the other questions as things stand.
 
 ## 2027-01-09, at f9ba125
 Two bugs. Neither sends a respondent to the wrong question, or loses saved work.

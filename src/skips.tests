@@ -380,6 +380,7 @@ test "a long chain has no check-back" {
 type Days = Size where 2 <= it <= 31
 type Boxes = Size where 2 <= it <= 30
 type Stages = Size where 2 <= it <= 10
+type Choices = Size where 2 <= it <= 10
 type Length = Size where 1 <= it <= 400
 
 fn checked_questions(items: [Item]) -> List<Text> {
@@ -410,7 +411,7 @@ test "a brand survey of any size has just the check-backs that it needs" (
     == List<Text>.filled(brands, "Any trouble?")
 }
 
-test "a chain of any length has no check-back" (length: Length, choices: Stages, seed: u64) {
+test "a chain of any length has no check-back" (length: Length, choices: Choices, seed: u64) {
   items = with_optionals(survey_of(chain(length, choices)), seed).items
   expect checked_questions(items).is_empty()
 }

@@ -140,7 +140,7 @@ fn show_question(question: Question, edit walking: Walking, columns: Int, room: 
     box_count,
     walking.selected,
     height: :at_most(box_rows),
-    box => { ui.text(box_text(question, box, ticked)) },
+    box => ui.text(box_text(question, box, ticked)),
   )
 
   is_paged
