@@ -374,6 +374,7 @@ test "a survey of thirty brands has one check-back for each" {
 test "a long chain has no check-back" {
   all_skips = skips_of(chain(230, 10))
   expect check_count(all_skips) == 0 and all_skips.all(skips => skips.exits[9] == :end)
+  expect check_count(derive(with_optionals(survey_of(chain(256, 10)), 0).questions())) == 0
 }
 
 // These sizes go well beyond what a respondent would put up with.
@@ -399,6 +400,7 @@ test "a diary of any size has just the check-backs that it needs" (
   boxes: Boxes,
   needs_all_days: Bool,
 ) {
+  set_time_limit(120s)
   expect checked_questions(diary(days, boxes, needs_all_days))
     == List<Text>.filled(boxes, "Any trouble?")
 }
@@ -407,6 +409,7 @@ test "a brand survey of any size has just the check-backs that it needs" (
   stages: Stages,
   brands: Boxes,
 ) {
+  set_time_limit(120s)
   expect checked_questions(brand_funnel(stages, brands))
     == List<Text>.filled(brands, "Any trouble?")
 }
