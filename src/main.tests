@@ -66,6 +66,29 @@ test "a file with a choice that prints like one that stands alone is reported an
   expect Log.lines.any(line => line.contains("repeats a choice"))
 }
 
+test "a file with a question that has one choice is reported by that question's id" {
+  run_as_written()
+  io.save(
+    "travel.json",
+    """
+      \{"title": "Travel", "items": [\{"question":
+        \{"id": 7, "wording": "Agree?", "choices": [\{"id": 1, "label": "Yes"}], "audience": []}}]}
+      """,
+  )
+  expect main() == 1
+  expect Log.lines.any(line => line.contains("the question with id 7 has only one choice"))
+}
+
+test "a folder in the survey's place is reported" {
+  run_as_written()
+  io.make_folders("travel.json")
+  expect main() == 1 and Log.lines.any(line => line.contains("can't read the survey"))
+}
+
+test "the survey has to be named" with Env = FakeEnv { vars: Map(), arguments: [] } {
+  expect main() == 2
+}
+
 test "a change is saved without being asked" {
   run_as_written()
   io.save("travel.json", survey_file.encode(travel()))

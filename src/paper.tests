@@ -6,9 +6,9 @@ import ./respondent { fill_in, path_of, read_paper }
 import ./samples {
   all_of, ask, awkward_survey, bus, car, car_and_bus, commute, could_drive, drivers_without_cars,
   how_you_travel, just, made_optional, mixed_survey, only_if, optional, optional_decider,
-  optional_income, optional_survey, short, ticked_all, with_optionals, product_survey,
-  product_survey_with_boxes, random_survey, services, survey_of, tick_all, ticked, ticked_but_not,
-  travel, travels_or_not, why_not_drive, with_and_without_car, with_tick_alls, yes_or_no,
+  optional_income, optional_survey, product_survey, product_survey_with_boxes, random_survey,
+  services, short, survey_of, tick_all, ticked, ticked_all, ticked_but_not, travel, travels_or_not,
+  why_not_drive, with_and_without_car, with_optionals, with_tick_alls, yes_or_no,
 }
 import ./survey { Condition, Group, Item, Survey, Wording }
 

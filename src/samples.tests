@@ -193,6 +193,16 @@ pub fn optional_decider() -> Survey {
   ])
 }
 
+// Its second question is optional and has these choices. All who are asked it jump over the third.
+pub fn optional_make(labels: [Str]) -> Survey {
+  survey_of([
+    yes_or_no(1, "Own a car?"),
+    optional(ask(2, "Which make?", labels, only_if(1, [1]))),
+    ask(3, "Why not?", [], only_if(1, [2])),
+    ask(4, "Any comments?"),
+  ])
+}
+
 // Its first question has this many choices, and its second is for all but one of them.
 pub fn birthplaces(count: Size) -> Survey {
   countries = List.filled_by(count, at => "Country{at + 1}")

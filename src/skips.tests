@@ -2,8 +2,8 @@ import random
 import ./model { Answer, all_respondents }
 import ./samples {
   all_of, ask, car_and_bus, commute, how_you_travel, just, only_if, optional, optional_decider,
-  optional_survey, ticked_but_not, with_optionals, product_survey, product_survey_with_boxes,
-  small_surveys, survey_of, tick_all, ticked, travel, travels_or_not, yes_or_no,
+  optional_survey, product_survey, product_survey_with_boxes, small_surveys, survey_of, tick_all,
+  ticked, ticked_but_not, travel, travels_or_not, with_optionals, yes_or_no,
 }
 import ./survey { Group, Item }
 

@@ -39,6 +39,15 @@ test "a second group is asked as well, and an empty group is dropped" {
   expect last_audience(desk) == only_if(4, [1])
 }
 
+test "a second group that's the same as the first is dropped, so nothing has changed" {
+  var desk = Desk(survey_of([yes_or_no(1, "Own a car?"), ask(2, "Which?", [], only_if(1, [1]))]))
+  group = "those who ticked “Yes” at question 1"
+  screen = desk.press("{last_row}wa ")
+  expect screen.contains("Group 2 of 2") and screen.contains("For {group} ▸ Also for {group}")
+  expect desk.press("\r").count(group) == 1
+  expect desk.press("u").contains("There's nothing to undo.")
+}
+
 test "an audience can be copied, cleared or left as it was" {
   var desk = Desk(commute())
   _ = desk.press("{last_row}wc\r")

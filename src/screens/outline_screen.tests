@@ -4,8 +4,9 @@ import /src/paper
 import /src/respondent { Step, fill_in, read_paper, without_labels }
 import /src/samples {
   all_of, ask, awkward_survey, bicycle, birthplaces, bus, car, commute, how_you_travel, just,
-  mixed_survey, none_of_these, only_if, optional_decider, optional_survey, random_survey, survey_of,
-  ticked, ticked_all, ticked_but_not, travel, travels_or_not, why_not_drive, yes_or_no,
+  mixed_survey, none_of_these, only_if, optional_decider, optional_make, optional_survey,
+  random_survey, survey_of, tick_all, ticked, ticked_all, ticked_but_not, travel, travels_or_not,
+  why_not_drive, yes_or_no,
 }
 
 test "the outline shows who is asked each question, and its go-tos" {
@@ -29,6 +30,14 @@ test "the outline shows that a question is optional, and where those who leave i
   expect desk.press("").contains(
     "1. Have a job? Optional: you may leave this blank. Yes / No → If “Yes”, go to question 2. "
       + "→ If “No”, go to question 3. → If left blank, go to question 4. 2. Where? For those"
+  )
+}
+
+test "an optional question has one go-to if it's written, and two if it has boxes" {
+  var written = Desk(optional_make([])), with_boxes = Desk(optional_make(["Ford", "Fiat"]))
+  expect written.press("").contains("at question 1 → Then go to question 4. 3. Why not?")
+  expect with_boxes.press("").contains(
+    "at question 1 → If answered, go to question 4. → If left blank, go to question 4. 3. Why not?"
   )
 }
 
@@ -156,6 +165,22 @@ test "a question can be deleted unless it decides another" {
     .contains("Not deleted: its answer decides who is asked question 5 (“How far is it?”).")
   expect desk.press("{down}dd").contains("3 questions")
   expect desk.app.outline.selected == 5
+}
+
+test "check-backs go on from Z to AA, and deleting a question says how many are left" {
+  labels = List.filled_by(28, at => "Box {at + 1}") + ["None"]
+  boxes = tick_all(1, "Which?", labels.map(label => label[..]), [29])
+  follow_ups = List.filled_by(28, at => ask(at + 3, "Why?", [], only_if(1, [at + 1])))
+  var desk = Desk(survey_of([boxes, ask(2, "Your age?")] + follow_ups))
+
+  checks =
+    read_paper(paper.text_of(desk.app.outline.form)).filter(step => step.name.starts_with("check"))
+  expect checks.size == 28
+  expect checks[25..].map(step => "{step.name}: {step.go_tos.get(1) else "none"}")
+    == ["check Z: check AA", "check AA: check AB", "check AB: the end"]
+  expect desk.press("{down.repeat(30)}d")
+    .contains("Deleted. Press u to undo that. The form now has 27 check-backs.")
+  expect desk.press("{up.repeat(29)}[").contains("The title stays at the top.")
 }
 
 test "changes can be undone, and redone until there's a new one" {

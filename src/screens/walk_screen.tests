@@ -3,11 +3,12 @@ import /src/model { Answer, all_respondents }
 import /src/paper
 import /src/respondent { Step, expect_one_meaning, fill_in, read_paper }
 import /src/samples {
-  awkward_survey, car, car_and_bus, commute, consent, could_drive, drivers_without_cars, just,
-  ticked_but_not, made_optional, only_if, optional_decider, optional_income, short, with_optionals,
-  survey_of, tick_all, travel, travels_or_not, with_tick_alls, yes_or_no,
+  all_of, awkward_survey, bicycle, bus, car, car_and_bus, commute, consent, could_drive,
+  drivers_without_cars, just, made_optional, only_if, optional_decider, optional_income,
+  optional_make, short, survey_of, tick_all, ticked, ticked_but_not, travel, travels_or_not,
+  with_optionals, with_tick_alls, yes_or_no,
 }
-import /src/survey { Question, Survey }
+import /src/survey { Group, Question, Survey }
 
 const backspace = "\x7f"
 
@@ -41,6 +42,47 @@ test "a check-back doesn't run on from a box that's ruled out into another condi
     "Check A: {asking} - You ticked at least one box at question 1 without ticking “Car” there. "
       + "- You ticked “Yes” at question 2. Yes. → Go to question 4."
   )
+}
+
+// Returns the screen of someone in `could_drive` who ticks “Bus” and “Yes”, and answers question 3.
+fn trail_of_bus_rider(audience: [Group]) -> Text {
+  var desk = Desk(could_drive(audience))
+  desk.press("t{down} \r\r\r")
+}
+
+test "a check-back's groups share one sentence, if only the last rules a box out" {
+  expect trail_of_bus_rider(only_if(1, [bus]) + only_if(2, [1])).contains(
+    "Check A: did you tick “Bus” at question 1; or “Yes” at question 2? Yes. → Go to question 4."
+  )
+  expect trail_of_bus_rider(only_if(2, [1]) + just(ticked_but_not(1, [bus], [car]))).contains(
+    "Check A: did you tick “Yes” at question 2; or “Bus” at question 1 but not “Car” there? Yes."
+  )
+}
+
+test "a check-back with clauses has the same lines as on paper, and its reply below them" {
+  audience = [all_of([ticked_but_not(1, [bus], [car]), ticked(2, [1])])] + only_if(1, [bicycle])
+  expect paper.text_of(Form(could_drive(audience))).contains("""
+    CHECK A. Look back at your answers.
+         Is at least one of these true?
+         - All of these are true:
+           * You ticked “Bus” at question 1 but not “Car” there.
+           * You ticked “Yes” at question 2.
+         - You ticked “Bicycle” at question 1.
+         [ ] Yes  → Go to question 4
+         [ ] No   → Go to question 5
+    """)
+
+  var desk = Desk(could_drive(audience))
+  trail = desk.lines_after("t{down} \r\r\r").map(line => line.words).join("\n")
+  expect trail.contains("""
+    Check A: Is at least one of these true?
+    - All of these are true:
+    * You ticked “Bus” at question 1 but not “Car” there.
+    * You ticked “Yes” at question 2.
+    - You ticked “Bicycle” at question 1.
+    Yes.
+    → Go to question 4.
+    """)
 }
 
 test "boxes are ticked and then she goes on, and going back restores them" {
@@ -103,6 +145,11 @@ test "an optional written answer can be given or left blank" {
   expect desk.press("t\r\r\r").contains("Any comments? (written)")
   screen = desk.press("{backspace}bb")
   expect screen.contains("Any comments? (left blank)") and screen.contains("Asked 3 of 3")
+}
+
+test "someone who leaves a written answer blank takes the go-to below it" {
+  var desk = Desk(optional_make([]))
+  expect desk.press("t\rb").contains("2. Which make? (left blank) → Go to question 4.")
 }
 
 test "someone who leaves a deciding question blank takes its go-to" {
