@@ -1,10 +1,10 @@
-// A survey with its numbers and skips, and the words for those that the screen and the paper share.
+// A survey with its numbers and skips: which go-tos are printed, and what each place is called.
 part reading, proofs/reading
 
 import ./following { all_go_forward, applying, asks_what_applies, follow, skips_fit }
 import ./meaning { is_meant_for }
 import ./skips { Skips, Target, count_checks }
-import ./survey { Condition, Group, Question, QuestionId, Survey, Ticks, is_filled_in }
+import ./survey { Question, QuestionId, Survey, Ticks, is_filled_in }
 
 // `questions` and `skips` have the same positions, and position 0 is question 1.
 pub type Form {
@@ -100,79 +100,6 @@ pub fn Form.name_of(self, target: Target) -> Text {
     :check(at) => "check {@check_letter(at)}"
     :end => "the end"
   }
-}
-
-// One line of what a check-back asks. An item of a list has a `bullet`, with its indent.
-pub data CheckLine { bullet: Text = "", words: Text }
-
-pub fn Form.check_lines(self, at: Size) -> List<CheckLine> {
-  audience = @questions[at].audience
-  has_clauses = audience.any(group => needs_clauses(group))
-  if audience is [group] {
-    if not has_clauses {
-      return [CheckLine { words: "Did you tick {@describe(group)}?" }]
-    }
-
-    return [CheckLine { words: "Are all of these true?" }] + @clauses(group, "- ")
-  }
-
-  var lines: List<CheckLine> = [CheckLine { words: "Is at least one of these true?" }]
-  for group in audience {
-    if has_clauses and group.conditions.size > 1 {
-      lines.push(CheckLine { bullet: "- ", words: "All of these are true:" })
-      lines.append(@clauses(group, "  * "))
-    } else {
-      lines.push(CheckLine { bullet: "- ", words: "You ticked {@describe(group)}." })
-    }
-  }
-
-  lines
-}
-
-// Whether each condition needs a verb of its own. In "without ticking “Car” there, and “Yes” at
-// question 2", the “Yes” could be taken for another box that's ruled out.
-pub fn needs_clauses(group: Group) -> Bool { group.conditions.size > 1 and group.rules_out() }
-
-fn Form.clauses(self, group: Group, bullet: Str) -> List<CheckLine> {
-  @describe_each(group).map(answers => CheckLine { bullet, words: "You ticked {answers}." })
-}
-
-// Returns what follows "those who ticked", as in: “Yes” at question 1, and “Bus” at question 3.
-pub fn Form.describe(self, group: Group) -> Text {
-  @describe_each(group).join(if needs_clauses(group) { ", and who also ticked " } else { ", and " })
-}
-
-fn Form.describe_each(self, group: Group) -> List<Text> {
-  in_order = group.conditions.sorted_by(condition => @position_of(condition.question))
-  in_order.map(condition => @describe_condition(condition))
-}
-
-fn Form.describe_condition(self, condition: Condition) -> Text {
-  at = @position_of(condition.question)
-  question = @questions[at]
-  picked = question.quoted_labels(condition.choices)
-  ruled_out = question.quoted_labels(condition.ruled_out)
-
-  // There's always a tick to look for, so someone who skipped the question can only say no.
-  wanted: Text = if picked.is_empty() {
-    "at least one box"
-  } else if condition.needs_all {
-    "all of {picked.join(" and ")}"
-  } else if question.is_tick_all() and picked.size > 1 {
-    "any of {picked.join(" or ")}"
-  } else {
-    picked.join(" or ")
-  }
-
-  // "At least one box but not “Car”" could be read as any box besides that one.
-  unwanted: Text = match ruled_out {
-    [] => ""
-    [only] if picked.is_empty() => " without ticking {only} there"
-    [only] => " but not {only} there"
-    else => " but none of {ruled_out.join(" or ")} there"
-  }
-
-  "{wanted} at question {at + 1}{unwanted}"
 }
 
 expect [0, 25, 26, 27, 701, 702].map(position => letters(position)).join(" ") == "A Z AA AB ZZ AAA"

@@ -1,6 +1,7 @@
 // Lays a form out as plain text, for printing.
 import unicode
 import unicode/wrapping
+import ./audience_words { check_lines }
 import ./form { Form }
 import ./skips { Target }
 import ./survey { Question, appearance_of }
@@ -95,7 +96,7 @@ fn who_leaves_below(question: Question) -> Text {
 
 fn check_back(form: Form, at: Size, exit: Target) -> Text {
   var lines: List<Text> = ["CHECK {form.check_letter(at)}. Look back at your answers."]
-  for line in form.check_lines(at) { lines.push(paragraph("{margin}{line.bullet}", line.words)) }
+  for line in check_lines(form, at) { lines.push(paragraph("{margin}{line.bullet}", line.words)) }
   lines.push(tick_box(form, "Yes", "Yes".size, :question(at)))
   lines.push(tick_box(form, "No", "Yes".size, exit))
   lines.join("\n")

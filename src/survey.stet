@@ -187,10 +187,6 @@ pub fn Group.includes(self, ticks: Ticks) -> Bool {
   @conditions.all(condition => condition.is_met(ticks))
 }
 
-pub fn Group.rules_out(self) -> Bool {
-  @conditions.any(condition => not condition.ruled_out.is_empty())
-}
-
 pub fn Question.applies(self, ticks: Ticks) -> Bool {
   claim result == is_meant_for(self, ticks)
 

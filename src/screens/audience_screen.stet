@@ -3,6 +3,7 @@ import extra/term_ui as ui
 import extra/tui { Style }
 import /src/app { App }
 import /src/audience_draft { AudienceDraft, Row }
+import /src/audience_words { describe }
 import /src/form { Form }
 import /src/survey { Group }
 import ./look
@@ -78,7 +79,7 @@ fn show_summary(form: Form, draft: AudienceDraft, room: Size) {
     first = max(draft.current + 1 - groups_in_sight, 0)
     for index in first..min(first + groups_in_sight, draft.groups.size) {
       conditions = draft.groups[index].conditions
-      answers = if conditions.is_empty() { "…" } else { form.describe(Group { conditions }) }
+      answers = if conditions.is_empty() { "…" } else { describe(form, Group { conditions }) }
       mark = if index == draft.current { "▸" } else { "" }
       ui.column(height: :at_most(rows_each), () => {
         look.hanging(mark, "{look.group_lead(index)} ticked {answers}", look.audience)

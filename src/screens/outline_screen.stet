@@ -1,6 +1,7 @@
 // The main screen: every section and question, with the skips that follow from their order.
 import extra/term_ui as ui
 import /src/app { App }
+import /src/audience_words { describe }
 import /src/form { Form }
 import /src/outline { Outline }
 import /src/skips { Target }
@@ -112,7 +113,7 @@ fn show_question(form: Form, question: Question, has_typed_skip: Bool) {
   }
 
   for index, group in question.audience {
-    look.hanging("", "{look.group_lead(index)} ticked {form.describe(group)}", look.audience)
+    look.hanging("", "{look.group_lead(index)} ticked {describe(form, group)}", look.audience)
   }
 
   if skips.is_never_asked { flag("Nobody can give those answers.") }

@@ -2,7 +2,8 @@
 import extra/term_ui as ui
 import extra/tui { Style }
 import /src/app { App, Walking }
-import /src/form { Form, needs_clauses }
+import /src/audience_words { brief_check }
+import /src/form { Form }
 import /src/survey { Question }
 import /src/walk { Answered, Checked, Walk }
 import ./look
@@ -85,22 +86,14 @@ fn show_answered(form: Form, answered: Answered) {
 }
 
 fn show_checked(form: Form, checked: Checked) {
-  asking = "Check {form.check_letter(checked.at)}: {check_words(form, checked.at)}"
-  look.hanging("◆", "{asking}{if checked.applies { "Yes" } else { "No" }}.", look.check_back)
-  look.hanging("", "→ Go to {form.name_of(checked.target)}.", look.go_to)
-}
-
-// A check-back is put in one sentence, unless that would run on from a box that's ruled out. Then
-// it's listed as it is on paper.
-fn check_words(form: Form, at: Size) -> Text {
-  audience = form.questions[at].audience
-  for index, group in audience {
-    if needs_clauses(group) or (group.rules_out() and index < audience.size - 1) {
-      return form.check_lines(at).map(line => "{line.bullet}{line.words}\n").join("")
-    }
+  reply = if checked.applies { "Yes." } else { "No." }
+  exchange: Text = match brief_check(form, checked.at) {
+    :sentence(asking) => "{asking} {reply}"
+    :list(lines) => "{lines.map(line => line.bullet + line.words).join("\n")}\n{reply}"
   }
 
-  "did you tick {audience.map(group => form.describe(group)).join("; or ")}? "
+  look.hanging("◆", "Check {form.check_letter(checked.at)}: {exchange}", look.check_back)
+  look.hanging("", "→ Go to {form.name_of(checked.target)}.", look.go_to)
 }
 
 // The boxes always keep some of the room. Returns whether the wording has to be read page by page.
