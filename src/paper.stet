@@ -3,6 +3,7 @@ import unicode
 import unicode/wrapping
 import ./audience_words { check_lines }
 import ./form { Form }
+import ./question_words { notes_of }
 import ./skips { Target }
 import ./survey { Question, appearance_of }
 
@@ -57,8 +58,7 @@ fn opening(form: Form) -> Text {
 fn numbered(form: Form, at: Size, question: Question) -> Text {
   asking = paragraph("{at + 1}. ".pad_start(margin.size), question.wording)
   var lines: List<Text> = [asking]
-  if question.is_tick_all() { lines.push("{margin}Tick all that apply.") }
-  if question.is_optional() { lines.push("{margin}You may leave this blank.") }
+  for note in notes_of(question) { lines.push("{margin}{note}") }
   if question.choices.is_empty() {
     lines.push("\n{margin}{"_".repeat(page_width - margin.size)}")
   }

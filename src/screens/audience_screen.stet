@@ -5,6 +5,7 @@ import /src/app { App }
 import /src/audience_draft { AudienceDraft, Row }
 import /src/audience_words { describe }
 import /src/form { Form }
+import /src/question_words { tick_all_note }
 import /src/survey { Group }
 import ./look
 
@@ -109,7 +110,7 @@ fn show_row(form: Form, draft: AudienceDraft, at: Size, columns: Size, rows: Siz
 
 fn show_decider(form: Form, draft: AudienceDraft, row: Row, columns: Size, room: Size) {
   how_many = if draft.needs_all(row) { "all" } else { "any" }
-  note = "Tick all that apply. This group needs {how_many} of the boxes you pick."
+  note = "{tick_all_note} This group needs {how_many} of the boxes you pick."
   note_rows = if row.is_tick_all { look.hanging_height(note, columns) } else { 0 }
   ui.column(height: :at_most(room), () => {
     ui.column(height: :at_most(max(room - note_rows, 1)), () => {

@@ -4,6 +4,7 @@ import /src/app { App }
 import /src/audience_words { describe }
 import /src/form { Form }
 import /src/outline { Outline }
+import /src/question_words { tick_all_note }
 import /src/skips { Target }
 import /src/survey { Question }
 import ./look
@@ -106,7 +107,7 @@ fn show_question(form: Form, question: Question, has_typed_skip: Bool) {
   // The flag comes before the choices, since a long list of them can run off the screen.
   look.hanging("{at + 1}.", question.wording, look.strong)
   if has_typed_skip { flag(typed_skip_flag) }
-  if question.is_tick_all() { look.hanging("", "Tick all that apply.") }
+  if question.is_tick_all() { look.hanging("", tick_all_note) }
   if question.is_optional() { look.hanging("", look.optional_mark) }
   if not question.choices.is_empty() {
     look.hanging("", question.choices.map(choice => look.marked_label(choice)).join(" / "))

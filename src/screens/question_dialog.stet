@@ -2,6 +2,7 @@
 import extra/term_ui as ui
 import /src/app { App }
 import /src/question_draft { ChoiceField, QuestionDraft }
+import /src/question_words { tick_all_note }
 import /src/survey { Direction }
 import ./look
 
@@ -41,7 +42,7 @@ fn show_fields(edit draft: QuestionDraft) -> Bool {
     ui.focus(name_of(draft.fields[0]))
   }
 
-  ui.label(if draft.is_tick_all { "Tick all that apply." } else { "" })
+  ui.label(if draft.is_tick_all { tick_all_note } else { "" })
   if draft.is_optional { ui.label(look.optional_mark) }
   ui.text("Choices, or none for a written answer. Empty one to remove it.", style: look.quiet)
   var is_finished = false

@@ -4,6 +4,7 @@ import extra/tui { Style }
 import /src/app { App, Walking }
 import /src/audience_words { brief_check }
 import /src/form { Form }
+import /src/question_words { notes_of }
 import /src/survey { Question }
 import /src/walk { Answered, Checked, Walk }
 import ./look
@@ -98,9 +99,7 @@ fn show_checked(form: Form, checked: Checked) {
 
 // The boxes always keep some of the room. Returns whether the wording has to be read page by page.
 fn show_question(question: Question, edit walking: Walking, columns: Int, room: Int) -> Bool {
-  var notes = List<Str>()
-  if question.is_tick_all() { notes.push("Tick all that apply.") }
-  if question.is_optional() { notes.push("You may leave this blank.") }
+  notes = notes_of(question)
   rows = room - notes.sum(note => look.height_of(note, columns))
 
   ticked = copy walking.ticked
