@@ -1,11 +1,13 @@
 // Works out which respondents are asked each question, and which of those give each answer.
 import ./crowds { Crowd, Crowds, TickBox }
+import ./exits { ByExit, has_exit }
+import ./following { has_exits_of }
 import ./meaning { has_tick }
 import ./ranking { Ranks }
 import ./survey { ChoiceId, Condition, Group, Question, QuestionId, Ticks, is_filled_in }
 
-// `leaving` has a crowd for each of the question's exits.
-pub data Flow { asked: Crowd, leaving: List<Crowd> }
+// Who is asked a question, and who leaves it by each of its exits.
+pub data Flow { asked: Crowd, leaving: ByExit<Crowd> }
 
 // How those who are asked a question answer it. `below` is for its exit below, if it has one, and
 // `blank` is those who tick none of its boxes.
@@ -17,20 +19,15 @@ type Ticking = Map<(QuestionId, ChoiceId?), Crowd>
 pub spec fn Flow.is_right(self, crowds: Crowds, question: Question, ticks: Ticks) -> Bool {
   crowds.agrees(@asked, ticks, question.applies(ticks))
     and if question.applies(ticks) {
-      question.exit_taken(ticks) < @leaving.size
-        and crowds.agrees(@leaving[question.exit_taken(ticks)], ticks, true)
+      @leaving.get(question.exit_taken(ticks)) is some(crowd) and crowds.agrees(crowd, ticks, true)
     }
 }
 
 spec fn Answers.is_right(self, crowds: Crowds, question: Question, ticks: Ticks) -> Bool {
   (every at, crowd in @by_choice { crowds.agrees(crowd, ticks, question.is_ticked(at, ticks)) })
     and crowds.agrees(@blank, ticks, is_blank_above(question, question.choices.size, ticks))
-    and if question.has_exit_below() {
-      crowds.agrees(
-        @below,
-        ticks,
-        question.applies(ticks) and question.exit_taken(ticks) == question.choices.size,
-      )
+    and if has_exit(question, :below) {
+      crowds.agrees(@below, ticks, question.applies(ticks) and question.exit_taken(ticks) is :below)
     }
 }
 
@@ -46,7 +43,7 @@ spec fn is_right(ticking: Ticking, crowds: Crowds, ticks: Ticks) -> Bool {
 
 pub fn flows_of(questions: [Question], ranks: Ranks, edit crowds: Crowds) -> List<Flow> {
   claim result.size == questions.size
-  claim every at, flow in result { flow.leaving.size == questions[at].exit_count() }
+  claim every at, flow in result { has_exits_of(flow.leaving, questions[at]) }
   claim every ticks: Ticks {
     if is_filled_in(questions, ticks) {
       every at, flow in result { flow.is_right(crowds, questions[at], ticks) }
@@ -82,17 +79,16 @@ pub fn flows_of(questions: [Question], ranks: Ranks, edit crowds: Crowds) -> Lis
 }
 
 // Those who tick a box that doesn't stand alone leave below the boxes, and not beside it.
-fn by_exit(question: Question, answers: Answers) -> List<Crowd> {
+fn by_exit(question: Question, answers: Answers) -> ByExit<Crowd> {
   require answers.by_choice.size == question.choices.size
 
-  by_choice = answers.by_choice
-  var leaving = List.filled_by(by_choice.size, at => {
-    if question.is_ticked_alone(question.choices[at]) { by_choice[at] } else { Crowd.nobody }
-  })
-
-  if question.has_exit_below() { leaving.push(answers.below) }
-  if question.has_exit_if_blank() { leaving.push(answers.blank) }
-  leaving
+  ByExit {
+    beside: List.filled_by(answers.by_choice.size, box => {
+      if has_exit(question, :beside(box)) { answers.by_choice[box] } else { none }
+    }),
+    below: if has_exit(question, :below) { answers.below } else { none },
+    blank: if has_exit(question, :blank) { answers.blank } else { none },
+  }
 }
 
 fn record(edit ticking: Ticking, question: Question, answered: Crowd, by_choice: [Crowd]) {
@@ -126,7 +122,7 @@ fn split_by_choice(asked: Crowd, question: Question, ranks: Ranks, edit crowds: 
     invariant every ticks: Ticks {
       if question.is_filled_in(ticks)
           and (old crowds).agrees(asked, ticks, question.applies(ticks)) {
-        crowds.agrees(left, ticks, question.applies(ticks) and question.exit_taken(ticks) >= at)
+        crowds.agrees(left, ticks, passes_exits_above(question, at, ticks))
           and every done, crowd in by_choice {
             crowds.agrees(crowd, ticks, question.is_ticked(done, ticks))
           }
@@ -161,11 +157,7 @@ fn split_by_boxes(asked: Crowd, question: Question, ranks: Ranks, edit crowds: C
       if question.is_filled_in(ticks)
           and (old crowds).agrees(asked, ticks, question.applies(ticks)) {
         crowds.agrees(blank, ticks, is_blank_above(question, at, ticks))
-          and crowds.agrees(
-            unbarred,
-            ticks,
-            question.applies(ticks) and question.exit_taken(ticks) >= at,
-          )
+          and crowds.agrees(unbarred, ticks, passes_exits_above(question, at, ticks))
           and every done, crowd in by_choice {
             crowds.agrees(crowd, ticks, question.is_ticked(done, ticks))
           }
@@ -189,6 +181,11 @@ fn split_by_boxes(asked: Crowd, question: Question, ranks: Ranks, edit crowds: C
 
 spec fn is_blank_above(question: Question, at: Int, ticks: Ticks) -> Bool {
   question.applies(ticks) and every above in 0..at { not question.is_ticked(above, ticks) }
+}
+
+// Whether she's asked the question, and doesn't leave it beside any of the boxes before this one.
+spec fn passes_exits_above(question: Question, at: Int, ticks: Ticks) -> Bool {
+  question.applies(ticks) and if question.exit_taken(ticks) is :beside(box) { box >= at }
 }
 
 // A later choice ranks lower, so that it adds one split on top of the diagram so far.

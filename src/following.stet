@@ -1,4 +1,5 @@
 // What it means for a form's skips to be right. Only claims use this.
+import ./exits { ByExit, Exit, has_exit }
 import ./skips { Skips, Target }
 import ./survey { Question, Ticks, is_filled_in }
 
@@ -20,19 +21,22 @@ pub spec fn is_forward(target: Target, from: Int, question_count: Int) -> Bool {
 }
 
 pub spec fn all_go_forward(skips: Skips, from: Int, question_count: Int) -> Bool {
-  (every exit in skips.exits { is_forward(exit, from, question_count) })
-    and if skips.check_exit is some(exit) { is_forward(exit, from, question_count) }
+  (every exit: Exit {
+    if skips.exits.get(exit) is some(target) { is_forward(target, from, question_count) }
+  }) and if skips.check_exit is some(exit) { is_forward(exit, from, question_count) }
 }
 
-// The question has all of its exits, and nobody is asked a question that's flagged as never asked.
+pub spec fn has_exits_of<T: Plain>(by_exit: ByExit<T>, question: Question) -> Bool {
+  by_exit.beside.size == question.choices.size
+    and every exit: Exit { (by_exit.get(exit) is not none) == has_exit(question, exit) }
+}
+
+// The question has just its own exits, and nobody is asked a question that's flagged as never
+// asked.
 pub spec fn skips_fit(skips: Skips, questions: [Question], at: Int) -> Bool {
-  0 <= at < questions.size
-    and skips.exits.size == questions[at].exit_count()
-    and every ticks: Ticks {
-      if skips.is_never_asked and is_filled_in(questions, ticks) {
-        not questions[at].applies(ticks)
-      }
-    }
+  0 <= at < questions.size and has_exits_of(skips.exits, questions[at]) and every ticks: Ticks {
+    if skips.is_never_asked and is_filled_in(questions, ticks) { not questions[at].applies(ticks) }
+  }
 }
 
 // The questions that a respondent has answered, and where they've been told to go. That's none if

@@ -1,6 +1,7 @@
 // A survey with its numbers and skips: which go-tos are printed, and what each place is called.
 part reading, proofs/reading
 
+import ./exits { Exit }
 import ./following { all_go_forward, applying, asks_what_applies, follow, skips_fit }
 import ./meaning { is_meant_for }
 import ./skips { Skips, Target, count_checks }
@@ -31,44 +32,20 @@ pub fn Form.position_of(self, id: QuestionId) -> Size {
 
 pub fn Form.check_count(self) -> Size { count_checks(@skips) }
 
-// Returns the go-to that's printed at one of a question's exits. There's none if no respondent ever
-// leaves there, or if she would get there by reading on. But she can't read on past a go-to that's
-// below the boxes.
-pub fn Form.go_to(self, at: Size, exit: Size) -> Target? {
+// Returns the go-to that's printed at this exit. There's none if the question has no such exit or
+// is never asked, or if she would get there by reading on. But she can't read on past a go-to
+// that's below the boxes.
+pub fn Form.go_to(self, at: Size, exit: Exit) -> Target? {
   require at < @questions.size
   claim never panics
   claim terminates
 
-  question = @questions[at]
-  target = try @skips[at].exits.get(exit)
-  if @skips[at].is_never_asked { return none }
-  if question.choices.get(exit) is some(choice) and not question.is_ticked_alone(choice) {
-    return none
-  }
-
+  skips = @skips[at]
+  target = try skips.exits.get(exit)
+  if skips.is_never_asked { return none }
   next = @printed_after(at)
-  exits_below = @skips[at].exits[question.choices.size..]
-  if target == next and exits_below.all(below => below == next) { none } else { target }
-}
-
-// Returns the go-to for a written answer, or for all who tick boxes that don't stand alone.
-pub fn Form.go_to_below(self, at: Size) -> Target? {
-  require at < @questions.size
-  claim never panics
-  claim terminates
-
-  question = @questions[at]
-  if question.has_exit_below() { @go_to(at, question.choices.size) } else { none }
-}
-
-// Returns the go-to for those who leave an optional question's boxes blank.
-pub fn Form.go_to_if_blank(self, at: Size) -> Target? {
-  require at < @questions.size
-  claim never panics
-  claim terminates
-
-  question = @questions[at]
-  if question.has_exit_if_blank() { @go_to(at, question.exit_if_blank()) } else { none }
+  is_clear_below = (skips.exits.below else next) == next and (skips.exits.blank else next) == next
+  if target == next and is_clear_below { none } else { target }
 }
 
 fn Form.printed_after(self, at: Size) -> Target {

@@ -2,6 +2,7 @@
 import unicode
 import unicode/wrapping
 import ./audience_words { check_lines }
+import ./exits { exit_after }
 import ./form { Form }
 import ./question_words { notes_of }
 import ./skips { Target }
@@ -46,13 +47,14 @@ pub fn text_of(form: Form) -> Text {
 fn opening(form: Form) -> Text {
   has_tick_all = form.questions.any(question => question.is_tick_all())
   usual = if has_tick_all { instructions_with_tick_all } else { instructions }
-  for at, question in form.questions {
-    if question.is_optional() and form.go_to(at, question.exit_if_blank()) is not none {
-      return "{usual} {instructions_if_blank}"
-    }
-  }
+  if has_go_to_for_a_blank(form) { "{usual} {instructions_if_blank}" } else { usual }
+}
 
-  usual
+// The go-to below an optional written answer counts, since it's also for those who write nothing.
+fn has_go_to_for_a_blank(form: Form) -> Bool {
+  any at, question in form.questions {
+    question.is_optional() and form.go_to(at, exit_after(question, ticked: [])) is not none
+  }
 }
 
 fn numbered(form: Form, at: Size, question: Question) -> Text {
@@ -65,11 +67,11 @@ fn numbered(form: Form, at: Size, question: Question) -> Text {
 
   labels = question.choices.map(choice => choice.printed())
   widest = labels.map(label => unicode.display_width(label)).max() else 0
-  for exit, label in labels {
-    lines.push(tick_box(form, label, widest, form.go_to(at, exit)))
+  for position, label in labels {
+    lines.push(tick_box(form, label, widest, form.go_to(at, :beside(position))))
   }
 
-  if form.go_to_below(at) is some(target) {
+  if form.go_to(at, :below) is some(target) {
     if question.is_tick_all() {
       lines.push(paragraph(margin, who_leaves_below(question)))
     } else if question.is_optional() {
@@ -79,7 +81,7 @@ fn numbered(form: Form, at: Size, question: Question) -> Text {
     lines.push("{margin}{arrow(form, target)}")
   }
 
-  if form.go_to_if_blank(at) is some(target) {
+  if form.go_to(at, :blank) is some(target) {
     lines.push("{margin}If you left this question blank:")
     lines.push("{margin}{arrow(form, target)}")
   }

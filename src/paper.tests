@@ -589,8 +589,8 @@ fn has_crowded_arrow(form: Form, at: Size) -> Bool {
     unicode.display_width(choice.label) + if choice.stands_alone { 22 } else { 0 }
   })
 
-  any exit in 0..widths.size {
-    form.go_to(at, exit) is some(target)
+  any position in 0..widths.size {
+    form.go_to(at, :beside(position)) is some(target)
       and widths.any(
         width => width + unicode.display_width("  → Go to {form.name_of(target)}") > 67
       )

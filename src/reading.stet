@@ -40,12 +40,12 @@ pub spec fn read_down(form: Form, ticks: Ticks, count: Int) -> Reader {
 spec fn go_to_seen(form: Form, at: Int, ticks: Ticks) -> Target? {
   question = form.questions.get(at) else return none
   with_arrow = range_list(0, question.choices.size)
-    .find_where(box => question.is_ticked(box, ticks) and form.go_to(at, box) is not none)
-  if with_arrow is some(box) { return form.go_to(at, box) }
+    .find_where(box => question.is_ticked(box, ticks) and form.go_to(at, :beside(box)) is not none)
+  if with_arrow is some(box) { return form.go_to(at, :beside(box)) }
   if any box in 0..question.choices.size { question.is_ticked(box, ticks) } {
-    form.go_to_below(at) else form.go_to_if_blank(at)
+    form.go_to(at, :below) else form.go_to(at, :blank)
   } else {
-    form.go_to_if_blank(at) else form.go_to_below(at)
+    form.go_to(at, :blank) else form.go_to(at, :below)
   }
 }
 
@@ -54,7 +54,7 @@ pub proof fn nobody_is_sent_two_ways(form: Form, ticks: Ticks, at: Size, box: Si
   require is_filled_in(form.questions, ticks) and at < form.questions.size
   require form.questions[at].is_ticked(box, ticks) and form.questions[at].is_ticked(other, ticks)
 
-  claim box == other or form.go_to(at, box) is none
+  claim box == other or form.go_to(at, :beside(box)) is none
 }
 
 // Someone who ticks a box that stands alone never reads on to the go-to for the other boxes.
@@ -62,16 +62,16 @@ pub proof fn an_arrow_passes_the_go_to_below(form: Form, at: Size, box: Size) {
   require at < form.questions.size and box < form.questions[at].choices.size
   require form.questions[at].choices[box].stands_alone
 
-  claim form.go_to_below(at) is none or form.go_to(at, box) is not none
+  claim form.go_to(at, :below) is none or form.go_to(at, :beside(box)) is not none
 }
 
 // Nobody who ticks a box reads on to the go-to for those who left the question blank.
 pub proof fn a_tick_passes_the_go_to_if_blank(form: Form, at: Size, box: Size) {
   require at < form.questions.size and box < form.questions[at].choices.size
 
-  claim form.go_to_if_blank(at) is none
-    or form.go_to(at, box) is not none
-    or form.go_to_below(at) is not none
+  claim form.go_to(at, :blank) is none
+    or form.go_to(at, :beside(box)) is not none
+    or form.go_to(at, :below) is not none
 }
 
 // Nobody who leaves the boxes blank has only a go-to for other people to go by.
@@ -79,7 +79,7 @@ pub proof fn a_blank_passes_the_go_to_below(form: Form, at: Size) {
   require at < form.questions.size and form.questions[at].choices.size > 0
   require form.questions[at].answering is some(:optional)
 
-  claim form.go_to_below(at) is none or form.go_to_if_blank(at) is not none
+  claim form.go_to(at, :below) is none or form.go_to(at, :blank) is not none
 }
 
 pub proof fn printed_go_tos_ask_what_applies(form: Form, ticks: Ticks) {

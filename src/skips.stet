@@ -8,7 +8,10 @@ part proofs/skips
 
 import ./census { Flow }
 import ./crowds { Crowd, Crowds }
-import ./following { all_go_forward, applying, asks_what_applies, follow, is_forward, skips_fit }
+import ./exits { ByExit, Exit }
+import ./following {
+  all_go_forward, applying, asks_what_applies, follow, has_exits_of, is_forward, skips_fit,
+}
 import ./ranking { Ranks }
 import ./survey { Question, Ticks, is_filled_in }
 
@@ -19,9 +22,8 @@ pub type Target = question(Size) | check(Size) | end
 pub data Skips {
   // If the question has a check-back, this is where that sends those who aren't asked.
   check_exit: Target?,
-  // One for each of the question's exits. Nobody takes that of a box which can be ticked along with
-  // another.
-  exits: List<Target>,
+  // Where each of the question's own exits leads.
+  exits: ByExit<Target>,
   // Its conditions contradict each other, or those of the questions that they name.
   is_never_asked: Bool,
 }
@@ -40,7 +42,7 @@ type Router {
   checked: List<Crowd>,
 }
   claim @flows.size == @questions.size and @checked.size == @questions.size
-  claim every at, flow in @flows { flow.leaving.size == @questions[at].exit_count() }
+  claim every at, flow in @flows { has_exits_of(flow.leaving, @questions[at]) }
   claim every ticks: Ticks {
     if is_filled_in(@questions, ticks) {
       every at, flow in @flows { flow.is_right(@crowds, @questions[at], ticks) }
@@ -138,27 +140,37 @@ fn Router.skips_at(edit self, at: Size) -> Skips {
   }
 
   flow = @flows[at]
-  var check_exit: Target? = none, exits = List<Target>()
+  var check_exit: Target? = none
   if @checked[at] is not :nobody {
     turned_away = @crowds.except(@checked[at], flow.asked)
     check_exit = @send(turned_away, at + 1)
   }
 
-  spec before = self
-  for index, crowd in flow.leaving {
-    invariant @grew_from(before) and exits.size == index
-    invariant every ticks: Ticks, done: Size {
-      if done < index
-          and is_filled_in(@questions, ticks)
-          and before.crowds.agrees(flow.leaving[done], ticks, true) {
-        @is_on_course(exits[done], at + 1, ticks)
-      }
-    }
+  exits = @send_each(flow.leaving, at + 1)
+  Skips { check_exit, exits, is_never_asked: flow.asked is :nobody }
+}
 
-    exits.push(@send(crowd, at + 1))
+// Returns a target for the crowd at each exit of the question before `start`.
+fn Router.send_each(edit self, leaving: ByExit<Crowd>, start: Size) -> ByExit<Target> {
+  proved require start <= @flows.size
+  claim @grew_from(old self) and result.beside.size == leaving.beside.size
+  claim every exit: Exit {
+    @has_sent(old self, leaving.get(exit), result.get(exit), start)
   }
 
-  Skips { check_exit, exits, is_never_asked: flow.asked is :nobody }
+  var exits = ByExit<Target> {}
+  for box, crowd in leaving.beside {
+    invariant @grew_from(old self) and exits.beside.size == box
+    invariant every done in 0..box {
+      @has_sent(old self, leaving.beside[done], exits.beside[done], start)
+    }
+
+    exits.beside.push(if crowd is some(ticking) { @send(ticking, start) } else { none })
+  }
+
+  if leaving.below is some(crowd) { exits.below = @send(crowd, start) }
+  if leaving.blank is some(crowd) { exits.blank = @send(crowd, start) }
+  exits
 }
 
 // Returns the target for a crowd that's done with the questions before `start`.

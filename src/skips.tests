@@ -11,17 +11,25 @@ fn skips_of(items: [Item]) -> List<Skips> { derive(survey_of(items).questions())
 
 fn check_count(all_skips: [Skips]) -> Int { all_skips.count(skips => skips.check_exit is not none) }
 
+// The exits of a question that has one beside each box and no other.
+fn beside(targets: [Target]) -> ByExit<Target> {
+  ByExit { beside: targets.map(target => some(target)) }
+}
+
+// The exits of a written answer.
+fn below(target: Target) -> ByExit<Target> { ByExit { below: target } }
+
 test "a no jumps over a follow-up, and over that question's own follow-up" {
   all_skips = derive(travel().questions())
-  expect all_skips[0].exits == [:question(1), :question(3)]
-  expect all_skips[1].exits == [:question(3), :question(3), :question(2)]
-  expect all_skips[3].exits == [:question(4), :end]
+  expect all_skips[0].exits == beside([:question(1), :question(3)])
+  expect all_skips[1].exits == beside([:question(3), :question(3), :question(2)])
+  expect all_skips[3].exits == beside([:question(4), :end])
   expect check_count(all_skips) == 0
 }
 
 test "only those whose answer doesn't settle it are sent to a check-back" {
   all_skips = derive(commute().questions())
-  expect all_skips[1].exits == [:check(2), :question(3)]
+  expect all_skips[1].exits == beside([:check(2), :question(3)])
   expect all_skips[2].check_exit == :question(3)
 }
 
@@ -31,7 +39,8 @@ test "each branch jumps over the others" {
     ask(2, "Where?", [], only_if(1, [1])),
     ask(3, "Why not?", [], only_if(1, [2])),
   ])
-  expect all_skips.map(skips => skips.exits) == [[:question(1), :question(2)], [:end], [:end]]
+  expect all_skips.map(skips => skips.exits)
+    == [beside([:question(1), :question(2)]), below(:end), below(:end)]
 }
 
 test "the last of three branches needs no check-back, since nobody else is left" {
@@ -52,18 +61,20 @@ test "a question that nobody can be asked is jumped over, and noticed" {
     ask(3, "Why?", [], [all_of([ticked(1, [2]), ticked(2, [1])])]),
   ])
   expect all_skips.map(skips => skips.is_never_asked) == [false, false, true]
-  expect all_skips[1].exits == [:end, :end]
+  expect all_skips[1].exits == beside([:end, :end])
 }
 
 test "those who tick boxes that don't stand alone leave by one exit, and part at check-backs" {
   all_skips = derive(car_and_bus().questions())
-  expect all_skips[0].exits[3..] == [:question(3), :check(1)]
+  expect all_skips[0].exits == ByExit { beside: [none, none, none, :question(3)], below: :check(1) }
   expect all_skips.map(skips => skips.check_exit) == [none, :check(2), :question(3), none]
 }
 
 test "one jump will do if they all go the same way" {
   all_skips = derive(travels_or_not().questions())
-  expect all_skips[0].exits[3..] == [:question(1), :question(2)] and check_count(all_skips) == 0
+  expect all_skips[0].exits
+    == ByExit { beside: [none, none, none, :question(1)], below: :question(2) }
+  expect check_count(all_skips) == 0
 }
 
 test "nobody leaves it blank, so the last of two boxes needs no check-back for those left" {
@@ -81,12 +92,13 @@ test "a follow-up for any of a thousand boxes needs no check-back" {
     tick_all(1, "Where have you lived?", labels.map(label => label[..]), [1001]),
     ask(2, "For how long?", [], only_if(1, List.filled_by(1000, at => at + 1))),
   ])
-  expect all_skips[0].exits[1000..] == [:end, :question(1)]
+  expect all_skips[0].exits
+    == ByExit { beside: List<Target?>.filled(1000, none) + [some(Target.end)], below: :question(1) }
 }
 
 test "those who leave a question blank have their own exit, and jump over all its follow-ups" {
   all_skips = derive(optional_decider().questions())
-  expect all_skips[0].exits == [:question(1), :question(2), :question(3)]
+  expect all_skips[0].exits == ByExit { beside: [:question(1), :question(2)], blank: :question(3) }
   expect check_count(all_skips) == 0
 }
 
@@ -95,7 +107,8 @@ test "someone who leaves it blank isn't among those who answered without ticking
     optional(how_you_travel(1)),
     ask(2, "Why not drive?", [], just(ticked_but_not(1, [], [1]))),
   ])
-  expect all_skips[0].exits[3..] == [:question(1), :check(1), :end]
+  expect all_skips[0].exits
+    == ByExit { beside: [none, none, none, :question(1)], below: :check(1), blank: :end }
 }
 
 test "a follow-up for every choice of an optional question isn't for everyone" {
@@ -104,25 +117,20 @@ test "a follow-up for every choice of an optional question isn't for everyone" {
     ask(2, "Name?"),
     ask(3, "Since when?", [], only_if(1, [1, 2])),
   ])
-  expect all_skips[1].exits == [:check(2)] and all_skips[2].check_exit == :end
+  expect all_skips[1].exits == below(:check(2)) and all_skips[2].check_exit == :end
 }
 
 test "an empty survey has no skips" { expect skips_of([]).is_empty() }
 
-// An exit is named by its question and its number, which is none for a check-back's "No".
-type Exit = (Size, Size?)
+// A question's position and one of its exits, which is none for its check-back's "No".
+type WayOut = (Size, Exit?)
 
 // Only a box that can't be ticked with another is a way out. Everyone else leaves below the boxes,
-// where those who left them blank come after any others.
-fn exit_for(question: Question, boxes: [Size]) -> Size {
-  has_others = question.kind is not none and question.choices.any(choice => not choice.stands_alone)
-  if boxes.is_empty() and has_others { return question.choices.size + 1 }
-  [box] = boxes else return question.choices.size
-  if question.kind is none or question.choices[box].stands_alone {
-    box
-  } else {
-    question.choices.size
-  }
+// where those who left them blank have an exit of their own.
+fn exit_for(question: Question, boxes: [Size]) -> Exit {
+  if boxes.is_empty() and not question.choices.is_empty() { return :blank }
+  [box] = boxes else return :below
+  if question.kind is none or question.choices[box].stands_alone { :beside(box) } else { :below }
 }
 
 // Follows the skips, and expects them to lead to just the questions that were answered. Returns
@@ -131,13 +139,14 @@ fn exits_taken(
   questions: [Question],
   all_skips: [Skips],
   answers: [Answer],
-) -> List<(Exit, Size?)> {
-  var taken = List<(Exit, Size?)>()
+) -> List<(WayOut, Size?)> {
+  var taken = List<(WayOut, Size?)>()
   for index, answer in answers {
     next = answers.get(index + 1)?.question
     exit = exit_for(questions[answer.question], answer.ticked)
     taken.push(((answer.question, exit), next))
-    var target = all_skips[answer.question].exits[exit], passed = answer.question
+    var target = all_skips[answer.question].exits.get(exit) else panic("her exit leads nowhere")
+    var passed = answer.question
     while target is :check(at) and at != next {
       expect at > passed
       taken.push(((at, none), next))
@@ -171,16 +180,16 @@ test "an exit leads to a check-back only if those who take it have to part ways"
   for survey in small_surveys(1000) + List.filled_by(600, seed => optional_survey(u64(seed))) {
     questions = survey.questions()
     all_skips = derive(questions)
-    var next_questions = Map<Exit, Set<Size?>>()
+    var next_questions = Map<WayOut, Set<Size?>>()
     for answers in all_respondents(survey) {
       for (exit, next) in exits_taken(questions, all_skips, answers) {
         next_questions.get_or_insert(exit, Set()).add(next)
       }
     }
 
-    for (at, choice), nexts in next_questions {
-      target = if choice is some(index) {
-        all_skips[at].exits[index]
+    for (at, exit), nexts in next_questions {
+      target = if exit is some(own) {
+        all_skips[at].exits.get(own)
       } else {
         all_skips[at].check_exit
       }
@@ -210,7 +219,7 @@ test "forty screening questions, then their follow-ups, get no needless check-ba
 
   items.append([ask(200, "When?", [], used_any), ask(201, "Where?", [], used_any)])
   all_skips = skips_of(items)
-  expect all_skips[81].check_exit == :end and all_skips[81].exits == [:question(82)]
+  expect all_skips[81].check_exit == :end and all_skips[81].exits == below(:question(82))
   expect check_count(all_skips) == 41
 }
 
@@ -222,7 +231,7 @@ test "a question with a thousand choices needs no check-back" {
       ask(2, "Which district?", [], only_if(1, [1000])),
     ]).questions()
   )
-  expect all_skips[0].exits == List.filled(999, Target.end) + [:question(1)]
+  expect all_skips[0].exits == beside(List.filled(999, Target.end) + [:question(1)])
 }
 
 test "a simple jump passes the follow-up of a question for those who know and use any brand" {
@@ -239,7 +248,7 @@ test "a simple jump passes the follow-up of a question for those who know and us
     ask(201, "What?", [], only_if(200, [1])),
   ])
   all_skips = skips_of(items)
-  expect all_skips[2 * brands].exits == [:question(2 * brands + 1), :end]
+  expect all_skips[2 * brands].exits == beside([:question(2 * brands + 1), :end])
   expect check_count(all_skips) == 1
 }
 
@@ -268,7 +277,7 @@ test "many questions about each of a few products get no needless check-back" {
     yes_or_no(2000, "Any trouble?", used_any),
     ask(2001, "What?", [], only_if(2000, [1])),
   ])
-  expect skips_of(items)[16 * 12].exits == [:question(16 * 12 + 1), :end]
+  expect skips_of(items)[16 * 12].exits == beside([:question(16 * 12 + 1), :end])
 }
 
 fn numbered_boxes(id: Int, count: Size) -> Item {
@@ -284,7 +293,7 @@ test "a simple jump passes the follow-up of a question that pairs the boxes of t
     yes_or_no(3, "Any trouble?", knows_and_uses),
     ask(4, "What?", [], only_if(3, [1])),
   ])
-  expect all_skips[2].exits == [:question(3), :end] and check_count(all_skips) == 1
+  expect all_skips[2].exits == beside([:question(3), :end]) and check_count(all_skips) == 1
 }
 
 test "forty boxes, then their follow-ups, get no needless check-back" {
@@ -296,7 +305,7 @@ test "forty boxes, then their follow-ups, get no needless check-back" {
 
   items.append([ask(200, "When?", [], used_any), ask(201, "Where?", [], used_any)])
   all_skips = skips_of(items)
-  expect all_skips[41].check_exit == :end and all_skips[41].exits == [:question(42)]
+  expect all_skips[41].check_exit == :end and all_skips[41].exits == below(:question(42))
 }
 
 test "rounds with a box for each product get no needless check-back" (seed: u64) {
@@ -373,7 +382,7 @@ test "a survey of thirty brands has one check-back for each" {
 
 test "a long chain has no check-back" {
   all_skips = skips_of(chain(230, 10))
-  expect check_count(all_skips) == 0 and all_skips.all(skips => skips.exits[9] == :end)
+  expect check_count(all_skips) == 0 and all_skips.all(skips => skips.exits.beside[9] == :end)
   expect check_count(derive(with_optionals(survey_of(chain(256, 10)), 0).questions())) == 0
 }
 

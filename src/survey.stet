@@ -4,6 +4,7 @@ part proofs/survey
 
 import json { Json }
 import unicode
+import ./exits { Exit }
 import ./meaning { has_condition_on, has_tick, is_meant_for }
 import ./moving { Swap }
 
@@ -228,30 +229,11 @@ pub fn Question.is_ticked_alone(self, choice: Choice) -> Bool {
   choice.stands_alone or not @is_tick_all()
 }
 
-// Exits are numbered like the choices. The one after those is below the question, and is for a
-// written answer, or for all who tick boxes that don't stand alone.
-pub fn Question.has_exit_below(self) -> Bool {
-  @choices.is_empty() or @choices.any(choice => not @is_ticked_alone(choice))
-}
-
-// The last exit is for those who leave the boxes blank, if they may. A written answer decides
-// nothing, so one exit will do there.
-pub fn Question.has_exit_if_blank(self) -> Bool { @is_optional() and not @choices.is_empty() }
-
-pub fn Question.exit_count(self) -> Int {
-  @choices.size + (if @has_exit_below() { 1 } else { 0 }) + if @has_exit_if_blank() { 1 } else { 0 }
-}
-
-pub fn Question.exit_if_blank(self) -> Size {
-  require @is_optional()
-
-  @exit_count() - 1
-}
-
-pub spec fn Question.exit_taken(self, ticks: Ticks) -> Int {
-  if @has_exit_if_blank() and not ticks.has(@id) { return @exit_if_blank() }
-  @choices.find_where(choice => @is_ticked_alone(choice) and has_tick(ticks, @id, choice.id))
-    else @choices.size
+pub spec fn Question.exit_taken(self, ticks: Ticks) -> Exit {
+  if @answering is some(:optional) and @choices.size > 0 and not ticks.has(@id) { return :blank }
+  box = @choices.find_where(choice => @is_ticked_alone(choice) and has_tick(ticks, @id, choice.id))
+    else return :below
+  :beside(box)
 }
 
 pub fn Question.depends_on(self, id: QuestionId) -> Bool {

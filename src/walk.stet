@@ -1,12 +1,13 @@
 // An invented respondent's way through the form. It follows the skips just as a real one would, so
 // that the designer sees what the paper does, and not only what she meant.
+import ./exits { Exit, exit_after }
 import ./form { Form }
 import ./skips { Target }
 import ./survey { Ticks }
 
 // `at` is a question's position.
 pub type Step = answered(Answered) | checked(Checked)
-pub data Answered { at: Size, ticked: List<Size>, exit: Size, is_blank: Bool = false }
+pub data Answered { at: Size, ticked: List<Size>, exit: Exit, is_blank: Bool = false }
 pub data Checked { at: Size, applies: Bool, target: Target }
 
 // Each method has to be given the form that the walk began with.
@@ -29,23 +30,19 @@ pub fn Walk.answer(edit self, form: Form, take ticked: List<Size>) {
     @ticks[question.id] = ticked.map(box => question.choices[box].id)
   }
 
-  exit = ticked.first_where(box => question.is_ticked_alone(question.choices[box]))
-    else question.choices.size
-  @go_on(form, Answered { at, ticked, exit })
+  @go_on(form, Answered { at, exit: exit_after(question, ticked), ticked })
 }
 
 pub fn Walk.leave_blank(edit self, form: Form) {
   at = @current else panic("only a question can be left blank")
-  @go_on(form, Answered {
-    at,
-    ticked: [],
-    exit: form.questions[at].exit_if_blank(),
-    is_blank: true,
-  })
+  question = form.questions[at]
+  if not question.is_optional() { panic("only an optional question can be left blank") }
+  @go_on(form, Answered { at, ticked: [], exit: exit_after(question, []), is_blank: true })
 }
 
 fn Walk.go_on(edit self, form: Form, take answered: Answered) {
-  var target = form.skips[answered.at].exits[answered.exit]
+  var target =
+    form.skips[answered.at].exits.get(answered.exit) else panic("every answer has an exit")
   @trail.push(:answered(answered))
   while target is :check(checked) {
     applies = form.questions[checked].applies(@ticks)

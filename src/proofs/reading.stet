@@ -29,8 +29,8 @@ proof fn sees_her_own_go_to(form: Form, ticks: Ticks, at: Size) {
   require form.questions[at].applies(ticks) and not form.skips[at].is_never_asked
 
   spec exit = form.questions[at].exit_taken(ticks)
-  claim 0 <= exit < form.skips[at].exits.size
-  claim (go_to_seen(form, at, ticks) else form.printed_after(at)) == form.skips[at].exits[exit]
+  claim form.skips[at].exits.get(exit) is not none
+  claim (go_to_seen(form, at, ticks) else form.printed_after(at)) == form.skips[at].exits.get(exit)
 }
 
 proof fn keeps_step(form: Form, ticks: Ticks, count: Int) {

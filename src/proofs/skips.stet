@@ -26,6 +26,16 @@ spec fn Router.is_on_course(self, target: Target?, start: Int, ticks: Ticks) -> 
   }
 }
 
+// Whether an exit has a target just if it has a crowd, and all of that crowd can safely go there.
+spec fn Router.has_sent(self, earlier: Router, crowd: Crowd?, target: Target?, start: Int) -> Bool {
+  some(leaving) = crowd else return target is none
+  target is some(place) and is_forward(place, start - 1, @flows.size) and every ticks: Ticks {
+    if is_filled_in(@questions, ticks) and earlier.crowds.agrees(leaving, ticks, true) {
+      @is_on_course(target, start, ticks)
+    }
+  }
+}
+
 spec fn Router.none_apply(self, start: Int, end: Int, ticks: Ticks) -> Bool {
   0 <= start <= end <= @questions.size
     and every at in start..end { not @questions[at].applies(ticks) }

@@ -2,6 +2,7 @@
 import extra/term_ui as ui
 import /src/app { App }
 import /src/audience_words { describe }
+import /src/exits { has_exit }
 import /src/form { Form }
 import /src/outline { Outline }
 import /src/question_words { tick_all_note }
@@ -125,10 +126,10 @@ fn show_question(form: Form, question: Question, has_typed_skip: Bool) {
 // Choices that lead to the same place share an instruction, as in "If “No”, go to question 12."
 fn instructions(form: Form, at: Size) -> List<Text> {
   choices = form.questions[at].choices
-  for_any_answer = if form.questions[at].has_exit_if_blank() { "If answered," } else { "Then" }
+  for_any_answer = if has_exit(form.questions[at], :blank) { "If answered," } else { "Then" }
   var labels_by_target = Map<Target, List<Text>>()
-  for exit, choice in choices {
-    target = form.go_to(at, exit) else continue
+  for box, choice in choices {
+    target = form.go_to(at, :beside(box)) else continue
     labels_by_target.get_or_insert(target, []).push(choice.quoted())
   }
 
@@ -137,12 +138,12 @@ fn instructions(form: Form, at: Size) -> List<Text> {
     "If {labels.join(" or ")}, go to {form.name_of(target)}."
   })
 
-  if form.go_to_below(at) is some(target) {
+  if form.go_to(at, :below) is some(target) {
     lead = if lines.is_empty() { for_any_answer } else { "If any of the other boxes," }
     lines.push("{lead} go to {form.name_of(target)}.")
   }
 
-  if form.go_to_if_blank(at) is some(target) {
+  if form.go_to(at, :blank) is some(target) {
     lines.push("If left blank, go to {form.name_of(target)}.")
   }
 
