@@ -4,8 +4,9 @@ import ./form { Form }
 import ./outline { Outline, Refusal }
 import ./paper
 import ./question_draft { QuestionDraft }
-import ./survey { Direction, Question, Survey, wording_of }
+import ./survey { Direction, Question, Survey }
 import ./walk { Walk }
+import ./wording { wording_of }
 
 // What came of the last key.
 pub type Notice = done(Text) | refused(Text)

@@ -1,6 +1,7 @@
 // Puts into words who is asked a question: in a check-back, on paper and in the walk-through, and
 // in the outline and the `w` screen.
 import ./form { Form }
+import ./question_words { quoted_labels }
 import ./survey { Condition, Group }
 
 // One line of what a check-back asks. An item of a list has a `bullet`, with its indent.
@@ -78,8 +79,8 @@ fn describe_each(form: Form, group: Group) -> List<Text> {
 fn describe_condition(form: Form, condition: Condition) -> Text {
   at = form.position_of(condition.question)
   question = form.questions[at]
-  picked = question.quoted_labels(condition.choices)
-  ruled_out = question.quoted_labels(condition.ruled_out)
+  picked = quoted_labels(question, condition.choices)
+  ruled_out = quoted_labels(question, condition.ruled_out)
 
   // There's always a tick to look for, so someone who skipped the question can only say no.
   wanted: Text = if picked.is_empty() {

@@ -1,7 +1,8 @@
 // The survey that's being edited, which of its rows is selected, and what can be undone.
 import ./form { Form }
-import ./survey { Direction, Fault, Item, QuestionId, Survey, Wording }
+import ./survey { Direction, Fault, Item, QuestionId, Survey }
 import ./typed_skips { has_typed_skip, is_free_of_typed_skips, is_plain, is_plain_item }
+import ./wording { Wording }
 
 // Why a change wasn't made, in the designer's words.
 pub data Refusal { message: Text }

@@ -4,9 +4,10 @@ import unicode/wrapping
 import ./audience_words { check_lines }
 import ./exits { exit_after }
 import ./form { Form }
-import ./question_words { notes_of }
+import ./question_words { notes_of, printed, quoted }
 import ./skips { Target }
-import ./survey { Question, appearance_of }
+import ./survey { Question }
+import ./wording { appearance_of }
 
 const page_width = 76
 const margin = "     "
@@ -65,7 +66,7 @@ fn numbered(form: Form, at: Size, question: Question) -> Text {
     lines.push("\n{margin}{"_".repeat(page_width - margin.size)}")
   }
 
-  labels = question.choices.map(choice => choice.printed())
+  labels = question.choices.map(choice => printed(choice))
   widest = labels.map(label => unicode.display_width(label)).max() else 0
   for position, label in labels {
     lines.push(tick_box(form, label, widest, form.go_to(at, :beside(position))))
@@ -91,7 +92,7 @@ fn numbered(form: Form, at: Size, question: Question) -> Text {
 
 // Without these words, the go-to could be taken for the last box's.
 fn who_leaves_below(question: Question) -> Text {
-  alone = question.choices.filter(choice => choice.stands_alone).map(choice => choice.quoted())
+  alone = question.choices.filter(choice => choice.stands_alone).map(choice => quoted(choice))
   if alone.is_empty() { return "Whichever boxes you ticked:" }
   "If you ticked any of the other boxes (not {alone.join(" or ")}):"
 }

@@ -10,7 +10,8 @@ import ./samples {
   services, short, survey_of, tick_all, ticked, ticked_all, ticked_but_not, travel, travels_or_not,
   why_not_drive, with_and_without_car, with_optionals, with_tick_alls, yes_or_no,
 }
-import ./survey { Condition, Group, Item, Survey, Wording }
+import ./survey { Condition, Group, Item, Survey }
+import ./wording { Wording, wording_of }
 
 test "the form has numbers, boxes, go-tos and check-backs" {
   expect text_of(Form(commute().with_inserted(0, :heading("Getting about")))) == """
@@ -489,7 +490,7 @@ fn without_spaces(text: Str) -> Text { unicode.words(text).join("") }
 fn scrap_wording(runs: [(u8, u8)]) -> Wording {
   pieces =
     runs.first_items(8).map(((scrap, count)) => scraps[scrap % scraps.size].repeat(count % 24))
-  survey.wording_of("Q{pieces.join("")}") else panic("it isn't blank")
+  wording_of("Q{pieces.join("")}") else panic("it isn't blank")
 }
 
 test "any wording fits the page, and none of it is lost" (runs: List<(u8, u8)>) {
@@ -516,10 +517,9 @@ fn expect_arrows_beside(first: Str, second: Str, stand_alone: Bool) {
   expect step.boxes.size == 3 and step.go_tos.get(0) == "question 3"
   expect step.go_tos.get(1) == "the end"
   for box, line in lines_with_arrows(text)[..2] {
-    label =
-      survey.appearance_of(labels[box] + if stand_alone { " (tick this by itself)" } else { "" })
-    expect without_spaces(survey.appearance_of(step.boxes[box])) == without_spaces(label)
-    beside = survey.appearance_of(line.trim_prefix("     [ ]").cut_text("→").0)
+    label = appearance_of(labels[box] + if stand_alone { " (tick this by itself)" } else { "" })
+    expect without_spaces(appearance_of(step.boxes[box])) == without_spaces(label)
+    beside = appearance_of(line.trim_prefix("     [ ]").cut_text("→").0)
     expect not beside.is_empty() and without_spaces(label).ends_with(without_spaces(beside))
     last_word = label.cut_last(' ').1 else label
     if last_word.size <= 20 { expect beside.ends_with(last_word) }
@@ -547,7 +547,7 @@ fn readings_of(label: Str, stands_alone: Bool) -> (Text, Text) {
     ask(2, "Name?"),
     ask(3, "Why?", [], only_if(1, [1])),
   ]))))
-  (survey.appearance_of(steps[0].boxes[0]), survey.appearance_of(steps[2].words))
+  (appearance_of(steps[0].boxes[0]), appearance_of(steps[2].words))
 }
 
 // Labels that are made of a box's own words, and of whatever the form prints with them.

@@ -1,8 +1,7 @@
 // A question while its wording and choices are being typed.
 import ./outline { Refusal }
-import ./survey {
-  Answering, Choice, ChoiceId, Direction, Group, Kind, Question, QuestionId, wording_of,
-}
+import ./survey { Answering, Choice, ChoiceId, Direction, Group, Kind, Question, QuestionId }
+import ./wording { wording_of }
 
 // A choice keeps its id while its label is retyped, so the conditions on it still hold.
 pub data ChoiceField { id: ChoiceId, typed: Text = "", stands_alone: Bool = false }

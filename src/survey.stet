@@ -3,17 +3,15 @@
 part proofs/survey
 
 import json { Json }
-import unicode
 import ./exits { Exit }
 import ./meaning { has_condition_on, has_tick, is_meant_for }
 import ./moving { Swap }
+import ./question_words { has_look_alike_choices }
+import ./wording { Wording }
 
 // Ids stay the same when a question is moved or reworded. A ChoiceId is unique within its question.
 pub type QuestionId = distinct Int
 pub type ChoiceId = distinct Int
-
-// One line of a designer's words.
-pub type Wording = Text where is_wording(it), "must be one line, and not blank"
 
 // A choice that stands alone, such as "None of these", can't be ticked along with another.
 pub data Choice { id: ChoiceId, label: Wording, stands_alone: Bool = false }
@@ -134,21 +132,6 @@ spec fn has_id(questions: [Question], id: QuestionId) -> Bool {
   any question in questions { question.id == id }
 }
 
-fn is_wording(text: Str) -> Bool {
-  not unicode.trim(text).is_empty() and not text.chars.any(char => char.is_unsafe_to_print())
-}
-
-// What a respondent can see of some wording. She can't count spaces, see invisible characters, or
-// tell how an accent was typed.
-pub fn appearance_of(wording: Str) -> Text {
-  var visible = ""
-  for char in wording.chars {
-    if not unicode.is_default_ignorable(char) { visible.push_char(char) }
-  }
-
-  unicode.nfc(unicode.words(visible).join(" "))
-}
-
 fn is_one_for_each_question(conditions: [Condition]) -> Bool {
   Set.of(conditions.map(condition => condition.question)).size == conditions.size
 }
@@ -157,22 +140,6 @@ fn has_distinct_ids(choices: [Choice]) -> Bool {
   every later in 0..choices.size {
     every earlier in 0..later { choices[earlier].id != choices[later].id }
   }
-}
-
-// Tidies what was typed or pasted into one line with single spaces. Returns none if none of it
-// would show.
-pub fn wording_of(typed: Str) -> Wording? {
-  var printable = ""
-  for char in typed.chars {
-    if not char.is_unsafe_to_print() {
-      printable.push_char(char)
-    } else if not unicode.is_default_ignorable(char) {
-      printable.push(' ')  // A line break parts two words, but a direction mark doesn't.
-    }
-  }
-
-  if appearance_of(printable).is_empty() { return none }
-  Wording.of(printable.words().list().join(" "))
 }
 
 pub fn Condition.is_met(self, ticks: Ticks) -> Bool {
@@ -246,38 +213,12 @@ pub fn Question.offers(self, id: ChoiceId) -> Bool { @choices.any(choice => choi
 
 fn Question.offers_all(self, ids: [ChoiceId]) -> Bool { ids.all(id => @offers(id)) }
 
-// The words beside a choice's box.
-pub fn Choice.printed(self) -> Text {
-  if @stands_alone { "{@label} (tick this by itself)" } else { @label }
-}
-
-// How a check-back or an instruction names a choice.
-pub fn Choice.quoted(self) -> Text { "“{with_single_quotes(@label)}”" }
-
-// These are in the order of the form.
-pub fn Question.quoted_labels(self, ids: [ChoiceId]) -> List<Text> {
-  @choices.filter(choice => ids.has(choice.id)).map(choice => choice.quoted())
-}
-
-// Otherwise the one label A” or “B would read as two.
-fn with_single_quotes(label: Str) -> Text { label.replace("“", "‘").replace("”", "’") }
-
-// A respondent has to tell the choices apart as boxes, and also where a check-back quotes them.
-fn Question.repeats_a_choice(self) -> Bool {
-  has_look_alikes(@choices.map(choice => choice.printed()))
-    or has_look_alikes(@choices.map(choice => with_single_quotes(choice.label)))
-}
-
-fn has_look_alikes(labels: [Text]) -> Bool {
-  Set.of(labels.map(label => appearance_of(label))).size < labels.size
-}
-
 // Returns what's wrong with this question wherever it stands, if anything is.
 fn Question.own_fault(self) -> Fault? {
   claim result is not some(:decider_not_above(_, _))
 
   if @choices.size == 1 { return :single_choice(self) }
-  if @repeats_a_choice() { return :repeated_choice(self) }
+  if has_look_alike_choices(self) { return :repeated_choice(self) }
   none
 }
 

@@ -2,7 +2,8 @@
 import file_changes
 import io
 import json { Json }
-import ./survey { Choice, Fault, Item, Question, Survey, Wording, wording_of }
+import ./survey { Choice, Fault, Item, Question, Survey }
+import ./wording { Wording, wording_of }
 
 // What a file holds. It's only a Survey once it has passed the same checks as an edit.
 data Saved { title: Wording, items: List<Item> }

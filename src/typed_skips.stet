@@ -1,7 +1,8 @@
 // Recognizes a skip that's typed into the wording. A respondent would obey it, but no move would
 // rewrite it.
 import unicode
-import ./survey { Item, Survey, appearance_of }
+import ./survey { Item, Survey }
+import ./wording { appearance_of }
 
 // What has to be true of a survey for its form to be saved. It covers all of the designer's words.
 pub spec fn is_free_of_typed_skips(survey: Survey) -> Bool {

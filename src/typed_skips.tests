@@ -1,4 +1,5 @@
 import random
+import ./wording { wording_of }
 
 test "these are typed skips" {
   expect has_typed_skip(
@@ -91,6 +92,6 @@ test "a skip needs each of its parts, and capitals, spacing and invisible charac
 
     pasted = disguised(typed, seed)
     expect has_typed_skip(pasted) == (near_miss == 3)
-    expect survey.wording_of(pasted) is some(tidied) and has_typed_skip(tidied) == (near_miss == 3)
+    expect wording_of(pasted) is some(tidied) and has_typed_skip(tidied) == (near_miss == 3)
   }
 }

@@ -5,7 +5,7 @@ import /src/audience_words { describe }
 import /src/exits { has_exit }
 import /src/form { Form }
 import /src/outline { Outline }
-import /src/question_words { tick_all_note }
+import /src/question_words { quoted, tick_all_note }
 import /src/skips { Target }
 import /src/survey { Question }
 import ./look
@@ -130,7 +130,7 @@ fn instructions(form: Form, at: Size) -> List<Text> {
   var labels_by_target = Map<Target, List<Text>>()
   for box, choice in choices {
     target = form.go_to(at, :beside(box)) else continue
-    labels_by_target.get_or_insert(target, []).push(choice.quoted())
+    labels_by_target.get_or_insert(target, []).push(quoted(choice))
   }
 
   var lines = labels_by_target.map((target, labels) => {

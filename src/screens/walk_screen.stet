@@ -4,7 +4,7 @@ import extra/tui { Style }
 import /src/app { App, Walking }
 import /src/audience_words { brief_check }
 import /src/form { Form }
-import /src/question_words { notes_of }
+import /src/question_words { notes_of, quoted }
 import /src/survey { Question }
 import /src/walk { Answered, Checked, Walk }
 import ./look
@@ -77,7 +77,7 @@ fn show_answered(form: Form, answered: Answered) {
   } else if question.choices.is_empty() {
     "(written)"
   } else {
-    answered.ticked.map(box => question.choices[box].quoted()).join(", ")
+    answered.ticked.map(box => quoted(question.choices[box])).join(", ")
   }
 
   look.hanging("{answered.at + 1}.", "{question.wording} {answer}")
