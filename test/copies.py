@@ -1,42 +1,17 @@
 #!/usr/bin/env python3
 """Closes the terminal on work that can't be saved, in the built program, $PROGRAM. Only that has the
 limits in package.stet, which decide where a copy may go."""
-import fcntl
-import json
 import os
-import pty
-import select
-import struct
-import subprocess
-import termios
 
-
-def wait_for(program, keyboard, text):
-    screen = b""
-    while text.encode() not in screen:
-        if not select.select([keyboard], [], [], 20)[0]:
-            program.kill()
-            raise AssertionError(f"it didn't show {text}")
-        screen += os.read(keyboard, 4096)
+from terminal import CLEAR_FIELD, Run, title_in, write_survey
 
 
 def type_and_close_terminal(path, title, awaited, once_open=lambda: None):
-    keyboard, terminal = pty.openpty()
-    fcntl.ioctl(terminal, termios.TIOCSWINSZ, struct.pack("4H", 24, 80, 0, 0))
-    program = subprocess.Popen([os.environ["PROGRAM"], path], stdin=terminal, stdout=terminal, stderr=terminal,
-                               cwd="desk")
-    os.close(terminal)
-    wait_for(program, keyboard, "Outline")
+    run = Run(path, folder="desk")
     once_open()
-    os.write(keyboard, f"e\x15{title}\r".encode())
-    wait_for(program, keyboard, awaited)
-    os.close(keyboard)
-    assert program.wait(timeout=30) != 0
-
-
-def title_in(path):
-    with open(path) as file:
-        return json.load(file)["title"]
+    run.press(f"e{CLEAR_FIELD}{title}\r")
+    run.wait_for(awaited)
+    assert run.close_terminal() != 0
 
 
 # The surveys are in a folder that doesn't exist, so they can't be saved.
@@ -50,8 +25,7 @@ for stem in ["travel", ".hidden", "Größe 2"]:
 assert len(os.listdir("desk")) == 6
 
 # A link takes its name, and mustn't lead the copy anywhere else.
-with open("other.json", "w") as file:
-    json.dump({"title": "Other", "items": []}, file)
+write_survey("other.json", "Other")
 os.symlink("../other.json", "desk/planted.unsaved.json")
 os.symlink("../new.json", "desk/planted.2.unsaved.json")
 os.symlink("planted.3.unsaved.json", "desk/planted.3.unsaved.json")

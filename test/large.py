@@ -1,20 +1,13 @@
 #!/usr/bin/env python3
-"""Moves a section of a large survey in the built program, $PROGRAM, and saves the form. Then sends
-random respondents through the saved text, and checks that each is asked just what applies. It does
-that for a survey with one tick at each question, for one with "tick all that apply" questions too,
-for one with a follow-up for each of 200 boxes, for a long chain of such questions, and for one
-with optional questions, which some respondents leave blank. Last, it counts the check-backs of a
-diary, a brand survey and a chain, and times those and a survey that's too tangled to work out."""
-import fcntl
+"""Tries large surveys in the built program, $PROGRAM. For each, it moves a section and saves the form.
+Then it sends random respondents through the saved text, and checks that each is asked just what
+applies. The checks at the end of this file say which surveys it tries, and how long they may take."""
 import json
-import os
-import pty
 import random
 import re
-import struct
-import subprocess
-import termios
 import time
+
+from terminal import DOWN, Run, write_survey
 
 QUESTIONS = 1000
 LABELS = ["Red", "Green", "Blue", "Gold", "Grey"]
@@ -125,23 +118,6 @@ def tangles():
     return questions
 
 
-def run_program(keys):
-    keyboard, terminal = pty.openpty()
-    fcntl.ioctl(terminal, termios.TIOCSWINSZ, struct.pack("4H", 24, 80, 0, 0))
-    program = subprocess.Popen([os.environ["PROGRAM"], "large.json"], stdin=terminal, stdout=terminal)
-    os.close(terminal)
-    screen = b""
-    while b"Outline" not in screen:
-        screen += os.read(keyboard, 4096)
-    os.write(keyboard, keys)
-    try:
-        while os.read(keyboard, 4096):
-            pass
-    except OSError:
-        pass  # On Linux, this is how a read says that the program has closed the terminal.
-    assert program.wait() == 0
-
-
 def read_form():
     """Returns each question and check-back, by the name that a go-to would give it."""
     steps = {}
@@ -215,15 +191,17 @@ def random_ticks(question):
 
 
 def try_survey(questions):
-    """Returns the steps of the saved form, and the seconds that the whole run took."""
+    """Returns the steps of the saved form, and the seconds that the whole run took. A run works the
+    skips out twice, when it opens and after the move."""
     last = {"id": QUESTIONS, "wording": f"Topic {QUESTIONS}?", "choices": [], "audience": []}
     items = [{"heading": "Main"}] + [{"question": q} for q in questions] + [{"heading": "Last"}, {"question": last}]
-    with open("large.json", "w") as file:
-        json.dump({"title": "Large", "items": items}, file)
+    write_survey("large.json", "Large", items)
 
     # Select the first section, move it down, and save the form.
     started = time.monotonic()
-    run_program(b"\x1b[B]sq")
+    run = Run("large.json")
+    run.press(f"{DOWN}]s")
+    assert run.quit() == 0
     seconds = time.monotonic() - started
     print(f"{len(questions)} questions opened, moved and saved in {seconds:.2f} s")
 
@@ -239,23 +217,32 @@ def try_survey(questions):
     return steps, seconds
 
 
+def check_count(steps):
+    return sum(name.startswith("check") for name in steps)
+
+
+# Random conditions, with one tick at each question, and then with "tick all that apply" ones too.
 try_survey(random_questions())
 try_survey(with_tick_alls(random_questions()))
-steps, seconds = try_survey(follow_ups_of_boxes())
-assert sum(name.startswith("check") for name in steps) == 200 and seconds < 1
 
-# With the boxes ranked in a poor order, this takes five seconds.
+# Each of 200 boxes has a follow-up, which needs a check-back.
+steps, seconds = try_survey(follow_ups_of_boxes())
+assert check_count(steps) == 200 and seconds < 1
+
+# A chain of "tick all that apply" questions. With the boxes ranked in a poor order, it takes five seconds.
 _, seconds = try_survey([tick_all(id, 20, only_if(id - 1, [0, 1, 2]) if id else []) for id in range(100)])
 assert seconds < 2
 
+# Some respondents leave optional questions blank.
 steps, _ = try_survey(with_optionals(with_tick_alls(random_questions())))
 assert sum("If you left this question blank:" in block for block in steps.values()) > 50
 
-# Each run works the skips out twice, when it opens and after the move.
+# Surveys of ordinary shapes have just the check-backs that they need.
 for questions, needed, limit in [(diary(7, 8), 8, 1), (diary(31, 30), 30, 2), (brand_funnel(6, 30), 30, 2),
                                  (chain(230), 0, 1), (chain(QUESTIONS), 0, 6)]:
     steps, seconds = try_survey(questions)
-    assert sum(name.startswith("check") for name in steps) == needed and seconds < limit
+    assert check_count(steps) == needed and seconds < limit
 
+# A survey that's too tangled to work out in full doesn't freeze the screen.
 _, seconds = try_survey(tangles())
 assert seconds < 2
