@@ -6,15 +6,24 @@ import ./app { App }
 import ./survey { Survey }
 import ./view
 
+// Tests name every key from here, but for Enter, which is the \r at the end of a typed line.
 pub const up = "\x1b[A"
 pub const down = "\x1b[B"
+pub const shift_up = "\x1b[1;2A"
+pub const shift_down = "\x1b[1;2B"
 pub const page_up = "\x1b[5~"
 pub const page_down = "\x1b[6~"
+pub const home = "\x1b[H"
+pub const end = "\x1b[F"
 pub const escape = "\x1b"
-pub const clear_field = "\x15"
-pub const change_kind = "\x14"
-pub const mark_alone = "\x0f"
-pub const mark_optional = "\x10"
+pub const tab = "\t"
+pub const backspace = "\x7f"
+pub const interrupt = "\x03"      // Ctrl-C
+pub const mark_alone = "\x0f"     // Ctrl-O
+pub const mark_optional = "\x10"  // Ctrl-P
+pub const finish = "\x13"         // Ctrl-S
+pub const change_kind = "\x14"    // Ctrl-T
+pub const clear_field = "\x15"    // Ctrl-U
 
 pub type Desk { pub app: App, pub session: ui.Session }
 

@@ -5,7 +5,7 @@ import system { FakeDisk, FakeEnv, FakeLog, FakeStdin, FakeStdout }
 import tasks
 import unix { FakeTerminal }
 import ./form { Form }
-import ./keyboard { change_kind, down, mark_alone, mark_optional }
+import ./keyboard { change_kind, clear_field, down, finish, interrupt, mark_alone, mark_optional }
 import ./samples { car_and_bus, optional_income, short, travel }
 
 with Env = FakeEnv { vars: Map(), arguments: ["travel.json"] },
@@ -16,7 +16,7 @@ with Env = FakeEnv { vars: Map(), arguments: ["travel.json"] },
   Stdout, Console = FakeStdout.new(),
   Terminal = FakeTerminal.new()
 
-const swap_sections = "\x1b[B]"
+const swap_sections = "{down}]"
 
 fn saved_survey() -> Survey { survey_file.open("travel.json").1 }
 
@@ -33,7 +33,7 @@ test "q quits, and the terminal is put back" {
 
 test "Ctrl-C isn't a success" {
   run_as_written()
-  Stdin.after(1s, "\x03")
+  Stdin.after(1s, interrupt)
   expect main() == 130
 }
 
@@ -111,7 +111,7 @@ test "a change at the last moment is saved, however the program is stopped" {
   Stdin.after(1s, swap_sections)
   match each(0..3) {
     0 => Stdin.after(1010ms, "q")
-    1 => Stdin.after(1010ms, "\x03")
+    1 => Stdin.after(1010ms, interrupt)
     else => Signals.after(1010ms, :term)
   }
 
@@ -198,14 +198,14 @@ test "s saves the numbered form as it is now, from the outline or the preview" {
   run_as_written()
   io.save("travel.json", survey_file.encode(travel()))
   Stdin.after(1s, "s{swap_sections}{each("s", "ps")}")
-  Stdin.after(2s, "\x03")
+  Stdin.after(2s, interrupt)
   _ = main()
   expect io.read_text("travel.form.txt") == paper.text_of(Form(swapped()))
 }
 
 test "a “tick all that apply” question gives the same form once the file is opened again" {
   run_as_written()
-  Stdin.after(1s, "e\x15Travel\r")
+  Stdin.after(1s, "e{clear_field}Travel\r")
   Stdin.after(
     2s,
     "aHow do you travel?{change_kind}\rCar\rBus\rBicycle\rNone of these{mark_alone}\r\r",
@@ -223,7 +223,7 @@ test "a “tick all that apply” question gives the same form once the file is 
 test "an optional question gives the same form once the file is opened again" {
   run_as_written()
   io.save("travel.json", survey_file.encode(short()))
-  Stdin.after(1s, "{down}{down}e{mark_optional}\x13sq")
+  Stdin.after(1s, "{down}{down}e{mark_optional}{finish}sq")
   expect main() == 0 and saved_survey() == optional_income()
   at_first = io.read_text("travel.form.txt")
   io.remove("travel.form.txt")

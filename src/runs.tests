@@ -3,7 +3,7 @@ import extra/tui
 import server/scenarios {
   HostProcess, read_file, remove_file, set_disk_fault, start_command, wait, write_file,
 }
-import ./keyboard { clear_field, down }
+import ./keyboard { clear_field, down, finish }
 import ./main
 import ./samples { all_of, ask, only_if, survey_of, ticked, yes_or_no }
 import ./survey { Survey }
@@ -47,7 +47,7 @@ test "the form isn't saved while a question has a typed skip" with scenarios {
     expect run.press("{down.repeat(4)}[[[s").contains(refusal)
     expect read_file("s.form.txt") is none
 
-    expect not run.press("{down}e{clear_field}Do you smoke?\x13").contains("Typed skip")
+    expect not run.press("{down}e{clear_field}Do you smoke?{finish}").contains("Typed skip")
     expect run.press("s").contains("Saved the numbered form")
     form = read_file("s.form.txt") else panic("it was saved")
     expect form.contains("2. Do you smoke?\n     [ ] Yes\n     [ ] No   → Go to question 4\n")
@@ -84,7 +84,7 @@ test "a form is saved with words that only resemble a skip" with scenarios {
     ]
     run = Run("s.json")
     for wording in wordings {
-      expect not run.press("a{wording}\x13").contains("Typed skip")
+      expect not run.press("a{wording}{finish}").contains("Typed skip")
     }
 
     expect run.press("s").contains("Saved the numbered form")

@@ -1,7 +1,10 @@
 import random
 import ./app { Mode, Naming }
 import ./form { Form }
-import ./keyboard { Desk, change_kind, down, escape, mark_alone, mark_optional, page_down, up }
+import ./keyboard {
+  Desk, backspace, change_kind, clear_field, down, escape, finish, home, mark_alone, mark_optional,
+  page_down, shift_down, shift_up, tab, up,
+}
 import ./paper
 import ./samples {
   ask, birthplaces, consent, mixed_survey, only_if, optional, random_survey, survey_of, tick_all,
@@ -18,15 +21,15 @@ const keys = [
   "\r",
   "\r",
   escape,
-  "\t",
-  "\x7f",
-  "\x13",
-  "\x15",
+  tab,
+  backspace,
+  finish,
+  clear_field,
   change_kind,
   mark_alone,
   mark_optional,
-  "\x1b[1;2A",
-  "\x1b[1;2B",
+  shift_up,
+  shift_down,
   " ",
   "[",
   "]",
@@ -50,14 +53,14 @@ const keys = [
 
 // Single keys seldom get to the end of an editor, so these do. Each begins at the outline.
 const phrases: List<List<Text>> = [
-  ["a", "é", "\x13"],
-  ["a", "é", "\r", "c", "\r", "d", "\x13"],
-  ["e", "é", "\x13"],
-  ["e", "\r", "\x15", "\x13"],
-  ["e", "\r", "\x1b[1;2B", "\x13"],
-  ["e", change_kind, "\x13"],
-  ["e", "\r", mark_alone, "\x13"],
-  ["e", mark_optional, "\x13"],
+  ["a", "é", finish],
+  ["a", "é", "\r", "c", "\r", "d", finish],
+  ["e", "é", finish],
+  ["e", "\r", clear_field, finish],
+  ["e", "\r", shift_down, finish],
+  ["e", change_kind, finish],
+  ["e", "\r", mark_alone, finish],
+  ["e", mark_optional, finish],
   ["n", "é", "\r"],
   ["w", " ", "\r"],
   ["w", "m", " ", down, " ", down, "r", "\r"],
@@ -84,7 +87,7 @@ fn expect_one_change(before: Survey, after: Survey, mode: Mode, row: Size, key: 
   }
 
   if mode is :outline {
-    expect ["[", "]", "\x1b[1;2A", "\x1b[1;2B"].has(key) and now.size == was.size
+    expect ["[", "]", shift_up, shift_down].has(key) and now.size == was.size
     expect was.all(item => now.count(other => other == item) == was.count(other => other == item))
     return :moved
   }
@@ -238,12 +241,12 @@ test "the choice that the keys are working on is in sight, and so are the keys" 
   var desk = Desk(birthplaces(count))
   desk.session.resize((columns, rows))
   moves = steps % min(count - 1, 16)
-  dialog = desk.press("{down}e{each("", mark_optional)}\r{"\x1b[1;2B".repeat(moves)}")
+  dialog = desk.press("{down}e{each("", mark_optional)}\r{shift_down.repeat(moves)}")
   expect dialog.contains("[ ] Country1 ") and dialog.contains("Esc\u{a0}cancel")
 
   // This adds up to four more groups, and goes on to one of them.
   ticking = desk.press(
-    "{escape}{down}w{"a ".repeat(steps % 5)}{"g".repeat(steps % 3)}\x1b[H{down.repeat(moves)}"
+    "{escape}{down}w{"a ".repeat(steps % 5)}{"g".repeat(steps % 3)}{home}{down.repeat(moves)}"
   )
   expect ticking.contains("] Country{moves + 1} ") and ticking.contains("Esc\u{a0}cancel")
   expect ticking.contains("▸")

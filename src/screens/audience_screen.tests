@@ -1,12 +1,9 @@
-import /src/keyboard { Desk, change_kind, down, escape, up }
+import /src/keyboard { Desk, change_kind, down, end, escape, finish, home, up }
 import /src/samples {
   all_of, ask, bicycle, birthplaces, bus, car, commute, consent, could_drive, drivers_without_cars,
   how_you_travel, just, only_if, survey_of, ticked, ticked_all, ticked_but_not, travel, yes_or_no,
 }
 import /src/survey { Condition }
-
-const home = "\x1b[H"
-const last_row = "\x1b[F"
 
 fn last_audience(desk: Desk) -> List<Group> {
   questions = desk.app.outline.form.questions
@@ -15,7 +12,7 @@ fn last_audience(desk: Desk) -> List<Group> {
 
 test "ticking an answer above gives a question its audience, and the form its go-tos" {
   var desk = Desk(commute())
-  expect desk.press("{last_row}w").contains("4. Any comments? For everyone")
+  expect desk.press("{end}w").contains("4. Any comments? For everyone")
   expect desk.press(" ").contains("▸ For those who ticked “Yes” at question 3")
   expect desk.press("\r").contains("If “No”, go to the end. 4. Any comments?")
   expect last_audience(desk) == only_if(3, [1])
@@ -23,7 +20,7 @@ test "ticking an answer above gives a question its audience, and the form its go
 
 test "ticks at one question are alternatives, and each question with a tick is needed" {
   var desk = Desk(travel())
-  expect desk.press("{last_row}w{up} {up} ")
+  expect desk.press("{end}w{up} {up} ")
     .contains("“Diesel” or “Electric” at question 2, and “Yes” at question 4")
   _ = desk.press("{down} \r")
   expect last_audience(desk) == [all_of([ticked(2, [2]), ticked(4, [1])])]
@@ -31,7 +28,7 @@ test "ticks at one question are alternatives, and each question with a tick is n
 
 test "a second group is asked as well, and an empty group is dropped" {
   var desk = Desk(travel())
-  expect desk.press("{last_row}wa{home}{down} ")
+  expect desk.press("{end}wa{home}{down} ")
     .contains("at question 4 ▸ Also for those who ticked “No” at question 1")
   _ = desk.press("aa\r")
   expect last_audience(desk) == only_if(4, [1]) + only_if(1, [2])
@@ -42,7 +39,7 @@ test "a second group is asked as well, and an empty group is dropped" {
 test "a second group that's the same as the first is dropped, so nothing has changed" {
   var desk = Desk(survey_of([yes_or_no(1, "Own a car?"), ask(2, "Which?", [], only_if(1, [1]))]))
   group = "those who ticked “Yes” at question 1"
-  screen = desk.press("{last_row}wa ")
+  screen = desk.press("{end}wa ")
   expect screen.contains("Group 2 of 2") and screen.contains("For {group} ▸ Also for {group}")
   expect desk.press("\r").count(group) == 1
   expect desk.press("u").contains("There's nothing to undo.")
@@ -50,7 +47,7 @@ test "a second group that's the same as the first is dropped, so nothing has cha
 
 test "an audience can be copied, cleared or left as it was" {
   var desk = Desk(commute())
-  _ = desk.press("{last_row}wc\r")
+  _ = desk.press("{end}wc\r")
   expect last_audience(desk) == commute().questions()[2].audience
   _ = desk.press("we{escape}")
   expect not last_audience(desk).is_empty()
@@ -69,14 +66,14 @@ test "only the questions above are offered" {
 
 test "a long list of ticks leaves room for the choices and the keys" {
   var desk = Desk(birthplaces(195))
-  screen = desk.press("{last_row}w")
+  screen = desk.press("{end}w")
   expect screen.contains("[x] Country2 [x] Country3") and screen.contains("Enter\u{a0}finish")
 }
 
 test "a long question doesn't push its first box out of sight" {
   var desk = Desk(consent(each(30, 38, 100)))
   desk.session.resize((80, 24))
-  screen = desk.press("{last_row}w")
+  screen = desk.press("{end}w")
   expect screen.contains("1. Please read this") and screen.contains("[x] Yes")
   expect desk.press(" ").contains("[ ] Yes")
 }
@@ -85,7 +82,7 @@ fn below_how_you_travel() -> Desk { Desk(survey_of([how_you_travel(1), ask(2, "W
 
 test "a group can need any or all of the boxes, and that can be said before they're picked" {
   var desk = below_how_you_travel()
-  opened = desk.press("{last_row}w")
+  opened = desk.press("{end}w")
   expect opened.contains("needs any of the boxes") and opened.contains("these (stands alone)")
   expect opened.contains("r\u{a0}rule\u{a0}out") and opened.contains("m\u{a0}match")
   expect desk.press("m").contains("needs all of the boxes")
@@ -99,7 +96,7 @@ test "a group can need any or all of the boxes, and that can be said before they
 
 test "a box is picked or ruled out, but never both" {
   var desk = below_how_you_travel()
-  screen = desk.press("{last_row}w {down} r")
+  screen = desk.press("{end}w {down} r")
   expect screen.contains("[x] Car [-] Bus (ruled out) [ ] Bicycle")
   expect screen.contains("ticked “Car” at question 1 but not “Bus” there")
   expect desk.press(" ").contains("[x] Car [x] Bus")
@@ -110,13 +107,13 @@ test "a box is picked or ruled out, but never both" {
 test "a condition after a box that's ruled out has its own verb, here and in the outline" {
   var desk = Desk(could_drive([drivers_without_cars()]))
   words = "without ticking “Car” there, and who also ticked “Yes” at question 2"
-  expect desk.press("{last_row}{up}").contains(words) and desk.press("w").contains(words)
+  expect desk.press("{end}{up}").contains(words) and desk.press("w").contains(words)
 }
 
 test "all and ruling out mix with other conditions and groups, and are copied" {
   var desk =
     Desk(survey_of([yes_or_no(1, "Work?"), how_you_travel(2), ask(3, "Why?"), ask(4, "When?")]))
-  _ = desk.press("{last_row}{up}w {down} m{down}r{home} a{down.repeat(3)} {down} \r")
+  _ = desk.press("{end}{up}w {down} m{down}r{home} a{down.repeat(3)} {down} \r")
   not_by_bicycle = Condition { ..ticked_but_not(2, [car, bus], [bicycle]), needs_all: true }
   audience = [all_of([ticked(1, [1]), not_by_bicycle])] + only_if(2, [bus, bicycle])
   expect desk.app.outline.form.questions[2].audience == audience
@@ -128,14 +125,14 @@ test "all and ruling out mix with other conditions and groups, and are copied" {
 
 test "a question with one tick has no all, and nothing is ruled out there" {
   var desk = Desk(travel())
-  expect desk.press("{last_row}w{each("r", "m")}").contains("only for a “tick all that apply”")
+  expect desk.press("{end}w{each("r", "m")}").contains("only for a “tick all that apply”")
   _ = desk.press("{down} {up}  \r")
   expect last_audience(desk) == only_if(4, [1, 2])
 }
 
 test "all of one box doesn't stop a change of kind, or come back after one" {
   var desk = below_how_you_travel()
-  expect desk.press("{last_row}w m\r{up}e{change_kind}\x13").contains("Done.")
-  _ = desk.press("e{change_kind}\x13{down}w{down} \r")
+  expect desk.press("{end}w m\r{up}e{change_kind}{finish}").contains("Done.")
+  _ = desk.press("e{change_kind}{finish}{down}w{down} \r")
   expect last_audience(desk) == only_if(1, [car, bus])
 }

@@ -1,4 +1,4 @@
-import /src/keyboard { Desk, Line, clear_field, down, escape, mark_alone, up }
+import /src/keyboard { Desk, Line, clear_field, down, escape, finish, mark_alone, shift_down, up }
 import /src/model { all_respondents }
 import /src/paper
 import /src/respondent { Step, fill_in, read_paper, without_labels }
@@ -73,7 +73,7 @@ test "marking a box as standing alone can leave nobody to ask, until that's undo
     ask(2, "Why?", [], just(ticked_all(1, [car, bus, bicycle]))),
   ]))
   expect not desk.press("").contains("Nobody")
-  expect desk.press("{down}e\r\r\r{mark_alone}\x13").contains("Nobody can give those answers.")
+  expect desk.press("{down}e\r\r\r{mark_alone}{finish}").contains("Nobody can give those answers.")
   expect not desk.press("u").contains("Nobody")
 }
 
@@ -113,7 +113,7 @@ test "a flagged survey can be rearranged, viewed, previewed and tried" {
 
 test "the flag of a question that's taller than the screen can be seen" {
   var desk = Desk(birthplaces(195))
-  expect desk.press("{down}e\r (skip to Q3)\x13").contains(typed_skip_flag)
+  expect desk.press("{down}e\r (skip to Q3){finish}").contains(typed_skip_flag)
 }
 
 test "the go-tos of a question that's taller than the screen can be seen" {
@@ -136,7 +136,7 @@ test "moving a question rewrites the go-tos, and adds a check-back if it has to"
   expect screen.contains("Check A: look back, and if question 4 doesn't apply, go to check B.")
   expect screen.contains("Moved. The form now has 2 check-backs.")
   expect desk.app.outline.selected == 4
-  _ = desk.press("]\x1b[1;2B")
+  _ = desk.press("]{shift_down}")
   expect desk.app.outline.form.value == Form(travel())
 }
 

@@ -1,10 +1,10 @@
-import /src/keyboard { Desk, down, escape }
+import /src/keyboard { Desk, down, end, escape }
 import /src/samples { services, travel }
 
 test "the preview shows the paper, and scrolls to its end" {
   var desk = Desk(travel())
   expect desk.press("p").contains("1. Own a car? [ ] Yes [ ] No → Go to question 4")
-  expect desk.press("\x1b[F").contains("This is the end. Thank you.")
+  expect desk.press(end).contains("This is the end. Thank you.")
   expect desk.press(escape).contains("Outline")
 }
 

@@ -1,4 +1,7 @@
-import /src/keyboard { Desk, change_kind, clear_field, down, escape, mark_alone, mark_optional }
+import /src/keyboard {
+  Desk, change_kind, clear_field, down, escape, finish, mark_alone, mark_optional, shift_down,
+  shift_up,
+}
 import /src/paper
 import /src/samples {
   ask, birthplaces, car_and_bus, how_you_travel, made_optional, only_if, optional, optional_income,
@@ -6,9 +9,6 @@ import /src/samples {
 }
 import /src/survey { Question, Survey }
 
-const finish = "\x13"
-const shift_up = "\x1b[1;2A"
-const shift_down = "\x1b[1;2B"
 const edit_fuel = "{down}{down}{down}e"
 
 test "questions are typed with Enter after each line" {

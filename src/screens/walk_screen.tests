@@ -1,4 +1,6 @@
-import /src/keyboard { Desk, Line, change_kind, down, escape, page_down, page_up, up }
+import /src/keyboard {
+  Desk, Line, backspace, change_kind, down, escape, finish, page_down, page_up, up,
+}
 import /src/model { Answer, all_respondents }
 import /src/paper
 import /src/respondent { Step, expect_one_meaning, fill_in, read_paper }
@@ -9,8 +11,6 @@ import /src/samples {
   with_optionals, with_tick_alls, yes_or_no,
 }
 import /src/survey { Group, Question, Survey }
-
-const backspace = "\x7f"
 
 test "an answer takes the respondent where its go-to says" {
   var desk = Desk(travel())
@@ -131,7 +131,7 @@ test "only an optional question can be left blank, and she can go back and answe
 
 test "leaving a question blank drops its ticks, but a refusal keeps them" {
   var desk = Desk(optional_income())
-  _ = desk.press("{down}e{change_kind}\x13{down}e{change_kind}\x13")
+  _ = desk.press("{down}e{change_kind}{finish}{down}e{change_kind}{finish}")
   expect desk.press("t b").contains("[x] Under 40")
   expect desk.press("\r\r").contains("with Space, or press b to leave it blank.")
   expect desk.press(" ").contains("Tick all that apply. You may leave this blank. [x] Low")
