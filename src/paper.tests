@@ -8,7 +8,7 @@ import ./samples {
   how_you_travel, just, made_optional, mixed_survey, only_if, optional, optional_decider,
   optional_income, optional_survey, product_survey, product_survey_with_boxes, random_survey,
   services, short, survey_of, tick_all, ticked, ticked_all, ticked_but_not, travel, travels_or_not,
-  why_not_drive, with_and_without_car, with_optionals, with_tick_alls, yes_or_no,
+  varied_survey, why_not_drive, with_and_without_car, yes_or_no,
 }
 import ./survey { Condition, Group, Item, Survey }
 import ./wording { Wording, wording_of }
@@ -343,7 +343,7 @@ test "the printed text leads everyone right, whichever boxes she ticks" {
 
 test "awkward wording misleads nobody who ticks several boxes" {
   for seed in 0..1000 {
-    send_everyone_through(with_tick_alls(awkward_survey(u64(seed)), u64(seed)))
+    send_everyone_through(varied_survey(u64(seed), is_awkward: true, has_tick_alls: true))
   }
 }
 
@@ -379,9 +379,7 @@ test "the printed text leads everyone right, whatever she leaves blank" {
 
 test "awkward wording misleads nobody who leaves a question blank" {
   for seed in 0..1000 {
-    one_tick = awkward_survey(u64(seed))
-    sample = if seed % 2 == 0 { one_tick } else { with_tick_alls(one_tick, u64(seed)) }
-    send_everyone_through(with_optionals(sample, u64(seed)))
+    send_everyone_through(optional_survey(u64(seed), is_awkward: true))
   }
 }
 
@@ -642,7 +640,10 @@ test "surveys with one tick at each question give the forms that they always hav
 test "surveys with no optional question give the forms that they always have" {
   var samples = List.filled_by(20, seed => product_survey_with_boxes(u64(seed)))
   for seed in 0..300 {
-    samples.append([mixed_survey(u64(seed)), with_tick_alls(awkward_survey(u64(seed)), u64(seed))])
+    samples.append([
+      mixed_survey(u64(seed)),
+      varied_survey(u64(seed), is_awkward: true, has_tick_alls: true),
+    ])
   }
 
   forms = samples.map(sample => lasting_text(sample)).join("")

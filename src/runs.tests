@@ -5,7 +5,7 @@ import server/scenarios {
 }
 import ./keyboard { clear_field, down, finish }
 import ./main
-import ./samples { all_of, ask, only_if, survey_of, ticked, yes_or_no }
+import ./samples { ask, contradictory, only_if, survey_of, yes_or_no }
 import ./survey { Survey }
 import ./survey_file
 
@@ -60,11 +60,7 @@ test "the form isn't saved while a question has a typed skip" with scenarios {
 test "a typed skip stops the preview's s too, even in a question that nobody is asked"
     with scenarios {
   scenarios.run(main.main, autostart: false, () => {
-    write_file("s.json", survey_file.encode(survey_of([
-      yes_or_no(1, "Own a car?"),
-      yes_or_no(2, "Is it red?", only_if(1, [1])),
-      ask(3, "Why?", ["Taste", "Price (skip to Q9)"], [all_of([ticked(1, [2]), ticked(2, [1])])]),
-    ])))
+    write_file("s.json", survey_file.encode(contradictory(["Taste", "Price (skip to Q9)"])))
 
     run = Run("s.json")
     expect run.press("").contains("Nobody can give those answers.")
@@ -92,7 +88,7 @@ test "a form is saved with words that only resemble a skip" with scenarios {
   })
 }
 
-const saved_before_the_review = """
+const file_with_typed_skips = """
   \{"title": "Travel", "items": [
     \{"heading": "Cars (no car: go to question 4)"},
     \{"question": \{"id": 1, "wording": "Your morning?", "audience": [], "choices": [
@@ -101,7 +97,7 @@ const saved_before_the_review = """
 
 test "a file that has typed skips opens, with their rows flagged" with scenarios {
   scenarios.run(main.main, autostart: false, () => {
-    write_file("s.json", saved_before_the_review)
+    write_file("s.json", file_with_typed_skips)
     run = Run("s.json")
     expect run.press("").count("Typed skip") == 2
     expect run.press("s").contains(

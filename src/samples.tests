@@ -102,6 +102,15 @@ pub fn commute() -> Survey {
   ])
 }
 
+// Nobody is asked its last question, which has these choices.
+pub fn contradictory(labels: [Str] = []) -> Survey {
+  survey_of([
+    yes_or_no(1, "Own a car?"),
+    yes_or_no(2, "Is it red?", only_if(1, [1])),
+    ask(3, "Why?", labels, [all_of([ticked(1, [2]), ticked(2, [1])])]),
+  ])
+}
+
 // Someone who ticks both “Car” and “Bus” is asked both follow-ups.
 pub fn car_and_bus() -> Survey {
   survey_of([
@@ -248,7 +257,7 @@ fn random_group(edit rng: random.Rng, deciders: [(Int, Int)]) -> Group {
 
 // Makes up to three of a small survey's questions "tick all that apply", with any marks, and any
 // sort of condition on them.
-pub fn with_tick_alls(survey: Survey, seed: u64) -> Survey {
+fn with_tick_alls(survey: Survey, seed: u64) -> Survey {
   var rng = random.new(~seed), items = survey.items, made = Map<QuestionId, List<Choice>>()
   for edit item in items {
     :question(question) = edit item else continue
@@ -286,8 +295,6 @@ fn random_condition(edit rng: random.Rng, question: QuestionId, offered: [Choice
   Condition { question, choices: named[..picked], needs_all, ruled_out: named[picked..] }
 }
 
-pub fn mixed_survey(seed: u64) -> Survey { with_tick_alls(random_survey(seed), seed) }
-
 // Makes about half of the questions optional.
 pub fn with_optionals(survey: Survey, seed: u64) -> Survey {
   var rng = random.new(seed +% 1_000_000)
@@ -296,9 +303,28 @@ pub fn with_optionals(survey: Survey, seed: u64) -> Survey {
   }))
 }
 
-// A small survey with optional questions. An odd seed gives it "tick all that apply" ones too.
-pub fn optional_survey(seed: u64) -> Survey {
-  with_optionals(if seed % 2 == 0 { random_survey(seed) } else { mixed_survey(seed) }, seed)
+// A `random_survey` with any of these: awkward wording, "tick all that apply" questions and
+// optional ones.
+pub fn varied_survey(
+  seed: u64,
+  is_awkward: Bool = false,
+  has_tick_alls: Bool = false,
+  has_optionals: Bool = false,
+) -> Survey {
+  var survey = random_survey(seed)
+  if is_awkward { survey = with_awkward_wording(survey, seed) }
+  if has_tick_alls { survey = with_tick_alls(survey, seed) }
+  if has_optionals { survey = with_optionals(survey, seed) }
+  survey
+}
+
+pub fn awkward_survey(seed: u64) -> Survey { varied_survey(seed, is_awkward: true) }
+
+pub fn mixed_survey(seed: u64) -> Survey { varied_survey(seed, has_tick_alls: true) }
+
+// An odd seed gives it "tick all that apply" questions too.
+pub fn optional_survey(seed: u64, is_awkward: Bool = false) -> Survey {
+  varied_survey(seed, is_awkward, has_tick_alls: seed % 2 == 1, has_optionals: true)
 }
 
 // That many `random_survey`s, and as many `mixed_survey`s.
@@ -316,9 +342,9 @@ const awkward_labels: List<List<Text>> = [
   ["2. Car", "CHECK A.", "[ ] Car", "- You ticked", "This is the end.", "question", "電車"],
 ]
 
-// A `random_survey` with wording that's as confusing as a saved form can have.
-pub fn awkward_survey(seed: u64) -> Survey {
-  var rng = random.new(seed), survey = random_survey(seed)
+// Gives a small survey wording that's as confusing as a saved form can have.
+fn with_awkward_wording(take survey: Survey, seed: u64) -> Survey {
+  var rng = random.new(seed)
   for at, item in copy survey.items {
     var reworded = item
     if edit reworded is :question(question) {

@@ -1,9 +1,9 @@
 import random
 import ./model { Answer, all_respondents }
 import ./samples {
-  all_of, ask, car_and_bus, commute, how_you_travel, just, only_if, optional, optional_decider,
-  optional_survey, product_survey, product_survey_with_boxes, small_surveys, survey_of, tick_all,
-  ticked, ticked_but_not, travel, travels_or_not, with_optionals, yes_or_no,
+  all_of, ask, car_and_bus, commute, contradictory, how_you_travel, just, only_if, optional,
+  optional_decider, optional_survey, product_survey, product_survey_with_boxes, small_surveys,
+  survey_of, tick_all, ticked, ticked_but_not, travel, travels_or_not, with_optionals, yes_or_no,
 }
 import ./survey { Group, Item }
 
@@ -55,11 +55,7 @@ test "the last of three branches needs no check-back, since nobody else is left"
 }
 
 test "a question that nobody can be asked is jumped over, and noticed" {
-  all_skips = skips_of([
-    yes_or_no(1, "Own a car?"),
-    yes_or_no(2, "Is it red?", only_if(1, [1])),
-    ask(3, "Why?", [], [all_of([ticked(1, [2]), ticked(2, [1])])]),
-  ])
+  all_skips = derive(contradictory().questions())
   expect all_skips.map(skips => skips.is_never_asked) == [false, false, true]
   expect all_skips[1].exits == beside([:end, :end])
 }

@@ -7,8 +7,8 @@ import ./keyboard {
 }
 import ./paper
 import ./samples {
-  ask, birthplaces, consent, mixed_survey, only_if, optional, random_survey, survey_of, tick_all,
-  travel, with_and_without_car, with_optionals,
+  ask, birthplaces, consent, only_if, optional, survey_of, tick_all, travel, varied_survey,
+  with_and_without_car,
 }
 import ./survey { Question, Survey }
 
@@ -132,8 +132,7 @@ fn press_at_random(seed: u64) -> List<Change> {
     if rng.below(8) == 0 { script.append([escape] + phrases[rng.below(phrases.size)]) }
   }
 
-  var sample = if seed % 2 == 0 { random_survey(seed) } else { mixed_survey(seed) }
-  if seed % 3 == 0 { sample = with_optionals(sample, seed) }
+  sample = varied_survey(seed, has_tick_alls: seed % 2 == 1, has_optionals: seed % 3 == 0)
   var desk = Desk(sample), changes = List<Change>(), row: Size = 0
   var past = List<Survey>(), future = List<Survey>()
   for key in script {

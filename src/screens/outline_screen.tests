@@ -3,10 +3,10 @@ import /src/model { all_respondents }
 import /src/paper
 import /src/respondent { Step, fill_in, read_paper, without_labels }
 import /src/samples {
-  all_of, ask, awkward_survey, bicycle, birthplaces, bus, car, commute, how_you_travel, just,
-  mixed_survey, none_of_these, only_if, optional_decider, optional_make, optional_survey,
-  random_survey, survey_of, tick_all, ticked, ticked_all, ticked_but_not, travel, travels_or_not,
-  why_not_drive, yes_or_no,
+  all_of, ask, awkward_survey, bicycle, birthplaces, bus, car, commute, contradictory,
+  how_you_travel, just, mixed_survey, none_of_these, only_if, optional_decider, optional_make,
+  optional_survey, random_survey, survey_of, tick_all, ticked, ticked_all, ticked_but_not, travel,
+  travels_or_not, why_not_drive, yes_or_no,
 }
 
 test "the outline shows who is asked each question, and its go-tos" {
@@ -48,11 +48,7 @@ test "a check-back is shown above its question" {
 }
 
 test "it says so if nobody can be asked a question" {
-  var desk = Desk(survey_of([
-    yes_or_no(1, "Own a car?"),
-    yes_or_no(2, "Is it red?", only_if(1, [1])),
-    ask(3, "Why?", [], [all_of([ticked(1, [2]), ticked(2, [1])])]),
-  ]))
+  var desk = Desk(contradictory())
   screen = desk.press("")
   expect screen.contains("Then go to the end.")
     and screen.contains("Nobody can give those answers.")

@@ -5,10 +5,9 @@ import /src/model { Answer, all_respondents }
 import /src/paper
 import /src/respondent { Step, expect_one_meaning, fill_in, read_paper }
 import /src/samples {
-  all_of, awkward_survey, bicycle, bus, car, car_and_bus, commute, consent, could_drive,
-  drivers_without_cars, just, made_optional, only_if, optional_decider, optional_income,
-  optional_make, short, survey_of, tick_all, ticked, ticked_but_not, travel, travels_or_not,
-  with_optionals, with_tick_alls, yes_or_no,
+  all_of, bicycle, bus, car, car_and_bus, commute, consent, could_drive, drivers_without_cars, just,
+  made_optional, only_if, optional_decider, optional_income, optional_make, short, survey_of,
+  tick_all, ticked, ticked_but_not, travel, travels_or_not, varied_survey, yes_or_no,
 }
 import /src/survey { Group, Question, Survey }
 
@@ -233,9 +232,12 @@ fn keys_for(question: Question, answer: Answer) -> Text {
 test "the walk-through shows the path that a respondent takes on paper" {
   var checks = 0
   for seed in 0..300 {
-    one_tick = awkward_survey(u64(seed))
-    var sample = if seed < 100 { one_tick } else { with_tick_alls(one_tick, u64(seed)) }
-    if seed >= 200 { sample = with_optionals(sample, u64(seed)) }
+    sample = varied_survey(
+      u64(seed),
+      is_awkward: true,
+      has_tick_alls: seed >= 100,
+      has_optionals: seed >= 200,
+    )
     questions = sample.questions()
     on_paper = read_paper(paper.text_of(Form(sample)))
     respondents = all_respondents(sample)
