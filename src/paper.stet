@@ -1,20 +1,15 @@
 // Lays a form out as plain text, for printing.
 import unicode
-import unicode/wrapping
 import ./audience_words { check_lines }
 import ./exits { exit_after }
 import ./form { Form }
+import ./paragraphs { page_width, paragraph, paragraph_ending_by }
 import ./question_words { notes_of, printed, quoted }
 import ./skips { Target }
 import ./survey { Question }
-import ./wording { appearance_of }
 
-const page_width = 76
 const margin = "     "
 const box = "     [ ] "
-
-// This much of a label stays with its arrow. It's enough for "(tick this by itself)".
-const closing_width = 24
 
 const instructions =
   "Answer the questions in order, unless an arrow at your answer says where to go next. "
@@ -112,75 +107,11 @@ fn tick_box(form: Form, label: Str, widest: Int, go_to: Target?) -> Text {
   ending = "  {arrow(form, target)}"
   lined_up = "{box}{unicode.pad_end(label, widest)}{ending}"
   if unicode.display_width(lined_up) <= page_width { return lined_up }
-  box_ending_by(page_width - unicode.display_width(ending), label) + ending
-}
-
-// Wraps a label so that its last words are together on a line that ends by this column.
-fn box_ending_by(column: Int, label: Str) -> Text {
-  text = glued(without_unseen_end(label))
-  closing = last_words(text, column - box.size)
-  wrapped = paragraph(box, text)
-  last_width = unicode.display_width(wrapped.cut_last('\n').1 else wrapped)
-  if box.size + unicode.display_width(closing) <= last_width <= column { return wrapped }
-  "{paragraph(box, text.trim_suffix(closing))}\n{paragraph(" ".repeat(box.size), closing)}"
-}
-
-fn without_unseen_end(label: Str) -> Text {
-  characters = unicode.graphemes(label).list()
-  last =
-    characters.find_last_where(character => not appearance_of(character).is_empty()) else return ""
-  characters[..=last].join("").words().list().join(" ")
-}
-
-// Only a word that's wider than `room` is broken.
-fn last_words(text: Str, room: Int) -> Text {
-  words = last_pieces(text.words().list(), " ")
-  if unicode.display_width(words) <= room { return words }
-  last_pieces(unicode.graphemes(words).list(), "")
-}
-
-// Joins the last piece, and as many before it as fit in `closing_width`.
-fn last_pieces(pieces: [Str], gap: Str) -> Text {
-  var first = max(pieces.size - 1, 0)
-  while first > 0 and unicode.display_width(pieces[first - 1..].join(gap)) <= closing_width {
-    first -= 1
-  }
-
-  pieces[first..].join(gap)
+  paragraph_ending_by(page_width - unicode.display_width(ending), box, label) + ending
 }
 
 fn arrow(form: Form, target: Target) -> Text { "→ Go to {form.name_of(target)}" }
 
 fn underlined(title: Str, stroke: Str) -> Text {
   "{paragraph("", title)}\n{stroke.repeat(min(unicode.display_width(title), page_width))}"
-}
-
-// Wraps the text after `lead`, which is ASCII, and indents the later lines to match.
-fn paragraph(lead: Str, text: Str) -> Text {
-  room = page_width - lead.size
-  spaced = wrapping.at_spaces(glued(text), F64(room), word => F64(unicode.display_width(word)))
-  lines = spaced.flat_map(line => cut_to_fit(line, room))
-  wrapped = lines.join("\n{" ".repeat(lead.size)}")
-  "{lead}{wrapped.replace("question\u{a0}", "question ").replace("\u{a0}[", " [")}"
-}
-
-// A line that began with the "2." of "question 2." would look like the start of that question, and
-// one that began with a typed "[ ]" would look like a choice.
-fn glued(text: Str) -> Text {
-  text.replace("question ", "question\u{a0}").replace(" [ ]", "\u{a0}[ ]")
-}
-
-// Breaks a word that's wider than the page, or a sentence in a language that has no spaces.
-fn cut_to_fit(line: Str, room: Int) -> List<Text> {
-  if unicode.display_width(line) <= room { return [line] }
-  var pieces = List<Text>(), piece = ""
-  for character in unicode.graphemes(line) {
-    if unicode.display_width(piece) + unicode.display_width(character) > room {
-      pieces.push(replace(edit piece, ""))
-    }
-
-    piece.add(character)
-  }
-
-  pieces + [piece]
 }

@@ -11,7 +11,7 @@ import ./samples {
   varied_survey, why_not_drive, with_and_without_car, yes_or_no,
 }
 import ./survey { Condition, Group, Item, Survey }
-import ./wording { Wording, wording_of }
+import ./wording { Wording, appearance_of, wording_of }
 
 test "the form has numbers, boxes, go-tos and check-backs" {
   expect text_of(Form(commute().with_inserted(0, :heading("Getting about")))) == """
