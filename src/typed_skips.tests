@@ -1,5 +1,9 @@
 import random
-import ./wording { wording_of }
+import ./form { Form }
+import ./paper { text_of }
+import ./printing { typed_everywhere }
+import ./samples { travel }
+import ./wording { Wording, wording_of }
 
 test "these are typed skips" {
   expect has_typed_skip(
@@ -94,4 +98,19 @@ test "a skip needs each of its parts, and capitals, spacing and invisible charac
     expect has_typed_skip(pasted) == (near_miss == 3)
     expect wording_of(pasted) is some(tidied) and has_typed_skip(tidied) == (near_miss == 3)
   }
+}
+
+test "the only go-tos on a saved form are those that were worked out, wherever one is typed" {
+  arrow = each("→", "->", "-->", "—>", "=>", ">>", "⇒", "➔", "➡\u{fe0f}", "⟶", "►", "⮕", "🡆")
+  go_to = "{each("Go to", "GO TO", "go\u{a0}to")} {each("question 9", "the end")}"
+  typed = "No {arrow}{each("", " ", "\u{a0}")}{go_to}"
+  expect text_of(Form(typed_everywhere(travel(), typed))) == text_of(Form(travel()))
+}
+
+test "words that only resemble a go-to are printed, wherever they're typed" {
+  typed: Wording =
+    each("Home -> work", "Go to work", "Menu > Go to page", "Ill -> go tomorrow", "⬜ Go to bed")
+
+  // The title, three headings, two written questions, and one label of each of the other three.
+  expect text_of(Form(typed_everywhere(travel(), typed))).count(typed) == 9
 }
