@@ -3,6 +3,15 @@ import ./exits { ByExit, Exit, has_exit }
 import ./skips { Skips, Target }
 import ./survey { Question, Ticks, is_filled_in }
 
+// All that a form needs of its skips.
+pub spec fn are_right(questions: [Question], all_skips: [Skips]) -> Bool {
+  all_skips.size == questions.size
+    and asks_what_applies(questions, all_skips)
+    and (every at, skips in all_skips { all_go_forward(skips, at, questions.size) })
+    and (every at, skips in all_skips { skips_fit(skips, questions, at) })
+    and (all_skips.is_empty() or all_skips[0].check_exit is none)
+}
+
 // Every respondent answers just the questions that apply to them, in order, and reaches the end.
 pub spec fn asks_what_applies(questions: [Question], all_skips: [Skips]) -> Bool {
   every ticks: Ticks {

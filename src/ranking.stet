@@ -7,7 +7,7 @@
 //
 // What's ranked is a unit. That's a question, or one box of a question that's parted, since each of
 // those may be about another product. No one choice of the questions to part suits every survey, so
-// there's a second to try.
+// there are two plans for that.
 import ./survey { ChoiceId, Condition, Question, QuestionId }
 
 pub type Ranks = Map<(QuestionId, ChoiceId), Size>
@@ -15,9 +15,19 @@ pub type Ranks = Map<(QuestionId, ChoiceId), Size>
 // The questions whose boxes are ranked one by one.
 pub type Parted = Set<QuestionId>
 
-// Beyond these, it's worth trying a question the other way.
+// The shape of survey that a ranking is meant for. They're tried in this order.
+pub type Plan = for_products | for_diaries_and_branches
+
+// These two are rules of thumb. Each round or branch can double a diagram, and they mark where the
+// plan for products still fits in one operation's effort. It does with four rounds of thirty boxes,
+// but not with five. It does with nine branches and nothing else, so six leave room for more.
 const few_rounds = 4
 const few_branches = 6
+
+// A follow-up is worth ranking beside one or two things that lead to it. With more boxes in a
+// condition, or more groups in its audience, it can't be beside them all, and only sums them up.
+const few_boxes = 2
+const few_groups = 2
 
 // A unit and its decider, or two units that one group names. `is_loose` is for a question that sums
 // up several groups or boxes, which needn't be near any one of them.
@@ -30,7 +40,15 @@ data Units {
   by_choice: Map<(QuestionId, ChoiceId), Size>,
 }
 
-pub fn usually_parted(questions: [Question]) -> Parted {
+pub fn Plan.parted(self, questions: [Question]) -> Parted {
+  match self {
+    :for_products => parted_for_products(questions)
+    :for_diaries_and_branches => parted_for_diaries_and_branches(questions)
+  }
+}
+
+// Each box of a "tick all that apply" question is ranked with the others about the same product.
+fn parted_for_products(questions: [Question]) -> Parted {
   Set.of(questions.filter(question => question.is_tick_all()).map(question => question.id))
 }
 
@@ -38,13 +56,13 @@ pub fn usually_parted(questions: [Question]) -> Parted {
 // each that's ranked away from its choice can double a diagram. But each question whose boxes are
 // shuffled in with another's can double it too. So where one audience names many rounds of boxes,
 // such as the days of a diary, those stay whole.
-pub fn otherwise_parted(questions: [Question]) -> Parted {
+fn parted_for_diaries_and_branches(questions: [Question]) -> Parted {
   var branches = Map<QuestionId, Set<ChoiceId?>>()
   for condition in questions.flat_map(question => conditions_of(question)) {
     branches.get_or_insert(condition.question, Set()).add(condition.choices.first())
   }
 
-  var parted = usually_parted(questions), whole = Set<QuestionId>()
+  var parted = parted_for_products(questions), whole = Set<QuestionId>()
   for id, firsts in branches {
     if firsts.size > few_branches { parted.add(id) }
   }
@@ -113,10 +131,10 @@ fn ties_of(questions: [Question], units: Units) -> Set<Tie> {
   for at, question in questions {
     for group in question.audience {
       named = group.conditions.map(condition => units.named_by(condition))
-      deciders = named.filter(boxes => boxes.size <= 2).flat_map(boxes => boxes)
+      deciders = named.filter(boxes => boxes.size <= few_boxes).flat_map(boxes => boxes)
       for earlier in deciders {
         for later in units.by_question[at] {
-          ties.add(Tie { earlier, later, is_loose: question.audience.size > 2 })
+          ties.add(Tie { earlier, later, is_loose: question.audience.size > few_groups })
         }
 
         for later in deciders {
@@ -124,8 +142,8 @@ fn ties_of(questions: [Question], units: Units) -> Set<Tie> {
         }
       }
 
-      // More boxes than that are strung together in order, and the follow-up comes after them.
-      for boxes in named.filter(boxes => boxes.size > 2) {
+      // Many boxes are strung together in order, and the follow-up comes after them.
+      for boxes in named.filter(boxes => boxes.size > few_boxes) {
         string = boxes + units.by_question[at]
         for next in 1..string.size {
           ties.add(Tie { earlier: string[next - 1], later: string[next], is_loose: true })

@@ -10,9 +10,9 @@ import ./census { Flow }
 import ./crowds { Crowd, Crowds }
 import ./exits { ByExit, Exit }
 import ./following {
-  all_go_forward, applying, asks_what_applies, follow, has_exits_of, is_forward, skips_fit,
+  all_go_forward, applying, are_right, follow, has_exits_of, is_forward, skips_fit,
 }
-import ./ranking { Ranks }
+import ./ranking { Parted, Plan, Ranks }
 import ./survey { Question, Ticks, is_filled_in }
 
 // A number here is a position in the list of questions. A check-back has its question's position.
@@ -57,21 +57,22 @@ pub fn derive(
   reserve: Size = crowds.usual_reserve,
 ) -> List<Skips> {
   require questions.is_empty() or questions[0].audience.is_empty()
-  claim result.size == questions.size
-  claim every at, skips in result { all_go_forward(skips, at, questions.size) }
-  claim asks_what_applies(questions, result)
-  claim every at, skips in result { skips_fit(skips, questions, at) }
-  claim result.is_empty() or result[0].check_exit is none
+  claim are_right(questions, result)
 
-  usual = ranking.usually_parted(questions)
-  first = route(questions, ranking.ranks_of(questions, usual), Crowds(effort, reserve))
-  if first.is_exact { return first.all_skips }
+  // Most surveys need only the first plan. If none is exact, the fewest check-backs win.
+  var tried = List<Parted>(), inexact = List<List<Skips>>()
+  for plan in Plan.all {
+    invariant every all_skips in inexact { are_right(questions, all_skips) }
 
-  other = ranking.otherwise_parted(questions)
-  if other == usual { return first.all_skips }
-  second = route(questions, ranking.ranks_of(questions, other), Crowds(effort, reserve))
-  is_better = second.is_exact or count_checks(second.all_skips) < count_checks(first.all_skips)
-  if is_better { second.all_skips } else { first.all_skips }
+    parted = plan.parted(questions)
+    if tried.has(parted) { continue }
+    routing = route(questions, ranking.ranks_of(questions, parted), Crowds(effort, reserve))
+    if routing.is_exact { return routing.all_skips }
+    tried.push(parted)
+    inexact.push(routing.all_skips)
+  }
+
+  inexact.min_by(all_skips => count_checks(all_skips)) else panic("the first plan is always tried")
 }
 
 pub fn count_checks(all_skips: [Skips]) -> Size {
@@ -80,12 +81,7 @@ pub fn count_checks(all_skips: [Skips]) -> Size {
 
 fn route(questions: [Question], ranks: Ranks, take crowds: Crowds) -> Routing {
   require questions.is_empty() or questions[0].audience.is_empty()
-  spec derived = result.all_skips
-  claim derived.size == questions.size
-  claim every at, skips in derived { all_go_forward(skips, at, questions.size) }
-  claim asks_what_applies(questions, derived)
-  claim every at, skips in derived { skips_fit(skips, questions, at) }
-  claim derived.is_empty() or derived[0].check_exit is none
+  claim are_right(questions, result.all_skips)
 
   var router = Router(questions, ranks, crowds), all_skips = List<Skips>()
   for at in 0..questions.size {
