@@ -63,9 +63,9 @@ pub fn flows_of(questions: [Question], ranks: Ranks, edit crowds: Crowds) -> Lis
 
     asked = who_is_asked(question, ticking, edit crowds)
     answers = if question.is_tick_all() {
-      split_by_boxes(asked, question, ranks, edit crowds)
+      answers_to_tick_all(asked, question, ranks, edit crowds)
     } else {
-      split_by_choice(asked, question, ranks, edit crowds)
+      answers_to_one_tick(asked, question, ranks, edit crowds)
     }
 
     if not question.choices.is_empty() {
@@ -107,7 +107,12 @@ fn record(edit ticking: Ticking, question: Question, answered: Crowd, by_choice:
 
 // Crowds doesn't know that a respondent ticks exactly one box. So each choice takes its crowd from
 // those who are left, and the last choice takes the rest, unless they may leave it blank.
-fn split_by_choice(asked: Crowd, question: Question, ranks: Ranks, edit crowds: Crowds) -> Answers {
+fn answers_to_one_tick(
+  asked: Crowd,
+  question: Question,
+  ranks: Ranks,
+  edit crowds: Crowds,
+) -> Answers {
   require not question.is_tick_all()
   claim crowds.extends(old crowds) and result.by_choice.size == question.choices.size
   claim every ticks: Ticks {
@@ -141,7 +146,12 @@ fn split_by_choice(asked: Crowd, question: Question, ranks: Ranks, edit crowds: 
 // Crowds doesn't know the rules of a "tick all that apply" question either. So a box that stands
 // alone is only for those who are still blank, it bars them from the later boxes, and the last box
 // takes all who are blank, unless they may stay so.
-fn split_by_boxes(asked: Crowd, question: Question, ranks: Ranks, edit crowds: Crowds) -> Answers {
+fn answers_to_tick_all(
+  asked: Crowd,
+  question: Question,
+  ranks: Ranks,
+  edit crowds: Crowds,
+) -> Answers {
   require question.is_tick_all()
   claim crowds.extends(old crowds) and result.by_choice.size == question.choices.size
   claim every ticks: Ticks {

@@ -34,6 +34,7 @@ type Memo = Map<(Crowd, Crowd, Crowd), Crowd>
 
 // A Crowd only has a meaning in the Crowds that made it.
 pub type Crowds {
+  // The steps that each operation has, and what's left of those that they share.
   effort: Size,
   reserve: Size,
   steps_left: Size = 0,
@@ -77,9 +78,7 @@ pub spec fn Crowds.extends(self, earlier: Crowds) -> Bool {
   }
 }
 
-pub fn Crowds.new(effort: Size = usual_effort, reserve: Size = 0) -> Crowds {
-  Crowds { effort, reserve }
-}
+pub fn Crowds.new(effort: Size, reserve: Size) -> Crowds { Crowds { effort, reserve } }
 
 fn Crowds.has(self, crowd: Crowd) -> Bool {
   if crowd is :split(at) { at < @splits.size } else { true }
@@ -169,6 +168,10 @@ fn Crowds.choose(edit self, test: Crowd, inside: Crowd, outside: Crowd) -> Crowd
   ticked = @choose(a.ticked, b.ticked, c.ticked)
   unticked = @choose(a.unticked, b.unticked, c.unticked)
   chosen = @store(Split { box, ticked, unticked })
+
+  // A step counts once it's done, so the way down is free. A diagram that's one long line, as for a
+  // question with thousands of choices, then reaches its end and is finished even if it's longer
+  // than the effort. The calls above may have taken the last step.
   if @steps_left > 0 { @steps_left -= 1 }
   if @shortfalls == shortfalls { @memo[(test, inside, outside)] = chosen }
   chosen

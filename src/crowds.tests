@@ -40,7 +40,7 @@ fn combined(edit crowds: Crowds, steps: [Step]) -> List<(Crowd, u16)> {
 }
 
 test "crowds agree with plain sets, and an empty one is :nobody" (steps: List<Step>) {
-  var crowds = Crowds()
+  var crowds = Crowds(usual_effort, reserve: 0)
   for (crowd, bits) in combined(edit crowds, steps) {
     expect (crowd is :nobody) == (bits == 0)
     for respondent in 0..16 {
@@ -70,4 +70,14 @@ test "a diagram that would have a trillion splits stays small" {
   }
 
   expect any_pair is :split(_) and crowds.splits.size < 100_000 + reserve
+}
+
+test "a diagram that's one long line is finished, even if it's longer than the effort" {
+  var crowds = Crowds(effort: 3, reserve: 0), any_box = Crowd.nobody
+  for number in 0..20 {
+    ticking = crowds.who_tick(box(number))
+    any_box = crowds.either(any_box, ticking)
+  }
+
+  expect crowds.shortfalls == 0 and crowds.look_up(any_box, 1 << 19) == true
 }
