@@ -1,6 +1,6 @@
 // Walks through the form as an invented respondent.
 import extra/term_ui as ui
-import extra/tui { Style }
+import extra/tui { Run }
 import /src/app { App, Walking }
 import /src/audience_words { brief_check }
 import /src/form { Form }
@@ -8,6 +8,7 @@ import /src/question_words { notes_of, quoted }
 import /src/survey { Question }
 import /src/walk { Answered, Checked, Walk }
 import ./look
+import ./walk_layout { Layout, box_count, go_to_first_page, show_pages }
 
 const one_tick_keys: List<(Str, Str)> = [("↑↓", "choose"), ("Enter", "answer")]
 
@@ -26,37 +27,49 @@ const other_keys: List<(Str, Str)> = [
 
 const paging_keys: List<(Str, Str)> = [("PgUp PgDn", "scroll question")]
 
-const boxes_in_sight = 8
-
 pub fn show(edit app: App) {
   form = app.outline.form
-  var is_tick_all = false, is_paged = false
-  if edit app.mode is :walk(walking) {
-    ui.with_size((columns, rows) => {
-      show_trail(form, walking.walk)
-      at = walking.walk.current else return show_summary(form, walking.walk)
-      ui.panel("Question {at + 1}", () => {
-        // The question may take all of the room, but for the borders of both panels.
-        is_paged = show_question(form.questions[at], edit walking, columns - 2, rows - 4)
-      })
-    })
+  :walk(walking) = edit app.mode else return
+  layout = show_panels(form, edit walking)
+  is_tick_all = walking.walk.current is some(at) and form.questions[at].is_tick_all()
 
-    if walking.walk.current is some(at) {
-      is_tick_all = form.questions[at].is_tick_all()
-      take_answer(form, at, edit walking) catch refusal { app.notice = :refused(refusal.message) }
-    }
-
-    if ui.is_pressed(:backspace) { walking.go_back(form) }
-    if ui.is_pressed(:char('n')) {
-      walking = Walking { walk: Walk(form) }
-      ui.scroll_to("wording", 0)
-    }
+  take_answer(form, edit walking) catch refusal { app.notice = :refused(refusal.message) }
+  if ui.is_pressed(:backspace) { walking.go_back(form) }
+  if ui.is_pressed(:char('n')) {
+    walking = Walking { walk: Walk(form) }
+    go_to_first_page()
   }
 
   if ui.is_pressed(:escape) { app.mode = :outline }
+
   if is_tick_all or app.notice is not none { look.notice(app.notice) }
-  answer_keys = if is_tick_all { tick_all_keys } else { one_tick_keys }
-  look.key_help(answer_keys + (if is_paged { paging_keys } else { [] }) + other_keys)
+  var keys = if is_tick_all { tick_all_keys } else { one_tick_keys }
+  if layout?.page_rows is not none { keys += paging_keys }
+  look.key_help(keys + other_keys)
+}
+
+// Shows the trail, and below it the question or the summary. Returns the question's layout.
+fn show_panels(form: Form, edit walking: Walking) -> Layout? {
+  var shown: Layout? = none
+  ui.with_size((columns, rows) => {
+    show_trail(form, walking.walk)
+    at = walking.walk.current else return show_summary(form, walking.walk)
+    question = form.questions[at]
+
+    // The question may take all of the room, but for the borders of both panels.
+    layout = Layout(question, walking.selected, columns - 2, rows - 4, box => {
+      box_text(question, box, walking.ticked)
+    })
+
+    ui.panel("Question {at + 1}", () => {
+      show_wording(question, walking.selected, layout)
+      walking.selected = show_boxes(question, walking, layout)
+    })
+
+    shown = layout
+  })
+
+  shown
 }
 
 fn show_trail(form: Form, walk: Walk) {
@@ -97,45 +110,30 @@ fn show_checked(form: Form, checked: Checked) {
   look.hanging("", "→ Go to {form.name_of(checked.target)}.", look.go_to)
 }
 
-// The boxes always keep some of the room. Returns whether the wording has to be read page by page.
-fn show_question(question: Question, edit walking: Walking, columns: Int, room: Int) -> Bool {
-  notes = notes_of(question)
-  rows = room - notes.sum(note => look.height_of(note, columns))
+fn show_wording(question: Question, selected: Size, layout: Layout) {
+  if layout.page_rows is some(rows) {
+    var paragraphs: List<Run> = [Run { text: question.wording, style: look.strong }]
+    if layout.repeats_label {
+      paragraphs.push(Run { text: look.marked_label(question.choices[selected]) })
+    }
 
-  ticked = copy walking.ticked
-  box_count = max(question.choices.size, 1)
-  heights = List.filled_by(min(box_count, boxes_in_sight), box => {
-    look.height_of(box_text(question, box, ticked), columns)
-  })
-
-  wording_rows = look.height_of(question.wording, columns)
-  box_rows = min(min(heights.sum(), boxes_in_sight), max(max(rows - wording_rows, rows / 2), 1))
-
-  // A label that's too tall for the list can be read in full below the wording.
-  var reading: List<Text> = [question.wording]
-  if look.height_of(box_text(question, walking.selected, ticked), columns) > box_rows
-      and question.choices.get(walking.selected) is some(choice) {
-    reading.push(look.marked_label(choice))
-  }
-
-  page_rows = max(rows - box_rows, 1)
-  is_paged = reading.size > 1 or wording_rows > page_rows
-  if is_paged {
-    ui.component("{Int(question.id)}", () => show_pages(reading, page_rows))
+    show_pages(question, paragraphs, rows)
   } else {
     ui.text(question.wording, style: look.strong)
   }
 
-  for note in notes { ui.text(note) }
-  walking.selected = ui.list(
-    "choices",
-    box_count,
-    walking.selected,
-    height: :at_most(box_rows),
-    box => ui.text(box_text(question, box, ticked)),
-  )
+  for note in notes_of(question) { ui.text(note) }
+}
 
-  is_paged
+// Returns the box that's selected now.
+fn show_boxes(question: Question, walking: Walking, layout: Layout) -> Size {
+  ui.list(
+    "choices",
+    box_count(question),
+    walking.selected,
+    height: :at_most(layout.box_rows),
+    box => ui.text(box_text(question, box, walking.ticked)),
+  )
 }
 
 fn box_text(question: Question, box: Size, ticked: [Size]) -> Text {
@@ -144,25 +142,8 @@ fn box_text(question: Question, box: Size, ticked: [Size]) -> Text {
   "[{if is_ticked { "x" } else { " " }}] {look.marked_label(choice)}"
 }
 
-// The list of boxes has the focus, and would otherwise take these keys.
-fn show_pages(paragraphs: [Text], rows: Size) {
-  ui.scroll_list("wording", paragraphs.size, takes_focus: false, height: :fixed(rows), at => {
-    ui.text(paragraphs[at], style: if at == 0 { look.strong } else { Style {} })
-  })
-
-  step = max(rows - 1, 1)
-  ui.intercept_keys(event => {
-    match event {
-      :key(:page_up, :plain) => ui.scroll_by("wording", -step)
-      :key(:page_down, :plain) => ui.scroll_by("wording", step)
-      else => return false
-    }
-
-    true
-  })
-}
-
-fn take_answer(form: Form, at: Size, edit walking: Walking) {
+fn take_answer(form: Form, edit walking: Walking) {
+  at = walking.walk.current else return
   question = form.questions[at]
   if question.is_tick_all() and ui.is_pressed(:char(' ')) { walking.toggle_selected(question) }
   if ui.is_pressed(:enter) { walking.go_on(form, question) }
