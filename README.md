@@ -1,28 +1,56 @@
 # Questionnaire Skip Builder
-An outline of a paper survey, in the terminal. You say who should answer each question, in terms of earlier multiple-choice answers, and then rearrange questions and sections as you like. After every change the program rewrites the go-to instructions, and adds a check-back step where a simple jump won't do.
+This terminal program helps you design a paper survey. Such a survey is full of *go-tos*, like “If no, go to question 12”, and moving one question can break several of them. Here you don't write them. You say who should answer each question, in terms of earlier multiple-choice answers, and then rearrange questions and sections as you like. After every change the program works out the go-tos again, so that each question still reaches the people it was meant for.
+
+Sometimes a simple go-to won't do, because who should go where depends on an answer further up the form. The program then adds a *check-back*. That's a lettered step that asks the respondent to look back at her earlier answers, and sends her on accordingly.
+
+## Make a first survey
+Build the program, and give it the name of a file to keep the survey in. A file that doesn't exist yet starts a new survey.
 
     stet build
-    cp examples/travel.json tmp/
-    cd tmp && ./main travel.json
+    cd tmp
+    ./main cars.json
 
-Name a file that doesn't exist to start a new survey. Changes are saved in it as you make them. `s` saves the numbered form in the working folder, here as travel.form.txt:
+Then press these keys, and type the words that are in quotes.
 
-      5. How do you usually get there?
-         [ ] Car           → Go to question 7
-         [ ] Bus or train
-         [ ] Bicycle
-         [ ] On foot
+1. To name the survey, press `e` and Ctrl-U, type “Cars”, and press Enter.
+2. To add a question with choices, press `a`. Type “Do you own a car?”, “Yes” and “No”, with Enter after each. Press Enter once more to finish.
+3. To add one with a written answer, press `a`, type “Which make is it?”, and press Enter twice.
+4. To ask that only of car owners, press `w`, then Space to tick “Yes”, and then Enter.
+5. To add a question for everyone, press `a`, type “How old are you?”, and press Enter twice. The outline shows that “No” at question 1 now goes to question 3.
+6. Press `[` to move the new question up. It now comes between the other two, so the program replaces the go-to with a check-back.
+7. Press `s` to save the numbered form, and `q` to quit.
+
+The survey is saved in cars.json as you change it. The form is saved in the working folder, as cars.form.txt:
+
+    Cars
+    ====
+
+    Answer the questions in order, unless an arrow at your answer says where to
+    go next. Where there are boxes, tick just one.
+
+      1. Do you own a car?
+         [ ] Yes
+         [ ] No
+
+      2. How old are you?
+
+         _______________________________________________________________________
 
     CHECK A. Look back at your answers.
-         Did you tick “Yes” at question 1, and “Bus or train” or “Bicycle” or
-         “On foot” at question 5?
-         [ ] Yes  → Go to question 6
-         [ ] No   → Go to question 7
+         Did you tick “Yes” at question 1?
+         [ ] Yes  → Go to question 3
+         [ ] No   → Go to the end
 
-      6. Why do you leave the car at home?
+      3. Which make is it?
+
+         _______________________________________________________________________
+
+    This is the end. Thank you.
+
+There's a longer survey in examples/travel.json. Open a copy of it, since your changes are saved as you make them.
 
 ## Keys
-Each screen lists its own keys at the bottom. These are the outline's.
+The main screen is an outline of the survey, and these are its keys. Every other screen lists its own at the bottom.
 
 | Key | What it does |
 |-|-|
@@ -33,11 +61,13 @@ Each screen lists its own keys at the bottom. These are the outline's.
 | `w` | Chooses who answers the question |
 | `v` | Shows all of a question that's too long for the outline |
 | `u`, `r` | Undoes and redoes |
-| `t` | Tries the form as an invented respondent |
+| `t` | Starts the walk-through, in which you try the form as an invented respondent |
 | `p`, `s` | Previews the numbered form, and saves it |
 | `q` | Quits |
 
-After `w`, tick the earlier answers that lead to the question. A respondent needs one of your ticks at each question where you made any, as in "Yes at 1, and Bus or Bicycle at 5". To ask other people as well, add another group. Someone in any group is asked.
+After `w`, tick the earlier answers that lead to the question. Your ticks at one question make a *condition*, which a respondent meets by giving any of those answers. The conditions together make a *group*, and she has to meet all of them, as in “Yes at 1, and Bus or Bicycle at 5”. To ask other people as well, add another group. Someone in any group is asked.
+
+A question can't be moved above one whose answer decides whether it's asked. The program refuses, and names that question.
 
 In the walk-through, Page Up and Page Down scroll a question that's too long for the screen.
 
@@ -88,7 +118,7 @@ Someone who leaves a question blank meets no condition on it, just as if she had
 The opening instructions then tell her to look for one. Below an optional written answer, a go-to begins “Whether or not you answered”.
 
 ## Spare check-backs
-There's a check-back only where a jump won't do, unless working that out would freeze the screen. Each combination of two sets of respondents may take 2,000 steps, and a survey has 300,000 more to draw on, which is about a tenth of a second. If those run out, the program may try once more in another order, and keeps the better form.
+The form has a check-back only where a simple go-to won't do, unless working that out would freeze the screen. The program works it out by combining sets of possible respondents. Each combination of two sets may take 2,000 steps, and a survey has 300,000 more to draw on, which is about a tenth of a second. If those run out, the program may try once more in another order, and keeps the better form.
 
 That's enough for a diary of 31 days with 30 boxes, ten stages of 30 brands, or a chain of 1,000 questions. It may not be enough for:
 
@@ -99,7 +129,7 @@ That's enough for a diary of 31 days with 30 boxes, ten stages of 30 brands, or 
 Such a question, and its follow-ups, may get a check-back that isn't needed. That happens sooner if another tangled question has used up the spare steps. The check-back isn't announced, and everyone is still asked just what applies to her.
 
 ## Typed skips
-A skip that you type into the title, a heading, a question or a label isn't rewritten when questions move. It can stay as a reminder while you say who answers what with `w`, and its row is flagged in the outline. But `s` is refused while any is left, even in a question that nobody is asked, and an earlier saved form stays as it was. A typed skip is either of these:
+A *typed skip* is a go-to that you type into the title, a heading, a question or a label. It isn't rewritten when questions move. It can stay as a reminder while you say who answers what with `w`, and its row is flagged in the outline. But `s` is refused while any is left, even in a question that nobody is asked, and an earlier saved form stays as it was. The program recognizes two kinds:
 
 - an arrow, such as “→”, “->” or “=>”, and then “go to”
 - the words “go to” or “skip to”, and then the word “question” or “questions”, or “Q” and a number in digits, as in “Q12” or “Q 12”
@@ -107,12 +137,12 @@ A skip that you type into the title, a heading, a question or a label isn't rewr
 Capitals, extra spaces and invisible characters make no difference. **Nothing else counts.** “Jump to question 12”, “go to 12” and “goto Q12” are printed as you typed them, and never renumbered.
 
 ## If the survey can't be saved
-The top of the screen says why, and the save is tried again. Meanwhile your work is kept in a copy in the working folder, here travel.unsaved.json, which opens like any survey. If that name is taken, it's the first that's free of travel.2.unsaved.json, travel.3.unsaved.json and so on. A run keeps updating its one copy, and the screen names it. Once a save works, the warning goes, and the copy is left there.
+The top of the screen says why, and the save is tried again. Meanwhile your work is kept in a copy in the working folder, which opens like any survey. For cars.json, that's cars.unsaved.json. If that name is taken, it's the first that's free of cars.2.unsaved.json, cars.3.unsaved.json and so on. A run keeps updating its one copy, and the screen names it. Once a save works, the warning goes, and the copy is left there.
 
 If the survey still can't be saved at the end, the last message names the copy, and the exit code is 1. If the copy can't be written either, the survey is printed. A save that doesn't answer at all, as on a stalled disk, holds up both the screen and the copy.
 
 ## What's proved
-These hold for every survey, whenever the code returns. They cover every respondent who keeps to the form's rules: she ticks one box, or several where it says to tick all that apply, and leaves only optional questions blank.
+The compiler proves these rules for every survey, provided that the code doesn't panic or hang. They cover every respondent who keeps to the form's rules: she ticks one box, or several where it says to tick all that apply, and leaves only optional questions blank.
 
 The proofs are about the survey and its go-tos. How keys turn into edits, and the words on the screen and on paper, are only tested. That includes what a check-back asks and what a refusal says.
 
@@ -129,14 +159,16 @@ The proofs are about the survey and its go-tos. How keys turn into edits, and th
 On every edit and when a file is read, a question is refused if two of its choices would print alike, as boxes or where they're quoted. Recognizing those is only tested, and it can't tell that letters of different alphabets look alike, such as a Latin and a Cyrillic “a”.
 
 ## What's only tested
-- The text on paper, including the wording of check-backs. Tests read it as a respondent would, for every respondent of two thousand small surveys and of two thousand more with awkward wording, and for a hundred respondents each of two surveys with a thousand questions. Half of each kind are drawn with “tick all that apply” questions. Half as many again have optional questions, and respondents who leave them blank.
-- That surveys from before those questions, and those with no optional question, give the same forms as they did, and are saved with the same fields.
-- The go-tos on the outline screen, and the walk-through. Tests read those screens too, and compare each path with the paper's.
-- That any wording fits the page, with each box's arrow beside the last words of its label.
-- That all of a long question can be seen on the screen, and that the selected box stays in sight. Those tests use terminals of at least 50 by 20.
-- That there's a check-back only where a jump won't do, and that a question which nobody can be asked gets flagged. Tests try every respondent of small surveys, and count the check-backs of diaries, brand surveys, chains and branches of many sizes. Very tangled conditions are an exception.
-- What's taken for a typed skip, its flag in the outline, and that a file which has one opens.
-- The wording of refusals, with the numbers of the questions that they name.
-- The editors, including changing a question's kind or marking it as optional, and undo and redo. After each of many random keys, a test checks that only what the key was for has changed.
-- Reading and saving files and copies, including links, disk faults, a power cut, a closed terminal and several runs that save at once.
-- That the program doesn't panic or hang. A change takes about half a second in a chain of 1,000 questions that each depend on the one before, and about a second in a survey with dozens of very tangled questions.
+- **The text on paper.** Tests read it as a respondent would, including the wording of check-backs. They try every respondent of two thousand small surveys, and of two thousand more with awkward wording. Half of each kind are drawn with “tick all that apply” questions. Another thousand of each kind have optional questions, and respondents who leave them blank. A hundred respondents each go through several surveys with a thousand questions.
+- **Forms and files stay the same.** Tests pin the forms of about twelve hundred sample surveys and the saved files of a hundred, none of which has an optional question.
+- **The go-tos on the screen.** Tests read the outline and the walk-through, and compare each path with the paper's.
+- **The page.** Any wording fits its width, with each box's arrow beside the last words of its label.
+- **Long questions.** All of one can be seen on the screen, and the selected box stays in sight. Those tests use terminals of at least 50 by 20.
+- **Every check-back is needed,** unless the conditions are very tangled, and a question that nobody can be asked is flagged in the outline. Tests try every respondent of small surveys, and count the check-backs of diaries, brand surveys, chains and branches of many sizes.
+- **Finding typed skips.** Tests cover what's taken for one, its flag in the outline, and that a file which has one opens.
+- **Refusals.** Tests check their wording, and the numbers of the questions that they name.
+- **The editors.** Tests cover undo and redo, changing a question's kind and marking it as optional. After each of many random keys, a test checks that only what the key was for has changed.
+- **Files and copies.** Reading and saving them is tested with links, disk faults, a power cut, a closed terminal and several runs that save at once.
+- **The program doesn't panic or hang.** A change takes about half a second in a chain of 1,000 questions that each depend on the one before, and about a second in a survey with dozens of very tangled questions.
+
+To run the proofs and the tests, use `stet prove --thorough` and `stet test --thorough --scripts`. NOTES.md has the program's finer rules, and AGENTS.md says where things are in the code.

@@ -233,6 +233,18 @@ test "an optional question gives the same form once the file is opened again" {
   expect at_first == paper.text_of(Form(optional_income()))
 }
 
+const readme: [u8] = embed "../README.md"
+
+test "the keys of the README's first survey give the form that it shows" {
+  run_as_written()
+  Stdin.after(1s, "e{clear_field}Cars\r")
+  Stdin.after(2s, "aDo you own a car?\rYes\rNo\r\raWhich make is it?\r\rw \r")
+  Stdin.after(3s, "aHow old are you?\r\r[sq")
+  expect main() == 0
+  indented = io.read_text("travel.form.txt").replace("\n", "\n    ").replace("\n    \n", "\n\n")
+  expect indented.starts_with("Cars\n") and readme.contains("    {indented.trim_end()}\n\n")
+}
+
 test "it says so if the form can't be saved" {
   run_as_written()
   io.make_folders("travel.form.txt")
