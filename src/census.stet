@@ -291,7 +291,6 @@ fn who_tick_any(
 
   var crowd = Crowd.nobody
   for at, choice in choices {
-    invariant crowds.extends(old crowds)
     invariant every ticks: Ticks {
       if is_right(ticking, old crowds, ticks) {
         crowds.agrees(crowd, ticks, any done in choices[..at] { has_tick(ticks, question, done) })

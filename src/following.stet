@@ -30,11 +30,13 @@ pub spec fn is_forward(target: Target, from: Int, question_count: Int) -> Bool {
 }
 
 pub spec fn all_go_forward(skips: Skips, from: Int, question_count: Int) -> Bool {
-  (every exit: Exit {
-    if skips.exits.get(exit) is some(target) { is_forward(target, from, question_count) }
-  }) and if skips.check_exit is some(exit) { is_forward(exit, from, question_count) }
+  (if skips.check_exit is some(target) { is_forward(target, from, question_count) })
+    and every exit: Exit {
+      if skips.exits.get(exit) is some(target) { is_forward(target, from, question_count) }
+    }
 }
 
+// Whether there's a value for each exit that the question has, and for no other.
 pub spec fn has_exits_of<T: Plain>(by_exit: ByExit<T>, question: Question) -> Bool {
   by_exit.beside.size == question.choices.size
     and every exit: Exit { (by_exit.get(exit) is not none) == has_exit(question, exit) }

@@ -1,9 +1,8 @@
 // Derives a survey's go-tos and check-backs.
 //
-// An exit is a place where a go-to can be printed: beside a choice, below a question, or
-// beside a check-back's "No". Each exit is taken by some crowd of respondents. It jumps over the
-// questions that none of them is asked. If they're all asked the next one it lands there, and
-// otherwise it lands on a check-back just before that question.
+// Each of a question's exits, and each check-back's "No", is taken by some crowd of respondents. It
+// jumps over the questions that none of them is asked. If they're all asked the next one it lands
+// there, and otherwise it lands on a check-back just before that question.
 part proofs/skips
 
 import ./census { Flow }
